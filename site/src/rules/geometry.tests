@@ -1,0 +1,13 @@
+test "a quarter turn takes a thing's right side to the bottom" {
+  pose = Pose(Point { x: 500, y: 0 }, angle: 1.5707964)
+  expect pose.to_mailbox(Point { x: 300, y: 0 }) == Point { x: 500, y: 300 }
+  expect pose.to_local(Point { x: 500, y: 300 }) == Point { x: 300, y: 0 }
+}
+
+test "a place on a letter is found again, to within rounding" (x: i8, y: i8, turn: u8) {
+  pose = Pose(Point { x: 1234, y: -987 }, angle: F32(turn))
+  local = Point { x: Int(x) * 61, y: Int(y) * 43 }
+  expect pose.to_local(pose.to_mailbox(local)).is_within(2, local)
+}
+
+expect Point { x: 900 * mm, y: -900 * mm }.kept_inside(10 * mm).to_mm() == vec2(200, -116)

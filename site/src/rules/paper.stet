@@ -1,0 +1,67 @@
+// The layers of one letter, as a grid of square millimeters. Places on it are measured from its own
+// middle, so it doesn't know where it lies, and its holes can't be left behind.
+import ./geometry { Point, mm }
+
+// These go from the bottom up, so a cell that has n layers left has the first n of them.
+pub type Layer = back | page | lining | cover
+
+pub const layer_count = 4
+
+pub type Layers = Int where 0 <= it <= layer_count
+
+// The lowest `tough` layers of a cell are too fibrous to eat, and are what's left as lace. Glue
+// soaks the cover and the lining.
+pub data Cell { layers: Layers = layer_count, tough: Layers = 0, is_glued: Bool = false }
+
+pub const no_paper = Cell { layers: 0 }
+
+pub fn Cell.top(self) -> Layer? { Layer.all.get(@layers - 1) }
+
+pub fn Cell.is_edible(self) -> Bool { @layers > @tough }
+
+pub fn Cell.tastes_of_glue(self) -> Bool { @is_glued and @top() is some(:cover | :lining) }
+
+// The cells come in rows from the top. `eaten` counts the layers that they've lost between them.
+pub type Paper {
+  pub readonly columns: Size,
+  pub readonly rows: Size,
+  pub readonly cells: List<Cell>,
+  pub readonly eaten: Int = 0,
+} where cells.size == columns * rows
+
+// `cell_at` is given the middle of each cell.
+pub fn Paper.new(columns: Size, rows: Size, cell_at: fn(Point) -> Cell) -> Paper {
+  cells = List.filled_by(columns * rows, index => {
+    (column, row) = (index % columns, index / columns)
+    cell_at(Point { x: (2 * column + 1 - columns) * mm / 2, y: (2 * row + 1 - rows) * mm / 2 })
+  })
+
+  Paper { columns, rows, cells }
+}
+
+pub fn Paper.index_at(self, at: Point) -> Int? {
+  claim if result is some(index) { 0 <= index < @cells.size }
+
+  (x, y) = (at.x + @columns * mm / 2, at.y + @rows * mm / 2)
+  if not (0 <= x < @columns * mm and 0 <= y < @rows * mm) { return none }
+  y / mm * @columns + x / mm
+}
+
+pub fn Paper.cell_at(self, at: Point) -> Cell {
+  index = @index_at(at) else return no_paper
+  @cells[index]
+}
+
+// Takes the top layer off one cell, if it can be eaten.
+pub fn Paper.rasp(edit self, at: Point) {
+  claim @columns == old @columns and @rows == old @rows
+  claim every index, before in old @cells {
+    is_bitten = @index_at(at) == index and before.is_edible()
+    @cells[index].layers == before.layers - (if is_bitten { 1 } else { 0 })
+  }
+
+  index = @index_at(at) else return
+  if not @cells[index].is_edible() { return }
+  @cells[index].layers -= 1
+  @eaten += 1
+}
