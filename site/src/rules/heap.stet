@@ -1,0 +1,85 @@
+// The heap of letters. Other modules can only bite it or move its letters through these methods, so
+// the rules here hold whatever they do.
+import ./geometry { Point, Pose }
+import ./paper { Cell, Paper, no_paper }
+
+pub data Letter { id: Int, pose: Pose, paper: Paper }
+
+pub fn Letter.new(id: Int, pose: Pose, take paper: Paper) -> Letter { Letter { id, pose, paper } }
+
+// The cell that's at this place in the mailbox.
+pub fn Letter.cell_at(self, at: Point) -> Cell { @paper.cell_at(@pose.to_local(at)) }
+
+pub fn Letter.covers(self, at: Point) -> Bool { @cell_at(at).layers > 0 }
+
+// The letters go from the bottom up.
+pub type Heap { pub readonly letters: List<Letter> }
+
+pub fn Heap.new() -> Heap { Heap { letters: [] } }
+
+pub fn Heap.add(edit self, take letter: Letter) { @letters.push(letter) }
+
+pub fn Heap.remove(edit self, level: Int) { _ = @letters.remove(level) }
+
+pub fn Heap.level_of(self, id: Int) -> Int? { @letters.find_where(letter => letter.id == id) }
+
+// The level of the letter that's seen from above at this place, or none if that's the floor.
+pub fn Heap.top_at(self, at: Point) -> Int? {
+  claim if result is some(top) { 0 <= top < @letters.size and @letters[top].covers(at) }
+  claim every level, letter in @letters { level <= (result else -1) or not letter.covers(at) }
+
+  for level in reverse 0..@letters.size {
+    if @letters[level].covers(at) { return level }
+  }
+
+  none
+}
+
+pub fn Heap.exposed_at(self, at: Point) -> Cell {
+  top = @top_at(at) else return no_paper
+  @letters[top].cell_at(at)
+}
+
+// Eats one layer of one cell: the one that's exposed at this place, if it's edible.
+pub fn Heap.bite(edit self, at: Point) {
+  spec top = old @top_at(at)
+
+  claim @letters.size == old @letters.size
+  claim every level, letter in old @letters {
+    every index, before in letter.paper.cells {
+      is_exposed = top == level and letter.paper.index_at(letter.pose.to_local(at)) == index
+      eaten = if is_exposed and before.is_edible() { 1 } else { 0 }
+      @letters[level].paper.cells[index].layers == before.layers - eaten
+    }
+  }
+
+  // A letter is safe wherever any paper lies over it.
+  claim every upper, letter in old @letters {
+    every lower in 0..upper {
+      not letter.covers(at) or identical(@letters[lower], (old @letters)[lower])
+    }
+  }
+
+  level = @top_at(at) else return
+  local = @letters[level].pose.to_local(at)
+  @letters[level].paper.rasp(local)
+}
+
+// Moves a letter without changing its level, so it slides beneath those above it.
+pub fn Heap.slide(edit self, level: Int, pose: Pose) {
+  claim @letters.size == old @letters.size
+  claim every other, letter in old @letters {
+    identical(@letters[other].paper, letter.paper)
+      and @letters[other].pose == (if other == level { pose } else { letter.pose })
+  }
+
+  @letters[level].pose = pose
+}
+
+// When a letter is shifted, each of its holes is found just as far along.
+pub proof fn holes_move_with_their_letter(letter: Letter, to: Point, hole: Point, moved: Point) {
+  require moved.x - hole.x == to.x - letter.pose.center.x
+  require moved.y - hole.y == to.y - letter.pose.center.y
+  claim Letter { ..letter, pose: Pose { ..letter.pose, center: to } }.cell_at(moved)
+    == letter.cell_at(hole)
+}

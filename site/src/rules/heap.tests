@@ -1,0 +1,50 @@
+import ./geometry { mm, origin }
+
+fn two_letters(upper: Cell = Cell {}) -> Heap {
+  var heap = Heap()
+  heap.add(Letter(7, Pose(origin), Paper(60, 40, _ => Cell { is_glued: true })))
+  heap.add(Letter(8, Pose(origin), Paper(40, 20, _ => upper)))
+  heap
+}
+
+fn eaten(heap: Heap) -> List<Int> { heap.letters.map(letter => letter.paper.eaten) }
+
+test "the lower letter is only reached through a hole in the upper one" {
+  var heap = two_letters()
+  for _ in 0..4 { heap.bite(origin) }
+  expect eaten(heap) == [0, 4]
+  expect heap.exposed_at(origin).tastes_of_glue()
+  for _ in 0..9 { heap.bite(origin) }
+  expect eaten(heap) == [4, 4]
+  expect heap.top_at(origin) is none
+}
+
+test "tough paper shields what's under it" {
+  var heap = two_letters(upper: Cell { tough: 1 })
+  for _ in 0..9 { heap.bite(origin) }
+  expect eaten(heap) == [0, 3]
+}
+
+test "the part of a letter that sticks out can be eaten" {
+  var heap = two_letters()
+  heap.bite(Point { x: 25 * mm, y: 0 })
+  expect eaten(heap) == [1, 0]
+}
+
+test "a hole goes with its letter, however that's turned" (x: i8, y: i8, turn: u8) {
+  var heap = two_letters()
+  hole = Point { x: 1050, y: 350 }
+  for _ in 0..4 { heap.bite(hole) }
+
+  pose = Pose(Point { x: Int(x) * mm, y: Int(y) * mm }, angle: F32(turn))
+  heap.slide(1, pose)
+  expect heap.top_at(pose.to_mailbox(hole)) != 1
+  expect heap.top_at(pose.to_mailbox(Point { x: 1150, y: 350 })) == 1
+}
+
+test "a letter is found by its id after one below it has gone" {
+  var heap = two_letters()
+  heap.remove(0)
+  expect heap.level_of(8) == 0
+  expect heap.level_of(7) is none
+}
