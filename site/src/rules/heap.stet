@@ -1,11 +1,15 @@
 // The heap of letters. Other modules can only bite it or move its letters through these methods, so
 // the rules here hold whatever they do.
-import ./geometry { Point, Pose }
+import ./film { Film, Ground, Spill }
+import ./geometry { Point, Pose, floor_height, floor_width, mm }
 import ./paper { Cell, Paper, no_paper }
 
-pub data Letter { id: Int, pose: Pose, paper: Paper }
+pub data Letter { id: Int, pose: Pose, paper: Paper, film: Film }
 
-pub fn Letter.new(id: Int, pose: Pose, take paper: Paper) -> Letter { Letter { id, pose, paper } }
+pub fn Letter.new(id: Int, pose: Pose, take paper: Paper) -> Letter {
+  film = Film(paper.columns * mm, paper.rows * mm)
+  Letter { id, pose, paper, film }
+}
 
 // The cell that's at this place in the mailbox.
 pub fn Letter.cell_at(self, at: Point) -> Cell { @paper.cell_at(@pose.to_local(at)) }
@@ -13,9 +17,9 @@ pub fn Letter.cell_at(self, at: Point) -> Cell { @paper.cell_at(@pose.to_local(a
 pub fn Letter.covers(self, at: Point) -> Bool { @cell_at(at).layers > 0 }
 
 // The letters go from the bottom up.
-pub type Heap { pub readonly letters: List<Letter> }
+pub type Heap { pub readonly letters: List<Letter>, pub readonly floor: Film }
 
-pub fn Heap.new() -> Heap { Heap { letters: [] } }
+pub fn Heap.new() -> Heap { Heap { letters: [], floor: Film(floor_width, floor_height) } }
 
 pub fn Heap.add(edit self, take letter: Letter) { @letters.push(letter) }
 
@@ -82,4 +86,32 @@ pub proof fn holes_move_with_their_letter(letter: Letter, to: Point, hole: Point
   require moved.y - hole.y == to.y - letter.pose.center.y
   claim Letter { ..letter, pose: Pose { ..letter.pose, center: to } }.cell_at(moved)
     == letter.cell_at(hole)
+}
+
+// ## Slime and damp
+
+pub fn Heap.ground_at(self, at: Point) -> Ground {
+  top = @top_at(at) else return @floor.ground_at(at)
+  @letters[top].film.ground_at(@letters[top].pose.to_local(at))
+}
+
+pub fn Heap.is_damp(self, at: Point) -> Bool {
+  top = @top_at(at) else return @floor.is_damp(at)
+  @letters[top].film.is_damp(@letters[top].pose.to_local(at))
+}
+
+// A spill falls until it meets paper, and smears the edges and the lace that it passes on the way.
+pub fn Heap.spill(edit self, at: Point, spill: Spill) {
+  for level in reverse 0..@letters.size {
+    edit letter = @letters[level]
+    letter.film.spill(letter.pose.to_local(at), spill)
+    if letter.covers(at) { return }
+  }
+
+  @floor.spill(at, spill)
+}
+
+pub fn Heap.dry(edit self) {
+  for edit letter in @letters { letter.film.dry() }
+  @floor.dry()
 }

@@ -48,3 +48,12 @@ test "a letter is found by its id after one below it has gone" {
   expect heap.level_of(8) == 0
   expect heap.level_of(7) is none
 }
+
+test "slime stays on the letter that it was laid on" {
+  var heap = two_letters()
+  heap.spill(origin, :slime)
+  away = Point { x: 100 * mm, y: 0 }
+  heap.slide(1, Pose(away))
+  expect heap.ground_at(away) == :fresh_slime
+  expect heap.ground_at(origin) == :dry
+}
