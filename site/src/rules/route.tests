@@ -1,0 +1,40 @@
+import ./geometry { origin }
+
+const food = Point { x: 80 * mm, y: 0 }
+
+fn route_beside_trail(angle: F32) -> Route? {
+  var heap = Heap()
+  for stride in 0..10 {
+    heap.spill(origin.ahead(angle, stride * stride_length), :slime)
+  }
+
+  choose(sense(heap, origin, 0), origin, food)
+}
+
+test "on dry ground a snail heads straight for its food" {
+  route = choose(sense(Heap(), origin, 0), origin, food) else panic("there's no route")
+  expect route.end() == Point { x: 8 * mm, y: 0 }
+  expect route.cost == 48
+}
+
+test "it goes out of its way to borrow a trail" {
+  route = route_beside_trail(1.1) else panic("there's no route")
+  expect route.end().y > 5 * mm
+  expect route.cost == 4
+}
+
+test "it leaves a trail that leads away from the food" {
+  route = route_beside_trail(3.1) else panic("there's no route")
+  expect route.end().x > 0
+  expect route.cost > 4
+}
+
+test "no route goes through a wall" {
+  corner = Point { x: 205 * mm, y: -121 * mm }
+  for route in sense(Heap(), corner, 0.3) {
+    expect route.stops.all(stop => stop.x <= corner.x and stop.y >= corner.y)
+  }
+}
+
+expect choose(sense(Heap(), food, 0), food, food) is none
+expect choose([], origin, food) is none
