@@ -1,0 +1,48 @@
+// How a snail decides what to eat next.
+import math { tau }
+import random { Rng }
+import ./geometry { Point, mm }
+import ./heap { Heap }
+import ./route { wall_margin }
+
+const sniffs = 36
+const nearest_sniff = 14 * mm
+const farthest_sniff = 95 * mm
+
+// How good the exposed layer smells. Glue is best, and damp brings out any smell. A layer that
+// another snail has opened beats a whole cover, which sends snails to the same places.
+pub fn appeal(heap: Heap, at: Point) -> Int {
+  cell = heap.exposed_at(at)
+  if not cell.is_edible() or at != at.kept_inside(wall_margin) { return 0 }
+  flavor = if cell.tastes_of_glue() { 5 } else if cell.top() == :cover { 1 } else { 3 }
+  if heap.is_damp(at) { flavor * 8 } else { flavor }
+}
+
+// A smell fades with distance.
+pub fn strength(heap: Heap, from: Point, food: Point) -> F32 {
+  F32(appeal(heap, food)) / (food.minus(from).to_mm().length() + 50)
+}
+
+// Sniffs at random places all around, and returns the one that smells strongest.
+pub fn find_food(heap: Heap, from: Point, edit rng: Rng) -> Point? {
+  var best: Point? = none, strongest: F32 = 0
+  for _ in 0..sniffs {
+    place = from.ahead(any_angle(edit rng), rng.between(nearest_sniff, farthest_sniff))
+    smell = strength(heap, from, place)
+    if smell > strongest { (best, strongest) = (place, smell) }
+  }
+
+  best
+}
+
+// The next mouthful is close to the last one, unless there's nothing left there.
+pub fn next_mouthful(heap: Heap, last: Point, edit rng: Rng) -> Point? {
+  for attempt in 0..10 {
+    place = last.ahead(any_angle(edit rng), 60 + attempt * 30)
+    if appeal(heap, place) > 0 { return place }
+  }
+
+  none
+}
+
+pub fn any_angle(edit rng: Rng) -> F32 { F32(rng.float() * tau) }

@@ -1,0 +1,31 @@
+import ./geometry { Pose, origin }
+import ./heap { Letter }
+import ./paper { Cell, Paper }
+
+// The glue is on the right.
+fn half_glued() -> Heap {
+  var heap = Heap()
+  heap.add(Letter(0, Pose(origin), Paper(200, 200, at => Cell { is_glued: at.x > 0 })))
+  heap
+}
+
+test "glue is preferred to plain paper" {
+  var rng = random.new(each(0..10))
+  expect find_food(half_glued(), origin, edit rng) is some(food) and food.x > 0
+}
+
+test "glue can't be smelled through another letter" {
+  var heap = half_glued(), rng = random.new(1)
+  heap.add(Letter(1, Pose(origin), Paper(200, 200, _ => Cell { tough: 4 })))
+  expect find_food(heap, origin, edit rng) is none
+  expect next_mouthful(heap, origin, edit rng) is none
+}
+
+test "damp paper is more tempting than dry glue, and damp glue is best of all" {
+  var heap = half_glued()
+  (plain, glue) = (Point { x: -20 * mm, y: 0 }, Point { x: 20 * mm, y: 0 })
+  heap.spill(plain, :water(5 * mm))
+  expect appeal(heap, plain) > appeal(heap, glue)
+  heap.spill(glue, :water(5 * mm))
+  expect appeal(heap, glue) > appeal(heap, plain)
+}
