@@ -1,6 +1,5 @@
 // How a snail picks its way: it feels out a fan of short routes, and takes the cheapest of those
 // that end nearer to its food.
-import math { tau }
 import ./geometry { Point, mm }
 import ./heap { Heap }
 
@@ -8,10 +7,11 @@ pub const stride_length = 2 * mm
 pub const wall_margin = 5 * mm
 
 const strides_in_route = 4
-const direction_count = 16
 
-// Each direction is tried straight, and bending to either side by this many radians a stride.
-const bends: [F32; 3] = [0, -0.24, 0.24]
+// A route sets off at one of these turns, and curves by one of these bends at each stride. They're
+// in radians. Feelers only reach forward, so a snail isn't lured back by the trail at its own tail.
+const turns: [F32; 9] = [0, -0.2, 0.2, -0.4, 0.4, -0.65, 0.65, -0.9, 0.9]
+const bends: [F32; 5] = [0, -0.12, 0.12, -0.26, 0.26]
 
 // `stops` are where each stride ends, and `cost` is the water that they'd take in all.
 pub data Route { stops: List<Point>, cost: Int } where stops.size > 0
@@ -24,9 +24,8 @@ pub fn Route.leads_nearer(self, from: Point, food: Point) -> Bool {
 
 pub fn sense(heap: Heap, from: Point, heading: F32) -> List<Route> {
   var routes = List<Route>()
-  for turn in 0..direction_count {
-    angle = heading + F32(turn) * tau / F32(direction_count)
-    for bend in bends { routes.push(feel_along(heap, from, angle, bend)) }
+  for turn in turns {
+    for bend in bends { routes.push(feel_along(heap, from, heading + turn, bend)) }
   }
 
   routes

@@ -2,13 +2,13 @@ import ./geometry { origin }
 
 const food = Point { x: 80 * mm, y: 0 }
 
-fn route_beside_trail(angle: F32) -> Route? {
+fn route_beside_trail(angle: F32, heading: F32 = 0) -> Route? {
   var heap = Heap()
   for stride in 0..10 {
     heap.spill(origin.ahead(angle, stride * stride_length), :slime)
   }
 
-  choose(sense(heap, origin, 0), origin, food)
+  choose(sense(heap, origin, heading), origin, food)
 }
 
 test "on dry ground a snail heads straight for its food" {
@@ -24,7 +24,7 @@ test "it goes out of its way to borrow a trail" {
 }
 
 test "it leaves a trail that leads away from the food" {
-  route = route_beside_trail(3.1) else panic("there's no route")
+  route = route_beside_trail(2.1, heading: 1.4) else panic("there's no route")
   expect route.end().x > 0
   expect route.cost > 4
 }

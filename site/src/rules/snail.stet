@@ -1,0 +1,129 @@
+// One snail: it smells out some food, crawls to it and grazes, paying in water for all that it
+// does.
+import random { Rng }
+import ./film { Ground }
+import ./geometry { Point, Pose, mm }
+import ./heap { Heap }
+import ./route { wall_margin }
+import ./smell
+import ./water { Amount, Moisture }
+
+// The mouth reaches this far from the middle of the foot.
+pub const reach = 6 * mm
+
+const mouth_radius = 150
+const mouthful_cost = 1
+
+// These are in ticks.
+const stride_time = 26
+const mouthful_time = 11
+const sniff_time = 40
+
+// `stops` is what's left of the route that it has chosen.
+pub type Activity = sniffing | crawling(food: Point, stops: List<Point>) | grazing(food: Point)
+
+// `appetite` is how many more mouthfuls it wants before it looks elsewhere. `saved` is the water
+// that slime has spared it, against crawling the same way over dry ground.
+pub type Snail {
+  pub readonly at: Point,
+  pub readonly heading: F32,
+  pub readonly moisture: Moisture,
+  pub readonly activity: Activity = :sniffing,
+  pub readonly footing: Ground = :dry,
+  pub readonly saved: Int = 0,
+  appetite: Int = 0,
+  pause: Int = 0,
+}
+
+pub fn Snail.new(at: Point, heading: F32, water: Amount, pause: Int = 0) -> Snail {
+  Snail { at, heading, moisture: Moisture(water), pause }
+}
+
+pub fn Snail.tick(edit self, edit heap: Heap, edit rng: Rng) {
+  claim if old @moisture.is_sealed { identical(self, old self) and identical(heap, old heap) }
+  claim @at == old @at or @moisture.level == old @moisture.level - (old heap).ground_at(@at).cost
+  claim 0 < @moisture.level <= old @moisture.level
+
+  if @moisture.is_sealed { return }
+  @pause -= 1
+  if @pause > 0 { return }
+  match replace(edit @activity, :sniffing) {
+    :sniffing => @sniff(heap, edit rng)
+    :crawling(food, stops) => @crawl(edit heap, food, stops)
+    :grazing(food) => @graze(edit heap, edit rng, food)
+  }
+}
+
+fn Snail.sniff(edit self, heap: Heap, edit rng: Rng) {
+  @pause = sniff_time
+
+  // Waiting in the open costs water too, so a snail that finds nothing seals up in the end.
+  if not @moisture.spend(heap.ground_at(@at).cost) { return }
+  food = smell.find_food(heap, @at, edit rng) else return
+  @appetite = rng.between(40, 110)
+  @activity = :crawling(food, [])
+}
+
+fn Snail.crawl(edit self, edit heap: Heap, food: Point, take stops: List<Point>) {
+  if @at.is_within(reach, food) {
+    @activity = :grazing(food)
+    return
+  }
+
+  if stops.is_empty() {
+    chosen = route.choose(route.sense(heap, @at, @heading), @at, food) else {
+      // Nothing in front of it leads nearer, so it turns around.
+      (@heading, @pause) = (@at.angle_to(food), stride_time)
+      @activity = :crawling(food, [])
+      return
+    }
+
+    stops = chosen.stops
+  }
+
+  if @stride(edit heap, stops.remove(0)) { @activity = :crawling(food, stops) }
+}
+
+// Returns false if the stride was too expensive, and the snail has sealed itself in.
+fn Snail.stride(edit self, edit heap: Heap, to: Point) -> Bool {
+  ground = heap.ground_at(to)
+  if not @moisture.spend(ground.cost) { return false }
+  if ground is :fresh_slime | :stale_slime { @saved += Ground.dry.cost - ground.cost }
+
+  // The slime goes behind it, so that it can't make its own next stride cheap.
+  heap.spill(@at, :slime)
+  (@at, @heading, @footing) = (to, @at.angle_to(to), ground)
+  @pause = stride_time - (Ground.dry.cost - ground.cost)
+  true
+}
+
+fn Snail.graze(edit self, edit heap: Heap, edit rng: Rng, food: Point) {
+  if not @at.is_within(reach, food) {
+    @activity = :crawling(food, [])
+    return
+  }
+
+  if not @moisture.spend(mouthful_cost) { return }
+  rasp(edit heap, food)
+  (@heading, @pause) = (@at.angle_to(food), mouthful_time)
+  @appetite -= 1
+  if @appetite > 0 and smell.next_mouthful(heap, food, edit rng) is some(next) {
+    @activity = :grazing(next)
+  }
+}
+
+// A mouthful is a small disc of the one layer that's exposed at its middle. The teeth are closer
+// together than the paper's cells, so they miss none on a letter that lies at an angle.
+fn rasp(edit heap: Heap, middle: Point) {
+  layer = (heap.top_at(middle), heap.exposed_at(middle).layers)
+  for y in -140..=140 by 70 {
+    for x in -140..=140 by 70 {
+      tooth = middle.plus(Point { x, y })
+      if not tooth.is_within(mouth_radius, middle) { continue }
+      if (heap.top_at(tooth), heap.exposed_at(tooth).layers) == layer { heap.bite(tooth) }
+    }
+  }
+}
+
+// Returns how much it took.
+pub fn Snail.drink(edit self, offered: Amount) -> Amount { @moisture.drink(offered) }

@@ -1,0 +1,76 @@
+import ./geometry { origin }
+import ./heap { Letter }
+import ./paper { Cell, Paper }
+
+const lunch = Point { x: 60 * mm, y: 0 }
+
+// A sheet that's all too tough to eat, apart from some glue around `lunch`.
+fn picnic() -> Heap {
+  var heap = Heap()
+  paper = Paper(180, 100, at => {
+    if at.is_within(12 * mm, lunch) { Cell { is_glued: true } } else { Cell { tough: 4 } }
+  })
+
+  heap.add(Letter(0, Pose(origin), paper))
+  heap
+}
+
+// Sends a snail off to lunch, and returns it once it's there or has given up.
+fn journey(edit heap: Heap, water: Amount) -> Snail {
+  var snail = Snail { ..Snail(origin, 0, water), activity: :crawling(lunch, []) }
+  var rng = random.new(1)
+  while snail.activity is :crawling(_, _) { snail.tick(edit heap, edit rng) }
+  snail
+}
+
+test "the second snail along a trail spends far less than the first" {
+  var heap = picnic()
+  pioneer = journey(edit heap, 1000)
+  follower = journey(edit heap, 1000)
+  expect pioneer.activity == :grazing(lunch) and follower.activity == :grazing(lunch)
+  expect pioneer.moisture.level == 1000 - 27 * 12 and pioneer.saved == 0
+  expect follower.moisture.level > 960 and follower.saved > 280
+}
+
+test "a snail seals itself in where the journey gets too expensive, and a drink wakes it" {
+  var heap = picnic()
+  var snail = journey(edit heap, 225)
+  expect snail.moisture.is_sealed and snail.moisture.level == 105
+  expect snail.at == Point { x: 20 * mm, y: 0 }
+  expect snail.drink(400) == 400
+  expect not snail.moisture.is_sealed
+}
+
+test "the same water is enough for the journey once there's a trail" {
+  var heap = picnic()
+  _ = journey(edit heap, 1000)
+  expect journey(edit heap, 225).activity == :grazing(lunch)
+}
+
+test "left to itself, a snail finds the glue and eats a hole in it" {
+  var heap = picnic(), rng = random.new(each(0..5)), snail = Snail(origin, 2, 1000)
+  for _ in 0..3000 { snail.tick(edit heap, edit rng) }
+  expect heap.letters[0].paper.cells.any(cell => cell.layers == 0)
+}
+
+test "a mouthful takes one layer, even from a letter that lies at an angle" (turn: u8) {
+  var heap = Heap()
+  heap.add(Letter(0, Pose(origin, angle: F32(turn)), Paper(10, 10, _ => Cell {})))
+  rasp(edit heap, origin)
+  expect heap.exposed_at(origin).layers == 3
+  expect heap.letters[0].paper.cells.all(cell => cell.layers >= 3)
+}
+
+test "with nothing to eat, a snail stays where it is and seals up" {
+  var heap = Heap(), rng = random.new(1), snail = Snail(origin, 0, 300)
+  for _ in 0..1000 { snail.tick(edit heap, edit rng) }
+  expect snail.moisture.is_sealed and snail.at == origin
+}
+
+test "a snail gets to its food whichever way it was facing" (turn: u8, distance: u8) {
+  var heap = picnic(), rng = random.new(1)
+  start = Point { x: lunch.x - Int(distance) * 10, y: 0 }
+  var snail = Snail { ..Snail(start, F32(turn), 1000), activity: :crawling(lunch, []) }
+  while snail.activity is :crawling(_, _) { snail.tick(edit heap, edit rng) }
+  expect snail.activity == :grazing(lunch)
+}
