@@ -127,3 +127,8 @@ fn rasp(edit heap: Heap, middle: Point) {
 
 // Returns how much it took.
 pub fn Snail.drink(edit self, offered: Amount) -> Amount { @moisture.drink(offered) }
+
+// A neighbor's shove costs it nothing. A sealed snail is stuck fast, and doesn't give way.
+pub fn Snail.shove(edit self, angle: F32, distance: Int) {
+  if not @moisture.is_sealed { @at = @at.ahead(angle, distance).kept_inside(wall_margin) }
+}
