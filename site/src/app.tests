@@ -1,0 +1,34 @@
+import shading { Vec2 }
+import test_tabs { BrowserTab, TestColor, css, open_blank_tab, open_tab, wait }
+
+with test_tabs
+
+const window = vec2(714, 438)
+
+fn open_mailbox() -> BrowserTab {
+  tab = open_blank_tab()
+  tab.add_gpu()
+  tab.resize(714, 438)
+  tab.visit("/")
+  wait(50ms)
+  tab
+}
+
+// The window's place for one in the mailbox. At this size there are 1.5 pixels to a millimeter.
+fn on_screen(at: Vec2) -> Vec2 { (at + vec2(8, 0)) * 1.5 + window / 2 }
+
+fn color_at(tab: BrowserTab, at: Vec2) -> TestColor {
+  tab.color_at(css("canvas"), F64(on_screen(at).x), F64(on_screen(at).y))
+}
+
+test "the mailbox has red walls and a green floor" {
+  set_time_limit(2m)
+  tab = open_mailbox()
+  (wall, floor) = (color_at(tab, vec2(215, 0)), color_at(tab, vec2(196, 4)))
+  expect wall.r > wall.g + 50
+  expect floor.g > floor.r + 15
+}
+
+test "a browser with no GPU is told so" {
+  expect open_tab("/").is_visible("This page needs a browser that has WebGPU.")
+}

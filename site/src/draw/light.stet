@@ -1,0 +1,28 @@
+// The one light that everything is drawn under. It comes from the upper left, through a hedge.
+import shading { Rgb, Vec2, Vec3, noise, rgb, saturate, sin, smoothstep, vec2, vec3 }
+import ../rules/geometry { floor_height, floor_width, mm }
+import ./shapes { box_distance }
+
+pub const half_floor = vec2(F32(floor_width / mm) / 2, F32(floor_height / mm) / 2)
+
+// How far a shadow falls for each millimeter of height.
+pub const shadow_offset = vec2(0.6, 0.7)
+
+// `sun` runs from 0 in a shower to 1 under a clear sky. `pixel` is a pixel's width in millimeters.
+pub data Light { time: F32, sun: F32, pixel: F32 }
+
+// The light that falls on a flat surface.
+pub fn Light.on(self, at: Vec2) -> Rgb {
+  sway = vec2(sin(@time * 0.6 + at.y * 0.02), sin(@time * 0.43 + at.x * 0.02)) * 0.09
+  leaves = noise(at.rotate(vec2(0.012, 0.008)) + sway) * 0.62
+    + noise(at.rotate(vec2(0.02, -0.034)) - sway * 2) * 0.38
+  sunbeam = smoothstep(0.36, 0.62, leaves - at.x * 0.0003) * @sun
+  sky = rgb(0.66, 0.74, 0.82).mix(rgb(0.72, 0.73, 0.74), @sun) * (1 - at.x * 0.0004)
+
+  // Less of it reaches the foot of a wall. The left side is the doorway, which has none.
+  from_wall = -box_distance(vec2(max(at.x, 0), at.y - 3), half_floor)
+  (sky + rgb(0.36, 0.28, 0.13) * sunbeam) * (0.62 + 0.38 * smoothstep(-6, 26, from_wall))
+}
+
+// How much of a pixel a shape covers, given the pixel's distance from it.
+pub fn Light.coverage(self, distance: F32) -> F32 { saturate(0.5 - distance / @pixel) }
