@@ -4,7 +4,7 @@ import gpu
 import graphics
 import shading { vec2 }
 import ./camera { Camera }
-import ./draw/scene
+import ./draw/scene { Scene }
 import ./rules/mailbox { Mailbox, ticks_per_second }
 
 var screen: HTMLCanvasElement? = none
@@ -28,6 +28,7 @@ task find_gpu {
 task play {
   run while @has_gpu == true and @screen is some(canvas)
 
+  var scene = Scene()
   var last_frame = await Window.next_frame(), ticks_due = 0.25
   loop {
     now = await Window.next_frame()
@@ -42,6 +43,7 @@ task play {
 
     graphics.resize_to_display(canvas)
     @camera.resize(vec2(F32(canvas.client_width), F32(canvas.client_height)))
+    scene.catch_up(@mailbox)
     scene.draw(canvas, @mailbox, @camera.shown())
   }
 }

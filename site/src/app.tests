@@ -1,5 +1,7 @@
 import shading { Vec2 }
 import test_tabs { BrowserTab, TestColor, css, open_blank_tab, open_tab, wait }
+import ./rules/design { Design }
+import ./rules/geometry { Point }
 
 with test_tabs
 
@@ -27,6 +29,22 @@ test "the mailbox has red walls and a green floor" {
   (wall, floor) = (color_at(tab, vec2(215, 0)), color_at(tab, vec2(196, 4)))
   expect wall.r > wall.g + 50
   expect floor.g > floor.r + 15
+}
+
+// The page starts from this mailbox too, so a test can work out where things should be drawn.
+fn first_mailbox() -> Mailbox { Mailbox(3) }
+
+fn on_top_letter(local: Vec2) -> Vec2 {
+  first_mailbox().heap.letters[6].pose.to_mailbox(Point.from_mm(local)).to_mm()
+}
+
+test "the top letter is pink, with amber glue" {
+  set_time_limit(2m)
+  tab = open_mailbox()
+  paper = color_at(tab, on_top_letter(vec2(60, 42)))
+  glue = color_at(tab, on_top_letter(Design(9).keepsake))
+  expect paper.r > paper.g + 20 and paper.b > 150
+  expect glue.r > 180 and glue.b < 130
 }
 
 test "a browser with no GPU is told so" {

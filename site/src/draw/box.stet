@@ -26,7 +26,7 @@ pub fn color_at(at: Vec2, light: Light) -> Rgb {
     color = color.mix(boards, light.coverage(outside))
   }
 
-  with_moss(with_hinges(color, at, light), at, inside, min(outside, door)) * light.on(at)
+  with_hinges(with_moss(color, at, inside, min(outside, door)), at, light) * light.on(at)
 }
 
 // It's far below, and so out of focus.
