@@ -11,9 +11,17 @@ fn open_mailbox() -> BrowserTab {
   tab = open_blank_tab()
   tab.add_gpu()
   tab.resize(714, 438)
+  tab.set_frame_rate(4)
   tab.visit("/")
-  wait(50ms)
+  look(tab)
   tab
+}
+
+// A test's GPU is slow, so it only draws when the test is about to look.
+fn look(tab: BrowserTab) {
+  tab.set_gpu_drawing(true)
+  wait(500ms)
+  tab.set_gpu_drawing(false)
 }
 
 // The window's place for one in the mailbox. At this size there are 1.5 pixels to a millimeter.
@@ -38,13 +46,16 @@ fn on_top_letter(local: Vec2) -> Vec2 {
   first_mailbox().heap.letters[6].pose.to_mailbox(Point.from_mm(local)).to_mm()
 }
 
-test "the top letter is pink, with amber glue" {
+test "the top letter is pink, with amber glue and a red toadstool on its stamp" {
   set_time_limit(2m)
   tab = open_mailbox()
   paper = color_at(tab, on_top_letter(vec2(60, 42)))
   glue = color_at(tab, on_top_letter(Design(9).keepsake))
   expect paper.r > paper.g + 20 and paper.b > 150
   expect glue.r > 180 and glue.b < 130
+
+  toadstool = color_at(tab, on_top_letter(Design(9).stamp() + vec2(0, -2)))
+  expect toadstool.r > 140 and toadstool.g < 70
 }
 
 test "a browser with no GPU is told so" {

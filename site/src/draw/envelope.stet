@@ -2,14 +2,15 @@
 import gpu
 import graphics { RenderPass, Texture }
 import shading { Quad, Rgb, Rgba, Vec2, direction, noise, rgb, smoothstep, srgb, vec2 }
+import ../print/sheets
+import ../rules/design { Design }
 import ../rules/heap { Letter }
 import ../rules/paper { Paper }
 import ./light { Light, shadow_offset }
 import ./shapes { box_distance }
-import ./stationery { Stationery }
+import ./stationery { Inside, Stationery }
 import ./textures
 
-const page_color = srgb(0xfffaf0)
 const glue_tint = rgb(1, 0.62, 0.16)
 
 // For each number of layers, a pixel whose red, green, blue and alpha say whether the cover, the
@@ -17,14 +18,25 @@ const glue_tint = rgb(1, 0.62, 0.16)
 const layer_pixels: [u32; 5] = [0, 0xff000000, 0xffff0000, 0xffffff00, 0xffffffff]
 
 // What the GPU holds of a letter. `eaten` is how much had gone when `layers` was made.
-pub type Envelope { size: Vec2, stationery: Stationery, glue: Texture, layers: Texture, eaten: Int }
+pub type Envelope {
+  size: Vec2,
+  inside: Inside,
+  cover: Texture,
+  page: Texture,
+  glue: Texture,
+  layers: Texture,
+  eaten: Int,
+}
 
 pub fn Envelope.new(letter: Letter) -> Envelope {
   paper = letter.paper
+  (design, stationery) = (Design(letter.id), Stationery(letter.id))
   glue = paper.cells.map(cell => if cell.is_glued { u32(0xffffffff) } else { u32(0) })
   Envelope {
-    size: vec2(F32(paper.columns), F32(paper.rows)),
-    stationery: Stationery(letter.id),
+    size: design.size,
+    inside: stationery.inside,
+    cover: sheets.print_cover(design, stationery.cover),
+    page: sheets.print_page(design),
     glue: textures.from_grid(glue, paper.columns),
     layers: layers_texture(paper),
     eaten: paper.eaten,
@@ -66,8 +78,8 @@ fn Envelope.color_at(self, local: Vec2, at: Vec2, shadow_fall: Vec2, light: Ligh
   (page, back) = (light.coverage(0.5 - remaining.b), light.coverage(0.5 - remaining.a))
   edge = box_distance(local, @size / 2, corner: 0.8)
 
-  var color = @stationery.back.mix(page_color, page)
-  color = color.mix(@stationery.lining_at(local, light), lining)
+  var color = @inside.back.mix(@sample(@page, local, blur: light.pixel / 4).rgb(), page)
+  color = color.mix(@inside.lining_at(local, light), lining)
   color = color.mix(@cover_at(local, shadow_fall, light), cover)
 
   // A layer is in shadow if there are more layers just toward the light.
@@ -88,7 +100,7 @@ fn Envelope.sample(self, texture: Texture, local: Vec2, blur: F32 = 0.45) -> Rgb
 
 fn Envelope.cover_at(self, local: Vec2, shadow_fall: Vec2, light: Light) -> Rgb {
   cockle = noise(local * 0.05) - noise(local * 0.05 + shadow_fall * 0.25)
-  paper = @stationery.cover * (1 - cockle * 0.2)
+  paper = @sample(@cover, local, blur: light.pixel / 4).rgb() * (1 - cockle * 0.2)
 
   // Glue stands a little proud of the paper, and so has a glint along its lit edge.
   ooze = (noise(local * 0.45) - 0.5) * 0.45 - 0.5

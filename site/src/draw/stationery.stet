@@ -4,32 +4,29 @@ import ./light { Light }
 
 pub type Pattern = dots | stripes | scallops | flowers | marbling | trellis
 
-pub data Stationery { cover: Rgb, lining: Rgb, accent: Rgb, back: Rgb, pattern: Pattern }
+// A shader paints the inside, while the cover is printed, and so has its color as in CSS.
+pub data Inside { lining: Rgb, accent: Rgb, back: Rgb, pattern: Pattern }
+pub data Stationery { cover: Text, inside: Inside }
 
 const sets = [
-  boxed_set(0xf6ecd4, 0xd8382f, 0xffd9b0, 0xf0a43a, :dots),
-  boxed_set(0xf3cfc6, 0x0f8a80, 0xbdebd2, 0xf2c14e, :scallops),
-  boxed_set(0xcfe2ee, 0xef7d22, 0xffe3a0, 0xd4452f, :stripes),
-  boxed_set(0xd9b27c, 0x2857b8, 0xb9d8f5, 0x53b7c4, :flowers),
-  boxed_set(0xfaf5ea, 0x8e3a9c, 0xf7b5c8, 0xef6f8b, :marbling),
-  boxed_set(0xd3e2bd, 0xd63871, 0xffdbe0, 0x7b3f98, :trellis),
-  boxed_set(0xf7e2a0, 0x1b7fb5, 0xd2f1ee, 0x274690, :scallops),
-  boxed_set(0xe0d5ee, 0xeaa812, 0xfff3c9, 0x2f9460, :flowers),
+  boxed_set("#f6ecd4", 0xd8382f, 0xffd9b0, 0xf0a43a, :dots),
+  boxed_set("#f3cfc6", 0x0f8a80, 0xbdebd2, 0xf2c14e, :scallops),
+  boxed_set("#cfe2ee", 0xef7d22, 0xffe3a0, 0xd4452f, :stripes),
+  boxed_set("#d9b27c", 0x2857b8, 0xb9d8f5, 0x53b7c4, :flowers),
+  boxed_set("#faf5ea", 0x8e3a9c, 0xf7b5c8, 0xef6f8b, :marbling),
+  boxed_set("#d3e2bd", 0xd63871, 0xffdbe0, 0x7b3f98, :trellis),
+  boxed_set("#f7e2a0", 0x1b7fb5, 0xd2f1ee, 0x274690, :scallops),
+  boxed_set("#e0d5ee", 0xeaa812, 0xfff3c9, 0x2f9460, :flowers),
 ]
 
-fn boxed_set(cover: u32, lining: u32, accent: u32, back: u32, pattern: Pattern) -> Stationery {
-  Stationery {
-    cover: srgb(cover),
-    lining: srgb(lining),
-    accent: srgb(accent),
-    back: srgb(back),
-    pattern,
-  }
+fn boxed_set(cover: Str, lining: u32, accent: u32, back: u32, pattern: Pattern) -> Stationery {
+  inside = Inside { lining: srgb(lining), accent: srgb(accent), back: srgb(back), pattern }
+  Stationery { cover, inside }
 }
 
 pub fn Stationery.new(id: Int) -> Stationery { sets[id.floor_mod(sets.size)] }
 
-pub fn Stationery.lining_at(self, at: Vec2, light: Light) -> Rgb {
+pub fn Inside.lining_at(self, at: Vec2, light: Light) -> Rgb {
   @lining.mix(@accent, light.coverage(@pattern.distance(at)) * 0.75)
 }
 
