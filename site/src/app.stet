@@ -28,13 +28,14 @@ task find_gpu {
 task play {
   run while @has_gpu == true and @screen is some(canvas)
 
-  var scene = Scene()
+  var scene = Scene(@mailbox)
   var last_frame = await Window.next_frame(), ticks_due = 0.25
   loop {
     now = await Window.next_frame()
 
     // A hidden tab gets no frames, so the gap is limited.
-    ticks_due += min(now - last_frame, 250.0) / 1000.0 * F64(ticks_per_second)
+    seconds = min(now - last_frame, 250.0) / 1000.0
+    ticks_due += seconds * F64(ticks_per_second)
     last_frame = now
     while ticks_due >= 1.0 {
       @mailbox.tick()
@@ -43,7 +44,7 @@ task play {
 
     graphics.resize_to_display(canvas)
     @camera.resize(vec2(F32(canvas.client_width), F32(canvas.client_height)))
-    scene.catch_up(@mailbox)
+    scene.catch_up(@mailbox, F32(seconds))
     scene.draw(canvas, @mailbox, @camera.shown())
   }
 }

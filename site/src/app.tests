@@ -1,61 +1,60 @@
-import shading { Vec2 }
-import test_tabs { BrowserTab, TestColor, css, open_blank_tab, open_tab, wait }
+import test_tabs { BrowserTab, css, open_tab, wait }
+import ./looking { around, color_at, colors, look, open_mailbox, places, twin_after }
 import ./rules/design { Design }
-import ./rules/geometry { Point }
+import ./rules/geometry { Point, mm }
+import ./rules/paper { Layer }
 
 with test_tabs
 
-const window = vec2(714, 438)
+// The top letter is pink, with a green lining.
+const top_letter = 6
 
-fn open_mailbox() -> BrowserTab {
-  tab = open_blank_tab()
-  tab.add_gpu()
-  tab.resize(714, 438)
-  tab.set_frame_rate(4)
-  tab.visit("/")
+fn shows(twin: Mailbox, at: Point, layer: Layer) -> Bool {
+  twin.heap.top_at(at) == top_letter and twin.heap.exposed_at(at).top() == layer
+}
+
+test "the first picture has the box, the letters and the snails" {
+  set_time_limit(4m)
+  (tab, twin) = (open_mailbox(), twin_after(1))
   look(tab)
-  tab
+  expect_box(tab)
+  expect_letters(tab, twin)
+  expect_snails(tab, twin)
 }
 
-// A test's GPU is slow, so it only draws when the test is about to look.
-fn look(tab: BrowserTab) {
-  tab.set_gpu_drawing(true)
-  wait(500ms)
-  tab.set_gpu_drawing(false)
-}
-
-// The window's place for one in the mailbox. At this size there are 1.5 pixels to a millimeter.
-fn on_screen(at: Vec2) -> Vec2 { (at + vec2(8, 0)) * 1.5 + window / 2 }
-
-fn color_at(tab: BrowserTab, at: Vec2) -> TestColor {
-  tab.color_at(css("canvas"), F64(on_screen(at).x), F64(on_screen(at).y))
-}
-
-test "the mailbox has red walls and a green floor" {
-  set_time_limit(2m)
-  tab = open_mailbox()
-  (wall, floor) = (color_at(tab, vec2(215, 0)), color_at(tab, vec2(196, 4)))
+fn expect_box(tab: BrowserTab) {
+  wall = color_at(tab, Point { x: 215 * mm, y: 0 })
+  floor = color_at(tab, Point { x: 196 * mm, y: 4 * mm })
   expect wall.r > wall.g + 50
   expect floor.g > floor.r + 15
 }
 
-// The page starts from this mailbox too, so a test can work out where things should be drawn.
-fn first_mailbox() -> Mailbox { Mailbox(3) }
+fn expect_letters(tab: BrowserTab, twin: Mailbox) {
+  heap = twin.heap
+  paper = places(twin, at => {
+    shows(twin, at, :cover) and not heap.exposed_at(at).is_glued and heap.ground_at(at) == :dry
+  })
 
-fn on_top_letter(local: Vec2) -> Vec2 {
-  first_mailbox().heap.letters[6].pose.to_mailbox(Point.from_mm(local)).to_mm()
+  glue = places(twin, at => {
+    heap.exposed_at(at).is_glued
+      and heap.exposed_at(at).top() == :cover
+      and heap.ground_at(at) == :dry
+  })
+
+  for color in colors(tab, paper) { expect color.r > color.g + 20 and color.b > 150 }
+  for color in colors(tab, glue) { expect color.r > 180 and color.r > color.b + 60 }
+
+  stamp = Point.from_mm(Design(9).stamp() + vec2(0, -2))
+  toadstool = color_at(tab, heap.letters[top_letter].pose.to_mailbox(stamp))
+  expect toadstool.r > 140 and toadstool.g < 70
 }
 
-test "the top letter is pink, with amber glue and a red toadstool on its stamp" {
-  set_time_limit(2m)
-  tab = open_mailbox()
-  paper = color_at(tab, on_top_letter(vec2(60, 42)))
-  glue = color_at(tab, on_top_letter(Design(9).keepsake))
-  expect paper.r > paper.g + 20 and paper.b > 150
-  expect glue.r > 180 and glue.b < 130
-
-  toadstool = color_at(tab, on_top_letter(Design(9).stamp() + vec2(0, -2)))
-  expect toadstool.r > 140 and toadstool.g < 70
+// Every sixth snail has a golden shell.
+fn expect_snails(tab: BrowserTab, twin: Mailbox) {
+  for number in [34, 40, 46] {
+    shell = colors(tab, around(twin.snails[number].at))
+    expect shell.count(color => color.r > color.b + 90 and color.b < 100) >= 5
+  }
 }
 
 test "a browser with no GPU is told so" {

@@ -1,0 +1,66 @@
+// Helpers for tests that look at the picture. The page is deterministic, so a test runs a twin of
+// its mailbox, and asks that where each thing should be drawn.
+import test_tabs { BrowserTab, css, open_blank_tab, wait }
+import ./rules/geometry { Point, mm }
+import ./rules/mailbox { Mailbox, ticks_per_second }
+
+pub data Color { r: Int, g: Int, b: Int }
+
+pub fn open_mailbox() -> BrowserTab {
+  tab = open_blank_tab()
+  tab.add_gpu()
+  tab.resize(714, 438)
+  tab.set_frame_rate(4)
+  tab.set_gpu_drawing(false)
+  tab.visit("/")
+  wait(500ms)
+  tab
+}
+
+// A test's GPU is slow, so it only draws when the test is about to look. This takes half a second.
+pub fn look(tab: BrowserTab) {
+  tab.set_gpu_drawing(true)
+  wait(500ms)
+  tab.set_gpu_drawing(false)
+}
+
+pub fn twin_after(seconds: Int) -> Mailbox {
+  var twin = Mailbox(3)
+  for _ in 0..seconds * ticks_per_second { twin.tick() }
+  twin
+}
+
+// The window's place for one in the mailbox. At this size there are 1.5 pixels to a millimeter.
+pub fn on_screen(at: Point) -> (F64, F64) {
+  (F64(at.to_mm().x + 8) * 1.5 + 357.0, F64(at.to_mm().y) * 1.5 + 219.0)
+}
+
+pub fn color_at(tab: BrowserTab, at: Point) -> Color {
+  (x, y) = on_screen(at)
+  color = tab.color_at(css("canvas"), x, y)
+  Color { r: color.r, g: color.g, b: color.b }
+}
+
+// A place, and eight more around it.
+pub fn around(at: Point, gap: Int = 120) -> List<Point> {
+  List.filled_by(9, k => at.plus(Point { x: (k % 3 - 1) * gap, y: (k / 3 - 1) * gap }))
+}
+
+// Five places that are well inside the wanted part of the mailbox, and that no snail hides.
+pub fn places(twin: Mailbox, is_wanted: fn(Point) -> Bool) -> List<Point> {
+  var found = List<Point>()
+  for y in -95..95 {
+    for x in -185..185 {
+      at = Point { x: x * mm, y: y * mm }
+      if not is_wanted(at) or not around(at).all(near => is_wanted(near)) { continue }
+      if twin.snails.all(snail => not snail.at.is_within(14 * mm, at)) { found.push(at) }
+    }
+  }
+
+  expect found.size >= 5
+  List.filled_by(5, k => found[(2 * k + 1) * found.size / 10])
+}
+
+pub fn colors(tab: BrowserTab, places: [Point]) -> List<Color> {
+  places.map(at => color_at(tab, at))
+}
