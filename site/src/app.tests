@@ -13,6 +13,12 @@ fn shows(twin: Mailbox, at: Point, layer: Layer) -> Bool {
   twin.heap.top_at(at) == top_letter and twin.heap.exposed_at(at).top() == layer
 }
 
+// Nothing is printed on the left of its cover.
+fn is_blank(twin: Mailbox, at: Point) -> Bool {
+  is_on_left = twin.heap.letters[top_letter].pose.to_local(at).x < -20 * mm
+  is_on_left and shows(twin, at, :cover) and not twin.heap.exposed_at(at).is_glued
+}
+
 test "the first picture has the box, the letters and the snails" {
   set_time_limit(4m)
   (tab, twin) = (open_mailbox(), twin_after(1))
@@ -31,10 +37,7 @@ fn expect_box(tab: BrowserTab) {
 
 fn expect_letters(tab: BrowserTab, twin: Mailbox) {
   heap = twin.heap
-  paper = places(twin, at => {
-    shows(twin, at, :cover) and not heap.exposed_at(at).is_glued and heap.ground_at(at) == :dry
-  })
-
+  paper = places(twin, at => is_blank(twin, at) and heap.ground_at(at) == :dry)
   glue = places(twin, at => {
     heap.exposed_at(at).is_glued
       and heap.exposed_at(at).top() == :cover
@@ -55,6 +58,27 @@ fn expect_snails(tab: BrowserTab, twin: Mailbox) {
     shell = colors(tab, around(twin.snails[number].at))
     expect shell.count(color => color.r > color.b + 90 and color.b < 100) >= 5
   }
+}
+
+test "before long there are trails, holes and bare lining" {
+  set_time_limit(4m)
+  (tab, twin) = (open_mailbox(), twin_after(41))
+  wait(40s)
+  look(tab)
+
+  heap = twin.heap
+  slime = places(twin, at => is_blank(twin, at) and heap.ground_at(at) == :fresh_slime)
+  lining = places(twin, at => shows(twin, at, :lining))
+  holes = places(twin, at => {
+    heap.top_at(at) is none
+      and heap.letters.any(letter => letter.paper.index_at(letter.pose.to_local(at)) is not none)
+  })
+
+  for color in colors(tab, slime) { expect color.b > color.r - 10 and color.b > 120 }
+  for color in colors(tab, lining) { expect color.g > color.r + 25 }
+
+  // The floor is darker than any paper, even where it's bare wood or slimy.
+  for color in colors(tab, holes) { expect color.r < 115 and color.g < 115 and color.b < 115 }
 }
 
 test "a browser with no GPU is told so" {

@@ -1,7 +1,8 @@
 // The mailbox itself, seen from above with its roof cut away, and the hedge below it.
 import shading { Rgb, Vec2, abs, floor, fract, noise, sin, smoothstep, srgb, vec2 }
-import ./light { Light, half_floor }
+import ./light { Light, half_floor, shadow_offset }
 import ./shapes { box_distance, mottle }
+import ./sheen { Sheen }
 
 const wall_thickness = 9
 
@@ -14,7 +15,7 @@ const bright_moss = srgb(0x8fae35)
 const hedge_shade = srgb(0x0b1a12)
 const hedge_leaf = srgb(0x3f6a2c)
 
-pub fn color_at(at: Vec2, light: Light) -> Rgb {
+pub fn color_at(at: Vec2, sheen: Sheen, light: Light) -> Rgb {
   outside = box_distance(at - vec2(4.5, 0), half_floor + vec2(4.5, wall_thickness), corner: 2)
   door = box_distance(at + vec2(half_floor.x + 62, 0), vec2(60, half_floor.y + 4), corner: 5)
   inside = box_distance(vec2(max(at.x, 0), at.y), half_floor)
@@ -22,7 +23,8 @@ pub fn color_at(at: Vec2, light: Light) -> Rgb {
   var color = hedge(at, light) * (0.35 + 0.65 * smoothstep(0, 22, min(outside, door)))
   if door < 1 { color = color.mix(open_door(at, door), light.coverage(door)) }
   if outside < 1 {
-    boards = planks(at).mix(wall(at, max(outside, -inside)), light.coverage(-inside))
+    floorboards = sheen.coat(planks(at), at, shadow_offset, light)
+    boards = floorboards.mix(wall(at, max(outside, -inside)), light.coverage(-inside))
     color = color.mix(boards, light.coverage(outside))
   }
 

@@ -8,6 +8,7 @@ import ../rules/heap { Letter }
 import ../rules/paper { Paper }
 import ./light { Light, shadow_offset }
 import ./shapes { box_distance }
+import ./sheen { Sheen }
 import ./stationery { Inside, Stationery }
 import ./textures
 
@@ -26,6 +27,7 @@ pub type Envelope {
   glue: Texture,
   layers: Texture,
   eaten: Int,
+  sheen: Sheen,
 }
 
 pub fn Envelope.new(letter: Letter) -> Envelope {
@@ -40,6 +42,7 @@ pub fn Envelope.new(letter: Letter) -> Envelope {
     glue: textures.from_grid(glue, paper.columns),
     layers: layers_texture(paper),
     eaten: paper.eaten,
+    sheen: Sheen(letter.film),
   }
 }
 
@@ -48,6 +51,7 @@ fn layers_texture(paper: Paper) -> Texture {
 }
 
 pub fn Envelope.catch_up(edit self, letter: Letter) {
+  @sheen = Sheen(letter.film)
   if @eaten != letter.paper.eaten {
     (@layers, @eaten) = (layers_texture(letter.paper), letter.paper.eaten)
   }
@@ -86,6 +90,9 @@ fn Envelope.color_at(self, local: Vec2, at: Vec2, shadow_fall: Vec2, light: Ligh
   toward_light = @sample(@layers, local - shadow_fall * 0.8)
   color *= 1 - 0.5 * smoothstep(0, 2, sum(toward_light) - (cover + lining + page + back))
   color *= (0.97 + 0.05 * fibers) * (1 - 0.16 * smoothstep(-2.5, 0.5, edge))
+
+  // Slime shows less on the inner layers, where it would muddy their colors.
+  color = color.mix(@sheen.coat(color, local, shadow_fall, light), 0.55 + 0.45 * cover)
 
   solid = back * light.coverage(edge)
   (color * light.on(at) * solid).with_alpha(solid + (1 - solid) * @shadow_at(local, shadow_fall))

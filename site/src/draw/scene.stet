@@ -3,20 +3,29 @@ import browser
 import gpu
 import graphics { Frame, RenderPass }
 import shading { Camera2d, black }
+import ../rules/heap { Heap }
 import ../rules/mailbox { Mailbox, ticks_per_second }
 import ./box
 import ./envelope { Envelope }
 import ./figure { Figure }
 import ./light { Light }
+import ./sheen { Sheen }
 import ./snail_shader
 
-// All that's kept on the GPU. It can be made again from the mailbox at any time.
-pub type Scene { envelopes: Map<Int, Envelope> = Map(), figures: List<Figure> }
+// Holes and trails grow slowly, so the surfaces take turns to be sent to the GPU, this often.
+const refreshes_per_second: F32 = 90
+
+// All that's kept for drawing. It can be made again from the mailbox at any time.
+pub type Scene {
+  envelopes: Map<Int, Envelope> = Map(),
+  floor: Sheen,
+  figures: List<Figure>,
+  turn: Int = 0,
+}
 
 pub fn Scene.new(mailbox: Mailbox) -> Scene {
-  Scene {
-    figures: List.filled_by(mailbox.snails.size, number => Figure(number, mailbox.snails[number])),
-  }
+  figures = List.filled_by(mailbox.snails.size, number => Figure(number, mailbox.snails[number]))
+  Scene { floor: Sheen(mailbox.heap.floor), figures }
 }
 
 pub fn Scene.catch_up(edit self, mailbox: Mailbox, seconds: F32) {
@@ -24,7 +33,17 @@ pub fn Scene.catch_up(edit self, mailbox: Mailbox, seconds: F32) {
   @envelopes.retain((id, _) => mailbox.heap.level_of(id) is not none)
   for letter in mailbox.heap.letters {
     if not @envelopes.has(letter.id) { @envelopes[letter.id] = Envelope(letter) }
-    @envelopes[letter.id].catch_up(letter)
+  }
+
+  due = (seconds * refreshes_per_second).ceil().to_int_clamped(0, @envelopes.size + 1)
+  for _ in 0..due { @refresh_next(mailbox.heap) }
+}
+
+fn Scene.refresh_next(edit self, heap: Heap) {
+  @turn = (@turn + 1) % (heap.letters.size + 1)
+  match heap.letters.get(@turn) {
+    some(letter) => @envelopes[letter.id].catch_up(letter)
+    none => @floor = Sheen(heap.floor)
   }
 }
 
@@ -34,7 +53,7 @@ pub fn Scene.draw(self, canvas: HTMLCanvasElement, mailbox: Mailbox, camera: Cam
   light = Light { time, sun: 1, pixel: camera.size.y / F32(frame.height) }
   frame.render_to_screen(black, (edit pass) => {
     pass.camera = camera
-    pass.fill(pixel => box.color_at(pixel.position_2d(), light))
+    pass.fill(pixel => box.color_at(pixel.position_2d(), @floor, light))
     for letter in mailbox.heap.letters { @envelopes[letter.id].draw(edit pass, letter, light) }
     @draw_snails(edit pass, light)
   })

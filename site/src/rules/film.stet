@@ -18,9 +18,9 @@ claim Ground.fresh_slime.cost * 10 <= Ground.dry.cost
 pub const patch_size = 150
 
 const trail_radius = 270
-const least_fresh = 110
-const least_stale = 30
-const least_damp = 50
+pub const least_fresh = 110
+pub const least_stale = 30
+pub const least_damp = 50
 
 // Each list has a level for each patch, in rows from the top.
 pub type Film {
