@@ -5,7 +5,8 @@ import graphics
 import shading { vec2 }
 import ./camera { Camera }
 import ./draw/scene { Scene }
-import ./rules/mailbox { Mailbox, ticks_per_second }
+import ./rules/mailbox { Mailbox }
+import ./rules/weather { ticks_per_second }
 
 var screen: HTMLCanvasElement? = none
 var has_gpu: Bool? = none

@@ -2,7 +2,8 @@
 // its mailbox, and asks that where each thing should be drawn.
 import test_tabs { BrowserTab, css, open_blank_tab, wait }
 import ./rules/geometry { Point, mm }
-import ./rules/mailbox { Mailbox, ticks_per_second }
+import ./rules/mailbox { Mailbox }
+import ./rules/weather { ticks_per_second }
 
 pub data Color { r: Int, g: Int, b: Int }
 

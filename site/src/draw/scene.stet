@@ -4,7 +4,8 @@ import gpu
 import graphics { Frame, RenderPass }
 import shading { Camera2d, black }
 import ../rules/heap { Heap }
-import ../rules/mailbox { Mailbox, ticks_per_second }
+import ../rules/mailbox { Mailbox }
+import ../rules/weather { sunshine, ticks_per_second }
 import ./box
 import ./envelope { Envelope }
 import ./figure { Figure }
@@ -50,7 +51,7 @@ fn Scene.refresh_next(edit self, heap: Heap) {
 pub fn Scene.draw(self, canvas: HTMLCanvasElement, mailbox: Mailbox, camera: Camera2d) {
   frame = Frame(canvas)
   time = F32(mailbox.ticks) / F32(ticks_per_second)
-  light = Light { time, sun: 1, pixel: camera.size.y / F32(frame.height) }
+  light = Light { time, sun: sunshine(mailbox.ticks), pixel: camera.size.y / F32(frame.height) }
   frame.render_to_screen(black, (edit pass) => {
     pass.camera = camera
     pass.fill(pixel => box.color_at(pixel.position_2d(), @floor, light))

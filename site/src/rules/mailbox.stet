@@ -5,12 +5,15 @@ import ./design { Design }
 import ./geometry { Point, Pose, mm }
 import ./heap { Heap, Letter }
 import ./mill
+import ./rain { Drop }
 import ./smell
 import ./snail { Snail }
+import ./water { Amount }
+import ./weather
 
-pub const ticks_per_second = 60
 pub const snail_count = 48
 
+const most_drops = 150
 const drying_time = 16
 const elbow_room = 9 * mm
 
@@ -28,6 +31,7 @@ const first_places = [
 pub type Mailbox {
   pub readonly heap: Heap,
   pub readonly snails: List<Snail>,
+  pub readonly drops: List<Drop> = [],
   pub readonly ticks: Int = 0,
   rng: Rng,
 }
@@ -54,8 +58,46 @@ pub fn Mailbox.new(seed: u16) -> Mailbox {
 pub fn Mailbox.tick(edit self) {
   @ticks += 1
   for edit snail in @snails { snail.tick(edit @heap, edit @rng) }
-  if @ticks % 6 == 0 { jostle(edit @snails) }
+  for edit drop in @drops {
+    drop.age += 1
+    if drop.age == rain.fall_time { splash(drop, edit @heap, edit @snails, edit @rng) }
+  }
+
   if @ticks % drying_time == 0 { @heap.dry() }
+  if @ticks % 6 == 0 { @slow_tick() }
+}
+
+// These things need only happen ten times a second.
+fn Mailbox.slow_tick(edit self) {
+  jostle(edit @snails)
+  for edit drop in @drops {
+    if drop.has_landed() { drop.share(edit @snails) }
+  }
+
+  @drops.retain(drop => drop.water > 0)
+  if weather.is_raining(@ticks) { @shower() }
+}
+
+// A shower's wet air reaches every snail, and some of its drops blow in at the door.
+fn Mailbox.shower(edit self) {
+  for edit snail in @snails { _ = snail.drink(4) }
+  if not @rng.chance(0.22) { return }
+  blown_in = min(@rng.below(420), @rng.below(420))
+  at = Point { x: (blown_in - 210) * mm, y: @rng.between(-120, 120) * mm }
+  @flick(at.ahead(0.3, -70 * mm), at, water: @rng.between(120, 500))
+}
+
+pub fn Mailbox.flick(edit self, from: Point, to: Point, water: Amount = 900) {
+  if @drops.size >= most_drops { _ = @drops.remove(0) }
+  @drops.push(Drop { from, at: to.kept_inside(4 * mm), water })
+}
+
+fn splash(drop: Drop, edit heap: Heap, edit snails: [Snail], edit rng: Rng) {
+  heap.spill(drop.at, :water(drop.radius() * 2 + 2 * mm))
+  food = smell.next_mouthful(heap, drop.at, edit rng) else return
+  for edit snail in snails {
+    if snail.at.is_within(drop.radius() * 20, food) { snail.tempt(heap, food) }
+  }
 }
 
 // Snails that crowd around the same food edge apart, so that their shells don't overlap.

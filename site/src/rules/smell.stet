@@ -15,7 +15,7 @@ pub fn appeal(heap: Heap, at: Point) -> Int {
   cell = heap.exposed_at(at)
   if not cell.is_edible() or at != at.kept_inside(wall_margin) { return 0 }
   flavor = if cell.tastes_of_glue() { 5 } else if cell.top() == :cover { 1 } else { 3 }
-  if heap.is_damp(at) { flavor * 8 } else { flavor }
+  if heap.is_damp(at) { flavor * 4 + 12 } else { flavor }
 }
 
 // A smell fades with distance.

@@ -13,6 +13,7 @@ pub const reach = 6 * mm
 
 const mouth_radius = 150
 const mouthful_cost = 1
+const most_mouthfuls = 110
 
 // These are in ticks.
 const stride_time = 26
@@ -60,7 +61,7 @@ fn Snail.sniff(edit self, heap: Heap, edit rng: Rng) {
   // Waiting in the open costs water too, so a snail that finds nothing seals up in the end.
   if not @moisture.spend(heap.ground_at(@at).cost) { return }
   food = smell.find_food(heap, @at, edit rng) else return
-  @appetite = rng.between(40, 110)
+  @appetite = rng.between(40, most_mouthfuls)
   @activity = :crawling(food, [])
 }
 
@@ -131,4 +132,19 @@ pub fn Snail.drink(edit self, offered: Amount) -> Amount { @moisture.drink(offer
 // A neighbor's shove costs it nothing. A sealed snail is stuck fast, and doesn't give way.
 pub fn Snail.shove(edit self, angle: F32, distance: Int) {
   if not @moisture.is_sealed { @at = @at.ahead(angle, distance).kept_inside(wall_margin) }
+}
+
+// A snail drops what it's doing for food that smells much better than what it had in mind.
+pub fn Snail.tempt(edit self, heap: Heap, food: Point) {
+  if @moisture.is_sealed { return }
+  in_mind = @food().map(place => smell.strength(heap, @at, place)) else 0
+  if smell.strength(heap, @at, food) <= in_mind * 1.2 { return }
+  (@activity, @appetite) = (:crawling(food, []), most_mouthfuls)
+}
+
+pub fn Snail.food(self) -> Point? {
+  match @activity {
+    :crawling(food, _) | :grazing(food) => food
+    :sniffing => none
+  }
 }

@@ -1,0 +1,32 @@
+// Raindrops. Each one falls, wets what it lands on, and lies there until it's drunk or has dried.
+import ./geometry { Point, mm }
+import ./snail { Snail }
+import ./water { Amount }
+
+// This is in ticks.
+pub const fall_time = 20
+
+const sip = 45
+const evaporation = 3
+
+// It's thrown `from` one place, and lands `at` another.
+pub data Drop { from: Point, at: Point, water: Amount, age: Int = 0 }
+
+pub fn Drop.has_landed(self) -> Bool { @age >= fall_time }
+
+pub fn Drop.radius(self) -> Int { @water.isqrt() * 15 }
+
+// Gives each snail that's touching the drop a sip, and the air a little too.
+pub fn Drop.share(edit self, edit snails: [Snail]) {
+  for edit snail in snails {
+    if snail.at.is_within(@radius() + 7 * mm, @at) { @give_sip(edit snail) }
+  }
+
+  @water -= min(@water, evaporation)
+}
+
+fn Drop.give_sip(edit self, edit snail: Snail) {
+  claim @water + snail.moisture.level == old @water + old snail.moisture.level
+
+  @water -= snail.drink(min(@water, sip))
+}
