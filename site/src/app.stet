@@ -3,15 +3,11 @@ import browser
 import gpu
 import graphics
 import shading { vec2 }
-import ./camera { Camera }
 import ./draw/scene { Scene }
-import ./rules/mailbox { Mailbox }
-import ./rules/weather { ticks_per_second }
+import ./session
 
 var screen: HTMLCanvasElement? = none
 var has_gpu: Bool? = none
-var mailbox = Mailbox(3)
-var camera = Camera()
 
 // A browser may take its GPU away, as after a long sleep, and then have none for a while.
 task find_gpu {
@@ -29,24 +25,18 @@ task find_gpu {
 task play {
   run while @has_gpu == true and @screen is some(canvas)
 
-  var scene = Scene(@mailbox)
-  var last_frame = await Window.next_frame(), ticks_due = 0.25
+  var scene = Scene(session.mailbox)
+  var last_frame = await Window.next_frame()
   loop {
     now = await Window.next_frame()
 
     // A hidden tab gets no frames, so the gap is limited.
     seconds = min(now - last_frame, 250.0) / 1000.0
-    ticks_due += seconds * F64(ticks_per_second)
     last_frame = now
-    while ticks_due >= 1.0 {
-      @mailbox.tick()
-      ticks_due -= 1.0
-    }
-
     graphics.resize_to_display(canvas)
-    @camera.resize(vec2(F32(canvas.client_width), F32(canvas.client_height)))
-    scene.catch_up(@mailbox, F32(seconds))
-    scene.draw(canvas, @mailbox, @camera.shown())
+    session.advance(seconds, vec2(F32(canvas.client_width), F32(canvas.client_height)))
+    scene.catch_up(session.mailbox, F32(seconds))
+    scene.draw(canvas, session.mailbox, session.camera.shown())
   }
 }
 
@@ -56,6 +46,10 @@ view Page() {
       role="img"
       aria-label="Snails grazing on a heap of letters in an open mailbox."
       on.mount={@screen = element}
+      on.pointerdown={session.press(event)}
+      on.pointermove={session.move(event)}
+      on.pointerup={session.lift(event)}
+      on.pointercancel={session.cancel(event)}
     ></canvas>
     if @has_gpu == false {
       <p role="alert">"This page needs a browser that has WebGPU."</p>

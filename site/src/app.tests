@@ -1,7 +1,8 @@
 import test_tabs { BrowserTab, css, open_tab, wait }
-import ./looking { around, color_at, colors, look, open_mailbox, places, twin_after }
+import ./looking { around, color_at, colors, look, open_mailbox, places, point_at, twin_after }
 import ./rules/design { Design }
 import ./rules/geometry { Point, mm }
+import ./rules/mailbox { Mailbox }
 import ./rules/paper { Layer }
 
 with test_tabs
@@ -79,6 +80,28 @@ test "before long there are trails, holes and bare lining" {
 
   // The floor is darker than any paper, even where it's bare wood or slimy.
   for color in colors(tab, holes) { expect color.r < 115 and color.g < 115 and color.b < 115 }
+}
+
+test "a click leaves a bead of water in a damp patch" {
+  set_time_limit(4m)
+  (tab, twin) = (open_mailbox(), twin_after(2))
+  spot = places(twin, at => {
+    around(at, gap: 8 * mm).all(near => is_blank(twin, near))
+      and twin.snails.all(snail => not snail.at.is_within(22 * mm, at))
+  })[2]
+
+  watched = [spot, spot.ahead(4, 7 * mm)]
+  look(tab)
+  [paper, beside] = colors(tab, watched) else panic("two places have two colors")
+
+  point_at(tab, spot)
+  tab.pointer_down()
+  tab.pointer_up()
+  wait(500ms)
+  look(tab)
+  [bead, damp] = colors(tab, watched) else panic("two places have two colors")
+  expect paper.r > paper.b + 20 and bead.b > bead.r
+  expect damp.r < beside.r - 12
 }
 
 test "a browser with no GPU is told so" {

@@ -21,3 +21,5 @@ pub fn Camera.shown(self) -> Camera2d {
   size = @window * @mm_per_pixel()
   Camera2d { top_left: @center - size / 2, size }
 }
+
+pub fn Camera.to_mailbox(self, pixel: Vec2) -> Vec2 { @shown().top_left + pixel * @mm_per_pixel() }

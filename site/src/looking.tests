@@ -36,6 +36,11 @@ pub fn on_screen(at: Point) -> (F64, F64) {
   (F64(at.to_mm().x + 8) * 1.5 + 357.0, F64(at.to_mm().y) * 1.5 + 219.0)
 }
 
+pub fn point_at(tab: BrowserTab, at: Point) {
+  (x, y) = on_screen(at)
+  tab.point_at(css("canvas"), x, y)
+}
+
 pub fn color_at(tab: BrowserTab, at: Point) -> Color {
   (x, y) = on_screen(at)
   color = tab.color_at(css("canvas"), x, y)

@@ -10,6 +10,7 @@ import ./box
 import ./envelope { Envelope }
 import ./figure { Figure }
 import ./light { Light }
+import ./raindrops
 import ./sheen { Sheen }
 import ./snail_shader
 
@@ -57,6 +58,7 @@ pub fn Scene.draw(self, canvas: HTMLCanvasElement, mailbox: Mailbox, camera: Cam
     pass.fill(pixel => box.color_at(pixel.position_2d(), @floor, light))
     for letter in mailbox.heap.letters { @envelopes[letter.id].draw(edit pass, letter, light) }
     @draw_snails(edit pass, light)
+    raindrops.draw(edit pass, mailbox.drops, light)
   })
 }
 
