@@ -1,7 +1,10 @@
 import test_tabs { BrowserTab, css, open_tab, wait }
-import ./looking { around, color_at, colors, look, open_mailbox, places, point_at, twin_after }
+import ./looking {
+  around, color_at, colors, drag, look, open_mailbox, places, point_at, twin_after,
+}
 import ./rules/design { Design }
-import ./rules/geometry { Point, mm }
+import ./rules/geometry { Point, mm, origin }
+import ./rules/grip { Grip }
 import ./rules/mailbox { Mailbox }
 import ./rules/paper { Layer }
 
@@ -61,7 +64,7 @@ fn expect_snails(tab: BrowserTab, twin: Mailbox) {
   }
 }
 
-test "before long there are trails, holes and bare lining" {
+test "before long there are trails, holes and bare lining, which move with their letter" {
   set_time_limit(4m)
   (tab, twin) = (open_mailbox(), twin_after(41))
   wait(40s)
@@ -71,8 +74,7 @@ test "before long there are trails, holes and bare lining" {
   slime = places(twin, at => is_blank(twin, at) and heap.ground_at(at) == :fresh_slime)
   lining = places(twin, at => shows(twin, at, :lining))
   holes = places(twin, at => {
-    heap.top_at(at) is none
-      and heap.letters.any(letter => letter.paper.index_at(letter.pose.to_local(at)) is not none)
+    heap.top_at(at) is none and heap.letters.any(letter => letter.spans(at))
   })
 
   for color in colors(tab, slime) { expect color.b > color.r - 10 and color.b > 120 }
@@ -80,6 +82,14 @@ test "before long there are trails, holes and bare lining" {
 
   // The floor is darker than any paper, even where it's bare wood or slimy.
   for color in colors(tab, holes) { expect color.r < 115 and color.g < 115 and color.b < 115 }
+
+  corner = Point { x: 110 * mm, y: -50 * mm }
+  drag(tab, heap.letters[top_letter].pose.center, corner)
+  look(tab)
+  var moved = copy twin
+  moved.drag(Grip { id: heap.letters[top_letter].id, local: origin }, corner)
+  moved_lining = places(moved, at => shows(moved, at, :lining))
+  for color in colors(tab, moved_lining) { expect color.g > color.r + 25 }
 }
 
 test "a click leaves a bead of water in a damp patch" {

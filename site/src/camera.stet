@@ -12,7 +12,7 @@ pub fn Camera.new() -> Camera { Camera {} }
 pub fn Camera.resize(edit self, window: Vec2) { @window = window.max(vec2(1, 1)) }
 
 // A window that's far from the scene's shape crops it, rather than shrink the snails to specks.
-fn Camera.mm_per_pixel(self) -> F32 {
+pub fn Camera.mm_per_pixel(self) -> F32 {
   to_fit = scene_size / @window
   min(max(to_fit.x, to_fit.y), min(to_fit.x, to_fit.y) * 1.3)
 }

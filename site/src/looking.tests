@@ -41,6 +41,15 @@ pub fn point_at(tab: BrowserTab, at: Point) {
   tab.point_at(css("canvas"), x, y)
 }
 
+// The pointer rests before it's let go, so this is never a flick.
+pub fn drag(tab: BrowserTab, from: Point, to: Point) {
+  point_at(tab, from)
+  tab.pointer_down()
+  point_at(tab, to)
+  wait(500ms)
+  tab.pointer_up()
+}
+
 pub fn color_at(tab: BrowserTab, at: Point) -> Color {
   (x, y) = on_screen(at)
   color = tab.color_at(css("canvas"), x, y)

@@ -3,13 +3,28 @@ import shading { Vec2, vec2 }
 import extra/gestures
 import ./camera { Camera }
 import ./rules/geometry { Point, mm }
+import ./rules/grip { Grip, grip_at }
 import ./rules/mailbox { Mailbox }
 import ./rules/weather { ticks_per_second }
 
+// Drops this far apart leave an unbroken damp path.
+const sprinkle_gap = 11 * mm
+const sprinkle_water = 420
+
+// A flick throws water as far as the hand would have gone in this many milliseconds.
+const flick_carry: F32 = 150
+
+pub type Tool = shift | sprinkle
+
+type Drag = nothing | shifting(Grip) | sprinkling(last_drop: Point)
+
 pub var mailbox = Mailbox(3)
 pub var camera = Camera()
+pub var tool = Tool.shift
 
 var pointers = gestures.Pointers.new()
+var flick = gestures.Flick.new()
+var drag = Drag.nothing
 
 // This starts partway to a tick, so that a little jitter in the frames doesn't skip or double one.
 var ticks_due = 0.25
@@ -27,14 +42,61 @@ fn place_of(event: PointerEvent) -> Point {
   Point.from_mm(@camera.to_mailbox(vec2(F32(event.x), F32(event.y))))
 }
 
-pub fn press(event: PointerEvent) { @pointers.press(event) }
+pub fn pick_up(tool: Tool) { @tool = tool }
 
-pub fn move(event: PointerEvent) { _ = @pointers.move(event) }
-
-pub fn lift(event: PointerEvent) {
-  if @pointers.lift(event) { drip(place_of(event)) }
+// A drag that starts on the bare floor has no letter to shift, so it sprinkles with either tool.
+pub fn press(event: PointerEvent) {
+  @pointers.press(event)
+  @flick = gestures.Flick.new()
+  @drag = match grip_at(@mailbox.heap, place_of(event)) {
+    some(grip) if @tool == :shift => :shifting(grip)
+    else => :sprinkling(place_of(event))
+  }
 }
 
-pub fn cancel(event: PointerEvent) { @pointers.cancel(event) }
+pub fn move(event: PointerEvent) {
+  motion = @pointers.move(event) else return
+  @flick.add(motion, event.time_stamp)
+  match @drag {
+    :shifting(grip) => @mailbox.drag(grip, place_of(event))
+    :sprinkling(last_drop) => @drag = :sprinkling(sprinkle(last_drop, place_of(event)))
+    :nothing => return
+  }
+}
 
-fn drip(at: Point) { @mailbox.flick(at.ahead(1, -14 * mm), at) }
+pub fn lift(event: PointerEvent) {
+  at = place_of(event)
+  if @pointers.lift(event) {
+    @mailbox.flick(at.ahead(1, -14 * mm), at)
+  } else if @drag is :sprinkling(_) and @flick.speed(event.time_stamp) is some((across, down)) {
+    spray(at, vec2(F32(across), F32(down)) * (flick_carry * @camera.mm_per_pixel()))
+  }
+
+  @drag = :nothing
+}
+
+pub fn cancel(event: PointerEvent) {
+  @pointers.cancel(event)
+  @drag = :nothing
+}
+
+// Lays a line of drops, and returns where the last one went.
+fn sprinkle(from: Point, to: Point) -> Point {
+  var last = from
+  while not last.is_within(sprinkle_gap, to) {
+    next = last.ahead(last.angle_to(to), sprinkle_gap)
+    @mailbox.flick(last, next, water: sprinkle_water)
+    last = next
+  }
+
+  last
+}
+
+// The smallest drops of a spray fly the farthest.
+fn spray(from: Point, throw: Vec2) {
+  for drop in 1..=6 {
+    stray = throw.perpendicular() * (F32(Random.below(41) - 20) / 100)
+    to = from.plus(Point.from_mm((throw + stray) * (F32(drop) / 6)))
+    @mailbox.flick(from, to, water: 640 - drop * 80)
+  }
+}

@@ -1,5 +1,6 @@
 // The heap of letters. Other modules can only bite it or move its letters through these methods, so
 // the rules here hold whatever they do.
+import shading { Vec2, vec2 }
 import ./film { Film, Ground, Spill }
 import ./geometry { Point, Pose, floor_height, floor_width, mm }
 import ./paper { Cell, Paper, no_paper }
@@ -15,6 +16,11 @@ pub fn Letter.new(id: Int, pose: Pose, take paper: Paper) -> Letter {
 pub fn Letter.cell_at(self, at: Point) -> Cell { @paper.cell_at(@pose.to_local(at)) }
 
 pub fn Letter.covers(self, at: Point) -> Bool { @cell_at(at).layers > 0 }
+
+// Whether a place is inside the letter's outline, be it paper or a hole.
+pub fn Letter.spans(self, at: Point) -> Bool { @paper.index_at(@pose.to_local(at)) is not none }
+
+pub fn Letter.size(self) -> Vec2 { vec2(F32(@paper.columns), F32(@paper.rows)) }
 
 // The letters go from the bottom up.
 pub type Heap { pub readonly letters: List<Letter>, pub readonly floor: Film }

@@ -3,6 +3,7 @@ import random { Rng }
 import shading { vec2 }
 import ./design { Design }
 import ./geometry { Point, Pose, mm }
+import ./grip { Grip }
 import ./heap { Heap, Letter }
 import ./mill
 import ./rain { Drop }
@@ -90,6 +91,35 @@ fn Mailbox.shower(edit self) {
 pub fn Mailbox.flick(edit self, from: Point, to: Point, water: Amount = 900) {
   if @drops.size >= most_drops { _ = @drops.remove(0) }
   @drops.push(Drop { from, at: to.kept_inside(4 * mm), water })
+}
+
+// This does nothing if the letter has gone.
+pub fn Mailbox.drag(edit self, grip: Grip, to: Point) {
+  level = @heap.level_of(grip.id) else return
+  @shift(level, grip.pull(@heap.letters[level], to))
+}
+
+// Slides a letter, along with the snails and drops that are on it or in its holes.
+fn Mailbox.shift(edit self, level: Int, to: Pose) {
+  claim every other, letter in old @heap.letters {
+    identical(@heap.letters[other].paper, letter.paper)
+  }
+
+  from = copy @heap.letters[level].pose
+  for edit snail in @snails {
+    if is_aboard(@heap, level, snail.at) { snail.ride(from, to) }
+  }
+
+  for edit drop in @drops {
+    if not drop.has_landed() or not is_aboard(@heap, level, drop.at) { continue }
+    drop.at = to.to_mailbox(from.to_local(drop.at))
+  }
+
+  @heap.slide(level, to)
+}
+
+fn is_aboard(heap: Heap, level: Int, at: Point) -> Bool {
+  heap.letters[level].spans(at) and (heap.top_at(at) else level) <= level
 }
 
 fn splash(drop: Drop, edit heap: Heap, edit snails: [Snail], edit rng: Rng) {

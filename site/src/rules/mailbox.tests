@@ -56,3 +56,29 @@ test "a drop on glue draws a crowd, and is gone in the end" {
 fn crowd_at(mailbox: Mailbox, at: Point) -> Int {
   mailbox.snails.count(snail => snail.at.is_within(20 * mm, at))
 }
+
+test "a dragged letter carries the snails and drops that are on it, and no others" {
+  var mailbox = Mailbox(3)
+  middle = mailbox.heap.letters[6].pose.center
+  mailbox.flick(origin, middle)
+  for _ in 0..rain.fall_time { mailbox.tick() }
+
+  before = copy mailbox
+  shift = Point { x: 30 * mm, y: 10 * mm }
+  mailbox.drag(Grip { id: 9, local: origin }, middle.plus(shift))
+  expect mailbox.drops[0].at == middle.plus(shift)
+  expect mailbox.snails != before.snails
+  for number, snail in before.snails {
+    expected = if before.heap.letters[6].spans(snail.at) { snail.at.plus(shift) } else { snail.at }
+    expect mailbox.snails[number].at.is_within(3, expected)
+  }
+}
+
+test "a buried letter slides out from under the snails above it" {
+  var mailbox = Mailbox(3)
+  before = copy mailbox
+  mailbox.drag(Grip { id: 3, local: origin }, origin)
+  for number, snail in before.snails {
+    expect (mailbox.snails[number].at != snail.at) == (before.heap.top_at(snail.at) == 0)
+  }
+}

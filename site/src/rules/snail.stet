@@ -148,3 +148,10 @@ pub fn Snail.food(self) -> Point? {
     :sniffing => none
   }
 }
+
+// The snail goes along with the letter that it's on, and then has to get its bearings again.
+pub fn Snail.ride(edit self, from: Pose, to: Pose) {
+  @at = to.to_mailbox(from.to_local(@at)).kept_inside(wall_margin)
+  @heading += to.angle() - from.angle()
+  (@activity, @pause) = (:sniffing, sniff_time)
+}
