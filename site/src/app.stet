@@ -3,6 +3,7 @@ import browser
 import gpu
 import graphics
 import shading { vec2 }
+import extra/gestures
 import ./draw/scene { Scene }
 import ./session
 
@@ -50,6 +51,8 @@ view Page() {
       on.pointermove={session.move(event)}
       on.pointerup={session.lift(event)}
       on.pointercancel={session.cancel(event)}
+      on.wheel.prevent={session.move_camera(gestures.wheel(event, always_zooms: true))}
+      on.contextmenu={event.prevent_default()}
     ></canvas>
     if @has_gpu == false {
       <p role="alert">"This page needs a browser that has WebGPU."</p>

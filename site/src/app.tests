@@ -13,6 +13,8 @@ with test_tabs
 // The top letter is pink, with a green lining.
 const top_letter = 6
 
+const bare_floor = Point { x: 194 * mm, y: -58 * mm }
+
 fn shows(twin: Mailbox, at: Point, layer: Layer) -> Bool {
   twin.heap.top_at(at) == top_letter and twin.heap.exposed_at(at).top() == layer
 }
@@ -30,11 +32,17 @@ test "the first picture has the box, the letters and the snails" {
   expect_box(tab)
   expect_letters(tab, twin)
   expect_snails(tab, twin)
+
+  // Zooming in spreads the letters over what was the dark floor.
+  tab.scroll_by(css("canvas"), 0.0, -2000.0)
+  look(tab)
+  zoomed = color_at(tab, bare_floor)
+  expect zoomed.r > 120
 }
 
 fn expect_box(tab: BrowserTab) {
   wall = color_at(tab, Point { x: 215 * mm, y: 0 })
-  floor = color_at(tab, Point { x: 196 * mm, y: 4 * mm })
+  floor = color_at(tab, bare_floor)
   expect wall.r > wall.g + 50
   expect floor.g > floor.r + 15
 }
@@ -48,7 +56,10 @@ fn expect_letters(tab: BrowserTab, twin: Mailbox) {
       and heap.ground_at(at) == :dry
   })
 
-  for color in colors(tab, paper) { expect color.r > color.g + 20 and color.b > 150 }
+  for color in colors(tab, paper) {
+    expect color.r > color.g + 20 and color.r > color.b + 30 and color.b > 150
+  }
+
   for color in colors(tab, glue) { expect color.r > 180 and color.r > color.b + 60 }
 
   stamp = Point.from_mm(Design(9).stamp() + vec2(0, -2))
@@ -66,8 +77,8 @@ fn expect_snails(tab: BrowserTab, twin: Mailbox) {
 
 test "before long there are trails, holes and bare lining, which move with their letter" {
   set_time_limit(4m)
-  (tab, twin) = (open_mailbox(), twin_after(41))
-  wait(40s)
+  (tab, twin) = (open_mailbox(), twin_after(61))
+  wait(60s)
   look(tab)
 
   heap = twin.heap
@@ -77,7 +88,8 @@ test "before long there are trails, holes and bare lining, which move with their
     heap.top_at(at) is none and heap.letters.any(letter => letter.spans(at))
   })
 
-  for color in colors(tab, slime) { expect color.b > color.r - 10 and color.b > 120 }
+  // Slime shimmers from green to mauve, but is never as pink as the dry paper.
+  for color in colors(tab, slime) { expect color.r < color.b + 25 and color.b > 120 }
   for color in colors(tab, lining) { expect color.g > color.r + 25 }
 
   // The floor is darker than any paper, even where it's bare wood or slimy.

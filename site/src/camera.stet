@@ -5,16 +5,21 @@ import shading { Camera2d, Vec2, vec2 }
 const scene_center = vec2(-8, 0)
 const scene_size = vec2(476, 292)
 
-pub type Camera { window: Vec2 = vec2(1, 1), center: Vec2 = scene_center }
+const closest_zoom: F32 = 3.5
+
+pub type Camera { window: Vec2 = vec2(1, 1), center: Vec2 = scene_center, zoom: F32 = 1 }
 
 pub fn Camera.new() -> Camera { Camera {} }
 
-pub fn Camera.resize(edit self, window: Vec2) { @window = window.max(vec2(1, 1)) }
+pub fn Camera.resize(edit self, window: Vec2) {
+  @window = window.max(vec2(1, 1))
+  @keep_scene_in_view()
+}
 
 // A window that's far from the scene's shape crops it, rather than shrink the snails to specks.
 pub fn Camera.mm_per_pixel(self) -> F32 {
   to_fit = scene_size / @window
-  min(max(to_fit.x, to_fit.y), min(to_fit.x, to_fit.y) * 1.3)
+  min(max(to_fit.x, to_fit.y), min(to_fit.x, to_fit.y) * 1.3) / @zoom
 }
 
 pub fn Camera.shown(self) -> Camera2d {
@@ -23,3 +28,16 @@ pub fn Camera.shown(self) -> Camera2d {
 }
 
 pub fn Camera.to_mailbox(self, pixel: Vec2) -> Vec2 { @shown().top_left + pixel * @mm_per_pixel() }
+
+// Zooms by `scale`, and brings what was at one pixel to another.
+pub fn Camera.follow(edit self, from: Vec2, to: Vec2, scale: F32) {
+  held = @to_mailbox(from)
+  @zoom = (@zoom * scale).clamp(1, closest_zoom)
+  @center += held - @to_mailbox(to)
+  @keep_scene_in_view()
+}
+
+fn Camera.keep_scene_in_view(edit self) {
+  slack = (scene_size - @shown().size).max(Vec2.zero()) / 2
+  @center = @center.min(scene_center + slack).max(scene_center - slack)
+}

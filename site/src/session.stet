@@ -16,7 +16,7 @@ const flick_carry: F32 = 150
 
 pub type Tool = shift | sprinkle
 
-type Drag = nothing | shifting(Grip) | sprinkling(last_drop: Point)
+type Drag = nothing | panning | shifting(Grip) | sprinkling(last_drop: Point)
 
 pub var mailbox = Mailbox(3)
 pub var camera = Camera()
@@ -49,6 +49,7 @@ pub fn press(event: PointerEvent) {
   @pointers.press(event)
   @flick = gestures.Flick.new()
   @drag = match grip_at(@mailbox.heap, place_of(event)) {
+    _ if event.button != 0 or @pointers.count() > 1 => :panning
     some(grip) if @tool == :shift => :shifting(grip)
     else => :sprinkling(place_of(event))
   }
@@ -60,24 +61,30 @@ pub fn move(event: PointerEvent) {
   match @drag {
     :shifting(grip) => @mailbox.drag(grip, place_of(event))
     :sprinkling(last_drop) => @drag = :sprinkling(sprinkle(last_drop, place_of(event)))
+    :panning => move_camera(motion)
     :nothing => return
   }
 }
 
 pub fn lift(event: PointerEvent) {
   at = place_of(event)
-  if @pointers.lift(event) {
+  if @pointers.lift(event) and @drag != :panning {
     @mailbox.flick(at.ahead(1, -14 * mm), at)
   } else if @drag is :sprinkling(_) and @flick.speed(event.time_stamp) is some((across, down)) {
     spray(at, vec2(F32(across), F32(down)) * (flick_carry * @camera.mm_per_pixel()))
   }
 
-  @drag = :nothing
+  if @pointers.count() == 0 { @drag = :nothing }
 }
 
 pub fn cancel(event: PointerEvent) {
   @pointers.cancel(event)
   @drag = :nothing
+}
+
+pub fn move_camera(motion: gestures.Motion) {
+  to = vec2(F32(motion.x), F32(motion.y))
+  @camera.follow(to - vec2(F32(motion.dx), F32(motion.dy)), to, F32(motion.scale))
 }
 
 // Lays a line of drops, and returns where the last one went.

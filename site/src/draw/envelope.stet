@@ -77,7 +77,7 @@ pub fn Envelope.draw(self, edit pass: RenderPass, letter: Letter, light: Light) 
 // `local` is the place on the letter, and `at` is the same place in the mailbox.
 fn Envelope.color_at(self, local: Vec2, at: Vec2, shadow_fall: Vec2, light: Light) -> Rgba {
   fibers = noise(local * 2.3)
-  remaining = @sample(@layers, local) + (fibers - 0.5) * 0.16
+  remaining = @sample(@layers, local) + (fibers - 0.5) * 0.07
   (cover, lining) = (light.coverage(0.5 - remaining.r), light.coverage(0.5 - remaining.g))
   (page, back) = (light.coverage(0.5 - remaining.b), light.coverage(0.5 - remaining.a))
   edge = box_distance(local, @size / 2, corner: 0.8)
@@ -101,7 +101,7 @@ fn Envelope.color_at(self, local: Vec2, at: Vec2, shadow_fall: Vec2, light: Ligh
 fn sum(layers: Rgba) -> F32 { layers.r + layers.g + layers.b + layers.a }
 
 // `blur` is in millimeters.
-fn Envelope.sample(self, texture: Texture, local: Vec2, blur: F32 = 0.45) -> Rgba {
+fn Envelope.sample(self, texture: Texture, local: Vec2, blur: F32 = 0.5) -> Rgba {
   textures.blurred(texture, local / @size + 0.5, vec2(blur, blur) / @size)
 }
 

@@ -22,11 +22,11 @@ pub fn Light.on(self, at: Vec2) -> Rgb {
   leaves = noise(at.rotate(vec2(0.012, 0.008)) + sway) * 0.62
     + noise(at.rotate(vec2(0.02, -0.034)) - sway * 2) * 0.38
   sunbeam = smoothstep(0.36, 0.62, leaves - at.x * 0.0003) * @sun
-  sky = rgb(0.66, 0.74, 0.82).mix(rgb(0.72, 0.73, 0.74), @sun) * (1 - at.x * 0.0004)
+  sky = rgb(0.72, 0.8, 0.88).mix(rgb(0.78, 0.78, 0.79), @sun) * (1 - at.x * 0.0004)
 
   // Less of it reaches the foot of a wall. The left side is the doorway, which has none.
   from_wall = -box_distance(vec2(max(at.x, 0), at.y - 3), half_floor)
-  (sky + rgb(0.36, 0.28, 0.13) * sunbeam) * (0.62 + 0.38 * smoothstep(-6, 26, from_wall))
+  (sky + rgb(0.31, 0.24, 0.11) * sunbeam) * (0.62 + 0.38 * smoothstep(-6, 26, from_wall))
 }
 
 // The color of something rounded, with a highlight if it's wet or polished.

@@ -58,6 +58,6 @@ fn lens(at: Vec2) -> Rgba {
   far_side = at.dot(shadow_offset)
   rim = smoothstep(0.45, 1.05, at.length()) * (0.55 - far_side * 0.3)
   focus = smoothstep(0.2, 0.75, far_side) * smoothstep(0.98, 0.75, at.length())
-  water = over(rgb(0.03, 0.1, 0.17), rim, rgb(0.25, 0.55, 0.85).opaque() * 0.24)
+  water = over(rgb(0.03, 0.1, 0.17), rim, rgb(0.25, 0.55, 0.85).opaque() * 0.32)
   over(white, saturate(focus * 0.6 + smoothstep(0.25, 0.55, glint(dome(at * 0.8)))), water)
 }

@@ -27,7 +27,7 @@ fn boxed_set(cover: Str, lining: u32, accent: u32, back: u32, pattern: Pattern) 
 pub fn Stationery.new(id: Int) -> Stationery { sets[id.floor_mod(sets.size)] }
 
 pub fn Inside.lining_at(self, at: Vec2, light: Light) -> Rgb {
-  @lining.mix(@accent, light.coverage(@pattern.distance(at)) * 0.75)
+  @lining.mix(@accent, light.coverage(@pattern.distance(at)) * 0.4)
 }
 
 fn Pattern.distance(self, at: Vec2) -> F32 {

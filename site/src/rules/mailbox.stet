@@ -16,7 +16,7 @@ pub const snail_count = 48
 
 const most_drops = 150
 const drying_time = 16
-const elbow_room = 9 * mm
+const elbow_room = 11 * mm
 
 // Where the first letters lie, from the bottom up.
 const first_places = [
@@ -136,8 +136,8 @@ fn jostle(edit snails: [Snail]) {
     for first in 0..second {
       (here, there) = (snails[first].at, snails[second].at)
       if not here.is_within(elbow_room, there) { continue }
-      snails[first].shove(here.angle_to(there), -14)
-      snails[second].shove(here.angle_to(there), 14)
+      snails[first].shove(here.angle_to(there), -20)
+      snails[second].shove(here.angle_to(there), 20)
     }
   }
 }

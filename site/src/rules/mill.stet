@@ -4,10 +4,10 @@ import shading { Vec2, exp, ln, noise, vec2 }
 import ./design { Design, distance_to_stamp }
 import ./paper { Cell, Layers, Paper, layer_count }
 
-const mesh_size: F32 = 10
+const mesh_size: F32 = 12.5
 
 // The net has this many meshes each way, which is more than any letter needs.
-const net_size = 28
+const net_size = 20
 
 pub fn make_paper(design: Design) -> Paper {
   meshes = List.filled_by(net_size * net_size, index => mesh_center(design, index))
@@ -32,21 +32,21 @@ fn toughness(design: Design, meshes: [Vec2], at: Vec2) -> Layers {
 
   to_edge = design.size / 2 - at.abs()
   from_fiber = min(distance_to_fiber(meshes, at), min(to_edge.x, to_edge.y) - 1)
-  reach = (F32(layer_count) + 1.2 - from_fiber * 2.8).ceil().to_int_clamped(0, layer_count)
+  reach = (F32(layer_count) + 1.9 - from_fiber * 3.4).ceil().to_int_clamped(0, layer_count)
 
   // The paper's quality drifts, so some parts are grazed to the lining and others right through.
-  drift = at / 34 + vec2(design.chance(1), design.chance(2)) * 90
+  drift = at / 44 + vec2(design.chance(1), design.chance(2)) * 90
   fibers = fiber_layers(noise(drift))
   pulp = if design.is_glued(at) { 0 } else { pulp_layers(noise(drift + 17.3)) }
   max(min(reach, fibers), pulp)
 }
 
 fn fiber_layers(quality: F32) -> Layers {
-  if quality > 0.47 { 4 } else { 3 }
+  if quality > 0.4 { 4 } else { 3 }
 }
 
 fn pulp_layers(quality: F32) -> Layers {
-  if quality > 0.76 { 3 } else if quality < 0.2 { 2 } else { 0 }
+  if quality > 0.8 { 3 } else if quality < 0.2 { 2 } else { 0 }
 }
 
 // Fibers run midway between the centers of meshes. Blending the distances to all the near ones

@@ -6,8 +6,9 @@ import ./heap { Heap }
 import ./route { wall_margin }
 
 const sniffs = 36
-const nearest_sniff = 14 * mm
-const farthest_sniff = 95 * mm
+const nearest_sniff = 35 * mm
+const farthest_sniff = 115 * mm
+const golden_angle: F32 = 2.4
 
 // How good the exposed layer smells. Glue is best, and damp brings out any smell. A layer that
 // another snail has opened beats a whole cover, which sends snails to the same places.
@@ -35,10 +36,12 @@ pub fn find_food(heap: Heap, from: Point, edit rng: Rng) -> Point? {
   best
 }
 
-// The next mouthful is close to the last one, unless there's nothing left there.
+// The next mouthful is the nearest to the last one, which a snail feels for in a widening spiral.
+// So it tends to clean out one hole before it starts on another.
 pub fn next_mouthful(heap: Heap, last: Point, edit rng: Rng) -> Point? {
-  for attempt in 0..10 {
-    place = last.ahead(any_angle(edit rng), 60 + attempt * 30)
+  start = any_angle(edit rng)
+  for attempt in 0..48 {
+    place = last.ahead(start + F32(attempt) * golden_angle, 110 + attempt * 12)
     if appeal(heap, place) > 0 { return place }
   }
 

@@ -11,13 +11,13 @@ import ./water { Amount, Moisture }
 // The mouth reaches this far from the middle of the foot.
 pub const reach = 6 * mm
 
-const mouth_radius = 150
+const mouth_radius = 225
 const mouthful_cost = 1
-const most_mouthfuls = 110
+const most_mouthfuls = 90
 
 // These are in ticks.
 const stride_time = 26
-const mouthful_time = 11
+const mouthful_time = 14
 const sniff_time = 40
 
 // `stops` is what's left of the route that it has chosen.
@@ -117,8 +117,8 @@ fn Snail.graze(edit self, edit heap: Heap, edit rng: Rng, food: Point) {
 // together than the paper's cells, so they miss none on a letter that lies at an angle.
 fn rasp(edit heap: Heap, middle: Point) {
   layer = (heap.top_at(middle), heap.exposed_at(middle).layers)
-  for y in -140..=140 by 70 {
-    for x in -140..=140 by 70 {
+  for y in -210..=210 by 70 {
+    for x in -210..=210 by 70 {
       tooth = middle.plus(Point { x, y })
       if not tooth.is_within(mouth_radius, middle) { continue }
       if (heap.top_at(tooth), heap.exposed_at(tooth).layers) == layer { heap.bite(tooth) }
