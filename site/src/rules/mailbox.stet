@@ -6,6 +6,7 @@ import ./geometry { Point, Pose, mm }
 import ./grip { Grip }
 import ./heap { Heap, Letter }
 import ./mill
+import ./post { Postman }
 import ./rain { Drop }
 import ./smell
 import ./snail { Snail }
@@ -34,6 +35,8 @@ pub type Mailbox {
   pub readonly snails: List<Snail>,
   pub readonly drops: List<Drop> = [],
   pub readonly ticks: Int = 0,
+  pub readonly postman: Postman,
+  last_dragged: Int? = none,
   rng: Rng,
 }
   // No snail is ever lost, and none ever dries out.
@@ -53,11 +56,12 @@ pub fn Mailbox.new(seed: u16) -> Mailbox {
     snails.push(Snail(at, smell.any_angle(edit rng), rng.between(700, 1000), pause: index))
   }
 
-  Mailbox { heap, snails, rng }
+  Mailbox { heap, snails, postman: Postman(Int(seed) + first_places.size), rng }
 }
 
 pub fn Mailbox.tick(edit self) {
   @ticks += 1
+  @postman.tick(edit @heap, edit @rng, @last_dragged)
   for edit snail in @snails { snail.tick(edit @heap, edit @rng) }
   for edit drop in @drops {
     drop.age += 1
@@ -93,9 +97,13 @@ pub fn Mailbox.flick(edit self, from: Point, to: Point, water: Amount = 900) {
   @drops.push(Drop { from, at: to.kept_inside(4 * mm), water })
 }
 
-// This does nothing if the letter has gone.
+pub fn Mailbox.send_for_post(edit self) { @postman.hurry() }
+
+// This does nothing if the postman has the letter.
 pub fn Mailbox.drag(edit self, grip: Grip, to: Point) {
   level = @heap.level_of(grip.id) else return
+  if @postman.is_holding(grip.id) { return }
+  @last_dragged = grip.id
   @shift(level, grip.pull(@heap.letters[level], to))
 }
 

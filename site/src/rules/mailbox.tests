@@ -82,3 +82,16 @@ test "a buried letter slides out from under the snails above it" {
     expect (mailbox.snails[number].at != snail.at) == (before.heap.top_at(snail.at) == 0)
   }
 }
+
+test "after twenty minutes alone, the snails are still inside and still eating" {
+  set_time_limit(3m)
+  var mailbox = Mailbox(5)
+  for _ in 0..20 {
+    run(edit mailbox, 60)
+    expect mailbox.heap.letters.size <= post.most_letters
+    expect mailbox.snails.all(snail => snail.at == snail.at.kept_inside(5 * mm))
+  }
+
+  recent = mailbox.heap.letters[post.most_letters - 3..]
+  expect recent.all(letter => letter.id > 20) and recent.sum(letter => letter.paper.eaten) > 5000
+}

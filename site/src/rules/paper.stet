@@ -21,11 +21,13 @@ pub fn Cell.is_edible(self) -> Bool { @layers > @tough }
 
 pub fn Cell.tastes_of_glue(self) -> Bool { @is_glued and @top() is some(:cover | :lining) }
 
-// The cells come in rows from the top. `eaten` counts the layers that they've lost between them.
+// The cells come in rows from the top. Between them they began with `edible` layers that could be
+// eaten, and have lost `eaten`.
 pub type Paper {
   pub readonly columns: Size,
   pub readonly rows: Size,
   pub readonly cells: List<Cell>,
+  pub readonly edible: Int,
   pub readonly eaten: Int = 0,
 } where cells.size == columns * rows
 
@@ -36,8 +38,10 @@ pub fn Paper.new(columns: Size, rows: Size, cell_at: fn(Point) -> Cell) -> Paper
     cell_at(Point { x: (2 * column + 1 - columns) * mm / 2, y: (2 * row + 1 - rows) * mm / 2 })
   })
 
-  Paper { columns, rows, cells }
+  Paper { columns, rows, cells, edible: cells.sum(cell => max(cell.layers - cell.tough, 0)) }
 }
+
+pub fn Paper.share_eaten(self) -> F32 { F32(@eaten) / F32(max(@edible, 1)) }
 
 pub fn Paper.index_at(self, at: Point) -> Int? {
   claim if result is some(index) { 0 <= index < @cells.size }

@@ -1,0 +1,100 @@
+// The postman, who slides new letters in at the door, and takes away the laciest to make room.
+// He's quick about it, so the paper slips under the snails and doesn't carry them off.
+import random { Rng }
+import shading { mix, vec2 }
+import ./design { Design }
+import ./geometry { Point, Pose, mm }
+import ./grip { within_walls }
+import ./heap { Heap, Letter }
+import ./mill
+import ./weather { ticks_per_second }
+
+pub const most_letters = 9
+
+const time_between_calls = 70 * ticks_per_second
+const sliding_time = 2 * ticks_per_second
+
+// This is far enough past the door to be out of sight.
+const outside = vec2(-480, 0)
+
+pub type Errand = away | collecting(id: Int, from: Pose) | delivering(id: Int, to: Pose)
+
+// `ticks` is how long he has been on this errand.
+pub type Postman { pub readonly errand: Errand = :away, ticks: Int = 0, next_id: Int }
+
+pub fn Postman.new(next_id: Int) -> Postman { Postman { next_id } }
+
+pub fn Postman.hurry(edit self) {
+  if @errand == :away { @ticks = time_between_calls }
+}
+
+pub fn Postman.is_holding(self, id: Int) -> Bool {
+  @errand is :collecting(held, _) | :delivering(held, _) and held == id
+}
+
+// He never takes the `spared` letter.
+pub fn Postman.tick(edit self, edit heap: Heap, edit rng: Rng, spared: Int?) {
+  @ticks += 1
+  progress = F32(@ticks) / F32(sliding_time)
+  match copy @errand {
+    :away => {
+      if @ticks < time_between_calls { return }
+      if heap.letters.size < most_letters {
+        @deliver(edit heap, edit rng)
+      } else {
+        @collect(heap, spared)
+      }
+    }
+    :collecting(id, from) => {
+      heap.slide(level_of(heap, id), toward_door(from, progress))
+      if @ticks < sliding_time { return }
+      heap.remove(level_of(heap, id))
+      @deliver(edit heap, edit rng)
+    }
+    :delivering(id, to) => {
+      heap.slide(level_of(heap, id), toward_door(to, 1 - progress))
+      if @ticks == sliding_time { (@errand, @ticks) = (:away, 0) }
+    }
+  }
+}
+
+fn level_of(heap: Heap, id: Int) -> Int {
+  heap.level_of(id) else panic("only he takes letters away")
+}
+
+fn toward_door(resting: Pose, progress: F32) -> Pose {
+  gone = progress.powi(3)
+  center = Point.from_mm(resting.center.to_mm().mix(outside, gone))
+  Pose(center, angle: mix(resting.angle(), 0, gone))
+}
+
+fn Postman.collect(edit self, heap: Heap, spared: Int?) {
+  var most_eaten: F32 = -1
+  for letter in heap.letters {
+    if letter.id == spared or letter.paper.share_eaten() <= most_eaten { continue }
+    most_eaten = letter.paper.share_eaten()
+    (@errand, @ticks) = (:collecting(letter.id, letter.pose), 0)
+  }
+}
+
+fn Postman.deliver(edit self, edit heap: Heap, edit rng: Rng) {
+  design = Design(@next_id)
+  to = barest_place(heap, design, edit rng)
+  heap.add(Letter(@next_id, toward_door(to, 1), mill.make_paper(design)))
+  (@errand, @ticks) = (:delivering(@next_id, to), 0)
+  @next_id += 1
+}
+
+fn barest_place(heap: Heap, design: Design, edit rng: Rng) -> Pose {
+  places = List.filled_by(5, _ => {
+    center = vec2(F32(rng.between(-140, 140)), F32(rng.between(-75, 75)))
+    within_walls(design.size, center, F32(rng.float() - 0.5) * 0.7)
+  })
+
+  places.max_by(pose => floor_showing(heap, pose)) else places[0]
+}
+
+fn floor_showing(heap: Heap, pose: Pose) -> Int {
+  probes = List.filled_by(25, k => Point { x: (k % 5 - 2) * 28 * mm, y: (k / 5 - 2) * 19 * mm })
+  probes.count(probe => heap.top_at(pose.to_mailbox(probe)) is none)
+}
