@@ -1,6 +1,6 @@
 import test_tabs { BrowserTab, css, open_tab, wait }
 import ./looking {
-  around, color_at, colors, drag, look, open_mailbox, places, point_at, twin_after,
+  around, color_at, colors, drag, is_in_view, look, open_mailbox, places, point_at, twin_after,
 }
 import ./rules/design { Design }
 import ./rules/geometry { Point, mm, origin }
@@ -62,9 +62,23 @@ fn expect_letters(tab: BrowserTab, twin: Mailbox) {
 
   for color in colors(tab, glue) { expect color.r > 180 and color.r > color.b + 60 }
 
-  stamp = Point.from_mm(Design(9).stamp() + vec2(0, -2))
-  toadstool = color_at(tab, heap.letters[top_letter].pose.to_mailbox(stamp))
-  expect toadstool.r > 140 and toadstool.g < 70
+  expect_stamps(tab, twin)
+}
+
+// A stamp has a band of dark ink along its foot, and a white margin below that.
+fn expect_stamps(tab: BrowserTab, twin: Mailbox) {
+  var seen = 0
+  for level, letter in twin.heap.letters {
+    design = Design(letter.id)
+    band = letter.pose.to_mailbox(Point.from_mm(design.stamp() + vec2(0, 7)))
+    if design.side != :address or twin.heap.top_at(band) != level { continue }
+    if not is_in_view(twin, band) { continue }
+    margin = letter.pose.to_mailbox(Point.from_mm(design.stamp() + vec2(0, 11.3)))
+    expect color_at(tab, band).g + 70 < color_at(tab, margin).g
+    seen += 1
+  }
+
+  expect seen >= 2
 }
 
 // Every sixth snail has a golden shell.
@@ -77,8 +91,8 @@ fn expect_snails(tab: BrowserTab, twin: Mailbox) {
 
 test "before long there are trails, holes and bare lining, which move with their letter" {
   set_time_limit(4m)
-  (tab, twin) = (open_mailbox(), twin_after(61))
-  wait(60s)
+  (tab, twin) = (open_mailbox(), twin_after(11))
+  wait(10s)
   look(tab)
 
   heap = twin.heap

@@ -26,7 +26,7 @@ pub fn look(tab: BrowserTab) {
 }
 
 pub fn twin_after(seconds: Int) -> Mailbox {
-  var twin = Mailbox(3)
+  var twin = Mailbox.after_rain()
   for _ in 0..seconds * ticks_per_second { twin.tick() }
   twin
 }
@@ -61,14 +61,19 @@ pub fn around(at: Point, gap: Int = 120) -> List<Point> {
   List.filled_by(9, k => at.plus(Point { x: (k % 3 - 1) * gap, y: (k / 3 - 1) * gap }))
 }
 
-// Five places that are well inside the wanted part of the mailbox, and that no snail hides.
+pub fn is_in_view(twin: Mailbox, at: Point) -> Bool {
+  twin.snails.all(snail => not snail.at.is_within(14 * mm, at))
+    and twin.drops.all(drop => not drop.at.is_within(6 * mm, at))
+}
+
+// Five places that are well inside the wanted part of the mailbox, and that no snail or drop hides.
 pub fn places(twin: Mailbox, is_wanted: fn(Point) -> Bool) -> List<Point> {
   var found = List<Point>()
   for y in -95..95 {
     for x in -185..185 {
       at = Point { x: x * mm, y: y * mm }
       if not is_wanted(at) or not around(at).all(near => is_wanted(near)) { continue }
-      if twin.snails.all(snail => not snail.at.is_within(14 * mm, at)) { found.push(at) }
+      if is_in_view(twin, at) { found.push(at) }
     }
   }
 

@@ -18,7 +18,7 @@ pub type Tool = shift | sprinkle
 
 type Drag = nothing | panning | shifting(Grip) | sprinkling(last_drop: Point)
 
-pub var mailbox = Mailbox(3)
+pub var mailbox = Mailbox.after_rain()
 pub var camera = Camera()
 pub var tool = Tool.shift
 

@@ -1,6 +1,6 @@
 // Everything in the mailbox, and the order in which it moves. Nothing here needs a GPU.
 import random { Rng }
-import shading { vec2 }
+import shading { Vec2, noise, vec2 }
 import ./design { Design }
 import ./geometry { Point, Pose, mm }
 import ./grip { Grip }
@@ -30,6 +30,9 @@ const first_places = [
   vec2(-14, 0),
 ]
 
+// Where the snails had been grazing before the visitor came.
+const old_pastures = [vec2(128, 84), vec2(-160, -44), vec2(8, -38)]
+
 pub type Mailbox {
   pub readonly heap: Heap,
   pub readonly snails: List<Snail>,
@@ -57,6 +60,25 @@ pub fn Mailbox.new(seed: u16) -> Mailbox {
   }
 
   Mailbox { heap, snails, postman: Postman(Int(seed) + first_places.size), rng }
+}
+
+// The mailbox that a visitor finds: a shower is just ending, and the snails have made a start.
+pub fn Mailbox.after_rain() -> Mailbox {
+  var mailbox = Mailbox(3)
+  for place in old_pastures { graze_bare(edit mailbox.heap, place) }
+  mailbox.ticks = 58 * weather.ticks_per_second
+  for _ in 0..40 * weather.ticks_per_second { mailbox.tick() }
+  mailbox
+}
+
+fn graze_bare(edit heap: Heap, middle: Vec2) {
+  for y in -60..=60 {
+    for x in -60..=60 {
+      at = middle + vec2(F32(x), F32(y)) * 0.7
+      depth = 22 + noise(at / 13) * 20 - (at - middle).length()
+      for _ in 0..depth.to_int_clamped(0, 4) { heap.bite(Point.from_mm(at)) }
+    }
+  }
 }
 
 pub fn Mailbox.tick(edit self) {
