@@ -122,8 +122,9 @@ test "a click leaves a bead of water in a damp patch" {
   set_time_limit(4m)
   (tab, twin) = (open_mailbox(), twin_after(2))
   spot = places(twin, at => {
-    around(at, gap: 8 * mm).all(near => is_blank(twin, near))
-      and twin.snails.all(snail => not snail.at.is_within(22 * mm, at))
+    [at, at.ahead(4, 7 * mm)].all(
+      near => is_blank(twin, near) and twin.heap.ground_at(near) == :dry
+    ) and twin.snails.all(snail => not snail.at.is_within(22 * mm, at))
   })[2]
 
   watched = [spot, spot.ahead(4, 7 * mm)]

@@ -1,6 +1,7 @@
 // Everything in the mailbox, and the order in which it moves. Nothing here needs a GPU.
 import random { Rng }
 import shading { Vec2, noise, vec2 }
+import ./crowd
 import ./design { Design }
 import ./geometry { Point, Pose, mm }
 import ./grip { Grip }
@@ -17,7 +18,6 @@ pub const snail_count = 48
 
 const most_drops = 150
 const drying_time = 16
-const elbow_room = 11 * mm
 
 // Where the first letters lie, from the bottom up.
 const first_places = [
@@ -87,7 +87,7 @@ pub fn Mailbox.tick(edit self) {
   for edit snail in @snails { snail.tick(edit @heap, edit @rng) }
   for edit drop in @drops {
     drop.age += 1
-    if drop.age == rain.fall_time { splash(drop, edit @heap, edit @snails, edit @rng) }
+    if drop.age == rain.fall_time { drop.splash(edit @heap, edit @snails, edit @rng) }
   }
 
   if @ticks % drying_time == 0 { @heap.dry() }
@@ -96,7 +96,7 @@ pub fn Mailbox.tick(edit self) {
 
 // These things need only happen ten times a second.
 fn Mailbox.slow_tick(edit self) {
-  jostle(edit @snails)
+  crowd.jostle(edit @snails)
   for edit drop in @drops {
     if drop.has_landed() { drop.share(edit @snails) }
   }
@@ -150,24 +150,4 @@ fn Mailbox.shift(edit self, level: Int, to: Pose) {
 
 fn is_aboard(heap: Heap, level: Int, at: Point) -> Bool {
   heap.letters[level].spans(at) and (heap.top_at(at) else level) <= level
-}
-
-fn splash(drop: Drop, edit heap: Heap, edit snails: [Snail], edit rng: Rng) {
-  heap.spill(drop.at, :water(drop.radius() * 2 + 2 * mm))
-  food = smell.next_mouthful(heap, drop.at, edit rng) else return
-  for edit snail in snails {
-    if snail.at.is_within(drop.radius() * 20, food) { snail.tempt(heap, food) }
-  }
-}
-
-// Snails that crowd around the same food edge apart, so that their shells don't overlap.
-fn jostle(edit snails: [Snail]) {
-  for second in 1..snails.size {
-    for first in 0..second {
-      (here, there) = (snails[first].at, snails[second].at)
-      if not here.is_within(elbow_room, there) { continue }
-      snails[first].shove(here.angle_to(there), -20)
-      snails[second].shove(here.angle_to(there), 20)
-    }
-  }
 }

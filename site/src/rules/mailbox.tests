@@ -13,12 +13,6 @@ test "in a minute the snails have made holes, and most have borrowed a trail" {
   expect mailbox.snails.count(snail => snail.saved > 0) > snail_count / 2
 }
 
-test "snails in the very same place edge apart" {
-  var snails = [Snail(origin, 0, 500), Snail(origin, 0, 500)]
-  for _ in 0..50 { jostle(edit snails) }
-  expect not snails[0].at.is_within(elbow_room, snails[1].at)
-}
-
 fn sealed_count(mailbox: Mailbox) -> Int { mailbox.snails.count(snail => snail.moisture.is_sealed) }
 
 test "some snails seal up in a dry spell, and the next shower wakes them all" {

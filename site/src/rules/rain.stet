@@ -1,5 +1,8 @@
 // Raindrops. Each one falls, wets what it lands on, and lies there until it's drunk or has dried.
+import random { Rng }
 import ./geometry { Point, mm }
+import ./heap { Heap }
+import ./smell
 import ./snail { Snail }
 import ./water { Amount }
 
@@ -15,6 +18,15 @@ pub data Drop { from: Point, at: Point, water: Amount, age: Int = 0 }
 pub fn Drop.has_landed(self) -> Bool { @age >= fall_time }
 
 pub fn Drop.radius(self) -> Int { @water.isqrt() * 15 }
+
+// The more water there is, the farther the smell of what it has wetted carries.
+pub fn Drop.splash(self, edit heap: Heap, edit snails: [Snail], edit rng: Rng) {
+  heap.spill(@at, :water(@radius() * 2 + 2 * mm))
+  food = smell.next_mouthful(heap, @at, edit rng) else return
+  for edit snail in snails {
+    if snail.at.is_within(@water * mm / 10, food) { snail.tempt(heap, food) }
+  }
+}
 
 // Gives each snail that's touching the drop a sip, and the air a little too.
 pub fn Drop.share(edit self, edit snails: [Snail]) {

@@ -131,7 +131,11 @@ pub fn Snail.drink(edit self, offered: Amount) -> Amount { @moisture.drink(offer
 
 // A neighbor's shove costs it nothing. A sealed snail is stuck fast, and doesn't give way.
 pub fn Snail.shove(edit self, angle: F32, distance: Int) {
-  if not @moisture.is_sealed { @at = @at.ahead(angle, distance).kept_inside(wall_margin) }
+  if @moisture.is_sealed { return }
+  @at = @at.ahead(angle, distance).kept_inside(wall_margin)
+
+  // Its route began somewhere else, so it has to feel for a new one.
+  if @activity is :crawling(food, _) { @activity = :crawling(food, []) }
 }
 
 // A snail drops what it's doing for food that smells much better than what it had in mind.
