@@ -4,6 +4,7 @@ import gpu
 import graphics
 import shading { vec2 }
 import extra/gestures
+import ./controls
 import ./draw/scene { Scene }
 import ./session
 
@@ -35,15 +36,24 @@ task play {
     seconds = min(now - last_frame, 250.0) / 1000.0
     last_frame = now
     graphics.resize_to_display(canvas)
-    session.advance(seconds, vec2(F32(canvas.client_width), F32(canvas.client_height)))
-    scene.catch_up(session.mailbox, F32(seconds))
+    size = vec2(F32(canvas.client_width), F32(canvas.client_height))
+    passed = session.advance(seconds, size)
+    scene.catch_up(session.mailbox, passed)
     scene.draw(canvas, session.mailbox, session.camera.shown())
   }
 }
 
+fn press_key(event: KeyEvent) {
+  controls.press_key(event)
+  canvas = @screen else return
+  motion = gestures.key(event, F64(canvas.client_width), F64(canvas.client_height)) else return
+  session.move_camera(motion)
+}
+
 view Page() {
-  <main>
+  <main class="light" on.keydown={press_key(event)}>
     <canvas
+      class="tool-{session.tool.name}"
       role="img"
       aria-label="Snails grazing on a heap of letters in an open mailbox."
       on.mount={@screen = element}
@@ -55,7 +65,26 @@ view Page() {
       on.contextmenu={event.prevent_default()}
     ></canvas>
     if @has_gpu == false {
-      <p role="alert">"This page needs a browser that has WebGPU."</p>
+      <p class="no-gpu" role="alert">"This page needs a browser that has WebGPU."</p>
+    } else {
+      <header class="bar"><h1>"Snails in the Mailbox"</h1><Tally/></header>
+      <footer class="bar">
+        <p>
+          match session.tool {
+            :shift => "Tap for a raindrop. Drag a letter to shift it."
+            :sprinkle => "Drag to lay a wet path. Flick to throw drops."
+          }
+        </p>
+        <controls.Toolbar/>
+      </footer>
+      <controls.Popups/>
     }
   </main>
+}
+
+view Tally() {
+  live awake = session.mailbox.snails.size - session.sealed_count
+  live stamps = session.mailbox.album.count.with_noun("stamp", "stamps")
+
+  <p class="tally">"{@awake} awake · {session.sealed_count} sealed · {@stamps} uncovered"</p>
 }

@@ -1,6 +1,7 @@
 import test_tabs { BrowserTab, css, open_tab, wait }
 import ./looking {
-  around, color_at, colors, drag, is_in_view, look, open_mailbox, places, point_at, twin_after,
+  Color, around, color_at, colors, drag, is_in_view, look, open_mailbox, places, point_at,
+  twin_after,
 }
 import ./rules/design { Design }
 import ./rules/geometry { Point, mm, origin }
@@ -139,6 +140,58 @@ test "a click leaves a bead of water in a damp patch" {
   [bead, damp] = colors(tab, watched) else panic("two places have two colors")
   expect paper.r > paper.b + 20 and bead.b > bead.r
   expect damp.r < beside.r - 12
+}
+
+fn tally(twin: Mailbox) -> Text {
+  sealed = twin.snails.count(snail => snail.moisture.is_sealed)
+  "{48 - sealed} awake · {sealed} sealed · {twin.album.count} stamps uncovered"
+}
+
+fn is_chalky(color: Color) -> Bool { color.r > 200 and color.g > 200 and color.b > 185 }
+
+test "a dry spell seals snails in, as the tally says, and Wake brings them out" {
+  set_time_limit(4m)
+  (tab, twin) = (open_mailbox(), twin_after(65))
+  expect tab.is_disabled("Wake")
+  tab.click("Hurry")
+  wait(16s)
+  tab.press("h")
+  wait(250ms)
+  look(tab)
+  expect tab.texts(css(".tally")) == [tally(twin)]
+
+  // It takes a snail a few seconds to withdraw and make its chalky ring.
+  sleepers = twin_after(60).snails.filter(snail => snail.moisture.is_sealed)
+  ringed = sleepers.count(snail => {
+    colors(tab, List.filled_by(6, k => snail.at.ahead(F32(k), 470))).count(is_chalky) >= 2
+  })
+
+  expect sleepers.size >= 5 and ringed * 3 >= sleepers.size * 2
+
+  for _ in twin.snails { tab.press("w") }
+  wait(2s)
+
+  // Every sleeper gets one drop, though a few more snails seal up while those are drinking.
+  var watered = copy twin
+  for snail in twin.snails {
+    if snail.moisture.is_sealed { watered.flick(origin, snail.at) }
+  }
+
+  for _ in 0..120 { watered.tick() }
+  expect tab.texts(css(".tally")) == [tally(watered)]
+  expect watered.snails.count(snail => snail.moisture.is_sealed) < 5
+}
+
+test "the help opens and closes, and the hint follows the tool" {
+  set_time_limit(4m)
+  tab = open_mailbox()
+  expect tab.is_visible("Tap for a raindrop. Drag a letter to shift it.")
+  tab.click("Sprinkle")
+  expect tab.is_visible("Drag to lay a wet path. Flick to throw drops.")
+  tab.press("?")
+  expect tab.is_visible("Somebody left the mailbox open")
+  tab.click("Back to the snails")
+  expect not tab.is_visible("Somebody left the mailbox open")
 }
 
 test "a browser with no GPU is told so" {

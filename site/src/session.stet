@@ -21,6 +21,9 @@ type Drag = nothing | panning | shifting(Grip) | sprinkling(last_drop: Point)
 pub var mailbox = Mailbox.after_rain()
 pub var camera = Camera()
 pub var tool = Tool.shift
+pub var is_hurrying = false
+
+pub live sealed_count = @mailbox.snails.count(snail => snail.moisture.is_sealed)
 
 var pointers = gestures.Pointers.new()
 var flick = gestures.Flick.new()
@@ -29,13 +32,17 @@ var drag = Drag.nothing
 // This starts partway to a tick, so that a little jitter in the frames doesn't skip or double one.
 var ticks_due = 0.25
 
-pub fn advance(seconds: F64, window: Vec2) {
+// Returns how many seconds have passed for the snails.
+pub fn advance(real_seconds: F64, window: Vec2) -> F32 {
+  seconds = if @is_hurrying { real_seconds * 4.0 } else { real_seconds }
   @camera.resize(window)
   @ticks_due += seconds * F64(ticks_per_second)
   while @ticks_due >= 1.0 {
     @mailbox.tick()
     @ticks_due -= 1.0
   }
+
+  F32(seconds)
 }
 
 fn place_of(event: PointerEvent) -> Point {
@@ -43,6 +50,21 @@ fn place_of(event: PointerEvent) -> Point {
 }
 
 pub fn pick_up(tool: Tool) { @tool = tool }
+
+pub fn toggle_hurry() { @is_hurrying = not @is_hurrying }
+
+pub fn send_for_post() { @mailbox.send_for_post() }
+
+// This passes over a snail that has a drop already, so quick presses wake one after another.
+pub fn wake_a_snail() {
+  sleeper = @mailbox.snails.first_where(snail => {
+    snail.moisture.is_sealed and not @mailbox.drops.any(drop => drop.at == snail.at)
+  })
+
+  if sleeper is some(snail) { drip(snail.at) }
+}
+
+fn drip(at: Point) { @mailbox.flick(at.ahead(1, -14 * mm), at) }
 
 // A drag that starts on the bare floor has no letter to shift, so it sprinkles with either tool.
 pub fn press(event: PointerEvent) {
@@ -69,7 +91,7 @@ pub fn move(event: PointerEvent) {
 pub fn lift(event: PointerEvent) {
   at = place_of(event)
   if @pointers.lift(event) and @drag != :panning {
-    @mailbox.flick(at.ahead(1, -14 * mm), at)
+    drip(at)
   } else if @drag is :sprinkling(_) and @flick.speed(event.time_stamp) is some((across, down)) {
     spray(at, vec2(F32(across), F32(down)) * (flick_carry * @camera.mm_per_pixel()))
   }

@@ -1,6 +1,7 @@
 // Everything in the mailbox, and the order in which it moves. Nothing here needs a GPU.
 import random { Rng }
 import shading { Vec2, noise, vec2 }
+import ./album { Album }
 import ./crowd
 import ./design { Design }
 import ./geometry { Point, Pose, mm }
@@ -39,6 +40,7 @@ pub type Mailbox {
   pub readonly drops: List<Drop> = [],
   pub readonly ticks: Int = 0,
   pub readonly postman: Postman,
+  pub readonly album: Album = Album(),
   last_dragged: Int? = none,
   rng: Rng,
 }
@@ -56,7 +58,7 @@ pub fn Mailbox.new(seed: u16) -> Mailbox {
 
   for index in 0..snail_count {
     at = Point { x: rng.between(-180, 190) * mm, y: rng.between(-105, 105) * mm }
-    snails.push(Snail(at, smell.any_angle(edit rng), rng.between(700, 1000), pause: index))
+    snails.push(Snail(at, smell.any_angle(edit rng), rng.between(250, 900), pause: index))
   }
 
   Mailbox { heap, snails, postman: Postman(Int(seed) + first_places.size), rng }
@@ -91,6 +93,7 @@ pub fn Mailbox.tick(edit self) {
   }
 
   if @ticks % drying_time == 0 { @heap.dry() }
+  if @ticks % weather.ticks_per_second == 0 { @album.update(@heap) }
   if @ticks % 6 == 0 { @slow_tick() }
 }
 
@@ -107,7 +110,7 @@ fn Mailbox.slow_tick(edit self) {
 
 // A shower's wet air reaches every snail, and some of its drops blow in at the door.
 fn Mailbox.shower(edit self) {
-  for edit snail in @snails { _ = snail.drink(4) }
+  for edit snail in @snails { _ = snail.drink(3) }
   if not @rng.chance(0.22) { return }
   blown_in = min(@rng.below(420), @rng.below(420))
   at = Point { x: (blown_in - 210) * mm, y: @rng.between(-120, 120) * mm }

@@ -1,0 +1,92 @@
+// The toolbar, the keys that do the same things, and the help.
+import icons { Icon }
+import widgets/dialog
+import widgets/shortcuts
+import widgets/tooltips
+import ./session
+
+table Command | label: Str | keys: Str | hint: Str {
+  shift       | "Shift"    | "1"       | "Drag to shift a letter"
+  sprinkle    | "Sprinkle" | "2"       | "Drag to lay a wet path, or flick to throw drops"
+  wake        | "Wake"     | "w"       | "Drip on a snail that has sealed itself in"
+  post        | "Post"     | "p"       | "Send for another letter"
+  hurry       | "Hurry"    | "h"       | "Go four times as fast"
+  help        | "Help"     | "?"       | "Show how it works"
+}
+
+const key_bindings = Command.all.map(command => {
+  shortcuts.Command { id: command, label: command.hint, keys: command.keys }
+})
+
+var listener = shortcuts.Listener()
+var shows_help = false
+
+pub fn press_key(event: KeyEvent) {
+  if @listener.press(event, key_bindings) is some(command) { run(command) }
+}
+
+fn run(command: Command) {
+  match command {
+    :shift => session.pick_up(:shift)
+    :sprinkle => session.pick_up(:sprinkle)
+    :wake => session.wake_a_snail()
+    :post => session.send_for_post()
+    :hurry => session.toggle_hurry()
+    :help => @shows_help = true
+  }
+}
+
+pub view Toolbar() {
+  <div class="toolbar" role="group" aria-label="Tools">
+    <Button command={:shift} is_on={session.tool == :shift}><Icon name={icons.hand}/></Button>
+    <Button command={:sprinkle} is_on={session.tool == :sprinkle}>
+      <Icon name={icons.droplets}/>
+    </Button>
+    <Button command={:wake} disabled={session.sealed_count == 0}><Icon name={icons.snail}/></Button>
+    <Button command={:post}><Icon name={icons.mail}/></Button>
+    <Button command={:hurry} is_on={session.is_hurrying}><Icon name={icons.fast_forward}/></Button>
+    <Button command={:help}><Icon name={icons.info}/></Button>
+  </div>
+}
+
+// These are drawn outside the bars, whose styles they'd inherit.
+pub view Popups() {
+  <tooltips.Tooltips/>
+  if @shows_help { <Help/> }
+}
+
+view Button(command: Command, is_on: Bool? = none, children: view(), ...button) {
+  <button
+    class="ghost small"
+    aria-label={command.label}
+    aria-pressed={is_on}
+    data-tip={command.hint}
+    data-tip-keys={command.keys}
+    on.click={run(command)}
+    ...
+  >
+    children()
+    <span class="wide-only">{command.label}</span>
+  </button>
+}
+
+view Help() {
+  <dialog.Dialog aria-label="How it works" on.close={@shows_help = false}>
+    <div class="stack">
+      <h2 tabindex="-1" autofocus>"Somebody left the mailbox open"</h2>
+      <p>
+        "A stride on dry paper costs a snail twelve times the water of one on fresh slime, so they "
+        "borrow each other's trails. One that can't afford to go on seals itself in, and waits for rain."
+      </p>
+      <p>
+        "Tap to drop water. Wet glue is hard to resist, and there's a stamp under each amber patch. "
+        "Only the top layer can be eaten, so shift the letters to bring more to light."
+      </p>
+      <p>
+        "Scroll or pinch to look closer. Two fingers, the right button or the arrow keys move the view."
+      </p>
+      <shortcuts.Sheet commands={key_bindings}/>
+      <button class="primary" on.click={@shows_help = false}>"Back to the snails"</button>
+    </div>
+  </dialog.Dialog>
+}
