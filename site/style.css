@@ -50,6 +50,23 @@ footer.bar { bottom: 0; background: linear-gradient(transparent, #06100bb0); }
 
 .toolbar [aria-pressed="true"] { color: var(--primary-foreground); background: var(--primary); }
 
+.nametag {
+  position: fixed;
+  left: 1rem;
+  bottom: 2.9rem;
+  min-width: 15rem;
+  padding: 0.5rem 0.8rem;
+  border-radius: var(--radius);
+  color: var(--foreground);
+  background: var(--label-paper);
+  box-shadow: var(--label-shadow);
+  rotate: -1.5deg;
+  pointer-events: none;
+}
+
+.nametag h2 { margin: 0; font-size: 1.15rem; font-style: italic; color: var(--primary-text); }
+.nametag p { margin: 0; }
+
 dialog { background: var(--label-paper); }
 dialog h2 { outline: none; }
 
@@ -57,4 +74,5 @@ dialog h2 { outline: none; }
 
 @media (max-width: 700px) {
   header.bar, footer.bar { flex-direction: column; background: #06100bb0; }
+  .nametag { bottom: 5.8rem; }
 }

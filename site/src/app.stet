@@ -6,6 +6,7 @@ import shading { vec2 }
 import extra/gestures
 import ./controls
 import ./draw/scene { Scene }
+import ./nametag { Nametag }
 import ./session
 
 var screen: HTMLCanvasElement? = none
@@ -39,7 +40,7 @@ task play {
     size = vec2(F32(canvas.client_width), F32(canvas.client_height))
     passed = session.advance(seconds, size)
     scene.catch_up(session.mailbox, passed)
-    scene.draw(canvas, session.mailbox, session.camera.shown())
+    scene.draw(canvas, session.mailbox, session.camera.shown(), session.watched)
   }
 }
 
@@ -77,6 +78,9 @@ view Page() {
         </p>
         <controls.Toolbar/>
       </footer>
+      if session.watched is some(number) {
+        <Nametag number={number} snail={session.mailbox.snails[number]}/>
+      }
       <controls.Popups/>
     }
   </main>

@@ -182,6 +182,20 @@ test "a dry spell seals snails in, as the tally says, and Wake brings them out" 
   expect watered.snails.count(snail => snail.moisture.is_sealed) < 5
 }
 
+test "pointing at a snail shows its name and its water" {
+  set_time_limit(4m)
+  (tab, twin) = (open_mailbox(), twin_after(1))
+  zillah = twin.snails[47]
+  point_at(tab, zillah.at)
+  look(tab)
+  expect tab.texts(css(".nametag h2")) == ["Zillah"]
+  expect tab.texts(css(".nametag .muted"))
+    == ["Water {zillah.moisture.level / 10}% · saved by trails {zillah.saved / 10}%"]
+
+  top_of_gauge = color_at(tab, zillah.at.plus(Point { x: 0, y: -14 * mm }))
+  expect top_of_gauge.r < 100 and top_of_gauge.b > 220
+}
+
 test "the help opens and closes, and the hint follows the tool" {
   set_time_limit(4m)
   tab = open_mailbox()

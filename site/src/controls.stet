@@ -83,6 +83,10 @@ view Help() {
         "Only the top layer can be eaten, so shift the letters to bring more to light."
       </p>
       <p>
+        "Point at a snail to watch it. The ring is its water, and the gold circle is where it's going. "
+        "The dots ahead of it are blue where the going is cheap, and orange where it's dry."
+      </p>
+      <p>
         "Scroll or pinch to look closer. Two fingers, the right button or the arrow keys move the view."
       </p>
       <shortcuts.Sheet commands={key_bindings}/>

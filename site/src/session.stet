@@ -23,6 +23,9 @@ pub var camera = Camera()
 pub var tool = Tool.shift
 pub var is_hurrying = false
 
+// The number of the snail that was last pointed at.
+pub var watched: Int? = none
+
 pub live sealed_count = @mailbox.snails.count(snail => snail.moisture.is_sealed)
 
 var pointers = gestures.Pointers.new()
@@ -47,6 +50,10 @@ pub fn advance(real_seconds: F64, window: Vec2) -> F32 {
 
 fn place_of(event: PointerEvent) -> Point {
   Point.from_mm(@camera.to_mailbox(vec2(F32(event.x), F32(event.y))))
+}
+
+fn snail_at(at: Point) -> Int? {
+  @mailbox.snails.find_last_where(snail => snail.at.is_within(6 * mm, at))
 }
 
 pub fn pick_up(tool: Tool) { @tool = tool }
@@ -78,6 +85,7 @@ pub fn press(event: PointerEvent) {
 }
 
 pub fn move(event: PointerEvent) {
+  if @pointers.count() == 0 and snail_at(place_of(event)) is some(number) { @watched = number }
   motion = @pointers.move(event) else return
   @flick.add(motion, event.time_stamp)
   match @drag {
@@ -92,6 +100,7 @@ pub fn lift(event: PointerEvent) {
   at = place_of(event)
   if @pointers.lift(event) and @drag != :panning {
     drip(at)
+    @watched = snail_at(at)
   } else if @drag is :sprinkling(_) and @flick.speed(event.time_stamp) is some((across, down)) {
     spray(at, vec2(F32(across), F32(down)) * (flick_carry * @camera.mm_per_pixel()))
   }

@@ -8,6 +8,7 @@ import ../rules/mailbox { Mailbox }
 import ../rules/weather { sunshine, ticks_per_second }
 import ./box
 import ./envelope { Envelope }
+import ./feelers
 import ./figure { Figure }
 import ./light { Light }
 import ./raindrops
@@ -49,7 +50,13 @@ fn Scene.refresh_next(edit self, heap: Heap) {
   }
 }
 
-pub fn Scene.draw(self, canvas: HTMLCanvasElement, mailbox: Mailbox, camera: Camera2d) {
+pub fn Scene.draw(
+  self,
+  canvas: HTMLCanvasElement,
+  mailbox: Mailbox,
+  camera: Camera2d,
+  watched: Int?,
+) {
   frame = Frame(canvas)
   time = F32(mailbox.ticks) / F32(ticks_per_second)
   light = Light { time, sun: sunshine(mailbox.ticks), pixel: camera.size.y / F32(frame.height) }
@@ -59,6 +66,9 @@ pub fn Scene.draw(self, canvas: HTMLCanvasElement, mailbox: Mailbox, camera: Cam
     for letter in mailbox.heap.letters { @envelopes[letter.id].draw(edit pass, letter, light) }
     @draw_snails(edit pass, light)
     raindrops.draw(edit pass, mailbox.drops, light)
+    if watched is some(number) {
+      feelers.draw(edit pass, mailbox.snails[number], mailbox.heap, light)
+    }
   })
 }
 

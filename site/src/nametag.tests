@@ -1,0 +1,3 @@
+import ./rules/mailbox { snail_count }
+
+expect Set.of(names).size == snail_count
