@@ -60,7 +60,6 @@ footer.bar { bottom: 0; background: linear-gradient(transparent, #06100bb0); }
   color: var(--foreground);
   background: var(--label-paper);
   box-shadow: var(--label-shadow);
-  rotate: -1.5deg;
   pointer-events: none;
 }
 

@@ -42,10 +42,14 @@ test "the first picture has the box, the letters and the snails" {
 }
 
 fn expect_box(tab: BrowserTab) {
-  wall = color_at(tab, Point { x: 215 * mm, y: 0 })
+  wall = color_at(tab, Point { x: -125 * mm, y: 131 * mm })
   floor = color_at(tab, bare_floor)
   expect wall.r > wall.g + 50
   expect floor.g > floor.r + 15
+
+  // The ivy hides most of the red wall at the closed end.
+  end_wall = colors(tab, List.filled_by(20, k => Point { x: 217 * mm, y: (k - 10) * 11 * mm }))
+  expect end_wall.count(color => color.g > color.r) > 10
 }
 
 fn expect_letters(tab: BrowserTab, twin: Mailbox) {
@@ -186,11 +190,12 @@ test "pointing at a snail shows its name and its water" {
   set_time_limit(4m)
   (tab, twin) = (open_mailbox(), twin_after(1))
   zillah = twin.snails[47]
+  saved = (F64(zillah.saved) / 1000.0).to_fixed(1)
   point_at(tab, zillah.at)
   look(tab)
   expect tab.texts(css(".nametag h2")) == ["Zillah"]
   expect tab.texts(css(".nametag .muted"))
-    == ["Water {zillah.moisture.level / 10}% · saved by trails {zillah.saved / 10}%"]
+    == ["Water {zillah.moisture.level / 10}% · trails have saved {saved} bellyfuls"]
 
   top_of_gauge = color_at(tab, zillah.at.plus(Point { x: 0, y: -14 * mm }))
   expect top_of_gauge.r < 100 and top_of_gauge.b > 220

@@ -11,16 +11,15 @@ const names = """
   .list()
 
 pub view Nametag(number: Int, snail: Snail) {
+  percent = snail.moisture.level * 100 / water.full
+  bellyfuls = F64(snail.saved) / F64(water.full)
+
   <aside class="nametag" aria-label="The snail that you're watching">
     <h2>{names[number]}</h2>
     <p>{doing(snail)}</p>
-    <p class="muted">
-      "Water {percent(snail.moisture.level)}% · saved by trails {percent(snail.saved)}%"
-    </p>
+    <p class="muted">"Water {percent}% · trails have saved {bellyfuls.to_fixed(1)} bellyfuls"</p>
   </aside>
 }
-
-fn percent(amount: Int) -> Int { amount * 100 / water.full }
 
 fn doing(snail: Snail) -> Str {
   if snail.moisture.is_sealed { return "Sealed in, waiting for rain" }

@@ -64,11 +64,11 @@ pub fn send_for_post() { @mailbox.send_for_post() }
 
 // This passes over a snail that has a drop already, so quick presses wake one after another.
 pub fn wake_a_snail() {
-  sleeper = @mailbox.snails.first_where(snail => {
+  sleeper = @mailbox.snails.find_where(snail => {
     snail.moisture.is_sealed and not @mailbox.drops.any(drop => drop.at == snail.at)
   })
 
-  if sleeper is some(snail) { drip(snail.at) }
+  if sleeper is some(number) { drip(@mailbox.snails[number].at) }
 }
 
 fn drip(at: Point) { @mailbox.flick(at.ahead(1, -14 * mm), at) }

@@ -1,7 +1,10 @@
 // Draws each raindrop as it falls, splashes, and lies in a bead.
 import gpu
 import graphics { RenderPass }
-import shading { Quad, Rgba, Vec2, abs, black, exp, noise, rgb, saturate, sin, smoothstep, white }
+import shading {
+  Quad, Rgba, Vec2, abs, black, exp, floor, fract, noise, rgb, saturate, sin, smoothstep, vec2,
+  white,
+}
 import ../rules/geometry { mm }
 import ../rules/rain { Drop, fall_time }
 import ../rules/weather { ticks_per_second }
@@ -31,6 +34,18 @@ pub fn draw(edit pass: RenderPass, drops: [Drop], light: Light) {
     bead => Quad.square(bead.at, bead.radius * 4),
     (pixel, bead) => bead.color_at(pixel.position_2d(), light),
   )
+}
+
+// Streaks of fine rain, which thin out toward the back of the mailbox.
+pub fn draw_shower(edit pass: RenderPass, light: Light) {
+  if light.sun >= 1 { return }
+  pass.fill_with_alpha(:alpha, pixel => {
+    at = pixel.position_2d().rotate(vec2(0.92, -0.39))
+    lane = floor(at.y / 2.5)
+    along = fract(at.x / 380 - light.time * 1.1 + noise(vec2(lane, 0)) * 37)
+    streak = smoothstep(0.92, 1, along) * smoothstep(0.2, 0, abs(fract(at.y / 2.5) - 0.5))
+    rgb(0.8, 0.9, 1).with_alpha(streak * (1 - light.sun) * 0.4 * smoothstep(330, -250, at.x))
+  })
 }
 
 fn Bead.color_at(self, place: Vec2, light: Light) -> Rgba {

@@ -10,6 +10,7 @@ import ./box
 import ./envelope { Envelope }
 import ./feelers
 import ./figure { Figure }
+import ./ivy { Leaf }
 import ./light { Light }
 import ./raindrops
 import ./sheen { Sheen }
@@ -23,12 +24,13 @@ pub type Scene {
   envelopes: Map<Int, Envelope> = Map(),
   floor: Sheen,
   figures: List<Figure>,
+  leaves: gpu.Buffer<Leaf>,
   turn: Int = 0,
 }
 
 pub fn Scene.new(mailbox: Mailbox) -> Scene {
   figures = List.filled_by(mailbox.snails.size, number => Figure(number, mailbox.snails[number]))
-  Scene { floor: Sheen(mailbox.heap.floor), figures }
+  Scene { floor: Sheen(mailbox.heap.floor), figures, leaves: ivy.grow() }
 }
 
 pub fn Scene.catch_up(edit self, mailbox: Mailbox, seconds: F32) {
@@ -66,6 +68,8 @@ pub fn Scene.draw(
     for letter in mailbox.heap.letters { @envelopes[letter.id].draw(edit pass, letter, light) }
     @draw_snails(edit pass, light)
     raindrops.draw(edit pass, mailbox.drops, light)
+    ivy.draw(edit pass, @leaves, light)
+    raindrops.draw_shower(edit pass, light)
     if watched is some(number) {
       feelers.draw(edit pass, mailbox.snails[number], mailbox.heap, light)
     }

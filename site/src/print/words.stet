@@ -57,6 +57,18 @@ const letters = [
     from: "The Committee",
     message: "We regret that your lettuces cannot be judged this year, as by the morning of the show there was nothing on the plate but a silver line.",
   },
+  Words {
+    to: "Lady Burdock",
+    house: "Sopping Hall",
+    from: "Mudge & Sons",
+    message: "Our man has looked at the roof, and reports that it is sound wherever there is any. He advises more buckets. Our account is enclosed.",
+  },
+  Words {
+    to: "Mr. Silas Crumb",
+    house: "The Bakehouse",
+    from: "Cousin Mabel",
+    message: "You may have the recipe at last, as I am ninety. Take flour, butter and three eggs, and then the one secret thing, which I have underlined.",
+  },
 ]
 
 pub fn Words.new(id: Int) -> Words { letters[id.floor_mod(letters.size)] }
