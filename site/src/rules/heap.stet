@@ -96,6 +96,11 @@ pub proof fn holes_move_with_their_letter(letter: Letter, to: Point, hole: Point
 
 // ## Slime and damp
 
+spec fn has_same_paper(heap: Heap, before: Heap) -> Bool {
+  heap.letters.size == before.letters.size
+    and every level, letter in before.letters { identical(heap.letters[level].paper, letter.paper) }
+}
+
 pub fn Heap.ground_at(self, at: Point) -> Ground {
   top = @top_at(at) else return @floor.ground_at(at)
   @letters[top].film.ground_at(@letters[top].pose.to_local(at))
@@ -108,6 +113,8 @@ pub fn Heap.is_damp(self, at: Point) -> Bool {
 
 // A spill falls until it meets paper, and smears the edges and the lace that it passes on the way.
 pub fn Heap.spill(edit self, at: Point, spill: Spill) {
+  claim has_same_paper(self, old self)
+
   for level in reverse 0..@letters.size {
     edit letter = @letters[level]
     letter.film.spill(letter.pose.to_local(at), spill)
@@ -118,6 +125,8 @@ pub fn Heap.spill(edit self, at: Point, spill: Spill) {
 }
 
 pub fn Heap.dry(edit self) {
+  claim has_same_paper(self, old self)
+
   for edit letter in @letters { letter.film.dry() }
   @floor.dry()
 }

@@ -13,6 +13,7 @@ pub type Amount = Int where 0 <= it <= full
 
 pub type Moisture { pub readonly level: Amount, pub readonly is_sealed: Bool = false }
   claim @level >= reserve
+  // This is the harm to rule out, whatever the reserve is set to.
   claim @level > 0
 
 pub fn Moisture.new(level: Amount) -> Moisture { Moisture { level: max(level, reserve) } }
