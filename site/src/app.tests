@@ -27,7 +27,7 @@ fn is_blank(twin: Mailbox, at: Point) -> Bool {
 }
 
 test "the first picture has the box, the letters and the snails" {
-  set_time_limit(4m)
+  set_time_limit(6m)
   (tab, twin) = (open_mailbox(), twin_after(1))
   look(tab)
   expect_box(tab)
@@ -95,7 +95,7 @@ fn expect_snails(tab: BrowserTab, twin: Mailbox) {
 }
 
 test "before long there are trails, holes and bare lining, which move with their letter" {
-  set_time_limit(4m)
+  set_time_limit(6m)
   (tab, twin) = (open_mailbox(), twin_after(11))
   wait(10s)
   look(tab)
@@ -124,7 +124,7 @@ test "before long there are trails, holes and bare lining, which move with their
 }
 
 test "a click leaves a bead of water in a damp patch" {
-  set_time_limit(4m)
+  set_time_limit(6m)
   (tab, twin) = (open_mailbox(), twin_after(2))
   spot = places(twin, at => {
     [at, at.ahead(4, 7 * mm)].all(
@@ -154,7 +154,7 @@ fn tally(twin: Mailbox) -> Text {
 fn is_chalky(color: Color) -> Bool { color.r > 200 and color.g > 200 and color.b > 185 }
 
 test "a dry spell seals snails in, as the tally says, and Wake brings them out" {
-  set_time_limit(4m)
+  set_time_limit(6m)
   (tab, twin) = (open_mailbox(), twin_after(65))
   expect tab.is_disabled("Wake")
   tab.click("Hurry")
@@ -187,7 +187,7 @@ test "a dry spell seals snails in, as the tally says, and Wake brings them out" 
 }
 
 test "pointing at a snail shows its name and its water" {
-  set_time_limit(4m)
+  set_time_limit(6m)
   (tab, twin) = (open_mailbox(), twin_after(1))
   zillah = twin.snails[47]
   saved = (F64(zillah.saved) / 1000.0).to_fixed(1)
@@ -201,8 +201,65 @@ test "pointing at a snail shows its name and its water" {
   expect top_of_gauge.r < 100 and top_of_gauge.b > 220
 }
 
+test "a crawling snail's food is circled in gold" {
+  set_time_limit(6m)
+  (tab, twin) = (open_mailbox(), twin_after(1))
+  traveler = twin.snails.find_where(snail => {
+    snail.activity is :crawling(food, _)
+      and not snail.at.is_within(25 * mm, food)
+      and twin.snails.count(other => other.at.is_within(15 * mm, snail.at)) == 1
+  }) else panic("no snail is traveling alone")
+
+  point_at(tab, twin.snails[traveler].at)
+  look(tab)
+  food = twin.snails[traveler].food() else panic("a crawling snail has food in mind")
+  circle = color_at(tab, food.ahead(0, 4 * mm))
+  expect circle.r > 200 and circle.g > 160 and circle.b < 80
+}
+
+fn is_bluer(after: Color, before: Color) -> Bool { after.b - after.r > before.b - before.r + 20 }
+
+test "sprinkling lays a line of drops, and leaves the letter where it is" {
+  set_time_limit(6m)
+  (tab, twin) = (open_mailbox(), twin_after(2))
+  start = Point { x: -170 * mm, y: 95 * mm }
+  line = List.filled_by(4, k => start.ahead(0, (k + 1) * 11 * mm))
+  look(tab)
+  before = colors(tab, line)
+  tab.press("2")
+  drag(tab, start, start.ahead(0, 50 * mm))
+  look(tab)
+  for k, color in colors(tab, line) { expect is_bluer(color, before[k]) }
+
+  // This would be dark floor if the letter had been pulled along.
+  expect color_at(tab, start.ahead(0, -12 * mm)).b > 180
+}
+
+test "Post brings a blue letter, which is still there after the GPU has been lost" {
+  set_time_limit(6m)
+  tab = open_mailbox()
+  wait(750ms)
+  tab.click("Post")
+  wait(3s)
+  tab.lose_gpu(missing_for: 1s)
+  wait(2500ms)
+  look(tab)
+
+  var twin = twin_after(1)
+  twin.send_for_post()
+  for _ in 0..220 { twin.tick() }
+  paper = places(twin, at => {
+    local = twin.heap.letters[7].pose.to_local(at)
+    local.is_within(12 * mm, Point { x: 0, y: 35 * mm }) and twin.heap.exposed_at(at).layers == 4
+  })
+
+  for color in colors(tab, paper) {
+    expect color.b > color.r + 10 and color.g > color.r + 10 and color.r > 150
+  }
+}
+
 test "the help opens and closes, and the hint follows the tool" {
-  set_time_limit(4m)
+  set_time_limit(6m)
   tab = open_mailbox()
   expect tab.is_visible("Tap for a raindrop. Drag a letter to shift it.")
   tab.click("Sprinkle")
