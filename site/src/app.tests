@@ -31,8 +31,10 @@ test "the first picture has the box, the letters and the snails" {
   (tab, twin) = (open_mailbox(), twin_after(1))
   look(tab)
   expect_box(tab)
+  expect_keepsake(tab, twin)
   expect_letters(tab, twin)
-  expect_snails(tab, twin)
+  expect_shells(tab, twin)
+  expect_bodies(tab, twin)
 
   // Zooming in spreads the letters over what was the dark floor.
   tab.scroll_by(css("canvas"), 0.0, -2000.0)
@@ -86,8 +88,37 @@ fn expect_stamps(tab: BrowserTab, twin: Mailbox) {
   expect seen >= 2
 }
 
+fn expect_trails_on_floor(tab: BrowserTab, twin: Mailbox) {
+  trail = places(twin, at => {
+    twin.heap.ground_at(at) == :fresh_slime
+      and around(at, gap: 3 * mm).all(near => twin.heap.top_at(near) is none)
+  })
+
+  for color in colors(tab, trail) { expect color.b > 80 }
+}
+
+// The snails have already uncovered the green letter's keepsake, whose sky is bright blue.
+fn expect_keepsake(tab: BrowserTab, twin: Mailbox) {
+  letter = twin.heap.letters[2]
+  sky = color_at(
+    tab,
+    letter.pose.to_mailbox(Point.from_mm(Design(letter.id).keepsake + vec2(-5, -7))),
+  )
+  expect sky.b > sky.r + 80
+}
+
+// A crawling snail's dark neck sticks out in front of its shell, against the pale paper.
+fn expect_bodies(tab: BrowserTab, twin: Mailbox) {
+  necks = twin.snails
+    .filter(snail => snail.activity is :crawling(_, _))
+    .map(snail => snail.at.ahead(snail.heading, 550))
+    .filter(neck => twin.heap.exposed_at(neck).top() == :cover)
+  expect necks.size >= 5
+  expect colors(tab, necks).count(color => color.r < 170 and color.g < 150) * 2 > necks.size
+}
+
 // Every sixth snail has a golden shell.
-fn expect_snails(tab: BrowserTab, twin: Mailbox) {
+fn expect_shells(tab: BrowserTab, twin: Mailbox) {
   for number in [34, 40, 46] {
     shell = colors(tab, around(twin.snails[number].at))
     expect shell.count(color => color.r > color.b + 90 and color.b < 100) >= 5
@@ -99,6 +130,7 @@ test "before long there are trails, holes and bare lining, which move with their
   (tab, twin) = (open_mailbox(), twin_after(11))
   wait(10s)
   look(tab)
+  expect_trails_on_floor(tab, twin)
 
   heap = twin.heap
   slime = places(twin, at => is_blank(twin, at) and heap.ground_at(at) == :fresh_slime)

@@ -55,6 +55,6 @@ fn slimed(surface: Rgb, level: F32, facing_light: F32, local: Vec2, light: Light
   pearl = rgb(0.56, 0.76, 0.86) + rgb(cos(hue) * 0.15, cos(hue + 2.6) * 0.09, cos(hue - 0.9) * 0.1)
   rim = 1 - 0.25 * smoothstep(fresh + 0.12, fresh - 0.04, level) + facing_light * 0.6
   shine = smoothstep(0.08, 0.17, facing_light) * smoothstep(fresh, fresh + 0.16, level)
-  wet = (surface * 0.92 + 0.05) * pearl * rim + shine * (0.16 + specks * 0.36) + glitter * 0.3
+  wet = (surface * 0.87 + 0.1) * pearl * rim + shine * (0.16 + specks * 0.36) + glitter * 0.3
   dried.mix(wet, smoothstep(fresh - 0.08, fresh, level))
 }
