@@ -24,17 +24,16 @@ canvas.tool-sprinkle { cursor: crosshair; }
   align-items: center;
   justify-content: space-between;
   gap: 0.2rem 1.5rem;
-  padding: 0.3rem 1rem;
+  padding: 0.3rem 0.5rem;
   color: var(--label-paper);
-  text-shadow: 0 1px 4px black;
   pointer-events: none;
   user-select: none;
 }
 
-header.bar { top: 0; background: linear-gradient(#06100bb0, transparent); }
-footer.bar { bottom: 0; background: linear-gradient(transparent, #06100bb0); }
-.bar h1 { margin: 0; font-size: 1.2rem; font-style: italic; font-weight: normal; color: inherit; }
-.bar p { margin: 0; }
+header.bar { top: 0; }
+footer.bar { bottom: 0; }
+.bar h1 { font-size: 1.2rem; font-style: italic; font-weight: normal; color: inherit; }
+.bar h1, .bar p { margin: 0; padding: 0.05rem 0.7rem; border-radius: 1rem; background: #06100bc0; }
 
 .toolbar {
   display: flex;
@@ -44,7 +43,6 @@ footer.bar { bottom: 0; background: linear-gradient(transparent, #06100bb0); }
   color: var(--foreground);
   background: var(--label-paper);
   box-shadow: var(--label-shadow);
-  text-shadow: none;
   pointer-events: auto;
 }
 
@@ -52,7 +50,7 @@ footer.bar { bottom: 0; background: linear-gradient(transparent, #06100bb0); }
 
 .nametag {
   position: fixed;
-  left: 1rem;
+  left: 0.5rem;
   bottom: 2.9rem;
   min-width: 15rem;
   padding: 0.5rem 0.8rem;
@@ -72,6 +70,6 @@ dialog h2 { outline: none; }
 .no-gpu { position: fixed; inset: 45% 1rem auto; text-align: center; color: var(--label-paper); }
 
 @media (max-width: 700px) {
-  header.bar, footer.bar { flex-direction: column; background: #06100bb0; }
+  header.bar, footer.bar { flex-direction: column; }
   .nametag { bottom: 5.8rem; }
 }

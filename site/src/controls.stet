@@ -75,19 +75,21 @@ view Help() {
     <div class="stack">
       <h2 tabindex="-1" autofocus>"Somebody left the mailbox open"</h2>
       <p>
-        "A stride on dry paper costs a snail twelve times the water of one on fresh slime, so they "
-        "borrow each other's trails. One that can't afford to go on seals itself in, and waits for rain."
+        "A stride on dry paper costs a snail twelve times the water of one on fresh slime, so "
+        "they borrow each other's trails. One that can't afford to go on seals itself in, and "
+        "waits for rain."
       </p>
       <p>
-        "Tap to drop water. Wet glue is hard to resist, and there's a stamp under each amber patch. "
-        "Only the top layer can be eaten, so shift the letters to bring more to light."
+        "Tap to drop water. Wet glue is hard to resist, and there's a stamp under each amber "
+        "patch. Only the top layer can be eaten, so shift the letters to bring more to light."
       </p>
       <p>
-        "Point at a snail to watch it. The ring is its water, and the gold circle is where it's going. "
-        "The dots ahead of it are blue where the going is cheap, and orange where it's dry."
+        "Point at a snail to watch it. The ring is its water, and the gold circle is where it's "
+        "going. The dots ahead of it are blue where the way is cheap, and orange where it's dry."
       </p>
       <p>
-        "Scroll or pinch to look closer. Two fingers, the right button or the arrow keys move the view."
+        "Scroll or pinch to look closer. Two fingers, the right button or the arrow keys move "
+        "the view."
       </p>
       <shortcuts.Sheet commands={key_bindings}/>
       <button class="primary" on.click={@shows_help = false}>"Back to the snails"</button>

@@ -26,7 +26,7 @@ fn doing(snail: Snail) -> Str {
   match (snail.activity, snail.footing) {
     (:sniffing, _) => "Sniffing for glue"
     (:grazing(_), _) => "Eating the post"
-    (_, :fresh_slime) => "Gliding on a borrowed trail"
+    (_, :fresh_slime) => "Gliding on a fresh trail"
     (_, :stale_slime) => "Making do with an old trail"
     (_, :damp) => "Paddling through the wet"
     (_, :dry) => "Breaking a new trail, at a price"

@@ -12,7 +12,7 @@ import ./sheen { Sheen }
 import ./stationery { Inside, Stationery }
 import ./textures
 
-const glue_tint = rgb(1, 0.62, 0.16)
+const glue_tint = rgb(1.3, 0.66, 0.13)
 
 // For each number of layers, a pixel whose red, green, blue and alpha say whether the cover, the
 // lining, the page and the back are there.
@@ -114,7 +114,10 @@ fn Envelope.cover_at(self, local: Vec2, shadow_fall: Vec2, light: Light) -> Rgb 
   glue = @sample(@glue, local, blur: 0.6).r + ooze
   beside = @sample(@glue, local - shadow_fall * 0.6, blur: 0.6).r + ooze
   glint = smoothstep(0.07, 0.22, glue - beside) * smoothstep(0.06, 0.2, glue) * 0.5
-  paper.mix(paper * glue_tint * (0.75 + glue * 0.6) + glint, light.coverage(glue * -3) * 0.9)
+
+  // It takes only the paper's brightness, so that it's the same amber on every letter.
+  amber = glue_tint * (paper.g * (0.7 + glue * 0.6))
+  paper.mix(amber + glint, light.coverage(glue * -3) * 0.9)
 }
 
 fn Envelope.shadow_at(self, local: Vec2, shadow_fall: Vec2) -> F32 {

@@ -62,7 +62,8 @@ fn print_postage(pen: Pen, design: Design) {
 
 fn print_flaps(pen: Pen, design: Design) {
   (right, bottom, tip) = (design.size.x / 2, design.size.y / 2, design.flap_tip().y)
-  lower = "M{-right} {bottom}L{right * -0.2} {tip * 0.8 - bottom * 0.2}L0 {tip}L{right * 0.2} {tip * 0.8 - bottom * 0.2}L{right} {bottom}"
+  (meet_x, meet_y) = (right * 0.2, tip * 0.8 - bottom * 0.2)
+  lower = "M{-right} {bottom}L{-meet_x} {meet_y}L0 {tip}L{meet_x} {meet_y}L{right} {bottom}"
   upper = "M{-right} {-bottom}L0 {tip}L{right} {-bottom}"
   fill(pen, "#3a200a0d", lower)
   stroke(pen, "#3a200a44", 0.35, lower)
