@@ -42,6 +42,7 @@ Pinching, the spray of a flick, the streaks of a shower, the dots of sensed grou
 - A snail first picks a piece of food by smell, and "nearer food" means nearer to that. It senses 45 routes of four strides in a fan ahead of it, and turns around if none leads nearer.
 - Tough fibers run through the paper and can't be eaten, which is what makes the lace.
 - Letters keep their order in the heap when they're moved. Snails are never buried, since paper slips under them. Being carried or jostled costs a snail nothing.
+- A dragged letter carries the snails and drops that are on it or in its holes. Any that it's slid under stay where they are until you let go and take hold again. The postman's letters carry nobody.
 - There's a shower every 100 seconds, and a letter about every 70. With nine in the box, the postman first takes the most eaten, unless it's the last one that you dragged.
 - Every visit starts from the same mailbox, and nothing is saved.
 

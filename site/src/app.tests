@@ -1,8 +1,9 @@
 import test_tabs { BrowserTab, css, open_tab, wait }
 import ./looking {
-  Color, around, color_at, colors, drag, is_in_view, look, open_mailbox, places, point_at,
+  Color, around, color_at, colors, drag, is_in_view, look, name_at, open_mailbox, places, point_at,
   twin_after,
 }
+import ./nametag { names }
 import ./rules/design { Design }
 import ./rules/geometry { Point, mm, origin }
 import ./rules/grip { Grip }
@@ -247,6 +248,34 @@ test "a crawling snail's food is circled in gold" {
   food = twin.snails[traveler].food() else panic("a crawling snail has food in mind")
   circle = color_at(tab, food.ahead(0, 4 * mm))
   expect circle.r > 200 and circle.g > 160 and circle.b < 80
+}
+
+test "a letter slips under a snail, and carries it when it's next taken hold of" {
+  set_time_limit(6m)
+  (tab, twin) = (open_mailbox(), twin_after(1))
+  letter = twin.heap.letters[top_letter]
+  number = twin.snails.find_where(snail => {
+    snail.at == snail.at.kept_inside(60 * mm)
+      and snail.at.x.abs() < 125 * mm
+      and not letter.spans(snail.at)
+      and twin.snails.count(other => other.at.is_within(20 * mm, snail.at)) == 1
+  }) else panic("no snail is alone where the letter can reach")
+
+  // No passenger sits near the handle, to be mistaken for that snail.
+  handle = places(twin, at => at.is_within(25 * mm, letter.pose.center))[2]
+  there = twin.snails[number].at
+  point_at(tab, handle)
+  tab.pointer_down()
+  point_at(tab, there.plus(Point { x: -30 * mm, y: 0 }))
+  point_at(tab, there)
+  tab.pointer_up()
+  expect name_at(tab, there) == [names[number]]
+
+  point_at(tab, there)
+  tab.pointer_down()
+  point_at(tab, handle)
+  tab.pointer_up()
+  expect name_at(tab, handle) == [names[number]]
 }
 
 fn is_bluer(after: Color, before: Color) -> Bool { after.b - after.r > before.b - before.r + 20 }

@@ -50,6 +50,17 @@ pub fn drag(tab: BrowserTab, from: Point, to: Point) {
   tab.pointer_up()
 }
 
+// The name on the tag, once the pointer has come here. The tag stays up if there's no snail here,
+// so a tap on the far wall puts it away first.
+pub fn name_at(tab: BrowserTab, at: Point) -> List<Text> {
+  tab.point_at(css("canvas"), 700.0, 219.0)
+  tab.pointer_down()
+  tab.pointer_up()
+  expect tab.count(css(".nametag")) == 0
+  point_at(tab, at)
+  tab.texts(css(".nametag h2"))
+}
+
 pub fn color_at(tab: BrowserTab, at: Point) -> Color {
   (x, y) = on_screen(at)
   color = tab.color_at(css("canvas"), x, y)

@@ -2,7 +2,7 @@
 import ./rules/snail { Snail }
 import ./rules/water
 
-const names = """
+pub const names = """
   Agnes Barnaby Clover Dunstan Effie Fergus Gertie Horace Ivy Jasper Kitty Lionel
   Mabel Norris Olive Percy Queenie Rufus Sorrel Tobias Una Vernon Wilma Yarrow
   Ambrose Bramble Cecily Dudley Elsie Felix Greta Hubert Iris Juniper Kenneth Lettice

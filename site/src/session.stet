@@ -77,6 +77,7 @@ fn drip(at: Point) { @mailbox.flick(at.ahead(1, -14 * mm), at) }
 pub fn press(event: PointerEvent) {
   @pointers.press(event)
   @flick = gestures.Flick.new()
+  @mailbox.let_go()
   @drag = match grip_at(@mailbox.heap, place_of(event)) {
     _ if event.button != 0 or @pointers.count() > 1 => :panning
     some(grip) if @tool == :shift => :shifting(grip)

@@ -34,6 +34,7 @@ const first_places = [
 // Where the snails had been grazing before the visitor came.
 const old_pastures = [vec2(128, 84), vec2(-160, -44), vec2(8, -38)]
 
+// `slipped_under` has the numbers of the snails that the held letter has been slid under.
 pub type Mailbox {
   pub readonly heap: Heap,
   pub readonly snails: List<Snail>,
@@ -42,6 +43,7 @@ pub type Mailbox {
   pub readonly postman: Postman,
   pub readonly album: Album = Album(),
   last_dragged: Int? = none,
+  slipped_under: Set<Int> = Set(),
   rng: Rng,
 }
   // No snail is ever lost, and none ever dries out.
@@ -132,25 +134,43 @@ pub fn Mailbox.drag(edit self, grip: Grip, to: Point) {
   @shift(level, grip.pull(@heap.letters[level], to))
 }
 
-// Slides a letter, along with the snails and drops that are on it or in its holes.
+// Ends a drag. The next one carries whatever is on its letter by then.
+pub fn Mailbox.let_go(edit self) {
+  @slipped_under.clear()
+  for edit drop in @drops { drop.is_slipped_under = false }
+}
+
+// Slides a letter, along with the snails and drops that are on it or in its holes. It slips under
+// any others that it meets, and has to remember them, or its next small step would scoop them up.
 fn Mailbox.shift(edit self, level: Int, to: Pose) {
   claim every other, letter in old @heap.letters {
     identical(@heap.letters[other].paper, letter.paper)
   }
 
   from = copy @heap.letters[level].pose
-  for edit snail in @snails {
-    if is_aboard(@heap, level, snail.at) { snail.ride(from, to) }
+  for number in 0..@snails.size {
+    edit snail = @snails[number]
+    if is_aboard(@heap, level, from, snail.at) and not @slipped_under.has(number) {
+      snail.ride(from, to)
+    } else if is_aboard(@heap, level, to, snail.at) {
+      @slipped_under.add(number)
+    }
   }
 
   for edit drop in @drops {
-    if not drop.has_landed() or not is_aboard(@heap, level, drop.at) { continue }
-    drop.at = to.to_mailbox(from.to_local(drop.at))
+    if not drop.has_landed() { continue }
+    if is_aboard(@heap, level, from, drop.at) and not drop.is_slipped_under {
+      drop.at = to.to_mailbox(from.to_local(drop.at))
+    } else if is_aboard(@heap, level, to, drop.at) {
+      drop.is_slipped_under = true
+    }
   }
 
   @heap.slide(level, to)
 }
 
-fn is_aboard(heap: Heap, level: Int, at: Point) -> Bool {
-  heap.letters[level].spans(at) and (heap.top_at(at) else level) <= level
+// Whether a place would be on the letter or in one of its holes, if it lay at this pose.
+fn is_aboard(heap: Heap, level: Int, pose: Pose, at: Point) -> Bool {
+  heap.letters[level].paper.index_at(pose.to_local(at)) is not none
+    and (heap.top_at(at) else level) <= level
 }

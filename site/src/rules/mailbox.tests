@@ -68,6 +68,97 @@ test "a dragged letter carries the snails and drops that are on it, and no other
   }
 }
 
+// The top letter in Mailbox(3), held by its middle.
+const top_level = 6
+const top_grip = Grip { id: 9, local: origin }
+
+// Takes the top letter once around a circle, in the small steps that a hand makes.
+fn stir(edit mailbox: Mailbox, radius: Int, after_step: fn(edit Mailbox)) {
+  start = mailbox.heap.letters[top_level].pose.center
+  for step in 1..=314 {
+    mailbox.drag(top_grip, start.ahead(0, -radius).ahead(F32(step) * 0.02, radius))
+    after_step(edit mailbox)
+  }
+}
+
+fn count_on_top(mailbox: Mailbox) -> Int {
+  mailbox.snails.count(snail => mailbox.heap.letters[top_level].spans(snail.at))
+}
+
+test "a letter that's dragged in small steps doesn't scoop up the snails and drops that it meets" {
+  var mailbox = Mailbox(3)
+  for k in 0..40 { mailbox.flick(origin, origin.ahead(F32(k), k * 3 * mm)) }
+  for _ in 0..rain.fall_time { mailbox.tick() }
+
+  before = copy mailbox
+  letter = before.heap.letters[top_level]
+  stir(edit mailbox, each(30, 120) * mm, (edit _) => {})
+  for number, snail in before.snails {
+    if not letter.spans(snail.at) { expect mailbox.snails[number] == snail }
+  }
+
+  for number, drop in before.drops {
+    if not letter.spans(drop.at) { expect mailbox.drops[number].at == drop.at }
+  }
+}
+
+test "passengers keep their places on a letter that's swung about by its corner" {
+  var mailbox = Mailbox(3)
+  grip = Grip { ..top_grip, local: Point { x: 50 * mm, y: 30 * mm } }
+  start = mailbox.heap.letters[top_level].pose.to_mailbox(grip.local)
+  mailbox.flick(origin, start)
+  for _ in 0..rain.fall_time { mailbox.tick() }
+
+  before = copy mailbox
+  for step in 1..=300 { mailbox.drag(grip, start.ahead(-1, step * 15)) }
+
+  (from, to) = (before.heap.letters[top_level], mailbox.heap.letters[top_level])
+  expect (to.pose.angle() - from.pose.angle()).abs() > 0.2
+  expect to.pose.to_local(mailbox.drops[0].at).is_within(mm / 2, grip.local)
+  for number, snail in before.snails {
+    if not from.spans(snail.at) { continue }
+    seat = from.pose.to_local(snail.at)
+    expect to.pose.to_local(mailbox.snails[number].at).is_within(mm / 2, seat)
+  }
+}
+
+// A few may crawl aboard by themselves as it passes.
+test "a long drag among crawling snails doesn't gather them on the letter" {
+  var mailbox = Mailbox(3)
+  expect count_on_top(mailbox) == 15
+  stir(edit mailbox, 120 * mm, (edit stirred) => stirred.tick())
+  expect count_on_top(mailbox) <= 18
+}
+
+test "what a letter has slipped under is carried once it's been let go and taken again" {
+  var mailbox = Mailbox(3)
+  middle = mailbox.heap.letters[top_level].pose.center
+  there = middle.plus(Point { x: 120 * mm, y: 0 })
+  mailbox.flick(origin, there)
+  for _ in 0..rain.fall_time { mailbox.tick() }
+  mailbox.drag(top_grip, there)
+  mailbox.let_go()
+
+  before = copy mailbox
+  mailbox.drag(top_grip, middle)
+  expect mailbox.drops[0].at == middle
+  for number, snail in before.snails {
+    is_on_it = before.heap.letters[top_level].spans(snail.at)
+    expect (mailbox.snails[number].at != snail.at) == is_on_it
+  }
+}
+
+test "a drop that lands on a held letter is carried, but not while it's still falling" {
+  var mailbox = Mailbox(3)
+  middle = mailbox.heap.letters[top_level].pose.center
+  mailbox.flick(origin, middle)
+  mailbox.drag(top_grip, middle.plus(Point { x: 10 * mm, y: 0 }))
+  expect mailbox.drops[0].at == middle
+  for _ in 0..rain.fall_time { mailbox.tick() }
+  mailbox.drag(top_grip, middle.plus(Point { x: 30 * mm, y: 0 }))
+  expect mailbox.drops[0].at.is_within(3, middle.plus(Point { x: 20 * mm, y: 0 }))
+}
+
 test "a buried letter slides out from under the snails above it" {
   var mailbox = Mailbox(3)
   before = copy mailbox

@@ -12,8 +12,15 @@ pub const fall_time = 20
 const sip = 45
 const evaporation = 3
 
-// It's thrown `from` one place, and lands `at` another.
-pub data Drop { from: Point, at: Point, water: Amount, age: Int = 0 }
+// It's thrown `from` one place, and lands `at` another. It `is_slipped_under` if the letter in the
+// viewer's hand has been slid beneath it.
+pub data Drop {
+  from: Point,
+  at: Point,
+  water: Amount,
+  age: Int = 0,
+  is_slipped_under: Bool = false,
+}
 
 pub fn Drop.has_landed(self) -> Bool { @age >= fall_time }
 
