@@ -11,3 +11,11 @@ test "a place on a letter is found again, to within rounding" (x: i8, y: i8, tur
 }
 
 expect Point { x: 900 * mm, y: -900 * mm }.kept_inside(10 * mm).to_mm() == vec2(200, -116)
+
+// A Pose checks its axis as it's made, and panics if that's too long or too short.
+test "every angle makes a pose that points that way" {
+  for step in -70_000..70_000 {
+    angle = F32(step) / 10_000
+    expect (direction(Pose(origin, angle: angle).angle()) - direction(angle)).length() < 0.001
+  }
+}

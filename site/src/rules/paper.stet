@@ -43,8 +43,21 @@ pub fn Paper.new(columns: Size, rows: Size, cell_at: fn(Point) -> Cell) -> Paper
 
 pub fn Paper.share_eaten(self) -> F32 { F32(@eaten) / F32(max(@edible, 1)) }
 
+// Whether a place is in the square millimeter at this column and row.
+pub spec fn Paper.square_has(self, column: Int, row: Int, at: Point) -> Bool {
+  (left, top) = (column * mm - @columns * mm / 2, row * mm - @rows * mm / 2)
+  left <= at.x < left + mm and top <= at.y < top + mm
+}
+
 pub fn Paper.index_at(self, at: Point) -> Int? {
   claim if result is some(index) { 0 <= index < @cells.size }
+  claim (result is not none)
+    == (-@columns * mm <= 2 * at.x < @columns * mm and -@rows * mm <= 2 * at.y < @rows * mm)
+  claim every row in 0..@rows {
+    every column in 0..@columns {
+      @square_has(column, row, at) == (result == row * @columns + column)
+    }
+  }
 
   (x, y) = (at.x + @columns * mm / 2, at.y + @rows * mm / 2)
   if not (0 <= x < @columns * mm and 0 <= y < @rows * mm) { return none }

@@ -29,3 +29,13 @@ test "the paper ends at its edges" {
 
 expect Cell { layers: 3, is_glued: true }.tastes_of_glue()
 expect not Cell { layers: 2, is_glued: true }.tastes_of_glue()
+
+test "each cell is made for the place where it's found" (across: i8, down: i8) {
+  (columns, rows) = (each(4, 5), each(2, 3))
+  at = Point { x: Int(across), y: Int(down).clamp(-100, 99) }
+  paper = Paper(columns, rows, middle => Cell {
+    is_glued: -50 <= at.x - middle.x < 50 and -50 <= at.y - middle.y < 50,
+  })
+
+  expect paper.cell_at(at).is_glued and paper.cells.count(cell => cell.is_glued) == 1
+}
