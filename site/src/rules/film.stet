@@ -29,8 +29,18 @@ pub type Film {
   pub readonly slime: List<u8>,
   pub readonly damp: List<u8>,
 }
+  claim @slime.size == @columns * @rows and @damp.size == @columns * @rows
+
+// Whether a place is in the patch at this column and row.
+pub spec fn Film.patch_has(self, column: Int, row: Int, at: Point) -> Bool {
+  (left, top) = ((2 * column - @columns) * patch_size / 2, (2 * row - @rows) * patch_size / 2)
+  left <= at.x < left + patch_size and top <= at.y < top + patch_size
+}
 
 pub fn Film.new(width: Size, height: Size) -> Film {
+  claim result.columns * patch_size >= width and result.rows * patch_size >= height
+  claim result.slime.all(level => level == 0) and result.damp.all(level => level == 0)
+
   (columns, rows) = (width.ceil_div(patch_size), height.ceil_div(patch_size))
   bare = List.filled(columns * rows, u8(0))
   Film { columns, rows, slime: bare, damp: bare }
@@ -42,6 +52,12 @@ fn Film.from_corner(self, at: Point) -> Point {
 
 // Past an edge, this is the nearest patch inside.
 fn Film.index_at(self, at: Point) -> Int {
+  claim every row in 0..@rows {
+    every column in 0..@columns {
+      not @patch_has(column, row, at) or result == row * @columns + column
+    }
+  }
+
   Point { x, y } = @from_corner(at)
   (y / patch_size).clamp(0, @rows - 1) * @columns + (x / patch_size).clamp(0, @columns - 1)
 }
@@ -49,6 +65,19 @@ fn Film.index_at(self, at: Point) -> Int {
 pub fn Film.is_damp(self, at: Point) -> Bool { @damp[@index_at(at)] >= least_damp }
 
 pub fn Film.ground_at(self, at: Point) -> Ground {
+  // The ground at a place is the cheapest that its own patch has enough slime or damp for.
+  claim every row in 0..@rows {
+    every column in 0..@columns {
+      (slime_here, damp_here) = (@slime[row * @columns + column], @damp[row * @columns + column])
+      not @patch_has(column, row, at) or match result {
+        :fresh_slime => slime_here >= least_fresh
+        :damp => slime_here < least_fresh and damp_here >= least_damp
+        :stale_slime => least_stale <= slime_here < least_fresh and damp_here < least_damp
+        :dry => slime_here < least_stale and damp_here < least_damp
+      }
+    }
+  }
+
   slime = @slime[@index_at(at)]
   if slime >= least_fresh { return :fresh_slime }
   if @is_damp(at) { return :damp }
@@ -59,6 +88,9 @@ pub type Spill = slime | water(radius: Size)
 
 // A spill is thickest in its middle, so a trail or a wet patch narrows as it dries.
 pub fn Film.spill(edit self, at: Point, spill: Spill) {
+  claim @columns == old @columns and @rows == old @rows
+  claim if spill is :slime { @damp == old @damp } else { @slime == old @slime }
+
   radius = if spill is :water(reach) { reach } else { trail_radius }
   center = @from_corner(at)
   (left, right) = patches_near(center.x, radius, @columns)
@@ -79,6 +111,10 @@ fn patches_near(center: Int, radius: Int, count: Int) -> (Int, Int) {
 }
 
 pub fn Film.dry(edit self) {
+  // Slime and damp always fade, so no trail lasts for ever.
+  claim every index, level in old @slime { @slime[index] < level or @slime[index] == 0 }
+  claim every index, level in old @damp { @damp[index] < level or @damp[index] == 0 }
+
   for edit level in @slime { level -= min(level, 1) }
   for edit level in @damp { level -= min(level, 2) }
 }

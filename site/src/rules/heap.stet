@@ -33,6 +33,11 @@ pub fn Heap.remove(edit self, level: Int) { _ = @letters.remove(level) }
 
 pub fn Heap.level_of(self, id: Int) -> Int? { @letters.find_where(letter => letter.id == id) }
 
+// Whether a place has no paper over it, on any letter above this level.
+pub spec fn Heap.is_uncovered(self, level: Int, at: Point) -> Bool {
+  every upper, letter in @letters { upper <= level or not letter.covers(at) }
+}
+
 // The level of the letter that's seen from above at this place, or none if that's the floor.
 pub fn Heap.top_at(self, at: Point) -> Int? {
   claim if result is some(top) { 0 <= top < @letters.size and @letters[top].covers(at) }
@@ -120,6 +125,14 @@ spec fn has_same_paper(heap: Heap, before: Heap) -> Bool {
 }
 
 pub fn Heap.ground_at(self, at: Point) -> Ground {
+  // A snail feels the letter that's seen from above, and no trail that's buried.
+  claim every level, letter in @letters {
+    not (letter.covers(at) and @is_uncovered(level, at))
+      or result == letter.film.ground_at(letter.pose.to_local(at))
+  }
+
+  claim not @is_uncovered(-1, at) or result == @floor.ground_at(at)
+
   top = @top_at(at) else return @floor.ground_at(at)
   @letters[top].film.ground_at(@letters[top].pose.to_local(at))
 }

@@ -57,3 +57,24 @@ test "slime stays on the letter that it was laid on" {
   expect heap.ground_at(away) == :fresh_slime
   expect heap.ground_at(origin) == :dry
 }
+
+test "a trail is hidden while a letter lies over it, and is felt again through a hole" {
+  var heap = two_letters()
+  spot = Point { x: 25 * mm, y: 5 * mm }
+  heap.spill(spot, :slime)
+  heap.slide(1, Pose(spot, angle: 1))
+  expect heap.ground_at(spot) == :dry
+  for _ in 0..4 { heap.bite(spot) }
+  expect heap.ground_at(spot) == :fresh_slime
+}
+
+test "slime and damp turn with their letter" (turn: u8) {
+  var heap = two_letters()
+  (trail, puddle) = (Point { x: 15 * mm, y: 5 * mm }, Point { x: -15 * mm, y: 5 * mm })
+  heap.spill(trail, :slime)
+  heap.spill(puddle, :water(3 * mm))
+  pose = Pose(Point { x: 90 * mm, y: -40 * mm }, angle: F32(turn))
+  heap.slide(1, pose)
+  expect heap.ground_at(pose.to_mailbox(trail)) == :fresh_slime
+  expect heap.ground_at(pose.to_mailbox(puddle)) == :damp and heap.is_damp(pose.to_mailbox(puddle))
+}
