@@ -1,6 +1,6 @@
 // How a snail picks its way: it feels out a fan of short routes, and takes the cheapest of those
 // that end nearer to its food.
-import ./geometry { Point, mm }
+import ./geometry { Point, gap, mm }
 import ./heap { Heap }
 
 pub const stride_length = 2 * mm
@@ -19,19 +19,62 @@ pub data Route { stops: List<Point>, cost: Int } where stops.size > 0
 pub fn Route.end(self) -> Point { @stops[@stops.size - 1] }
 
 pub fn Route.leads_nearer(self, from: Point, food: Point) -> Bool {
+  claim result == ends_nearer(@stops, from, food)
+
   @end().distance_squared(food) < from.distance_squared(food)
 }
 
+pub spec fn ends_nearer(stops: [Point], from: Point, food: Point) -> Bool {
+  stops.size > 0 and gap(stops[stops.size - 1], food) < gap(from, food)
+}
+
+// The water that four strides would take, on the ground as it is now.
+pub spec fn price(heap: Heap, stops: [Point]) -> Int {
+  [a, b, c, d] = stops else return 0
+  heap.ground_at(a).cost + heap.ground_at(b).cost + heap.ground_at(c).cost + heap.ground_at(d).cost
+}
+
+spec fn is_priced(route: Route, heap: Heap) -> Bool {
+  route.stops.size == 4 and route.cost == price(heap, route.stops)
+}
+
+// The brief's rule: these are the stops of the cheapest sensed route that leads nearer to the food.
+pub spec fn is_cheapest(
+  stops: [Point],
+  heap: Heap,
+  from: Point,
+  heading: F32,
+  food: Point,
+) -> Bool {
+  sensed = sense(heap, from, heading)
+  ends_nearer(stops, from, food)
+    and (any route in sensed { route.stops == stops })
+    and every route in sensed {
+      not ends_nearer(route.stops, from, food) or price(heap, stops) <= price(heap, route.stops)
+    }
+}
+
 pub fn sense(heap: Heap, from: Point, heading: F32) -> List<Route> {
+  claim result.size == 45
+  claim every route in result { is_priced(route, heap) }
+
   var routes = List<Route>()
   for turn in turns {
-    for bend in bends { routes.push(feel_along(heap, from, heading + turn, bend)) }
+    invariant every route in routes { is_priced(route, heap) }
+
+    for bend in bends {
+      invariant every route in routes { is_priced(route, heap) }
+
+      routes.push(feel_along(heap, from, heading + turn, bend))
+    }
   }
 
   routes
 }
 
 fn feel_along(heap: Heap, from: Point, angle: F32, bend: F32) -> Route {
+  claim is_priced(result, heap)
+
   var stops = List<Point>(), at = from
   for stride in 0..strides_in_route {
     at = at.ahead(angle + bend * F32(stride), stride_length).kept_inside(wall_margin)

@@ -38,3 +38,23 @@ test "no route goes through a wall" {
 
 expect choose(sense(Heap(), food, 0), food, food) is none
 expect choose([], origin, food) is none
+
+test "the routes fan out ahead, each in four strides of the same length" (turn: u8) {
+  (from, heading) = (Point { x: 30 * mm, y: -20 * mm }, F32(turn) / 10)
+  routes = sense(Heap(), from, heading)
+  expect Set.of(routes.map(route => route.end())).size == 45
+  for route in routes {
+    var last = from
+    for stop in route.stops {
+      expect 198 <= last.distance_squared(stop).isqrt() <= 201
+      last = stop
+    }
+  }
+
+  // The ends, as the snail sees them, lie straight ahead and as far to one side as to the other.
+  ends = routes.map(route => geometry.Pose(from, angle: heading).to_local(route.end()))
+  expect ends.all(end => end.x > 0) and ends.any(end => end.y > 7 * mm)
+  for end in ends {
+    expect ends.any(other => other.is_within(6, Point { ..end, y: -end.y }))
+  }
+}

@@ -2,7 +2,7 @@
 // does.
 import random { Rng }
 import ./film { Ground }
-import ./geometry { Point, Pose, mm }
+import ./geometry { Point, Pose, gap, mm }
 import ./heap { Heap }
 import ./route { wall_margin }
 import ./smell
@@ -40,10 +40,53 @@ pub fn Snail.new(at: Point, heading: F32, water: Amount, pause: Int = 0) -> Snai
   Snail { at, heading, moisture: Moisture(water), pause }
 }
 
+// The stops that it has yet to make.
+pub spec fn Snail.plan(self) -> [Point] {
+  if @activity is :crawling(_, stops) { stops } else { [] }
+}
+
+// Whether it has made one stride, and paid for it. That's the next stride of its route, or if it
+// had none left, the first of the cheapest route that it senses. It keeps the rest for later.
+spec fn Snail.has_strode(self, before: Snail, heap: Heap) -> Bool {
+  :crawling(food, planned) = before.activity else return false
+  way = [@at] + @plan()
+  (@activity is :crawling(goal, _) and goal == food)
+    and @moisture.level == before.moisture.level - heap.ground_at(@at).cost
+    and not @moisture.is_sealed
+    and if planned.is_empty() {
+      route.is_cheapest(way, heap, before.at, before.heading, food)
+    } else {
+      way == planned
+    }
+}
+
+// Whether it's on its way to food that's out of reach, and knows or senses a route that leads
+// nearer.
+spec fn Snail.has_way_to_go(self, heap: Heap) -> Bool {
+  :crawling(food, planned) = @activity else return false
+  gap(@at, food) > reach * reach
+    and (not planned.is_empty()
+      or any way in route.sense(heap, @at, @heading) { route.ends_nearer(way.stops, @at, food) })
+}
+
 pub fn Snail.tick(edit self, edit heap: Heap, edit rng: Rng) {
   claim if old @moisture.is_sealed { identical(self, old self) and identical(heap, old heap) }
   claim @at == old @at or @moisture.level == old @moisture.level - (old heap).ground_at(@at).cost
   claim 0 < @moisture.level <= old @moisture.level
+
+  // It only moves, or comes by a route, in the way that the brief says.
+  claim (@at == old @at and (@plan().is_empty() or @activity == old @activity))
+    or @has_strode(old self, old heap)
+
+  // And when its time comes it does go on, unless it has to seal itself in.
+  claim if old @pause <= 1 and (old self).has_way_to_go(old heap) {
+    @moisture.is_sealed or @has_strode(old self, old heap)
+  }
+
+  // It never gives up while it could afford the dearest stride.
+  claim if @moisture.is_sealed and not old @moisture.is_sealed {
+    @moisture.level - Ground.dry.cost < water.reserve
+  }
 
   if @moisture.is_sealed { return }
   @pause -= 1

@@ -1,3 +1,4 @@
+import shading { vec2 }
 import ./geometry { origin }
 import ./heap { Letter }
 import ./paper { Cell, Paper }
@@ -30,6 +31,30 @@ test "the second snail along a trail spends far less than the first" {
   expect pioneer.activity == :grazing(lunch) and follower.activity == :grazing(lunch)
   expect pioneer.moisture.level == 1000 - 27 * 12 and pioneer.saved == 0
   expect follower.moisture.level > 960 and follower.saved > 280
+}
+
+// This trail swings 20 mm wide of the straight way to lunch.
+fn lay_detour(edit heap: Heap, side: Int) {
+  for step in 0..=60 {
+    bulge = (F32(step) / 60 * 3.1416).sin() * 20
+    heap.spill(Point { x: step * mm, y: side * Point.from_mm(vec2(0, bulge)).y }, :slime)
+  }
+}
+
+test "a snail goes the long way round, on whichever side a trail makes that cheaper" {
+  side = each(-1, 1)
+  var heap = picnic(), rng = random.new(1), widest = 0
+  lay_detour(edit heap, side)
+  var snail = Snail { ..Snail(origin, 0, 1000), activity: :crawling(lunch, []) }
+  while snail.activity is :crawling(_, _) {
+    snail.tick(edit heap, edit rng)
+    widest = max(widest, side * snail.at.y)
+  }
+
+  expect snail.activity == :grazing(lunch) and widest > 17 * mm
+
+  // The straight way would have cost it 324.
+  expect snail.moisture.level > 930
 }
 
 test "a snail seals itself in where the journey gets too expensive, and a drink wakes it" {
