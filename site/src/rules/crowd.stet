@@ -5,6 +5,11 @@ import ./snail { Snail }
 const elbow_room = 11 * mm
 
 pub fn jostle(edit snails: [Snail]) {
+  claim every number, before in old snails {
+    snails[number].moisture == before.moisture
+      and (not before.moisture.is_sealed or identical(snails[number], before))
+  }
+
   for second in 1..snails.size {
     for first in 0..second {
       (here, there) = (snails[first].at, snails[second].at)

@@ -119,7 +119,7 @@ pub proof fn holes_turn_with_their_letter(
 
 // ## Slime and damp
 
-spec fn has_same_paper(heap: Heap, before: Heap) -> Bool {
+pub spec fn has_same_paper(heap: Heap, before: Heap) -> Bool {
   heap.letters.size == before.letters.size
     and every level, letter in before.letters { identical(heap.letters[level].paper, letter.paper) }
 }

@@ -86,6 +86,11 @@ fn graze_bare(edit heap: Heap, middle: Vec2) {
 }
 
 pub fn Mailbox.tick(edit self) {
+  // Nothing but the viewer's hand can move a sealed snail, and nothing but water can wake it.
+  claim every number, before in old @snails {
+    not before.moisture.is_sealed or @snails[number].has_rested(before)
+  }
+
   @ticks += 1
   @postman.tick(edit @heap, edit @rng, @last_dragged)
   for edit snail in @snails { snail.tick(edit @heap, edit @rng) }
@@ -101,6 +106,10 @@ pub fn Mailbox.tick(edit self) {
 
 // These things need only happen ten times a second.
 fn Mailbox.slow_tick(edit self) {
+  claim every number, before in old @snails {
+    not before.moisture.is_sealed or @snails[number].has_rested(before)
+  }
+
   crowd.jostle(edit @snails)
   for edit drop in @drops {
     if drop.has_landed() { drop.share(edit @snails) }
@@ -112,6 +121,8 @@ fn Mailbox.slow_tick(edit self) {
 
 // A shower's wet air reaches every snail, and some of its drops blow in at the door.
 fn Mailbox.shower(edit self) {
+  claim every number, before in old @snails { @snails[number].has_rested(before) }
+
   for edit snail in @snails { _ = snail.drink(3) }
   if not @rng.chance(0.22) { return }
   blown_in = min(@rng.below(420), @rng.below(420))

@@ -28,6 +28,10 @@ pub fn Drop.radius(self) -> Int { @water.isqrt() * 15 }
 
 // The more water there is, the farther the smell of what it has wetted carries.
 pub fn Drop.splash(self, edit heap: Heap, edit snails: [Snail], edit rng: Rng) {
+  claim every number, before in old snails {
+    snails[number].at == before.at and snails[number].moisture == before.moisture
+  }
+
   heap.spill(@at, :water(@radius() * 2 + 2 * mm))
   food = smell.next_mouthful(heap, @at, edit rng) else return
   for edit snail in snails {
@@ -37,6 +41,10 @@ pub fn Drop.splash(self, edit heap: Heap, edit snails: [Snail], edit rng: Rng) {
 
 // Gives each snail that's touching the drop a sip, and the air a little too.
 pub fn Drop.share(edit self, edit snails: [Snail]) {
+  spec before = old @water + (old snails).sum(snail => snail.moisture.level)
+  claim before - evaporation <= @water + snails.sum(snail => snail.moisture.level) <= before
+  claim every number, snail in old snails { snails[number].has_rested(snail) }
+
   for edit snail in snails {
     if snail.at.is_within(@radius() + 7 * mm, @at) { @give_sip(edit snail) }
   }

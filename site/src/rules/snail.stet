@@ -3,7 +3,7 @@
 import random { Rng }
 import ./film { Ground }
 import ./geometry { Point, Pose, gap, mm }
-import ./heap { Heap }
+import ./heap { Heap, has_same_paper }
 import ./route { wall_margin }
 import ./smell
 import ./water { Amount, Moisture }
@@ -40,6 +40,14 @@ pub fn Snail.new(at: Point, heading: F32, water: Amount, pause: Int = 0) -> Snai
   Snail { at, heading, moisture: Moisture(water), pause }
 }
 
+// Whether it's where it was, has lost no water, and has only woken if it has drunk enough.
+pub spec fn Snail.has_rested(self, before: Snail) -> Bool {
+  has_woken = before.moisture.is_sealed and not @moisture.is_sealed
+  @at == before.at
+    and @moisture.level >= before.moisture.level
+    and (not has_woken or @moisture.level >= water.enough_to_wake)
+}
+
 // The stops that it has yet to make.
 pub spec fn Snail.plan(self) -> [Point] {
   if @activity is :crawling(_, stops) { stops } else { [] }
@@ -69,6 +77,14 @@ spec fn Snail.has_way_to_go(self, heap: Heap) -> Bool {
       or any way in route.sense(heap, @at, @heading) { route.ends_nearer(way.stops, @at, food) })
 }
 
+// Whether it has paid for a mouthful of the food that it had in mind, and could reach that.
+spec fn Snail.has_grazed(self, before: Snail) -> Bool {
+  :grazing(food) = before.activity else return false
+  gap(before.at, food) <= reach * reach
+    and @moisture.level == before.moisture.level - mouthful_cost
+    and @moisture.level < before.moisture.level
+}
+
 pub fn Snail.tick(edit self, edit heap: Heap, edit rng: Rng) {
   claim if old @moisture.is_sealed { identical(self, old self) and identical(heap, old heap) }
   claim @at == old @at or @moisture.level == old @moisture.level - (old heap).ground_at(@at).cost
@@ -79,9 +95,13 @@ pub fn Snail.tick(edit self, edit heap: Heap, edit rng: Rng) {
     or @has_strode(old self, old heap)
 
   // And when its time comes it does go on, unless it has to seal itself in.
-  claim if old @pause <= 1 and (old self).has_way_to_go(old heap) {
-    @moisture.is_sealed or @has_strode(old self, old heap)
+  claim if old @pause <= 1 and not @moisture.is_sealed and (old self).has_way_to_go(old heap) {
+    @has_strode(old self, old heap)
   }
+
+  // There's no free mouthful, and no last mouthful or stride as it seals itself in.
+  claim has_same_paper(heap, old heap) or @has_grazed(old self)
+  claim if @moisture.is_sealed { @at == old @at and identical(heap, old heap) }
 
   // It never gives up while it could afford the dearest stride.
   claim if @moisture.is_sealed and not old @moisture.is_sealed {
@@ -170,10 +190,18 @@ fn rasp(edit heap: Heap, middle: Point) {
 }
 
 // Returns how much it took.
-pub fn Snail.drink(edit self, offered: Amount) -> Amount { @moisture.drink(offered) }
+pub fn Snail.drink(edit self, offered: Amount) -> Amount {
+  claim identical(self, Snail { ..old self, moisture: @moisture })
+  claim @moisture.level == old @moisture.level + result and @has_rested(old self)
+
+  @moisture.drink(offered)
+}
 
 // A neighbor's shove costs it nothing. A sealed snail is stuck fast, and doesn't give way.
 pub fn Snail.shove(edit self, angle: F32, distance: Int) {
+  claim if old @moisture.is_sealed { identical(self, old self) } else { @plan().is_empty() }
+  claim @moisture == old @moisture
+
   if @moisture.is_sealed { return }
   @at = @at.ahead(angle, distance).kept_inside(wall_margin)
 
@@ -183,6 +211,9 @@ pub fn Snail.shove(edit self, angle: F32, distance: Int) {
 
 // A snail drops what it's doing for food that smells much better than what it had in mind.
 pub fn Snail.tempt(edit self, heap: Heap, food: Point) {
+  claim identical(self, old self) or (not @moisture.is_sealed and @plan().is_empty())
+  claim @at == old @at and @moisture == old @moisture
+
   if @moisture.is_sealed { return }
   in_mind = @food().map(place => smell.strength(heap, @at, place)) else 0
   if smell.strength(heap, @at, food) <= in_mind * 1.2 { return }
@@ -198,6 +229,8 @@ pub fn Snail.food(self) -> Point? {
 
 // The snail goes along with the letter that it's on, and then has to get its bearings again.
 pub fn Snail.ride(edit self, from: Pose, to: Pose) {
+  claim @moisture == old @moisture and @plan().is_empty()
+
   @at = to.to_mailbox(from.to_local(@at)).kept_inside(wall_margin)
   @heading += to.angle() - from.angle()
   (@activity, @pause) = (:sniffing, sniff_time)

@@ -78,6 +78,27 @@ test "left to itself, a snail finds the glue and eats a hole in it" {
   expect heap.letters[0].paper.cells.any(cell => cell.layers == 0)
 }
 
+// What a snail that's this far from lunch has eaten, after one try at it.
+fn try_mouthful(distance: Int, water: Amount) -> (Snail, Int) {
+  var heap = picnic(), rng = random.new(1)
+  start = Point { x: lunch.x - distance, y: 0 }
+  var snail = Snail { ..Snail(start, 0, water), activity: :grazing(lunch), appetite: 5 }
+  snail.tick(edit heap, edit rng)
+  (snail, heap.letters[0].paper.eaten)
+}
+
+test "a snail's last drop to spare buys a mouthful, and with none it seals up hungry" {
+  (fed, eaten) = try_mouthful(6 * mm, 101)
+  expect eaten > 0 and fed.moisture.level == 100 and not fed.moisture.is_sealed
+  (hungry, uneaten) = try_mouthful(6 * mm, 100)
+  expect uneaten == 0 and hungry.moisture.is_sealed
+}
+
+test "food that's just out of reach has to be crawled to" {
+  (snail, eaten) = try_mouthful(6 * mm + 1, 500)
+  expect eaten == 0 and snail.activity == :crawling(lunch, [])
+}
+
 test "a mouthful takes one layer, even from a letter that lies at an angle" (turn: u8) {
   var heap = Heap()
   heap.add(Letter(0, Pose(origin, angle: F32(turn)), Paper(10, 10, _ => Cell {})))

@@ -9,6 +9,9 @@ pub const reserve = 100
 // A sealed snail waits for this much, so that it doesn't come out only to seal up again.
 pub const enough_to_wake = 450
 
+// README.md gives these as a tenth and 45%.
+claim reserve * 10 == full and enough_to_wake * 100 == full * 45
+
 pub type Amount = Int where 0 <= it <= full
 
 pub type Moisture { pub readonly level: Amount, pub readonly is_sealed: Bool = false }
