@@ -15,6 +15,10 @@ pub fn Letter.new(id: Int, pose: Pose, take paper: Paper) -> Letter {
 // The cell that's at this place in the mailbox.
 pub fn Letter.cell_at(self, at: Point) -> Cell { @paper.cell_at(@pose.to_local(at)) }
 
+pub spec fn Letter.has_cell_at(self, index: Int, at: Point) -> Bool {
+  @paper.index_at(@pose.to_local(at)) == index
+}
+
 pub fn Letter.covers(self, at: Point) -> Bool { @cell_at(at).layers > 0 }
 
 // Whether a place is inside the letter's outline, be it paper or a hole.
@@ -55,11 +59,20 @@ pub fn Heap.exposed_at(self, at: Point) -> Cell {
   @letters[top].cell_at(at)
 }
 
+// Whether the same letters lie in the same places, and have at most lost some edible layers.
+pub spec fn Heap.is_worn_from(self, before: Heap) -> Bool {
+  @letters.size == before.letters.size and every level, letter in before.letters {
+    @letters[level].id == letter.id
+      and @letters[level].pose == letter.pose
+      and @letters[level].paper.is_worn_from(letter.paper)
+  }
+}
+
 // Eats one layer of one cell: the one that's exposed at this place, if it's edible.
 pub fn Heap.bite(edit self, at: Point) {
   spec top = old @top_at(at)
 
-  claim @letters.size == old @letters.size
+  claim @is_worn_from(old self)
   claim every level, letter in old @letters {
     every index, before in letter.paper.cells {
       is_exposed = top == level and letter.paper.index_at(letter.pose.to_local(at)) == index
@@ -119,9 +132,11 @@ pub proof fn holes_turn_with_their_letter(
 
 // ## Slime and damp
 
+// Whether the same letters lie in the same places, with nothing changed but their slime and damp.
 pub spec fn has_same_paper(heap: Heap, before: Heap) -> Bool {
-  heap.letters.size == before.letters.size
-    and every level, letter in before.letters { identical(heap.letters[level].paper, letter.paper) }
+  heap.letters.size == before.letters.size and every level, letter in before.letters {
+    identical(heap.letters[level], Letter { ..letter, film: heap.letters[level].film })
+  }
 }
 
 pub fn Heap.ground_at(self, at: Point) -> Ground {

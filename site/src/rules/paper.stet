@@ -21,6 +21,13 @@ pub fn Cell.is_edible(self) -> Bool { @layers > @tough }
 
 pub fn Cell.tastes_of_glue(self) -> Bool { @is_glued and @top() is some(:cover | :lining) }
 
+// Whether it's the same cell, less any number of edible layers.
+pub spec fn Cell.is_worn_from(self, before: Cell) -> Bool {
+  min(before.layers, before.tough) <= @layers <= before.layers
+    and @tough == before.tough
+    and @is_glued == before.is_glued
+}
+
 // The cells come in rows from the top. Between them they began with `edible` layers that could be
 // eaten, and have lost `eaten`.
 pub type Paper {
@@ -69,9 +76,15 @@ pub fn Paper.cell_at(self, at: Point) -> Cell {
   @cells[index]
 }
 
+pub spec fn Paper.is_worn_from(self, before: Paper) -> Bool {
+  @columns == before.columns
+    and @rows == before.rows
+    and every index, cell in before.cells { @cells[index].is_worn_from(cell) }
+}
+
 // Takes the top layer off one cell, if it can be eaten.
 pub fn Paper.rasp(edit self, at: Point) {
-  claim @columns == old @columns and @rows == old @rows
+  claim @is_worn_from(old self)
   claim every index, before in old @cells {
     is_bitten = @index_at(at) == index and before.is_edible()
     @cells[index].layers == before.layers - (if is_bitten { 1 } else { 0 })

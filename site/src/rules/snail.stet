@@ -4,6 +4,7 @@ import random { Rng }
 import ./film { Ground }
 import ./geometry { Point, Pose, gap, mm }
 import ./heap { Heap, has_same_paper }
+import ./mouth { is_bitten, is_mouthful, rasp }
 import ./route { wall_margin }
 import ./smell
 import ./water { Amount, Moisture }
@@ -11,7 +12,6 @@ import ./water { Amount, Moisture }
 // The mouth reaches this far from the middle of the foot.
 pub const reach = 6 * mm
 
-const mouth_radius = 225
 const mouthful_cost = 1
 const most_mouthfuls = 90
 
@@ -77,12 +77,15 @@ spec fn Snail.has_way_to_go(self, heap: Heap) -> Bool {
       or any way in route.sense(heap, @at, @heading) { route.ends_nearer(way.stops, @at, food) })
 }
 
-// Whether it has paid for a mouthful of the food that it had in mind, and could reach that.
-spec fn Snail.has_grazed(self, before: Snail) -> Bool {
+// Whether it has paid for a mouthful of the food that it had in mind, which was in reach, and has
+// taken that and no more.
+spec fn Snail.has_grazed(self, before: Snail, heap: Heap, heap_before: Heap) -> Bool {
   :grazing(food) = before.activity else return false
   gap(before.at, food) <= reach * reach
     and @moisture.level == before.moisture.level - mouthful_cost
     and @moisture.level < before.moisture.level
+    and is_mouthful(heap, heap_before, food)
+    and is_bitten(heap, heap_before, food)
 }
 
 pub fn Snail.tick(edit self, edit heap: Heap, edit rng: Rng) {
@@ -100,8 +103,13 @@ pub fn Snail.tick(edit self, edit heap: Heap, edit rng: Rng) {
   }
 
   // There's no free mouthful, and no last mouthful or stride as it seals itself in.
-  claim has_same_paper(heap, old heap) or @has_grazed(old self)
+  claim has_same_paper(heap, old heap) or @has_grazed(old self, heap, old heap)
   claim if @moisture.is_sealed { @at == old @at and identical(heap, old heap) }
+
+  // When its time comes it does eat what's in reach, unless it has to seal itself in.
+  claim if old @pause <= 1 and not @moisture.is_sealed and old @activity is :grazing(food) {
+    gap(old @at, food) > reach * reach or @has_grazed(old self, heap, old heap)
+  }
 
   // It never gives up while it could afford the dearest stride.
   claim if @moisture.is_sealed and not old @moisture.is_sealed {
@@ -173,19 +181,6 @@ fn Snail.graze(edit self, edit heap: Heap, edit rng: Rng, food: Point) {
   @appetite -= 1
   if @appetite > 0 and smell.next_mouthful(heap, food, edit rng) is some(next) {
     @activity = :grazing(next)
-  }
-}
-
-// A mouthful is a small disc of the one layer that's exposed at its middle. The teeth are closer
-// together than the paper's cells, so they miss none on a letter that lies at an angle.
-fn rasp(edit heap: Heap, middle: Point) {
-  layer = (heap.top_at(middle), heap.exposed_at(middle).layers)
-  for y in -210..=210 by 70 {
-    for x in -210..=210 by 70 {
-      tooth = middle.plus(Point { x, y })
-      if not tooth.is_within(mouth_radius, middle) { continue }
-      if (heap.top_at(tooth), heap.exposed_at(tooth).layers) == layer { heap.bite(tooth) }
-    }
   }
 }
 

@@ -99,14 +99,6 @@ test "food that's just out of reach has to be crawled to" {
   expect eaten == 0 and snail.activity == :crawling(lunch, [])
 }
 
-test "a mouthful takes one layer, even from a letter that lies at an angle" (turn: u8) {
-  var heap = Heap()
-  heap.add(Letter(0, Pose(origin, angle: F32(turn)), Paper(10, 10, _ => Cell {})))
-  rasp(edit heap, origin)
-  expect heap.exposed_at(origin).layers == 3
-  expect heap.letters[0].paper.cells.all(cell => cell.layers >= 3)
-}
-
 test "with nothing to eat, a snail stays where it is and seals up" {
   var heap = Heap(), rng = random.new(1), snail = Snail(origin, 0, 300)
   for _ in 0..1000 { snail.tick(edit heap, edit rng) }
