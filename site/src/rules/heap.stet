@@ -28,10 +28,18 @@ pub fn Letter.size(self) -> Vec2 { vec2(F32(@paper.columns), F32(@paper.rows)) }
 
 // The letters go from the bottom up.
 pub type Heap { pub readonly letters: List<Letter>, pub readonly floor: Film }
+  // They keep the order that they came in, and no two share an id.
+  claim every upper, letter in @letters {
+    every lower in 0..upper { @letters[lower].id < letter.id }
+  }
 
 pub fn Heap.new() -> Heap { Heap { letters: [], floor: Film(floor_width, floor_height) } }
 
-pub fn Heap.add(edit self, take letter: Letter) { @letters.push(letter) }
+pub fn Heap.add(edit self, take letter: Letter) {
+  proved require every earlier in @letters { earlier.id < letter.id }
+
+  @letters.push(letter)
+}
 
 pub fn Heap.remove(edit self, level: Int) { _ = @letters.remove(level) }
 
@@ -97,8 +105,7 @@ pub fn Heap.bite(edit self, at: Point) {
 pub fn Heap.slide(edit self, level: Int, pose: Pose) {
   claim @letters.size == old @letters.size
   claim every other, letter in old @letters {
-    identical(@letters[other].paper, letter.paper)
-      and @letters[other].pose == (if other == level { pose } else { letter.pose })
+    identical(@letters[other], if other == level { Letter { ..letter, pose } } else { letter })
   }
 
   @letters[level].pose = pose

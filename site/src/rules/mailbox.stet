@@ -49,6 +49,7 @@ pub type Mailbox {
   // No snail is ever lost, and none ever dries out.
   claim @snails.size == snail_count
   claim every snail in @snails { snail.moisture.level > 0 }
+  claim @postman.is_ahead_of(@heap)
 
 pub fn Mailbox.new(seed: u16) -> Mailbox {
   var rng = random.new(seed), heap = Heap(), snails = List<Snail>()

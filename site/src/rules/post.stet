@@ -32,8 +32,36 @@ pub fn Postman.is_holding(self, id: Int) -> Bool {
   @errand is :collecting(held, _) | :delivering(held, _) and held == id
 }
 
+// Whether his next letter will be new to this heap.
+pub spec fn Postman.is_ahead_of(self, heap: Heap) -> Bool {
+  every letter in heap.letters { letter.id < @next_id }
+}
+
+pub spec fn Postman.is_collecting(self, id: Int) -> Bool {
+  @errand is :collecting(held, _) and held == id
+}
+
 // He never takes the `spared` letter.
 pub fn Postman.tick(edit self, edit heap: Heap, edit rng: Rng, spared: Int?) {
+  proved require @is_ahead_of(heap)
+  claim @is_ahead_of(heap)
+
+  // He only moves the letter that he's holding, and every letter keeps its holes and its trails.
+  claim every before in (old heap).letters {
+    every letter in heap.letters {
+      letter.id != before.id
+        or (identical(letter, Letter { ..before, pose: letter.pose })
+          and (letter.pose == before.pose or (old self).is_holding(letter.id)))
+    }
+  }
+
+  // No letter goes missing but the one that he came for, and he doesn't come for the spared one.
+  claim every before in (old heap).letters {
+    (old self).is_collecting(before.id) or any letter in heap.letters { letter.id == before.id }
+  }
+
+  claim if spared is some(id) and @is_collecting(id) { (old self).is_collecting(id) }
+
   @ticks += 1
   progress = F32(@ticks) / F32(sliding_time)
   match copy @errand {
@@ -78,6 +106,8 @@ fn Postman.collect(edit self, heap: Heap, spared: Int?) {
 }
 
 fn Postman.deliver(edit self, edit heap: Heap, edit rng: Rng) {
+  proved require @is_ahead_of(heap)
+
   design = Design(@next_id)
   to = barest_place(heap, design, edit rng)
   heap.add(Letter(@next_id, toward_door(to, 1), mill.make_paper(design)))
