@@ -1,6 +1,4 @@
-import random
 import ./geometry { Point, origin }
-import ./heap { Heap }
 
 test "snails in the very same place edge apart" {
   var snails = [Snail(origin, 0, 500), Snail(origin, 0, 500)]

@@ -70,8 +70,21 @@ pub fn Pose.new(center: Point, angle: F32 = 0) -> Pose {
 
 pub fn Pose.angle(self) -> F32 { origin.angle_to(@axis) }
 
+// A Point for proofs, whose numbers can't overflow.
+pub spec data Place { x: Int, y: Int }
+
+pub spec fn Pose.exact_local(self, at: Point) -> Place {
+  (across, down) = (at.x - @center.x, at.y - @center.y)
+  Place {
+    x: (across * @axis.x + down * @axis.y + unit_length / 2).floor_div(unit_length),
+    y: (down * @axis.x - across * @axis.y + unit_length / 2).floor_div(unit_length),
+  }
+}
+
 // A place in the mailbox, as it's measured from the middle of the thing and along its sides.
 pub fn Pose.to_local(self, at: Point) -> Point {
+  claim @exact_local(at) == Place { x: result.x, y: result.y }
+
   (x, y) = (at.x - @center.x, at.y - @center.y)
   Point { x: unscaled(x * @axis.x + y * @axis.y), y: unscaled(y * @axis.x - x * @axis.y) }
 }

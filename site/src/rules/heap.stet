@@ -16,10 +16,19 @@ pub fn Letter.new(id: Int, pose: Pose, take paper: Paper) -> Letter {
 pub fn Letter.cell_at(self, at: Point) -> Cell { @paper.cell_at(@pose.to_local(at)) }
 
 pub spec fn Letter.has_cell_at(self, index: Int, at: Point) -> Bool {
-  @paper.index_at(@pose.to_local(at)) == index
+  index >= 0 and @paper.exact_index(@pose.exact_local(at)) == index
 }
 
-pub fn Letter.covers(self, at: Point) -> Bool { @cell_at(at).layers > 0 }
+pub spec fn Letter.has_paper_at(self, at: Point) -> Bool {
+  index = @paper.exact_index(@pose.exact_local(at))
+  index >= 0 and @paper.cells[index].layers > 0
+}
+
+pub fn Letter.covers(self, at: Point) -> Bool {
+  claim result == @has_paper_at(at)
+
+  @cell_at(at).layers > 0
+}
 
 // Whether a place is inside the letter's outline, be it paper or a hole.
 pub fn Letter.spans(self, at: Point) -> Bool { @paper.index_at(@pose.to_local(at)) is not none }
@@ -47,13 +56,14 @@ pub fn Heap.level_of(self, id: Int) -> Int? { @letters.find_where(letter => lett
 
 // Whether a place has no paper over it, on any letter above this level.
 pub spec fn Heap.is_uncovered(self, level: Int, at: Point) -> Bool {
-  every upper, letter in @letters { upper <= level or not letter.covers(at) }
+  every upper, letter in @letters { upper <= level or not letter.has_paper_at(at) }
 }
 
 // The level of the letter that's seen from above at this place, or none if that's the floor.
 pub fn Heap.top_at(self, at: Point) -> Int? {
   claim if result is some(top) { 0 <= top < @letters.size and @letters[top].covers(at) }
   claim every level, letter in @letters { level <= (result else -1) or not letter.covers(at) }
+  claim @is_uncovered(result else -1, at)
 
   for level in reverse 0..@letters.size {
     if @letters[level].covers(at) { return level }

@@ -6,7 +6,7 @@ import ./crowd
 import ./design { Design }
 import ./geometry { Point, Pose, mm }
 import ./grip { Grip }
-import ./heap { Heap, Letter }
+import ./heap { Heap, Letter, has_same_paper }
 import ./mill
 import ./post { Postman }
 import ./rain { Drop }
@@ -92,10 +92,33 @@ pub fn Mailbox.tick(edit self) {
     not before.moisture.is_sealed or @snails[number].has_rested(before)
   }
 
+  // No layer grows back, so every hole stays in its letter, wherever the postman takes that. A
+  // layer is only lost where there's no paper over it, and in reach of a snail that was awake.
+  claim every before in old @heap.letters {
+    every level, letter in @heap.letters {
+      letter.id != before.id
+        or (letter.paper.is_worn_from(before.paper)
+          and (letter.pose == before.pose or old @postman.is_holding(letter.id))
+          and every index, cell in before.paper.cells {
+            letter.paper.cells[index] == cell
+              or any snail in old @snails { snail.can_eat(@heap, level, index) }
+          })
+    }
+  }
+
+  // Only the letter that the postman has come for can leave.
+  claim every before in old @heap.letters {
+    old @postman.is_collecting(before.id) or any letter in @heap.letters { letter.id == before.id }
+  }
+
   @ticks += 1
   @postman.tick(edit @heap, edit @rng, @last_dragged)
-  for edit snail in @snails { snail.tick(edit @heap, edit @rng) }
+  spec posted = @heap
+  crowd.tick(edit @snails, edit @heap, edit @rng)
+  spec grazed = @heap
   for edit drop in @drops {
+    invariant has_same_paper(@heap, grazed)
+
     drop.age += 1
     if drop.age == rain.fall_time { drop.splash(edit @heap, edit @snails, edit @rng) }
   }
@@ -103,10 +126,13 @@ pub fn Mailbox.tick(edit self) {
   if @ticks % drying_time == 0 { @heap.dry() }
   if @ticks % weather.ticks_per_second == 0 { @album.update(@heap) }
   if @ticks % 6 == 0 { @slow_tick() }
+  proof crowd.stays_within_reach(@heap, grazed, old @snails)
+  prove crowd.is_grazed(@heap, posted, old @snails)
 }
 
 // These things need only happen ten times a second.
 fn Mailbox.slow_tick(edit self) {
+  claim identical(@heap, old @heap)
   claim every number, before in old @snails {
     not before.moisture.is_sealed or @snails[number].has_rested(before)
   }
@@ -122,6 +148,7 @@ fn Mailbox.slow_tick(edit self) {
 
 // A shower's wet air reaches every snail, and some of its drops blow in at the door.
 fn Mailbox.shower(edit self) {
+  claim identical(@heap, old @heap)
   claim every number, before in old @snails { @snails[number].has_rested(before) }
 
   for edit snail in @snails { _ = snail.drink(3) }

@@ -75,11 +75,24 @@ proof fn tooth_is_in_mouth(heap: Heap, before: Heap, middle: Point, tooth: Point
 
   top = heap.top_at(tooth) else return
   prove every level, letter in before.letters {
-    level <= top or letter.covers(tooth) == heap.letters[level].covers(tooth)
+    level <= top or letter.has_paper_at(tooth) == heap.letters[level].has_paper_at(tooth)
   }
 
   prove before.is_uncovered(top, tooth)
   prove every index, _ in heap.letters[top].paper.cells {
     heap.letters[top].has_cell_at(index, tooth) == before.letters[top].has_cell_at(index, tooth)
+  }
+}
+
+// Paper never grows back, so what a mouth could once get at it still can.
+pub proof fn stays_in_mouth(heap: Heap, before: Heap, level: Int, index: Int, middle: Point) {
+  require heap.is_worn_from(before) and 0 <= level < heap.letters.size
+  require is_in_mouth(before, level, index, middle)
+  claim is_in_mouth(heap, level, index, middle)
+
+  prove every at: Point {
+    if before.letters[level].has_cell_at(index, at) and before.is_uncovered(level, at) {
+      heap.letters[level].has_cell_at(index, at) and heap.is_uncovered(level, at)
+    }
   }
 }

@@ -1,6 +1,6 @@
 // The layers of one letter, as a grid of square millimeters. Places on it are measured from its own
 // middle, so it doesn't know where it lies, and its holes can't be left behind.
-import ./geometry { Point, mm }
+import ./geometry { Place, Point, mm }
 
 // These go from the bottom up, so a cell that has n layers left has the first n of them.
 pub type Layer = back | page | lining | cover
@@ -56,7 +56,17 @@ pub spec fn Paper.square_has(self, column: Int, row: Int, at: Point) -> Bool {
   left <= at.x < left + mm and top <= at.y < top + mm
 }
 
+// This is -1 off the paper.
+pub spec fn Paper.exact_index(self, at: Place) -> Int {
+  claim -1 <= result < @cells.size
+
+  column = (at.x + @columns * mm / 2).floor_div(mm)
+  row = (at.y + @rows * mm / 2).floor_div(mm)
+  if 0 <= column < @columns and 0 <= row < @rows { row * @columns + column } else { -1 }
+}
+
 pub fn Paper.index_at(self, at: Point) -> Int? {
+  claim (result else -1) == @exact_index(Place { x: at.x, y: at.y })
   claim if result is some(index) { 0 <= index < @cells.size }
   claim (result is not none)
     == (-@columns * mm <= 2 * at.x < @columns * mm and -@rows * mm <= 2 * at.y < @rows * mm)

@@ -1,7 +1,7 @@
 // Raindrops. Each one falls, wets what it lands on, and lies there until it's drunk or has dried.
 import random { Rng }
 import ./geometry { Point, mm }
-import ./heap { Heap }
+import ./heap { Heap, has_same_paper }
 import ./smell
 import ./snail { Snail }
 import ./water { Amount }
@@ -28,6 +28,7 @@ pub fn Drop.radius(self) -> Int { @water.isqrt() * 15 }
 
 // The more water there is, the farther the smell of what it has wetted carries.
 pub fn Drop.splash(self, edit heap: Heap, edit snails: [Snail], edit rng: Rng) {
+  claim has_same_paper(heap, old heap)
   claim every number, before in old snails {
     snails[number].at == before.at and snails[number].moisture == before.moisture
   }

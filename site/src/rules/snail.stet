@@ -48,6 +48,15 @@ pub spec fn Snail.has_rested(self, before: Snail) -> Bool {
     and (not has_woken or @moisture.level >= water.enough_to_wake)
 }
 
+// Whether it's awake and grazing, with its mouth in reach of a cell that can be seen from above.
+pub spec fn Snail.can_eat(self, heap: Heap, level: Int, index: Int) -> Bool {
+  :grazing(food) = @activity else return false
+  not @moisture.is_sealed
+    and gap(@at, food) <= reach * reach
+    and 0 <= level < heap.letters.size
+    and mouth.is_in_mouth(heap, level, index, food)
+}
+
 // The stops that it has yet to make.
 pub spec fn Snail.plan(self) -> [Point] {
   if @activity is :crawling(_, stops) { stops } else { [] }
@@ -105,6 +114,13 @@ pub fn Snail.tick(edit self, edit heap: Heap, edit rng: Rng) {
   // There's no free mouthful, and no last mouthful or stride as it seals itself in.
   claim has_same_paper(heap, old heap) or @has_grazed(old self, heap, old heap)
   claim if @moisture.is_sealed { @at == old @at and identical(heap, old heap) }
+
+  claim heap.is_worn_from(old heap)
+  claim every level, letter in (old heap).letters {
+    every index, cell in letter.paper.cells {
+      heap.letters[level].paper.cells[index] == cell or (old self).can_eat(old heap, level, index)
+    }
+  }
 
   // When its time comes it does eat what's in reach, unless it has to seal itself in.
   claim if old @pause <= 1 and not @moisture.is_sealed and old @activity is :grazing(food) {
