@@ -8,6 +8,7 @@ import ./geometry { Point, Pose, mm }
 import ./grip { Grip }
 import ./heap { Heap, Letter, has_same_paper }
 import ./mill
+import ./passengers { Step }
 import ./post { Postman }
 import ./rain { Drop }
 import ./smell
@@ -159,14 +160,48 @@ fn Mailbox.shower(edit self) {
 }
 
 pub fn Mailbox.flick(edit self, from: Point, to: Point, water: Amount = 900) {
+  claim identical(@heap, old @heap) and identical(@snails, old @snails)
+
   if @drops.size >= most_drops { _ = @drops.remove(0) }
   @drops.push(Drop { from, at: to.kept_inside(4 * mm), water })
 }
 
-pub fn Mailbox.send_for_post(edit self) { @postman.hurry() }
+pub fn Mailbox.send_for_post(edit self) {
+  claim identical(self, Mailbox { ..old self, postman: @postman })
+
+  @postman.hurry()
+}
+
+// ## Dragging
+
+// Whether just one letter has been moved, with its holes, its trails and its passengers.
+spec fn Mailbox.is_shifted(self, before: Mailbox, level: Int) -> Bool {
+  if not (0 <= level < @heap.letters.size == before.heap.letters.size) { return false }
+  step = Step { level, from: before.heap.letters[level].pose, to: @heap.letters[level].pose }
+  (every other, letter in before.heap.letters {
+    identical(
+      @heap.letters[other],
+      if other == level { Letter { ..letter, pose: step.to } } else { letter },
+    )
+  })
+    and (every number, snail in before.snails {
+      (is_slipped, was_slipped) = (@slipped_under.has(number), before.slipped_under.has(number))
+      step.has_moved_snail(before.heap, @snails[number], is_slipped, snail, was_slipped)
+    })
+    and @drops.size == before.drops.size
+    and every number, drop in before.drops {
+      step.has_moved_drop(before.heap, @drops[number], drop)
+    }
+}
 
 // This does nothing if the postman has the letter.
 pub fn Mailbox.drag(edit self, grip: Grip, to: Point) {
+  claim if old @heap.level_of(grip.id) is some(level) and not old @postman.is_holding(grip.id) {
+    @is_shifted(old self, level)
+  } else {
+    identical(self, old self)
+  }
+
   level = @heap.level_of(grip.id) else return
   if @postman.is_holding(grip.id) { return }
   @last_dragged = grip.id
@@ -175,41 +210,22 @@ pub fn Mailbox.drag(edit self, grip: Grip, to: Point) {
 
 // Ends a drag. The next one carries whatever is on its letter by then.
 pub fn Mailbox.let_go(edit self) {
+  claim @slipped_under.is_empty() and every drop in @drops { not drop.is_slipped_under }
+  claim identical(@heap, old @heap) and identical(@snails, old @snails)
+
   @slipped_under.clear()
   for edit drop in @drops { drop.is_slipped_under = false }
 }
 
-// Slides a letter, along with the snails and drops that are on it or in its holes. It slips under
-// any others that it meets, and has to remember them, or its next small step would scoop them up.
 fn Mailbox.shift(edit self, level: Int, to: Pose) {
   claim every other, letter in old @heap.letters {
     identical(@heap.letters[other].paper, letter.paper)
   }
 
-  from = copy @heap.letters[level].pose
-  for number in 0..@snails.size {
-    edit snail = @snails[number]
-    if is_aboard(@heap, level, from, snail.at) and not @slipped_under.has(number) {
-      snail.ride(from, to)
-    } else if is_aboard(@heap, level, to, snail.at) {
-      @slipped_under.add(number)
-    }
-  }
+  claim @is_shifted(old self, level)
 
-  for edit drop in @drops {
-    if not drop.has_landed() { continue }
-    if is_aboard(@heap, level, from, drop.at) and not drop.is_slipped_under {
-      drop.at = to.to_mailbox(from.to_local(drop.at))
-    } else if is_aboard(@heap, level, to, drop.at) {
-      drop.is_slipped_under = true
-    }
-  }
-
+  step = Step { level, from: @heap.letters[level].pose, to }
+  step.carry_snails(@heap, edit @snails, edit @slipped_under)
+  step.carry_drops(@heap, edit @drops)
   @heap.slide(level, to)
-}
-
-// Whether a place would be on the letter or in one of its holes, if it lay at this pose.
-fn is_aboard(heap: Heap, level: Int, pose: Pose, at: Point) -> Bool {
-  heap.letters[level].paper.index_at(pose.to_local(at)) is not none
-    and (heap.top_at(at) else level) <= level
 }
