@@ -1,7 +1,7 @@
 import test_tabs { BrowserTab, css, open_tab, wait }
 import ./looking {
-  Color, around, color_at, colors, drag, is_in_view, look, name_at, open_mailbox, places, point_at,
-  twin_after,
+  Color, around, color_at, colors, drag, is_in_view, look, name_at, on_screen, open_mailbox, places,
+  point_at, twin_after,
 }
 import ./nametag { names }
 import ./rules/design { Design }
@@ -296,6 +296,49 @@ test "sprinkling lays a line of drops, and leaves the letter where it is" {
   expect color_at(tab, start.ahead(0, -12 * mm)).b > 180
 }
 
+fn upright_line(middle: Point) -> List<Point> {
+  List.filled_by(13, k => middle.plus(Point { x: 0, y: (k - 6) * 2 * mm }))
+}
+
+fn has_new_bead(tab: BrowserTab, line: [Point], before: [Color]) -> Bool {
+  for k, color in colors(tab, line) {
+    if is_bluer(color, before[k]) { return true }
+  }
+
+  false
+}
+
+test "a flick throws drops on ahead of the hand, and a drag that comes to rest doesn't" {
+  set_time_limit(6m)
+  (tab, twin) = (open_mailbox(), twin_after(4))
+  tab.press("2")
+
+  // The hand goes 80 mm to the right in 200 ms, so the last drop flies 60 more, and strays up
+  // to 12. Slime shimmers blue too, so it's aimed at dry ground.
+  aim = places(twin, at => {
+    at.x > -70 * mm and upright_line(at)
+      .all(near => { twin.heap.ground_at(near) == :dry and is_in_view(twin, near) })
+  })[2]
+
+  (start, landing) = (aim.ahead(0, -140 * mm), upright_line(aim))
+  look(tab)
+  before = colors(tab, landing)
+  for is_flick in [false, true] {
+    point_at(tab, start)
+    tab.pointer_down()
+    for step in 1..=20 {
+      wait(10ms)
+      point_at(tab, start.ahead(0, step * 4 * mm))
+    }
+
+    if not is_flick { wait(250ms) }
+    tab.pointer_up()
+    wait(500ms)
+    look(tab)
+    expect has_new_bead(tab, landing, before) == is_flick
+  }
+}
+
 test "Post brings a blue letter, which is still there after the GPU has been lost" {
   set_time_limit(6m)
   tab = open_mailbox()
@@ -317,6 +360,38 @@ test "Post brings a blue letter, which is still there after the GPU has been los
   for color in colors(tab, paper) {
     expect color.b > color.r + 10 and color.g > color.r + 10 and color.r > 150
   }
+}
+
+// Two fingers, this many pixels to either side of a place in the window.
+fn move_fingers(tab: BrowserTab, x: F64, y: F64, spread: F64) {
+  tab.finger_move(css("canvas"), x - spread, y, finger: 1)
+  tab.finger_move(css("canvas"), x + spread, y, finger: 2)
+}
+
+test "a pinch zooms about the fingers and follows them, and doesn't drag the letter under them" {
+  set_time_limit(6m)
+  (tab, twin) = (open_mailbox(has_touch: true), twin_after(1))
+  wait(500ms)
+  middle = twin.heap.letters[top_letter].pose.center
+  (x, y) = on_screen(middle)
+  tab.finger_down(css("canvas"), x - 40.0, y, finger: 1)
+  tab.finger_down(css("canvas"), x + 40.0, y, finger: 2)
+  move_fingers(tab, x, y, 60.0)
+  move_fingers(tab, x + 20.0, y - 30.0, 80.0)
+  tab.finger_up(finger: 1)
+  tab.finger_up(finger: 2)
+
+  // Each snail should be twice as far from the fingers, which have moved 20 right and 30 up.
+  var seen = 0
+  for number, snail in twin.snails {
+    if not snail.at.is_within(65 * mm, middle) { continue }
+    (was_x, was_y) = on_screen(snail.at)
+    tab.point_at(css("canvas"), x + 20.0 + (was_x - x) * 2.0, y - 30.0 + (was_y - y) * 2.0)
+    expect tab.texts(css(".nametag h2")) == [names[number]]
+    seen += 1
+  }
+
+  expect seen >= 5
 }
 
 test "the help opens and closes, and the hint follows the tool" {

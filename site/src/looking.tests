@@ -7,8 +7,9 @@ import ./rules/weather { ticks_per_second }
 
 pub data Color { r: Int, g: Int, b: Int }
 
-pub fn open_mailbox() -> BrowserTab {
+pub fn open_mailbox(has_touch: Bool = false) -> BrowserTab {
   tab = open_blank_tab()
+  if has_touch { tab.add_touch_screen() }
   tab.add_gpu()
   tab.resize(714, 438)
   tab.set_frame_rate(4)

@@ -5,11 +5,8 @@ import ./camera { Camera }
 import ./rules/geometry { Point, mm }
 import ./rules/grip { Grip, grip_at }
 import ./rules/mailbox { Mailbox }
+import ./rules/sprinkler { spray, sprinkle }
 import ./rules/weather { ticks_per_second }
-
-// Drops this far apart leave an unbroken damp path.
-const sprinkle_gap = 11 * mm
-const sprinkle_water = 420
 
 // A flick throws water as far as the hand would have gone in this many milliseconds.
 const flick_carry: F32 = 150
@@ -91,7 +88,7 @@ pub fn move(event: PointerEvent) {
   @flick.add(motion, event.time_stamp)
   match @drag {
     :shifting(grip) => @mailbox.drag(grip, place_of(event))
-    :sprinkling(last_drop) => @drag = :sprinkling(sprinkle(last_drop, place_of(event)))
+    :sprinkling(last_drop) => @drag = :sprinkling(sprinkle(edit @mailbox, last_drop, place_of(event)))
     :panning => move_camera(motion)
     :nothing => return
   }
@@ -103,7 +100,7 @@ pub fn lift(event: PointerEvent) {
     drip(at)
     @watched = snail_at(at)
   } else if @drag is :sprinkling(_) and @flick.speed(event.time_stamp) is some((across, down)) {
-    spray(at, vec2(F32(across), F32(down)) * (flick_carry * @camera.mm_per_pixel()))
+    spray(edit @mailbox, at, vec2(F32(across), F32(down)) * (flick_carry * @camera.mm_per_pixel()))
   }
 
   if @pointers.count() == 0 { @drag = :nothing }
@@ -117,25 +114,4 @@ pub fn cancel(event: PointerEvent) {
 pub fn move_camera(motion: gestures.Motion) {
   to = vec2(F32(motion.x), F32(motion.y))
   @camera.follow(to - vec2(F32(motion.dx), F32(motion.dy)), to, F32(motion.scale))
-}
-
-// Lays a line of drops, and returns where the last one went.
-fn sprinkle(from: Point, to: Point) -> Point {
-  var last = from
-  while not last.is_within(sprinkle_gap, to) {
-    next = last.ahead(last.angle_to(to), sprinkle_gap)
-    @mailbox.flick(last, next, water: sprinkle_water)
-    last = next
-  }
-
-  last
-}
-
-// The smallest drops of a spray fly the farthest.
-fn spray(from: Point, throw: Vec2) {
-  for drop in 1..=6 {
-    stray = throw.perpendicular() * (F32(Random.below(41) - 20) / 100)
-    to = from.plus(Point.from_mm((throw + stray) * (F32(drop) / 6)))
-    @mailbox.flick(from, to, water: 640 - drop * 80)
-  }
 }
