@@ -180,3 +180,69 @@ test "after twenty minutes alone, the snails are still inside and still eating" 
   recent = mailbox.heap.letters[post.most_letters - 3..]
   expect recent.all(letter => letter.id > 20) and recent.sum(letter => letter.paper.eaten) > 5000
 }
+
+// A mailbox with no room for another letter.
+fn full_mailbox() -> Mailbox {
+  var mailbox = Mailbox(3)
+  for _ in 0..2 {
+    mailbox.send_for_post()
+    run(edit mailbox, 3)
+  }
+
+  expect mailbox.heap.letters.size == post.most_letters
+  mailbox
+}
+
+test "the postman leaves the laciest letter if it's the last one that was dragged" {
+  var mailbox = full_mailbox()
+  laciest =
+    copy mailbox.heap.letters.max_by(letter => letter.paper.share_eaten()) else panic("empty")
+  is_dragged = each(false, true)
+  if is_dragged {
+    mailbox.drag(Grip { id: laciest.id, local: origin }, laciest.pose.center)
+  }
+
+  mailbox.let_go()
+  mailbox.send_for_post()
+  run(edit mailbox, 5)
+  expect (mailbox.heap.level_of(laciest.id) is not none) == is_dragged
+}
+
+// Places are in steps of 2 mm, so they go past the walls. An id may be of a letter that has gone.
+type Move =
+  | pull(id: u8, x: i8, y: i8)
+  | let_go
+  | drip(x: i8, y: i8)
+  | send_for_post
+  | pass(ticks: u8)
+
+type Moves = List<Move> where it.size <= 20
+
+fn place(x: i8, y: i8) -> Point { Point { x: Int(x) * 2 * mm, y: Int(y) * 2 * mm } }
+
+// The proofs say nothing of a call that panics, or of the walls.
+test "whatever the viewer does while the postman is at work, everything stays in the box" (
+  moves: Moves,
+) {
+  set_time_limit(3m)
+  var mailbox = full_mailbox()
+  mailbox.send_for_post()
+  for move in moves {
+    match move {
+      :pull(id, x, y) => {
+        mailbox.drag(
+          Grip { id: 3 + Int(id) % 10, local: Point { x: 60 * mm, y: 40 * mm } },
+          place(x, y),
+        )
+      }
+      :let_go => mailbox.let_go()
+      :drip(x, y) => mailbox.flick(origin, place(x, y))
+      :send_for_post => mailbox.send_for_post()
+      :pass(ticks) => for _ in 0..ticks { mailbox.tick() }
+    }
+
+    expect mailbox.heap.letters.size == post.most_letters
+    expect mailbox.snails.all(snail => snail.at == snail.at.kept_inside(5 * mm))
+    expect mailbox.drops.all(drop => drop.at.is_within(mm, drop.at.kept_inside(0)))
+  }
+}
