@@ -88,7 +88,8 @@ pub fn move(event: PointerEvent) {
   @flick.add(motion, event.time_stamp)
   match @drag {
     :shifting(grip) => @mailbox.drag(grip, place_of(event))
-    :sprinkling(last_drop) => @drag = :sprinkling(sprinkle(edit @mailbox, last_drop, place_of(event)))
+    :sprinkling(last_drop) =>
+      @drag = :sprinkling(sprinkle(edit @mailbox, last_drop, place_of(event)))
     :panning => move_camera(motion)
     :nothing => return
   }

@@ -127,6 +127,8 @@ pub fn Mailbox.tick(edit self) {
   if @ticks % drying_time == 0 { @heap.dry() }
   if @ticks % weather.ticks_per_second == 0 { @album.update(@heap) }
   if @ticks % 6 == 0 { @slow_tick() }
+
+  // Splashing and drying have taken no paper, so what the snails ate is all that has gone.
   proof crowd.stays_within_reach(@heap, grazed, old @snails)
   prove crowd.is_grazed(@heap, posted, old @snails)
 }

@@ -115,6 +115,7 @@ pub fn Snail.tick(edit self, edit heap: Heap, edit rng: Rng) {
   claim has_same_paper(heap, old heap) or @has_grazed(old self, heap, old heap)
   claim if @moisture.is_sealed { @at == old @at and identical(heap, old heap) }
 
+  // No layer grows back, and none is lost but where this snail could get at it.
   claim heap.is_worn_from(old heap)
   claim every level, letter in (old heap).letters {
     every index, cell in letter.paper.cells {
