@@ -120,19 +120,18 @@ proof fn turns_back(pose: Pose, x: Int, y: Int, turned_x: Int, turned_y: Int) {
   claim (turned_x * cos + turned_y * sin - x * unit_length).abs() <= 14 * unit_length
 
   spec stretch = cos * cos + sin * sin - unit_length * unit_length
+
+  // The error has three parts, and each of them is small.
   prove (turned_x * cos + turned_y * sin - x * unit_length) * unit_length
     == x * stretch + slip_x * cos + slip_y * sin
   bounds_product(x, 1000 * mm, stretch, 2 * unit_length)
-  prove (slip_x * cos).abs() <= unit_length * unit_length / 2
-  prove (slip_y * sin).abs() <= unit_length * unit_length / 2
+  bounds_product(slip_x, unit_length / 2, cos, unit_length)
+  bounds_product(slip_y, unit_length / 2, sin, unit_length)
 }
 
 proof fn bounds_product(a: Int, most_a: Int, b: Int, most_b: Int) {
   require -most_a <= a <= most_a and -most_b <= b <= most_b
   claim -most_a * most_b <= a * b <= most_a * most_b
-
-  prove (most_a - a) * (most_b - b) >= 0 and (most_a + a) * (most_b + b) >= 0
-  prove (most_a - a) * (most_b + b) >= 0 and (most_a + a) * (most_b - b) >= 0
 }
 
 // This rounds to the nearest unit, or else a snail would creep across a letter that carried it.

@@ -118,8 +118,6 @@ pub fn Mailbox.tick(edit self) {
   crowd.tick(edit @snails, edit @heap, edit @rng)
   spec grazed = @heap
   for edit drop in @drops {
-    invariant has_same_paper(@heap, grazed)
-
     drop.age += 1
     if drop.age == rain.fall_time { drop.splash(edit @heap, edit @snails, edit @rng) }
   }

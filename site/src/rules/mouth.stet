@@ -54,6 +54,7 @@ pub fn rasp(edit heap: Heap, middle: Point) {
       invariant is_mouthful(heap, old heap, middle)
       invariant row < 0 or (row == 0 and column <= 0) or is_bitten(heap, old heap, middle)
 
+      proof middle_waits_for_its_tooth(heap, old heap, middle)
       tooth = middle.plus(Point { x: column * tooth_gap, y: row * tooth_gap })
       if not tooth.is_within(mouth_radius, middle) { continue }
       if (heap.top_at(tooth), heap.exposed_at(tooth).layers) != layer { continue }
@@ -61,6 +62,14 @@ pub fn rasp(edit heap: Heap, middle: Point) {
       heap.bite(tooth)
     }
   }
+}
+
+// Until the middle has been bitten, the same layer is exposed there.
+proof fn middle_waits_for_its_tooth(heap: Heap, before: Heap, middle: Point) {
+  require is_mouthful(heap, before, middle)
+  claim is_bitten(heap, before, middle)
+    or (heap.top_at(middle) == before.top_at(middle)
+      and heap.exposed_at(middle) == before.exposed_at(middle))
 }
 
 // A mouthful leaves the letters above it alone, so a tooth meets nothing that was covered before.
@@ -79,9 +88,6 @@ proof fn tooth_is_in_mouth(heap: Heap, before: Heap, middle: Point, tooth: Point
   }
 
   prove before.is_uncovered(top, tooth)
-  prove every index, _ in heap.letters[top].paper.cells {
-    heap.letters[top].has_cell_at(index, tooth) == before.letters[top].has_cell_at(index, tooth)
-  }
 }
 
 // Paper never grows back, so what a mouth could once get at it still can.

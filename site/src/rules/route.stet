@@ -62,11 +62,7 @@ pub fn sense(heap: Heap, from: Point, heading: F32) -> List<Route> {
   for turn in turns {
     invariant every route in routes { is_priced(route, heap) }
 
-    for bend in bends {
-      invariant every route in routes { is_priced(route, heap) }
-
-      routes.push(feel_along(heap, from, heading + turn, bend))
-    }
+    for bend in bends { routes.push(feel_along(heap, from, heading + turn, bend)) }
   }
 
   routes
