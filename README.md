@@ -19,27 +19,37 @@ Somebody has left a village mailbox open, and 48 snails are grazing its letters 
 
 `stet prove` proves these, of every call that returns. It isn't proved that nothing panics.
 
-- **No snail dries out or is lost.** There are always 48, and each has at least a tenth of its water. Paying for something seals a snail in exactly when that would take it below a tenth. It stays sealed until it has drunk its way back to 45%.
-- **A sealed snail doesn't crawl or eat.** A snail that crawls pays what the ground costs where it steps. No ground is free, none is cheaper than fresh slime, and dry ground costs at least ten times as much. Telling which ground is where is only tested.
-- **Of the routes that are sensed, the one that's chosen ends nearer to the food, and no other that does is cheaper.** One is chosen whenever any ends nearer. Sensing and pricing the routes, and following the chosen one, are only tested.
-- **A bite takes only the top exposed layer.** It takes one layer from one cell of the highest letter that has paper there, if that's edible, and no other. A letter is untouched by a bite wherever paper lies over it. Slime and rain take no paper. Finding the cell that's at a place is only tested.
-- **Holes stay with their envelope.** Moving a letter changes no letter's paper, and after a straight move each hole is found just as far along. That holes turn with a letter is only tested.
+- **No snail dries out or is lost.** There are always 48, and each has at least a tenth of its water. Paying for something seals a snail in exactly when that would take it below a tenth, and none seals while it can afford a stride on dry ground.
+- **A sealed snail doesn't crawl, eat or give way to a shove,** and it gets no last stride or mouthful as it seals. Through a whole tick of the mailbox it stays where it is, and it stays sealed until it has drunk its way back to 45%. Only a dragged letter moves it.
+- **A snail takes the cheapest sensed route that ends nearer its food.** Each stride is the next one of its route, or else the first of the cheapest such route, priced by the ground as it is then. When a stride is due and there's such a route, it goes on or seals up. A shove, a ride or a temptation makes it choose afresh. The shape of the 45 routes, and how often a stride is due, are only tested.
+- **A stride costs what the ground costs where it ends.** No ground is free, none is cheaper than fresh slime, and dry ground costs at least ten times as much. The ground at a place is read from the patch that's there, on the highest letter that has paper there, or else on the floor. Each drying fades all of a surface's slime and damp. Where a spill marks the ground, and how often it dries, are only tested.
+- **Only the top exposed layer is eaten.** A mouthful is paid for, and is within reach. It takes one layer, from cells under the mouth, of the one letter that's on top at its middle. The middle cell always loses its layer, if that's edible. How fully the rest of the disc is eaten is only tested.
+- **In a whole tick of the mailbox, no layer grows back and no tough layer goes.** A cell only loses layers if an awake, grazing snail can reach a part of it that has no paper over it. That's judged at the end of the tick, since one snail may eat through a hole that another has just made. A cell that's partly covered counts as exposed, and loses its layer all over. Slime and rain take no paper.
+- **Holes stay with their envelope.** Neither a drag nor the postman changes any letter's paper, and no letter leaves but the one that he came for. The cell that's found at a place is the square that it's in. After a straight move each hole is found just as far along, and after any move and turn each cell is found where its middle has been taken to. That a pose points at the angle that was asked for is only tested.
+- **A dragged letter carries its passengers, and picks up no others.** At each step, the snails and landed drops that are on it keep their places on it, to within rounding, unless a snail meets a wall. Every other one stays put, and the step doesn't make a passenger of it. That this lasts while the snails go on living between steps, and that the letter follows the finger, are only tested.
 - **What a snail sips from a drop is just what the drop loses.** Water isn't conserved overall, since drops dry up and a shower's air waters every snail.
+
+### Checked as it runs
+
+Each pose checks that it only turns a letter and doesn't stretch it, and panics if not. The proof that holes turn with their letter rests on that. Each sheet of paper checks that it has a cell for every square.
 
 ### Only tested
 
-- The second snail along a trail spends far less than the first, and can make a journey that would have sealed it in.
+- The second snail along a trail spends far less than the first, and can make a journey that would have sealed it in. A snail follows a curved trail the long way round.
 - Snails prefer glue and damp, can't smell through paper, and gather at a drop.
-- Slime goes stale and dries, and moves with its letter. A letter can't be dragged through a wall.
+- Slime is laid where a snail has been, and goes stale. Slime and damp turn with their letter.
+- A letter can't be dragged through a wall, and its passengers slip by less than half a millimeter in a drag of 300 steps. Snails and drops stay in the box, under generated drags, drips and calls for the post.
+- The postman takes the laciest letter, unless it's the last one that you dragged.
+- A flick throws six drops in a narrow fan, and a sprinkled path is unbroken.
 - A letter that's eaten bare is lace, and its stamps are spared.
 - A shower wakes every snail, and they're still eating after twenty minutes alone.
-- The picture. site/src/app.tests opens the page on a simulated GPU, and looks for the box, paper, glue, stamps, linings, holes, trails, snails awake and sealed, drops and damp, where a twin of the mailbox says they should be. It reads the tally and the nametag too.
+- The page. No proof covers session.stet or the drawing. site/src/app.tests opens the page on a simulated GPU, and looks for the box, paper, glue, stamps, linings, holes, trails, snails awake and sealed, drops and damp, where a twin of the mailbox says they should be. It reads the tally and the nametag, and tries tapping, dragging, sprinkling, flicking, scrolling and pinching.
 
-Pinching, the spray of a flick, the streaks of a shower, the dots of sensed ground and the handwriting have no tests. The page has only been run on Chromium's software GPU, so its frame rate on a real one hasn't been measured.
+The streaks of a shower, the dots of sensed ground, the handwriting, and panning by the right button or the arrow keys have no tests. The page has only been run on Chromium's software GPU, so its frame rate on a real one hasn't been measured, and it has only been pinched by simulated fingers.
 
 ### Where the brief was silent
 
-- A snail first picks a piece of food by smell, and "nearer food" means nearer to that. It senses 45 routes of four strides in a fan ahead of it, and turns around if none leads nearer.
+- A snail first picks a piece of food by smell, and "nearer food" means nearer to that. It senses 45 routes of four strides in a fan ahead of it, and turns around if none leads nearer. It keeps to the route that it chose until that ends, even if the ground changes meanwhile.
 - Tough fibers run through the paper and can't be eaten, which is what makes the lace.
 - Letters keep their order in the heap when they're moved. Snails are never buried, since paper slips under them. Being carried or jostled costs a snail nothing.
 - A dragged letter carries the snails and drops that are on it or in its holes. Any that it's slid under stay where they are until you let go and take hold again. The postman's letters carry nobody.
@@ -48,9 +58,9 @@ Pinching, the spray of a flick, the streaks of a shower, the dots of sensed grou
 
 ## The code
 
-It's all in site/src.
+It's all in site/src. proofs/ has the proofs that took a long search, which `stet prove` saves.
 
-- rules/ is the world, and needs no GPU. Start with mailbox.stet. The brief's rules are in water.stet, route.stet and heap.stet.
+- rules/ is the world, and needs no GPU. Start with mailbox.stet. The brief's rules are in water.stet, route.stet, mouth.stet and heap.stet, and the claims on `Snail.tick`, `Mailbox.tick` and `Mailbox.drag` tie them together.
 - draw/ has the shaders, and scene.stet puts them in order. Holes and trails are drawn from the same grids that the rules read.
 - print/ sets each letter's words and stamps once, on a 2D canvas, to make textures for those shaders.
 - app.stet is the page, session.stet turns the pointer into changes to the world, and controls.stet is the toolbar.
