@@ -35,6 +35,17 @@ test "a drop wakes the sealed snail that it lands on, but not before it lands" {
   expect not mailbox.snails[sleeper].moisture.is_sealed
 }
 
+test "a drop's damp patch lasts 20 seconds and is gone in 30, on a letter or on the floor" {
+  var mailbox = Mailbox(3)
+  spot = each(origin, Point { x: 200 * mm, y: 0 })
+  expect (mailbox.heap.top_at(spot) is none) == (spot != origin)
+  mailbox.flick(origin, spot)
+  run(edit mailbox, 20)
+  expect mailbox.heap.is_damp(spot)
+  run(edit mailbox, 10)
+  expect not mailbox.heap.is_damp(spot)
+}
+
 test "a drop on glue draws a crowd, and is gone in the end" {
   var tempted = Mailbox(3), left_alone = Mailbox(3)
   letter = tempted.heap.letters[4]

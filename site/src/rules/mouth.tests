@@ -18,3 +18,13 @@ test "a mouthful at the edge of a letter spares the one beneath" (across: i8, tu
   rasp(edit heap, inside)
   expect heap.letters[0].paper.eaten == 0 and 4 <= heap.letters[1].paper.eaten <= 16
 }
+
+test "the teeth miss no cell near the middle, at any angle" (turn: u8, x: i8, y: i8) {
+  var heap = Heap()
+  heap.add(Letter(0, Pose(origin, angle: F32(turn)), Paper(10, 10, _ => Cell {})))
+  middle = Point { x: Int(x), y: Int(y) }
+  rasp(edit heap, middle)
+  for step in 0..20 {
+    expect heap.exposed_at(middle.ahead(F32(step), step * 5)).layers == 3
+  }
+}

@@ -33,6 +33,20 @@ test "the second snail along a trail spends far less than the first" {
   expect follower.moisture.level > 960 and follower.saved > 280
 }
 
+test "a stride takes 26 ticks on dry paper, and 15 on fresh slime" {
+  var heap = picnic(), rng = random.new(1), strides = 0
+  has_trail = each(false, true)
+  if has_trail { _ = journey(edit heap, 1000) }
+  var snail = Snail { ..Snail(origin, 0, 1000), activity: :crawling(lunch, []) }
+  for _ in 0..260 {
+    was_at = snail.at
+    snail.tick(edit heap, edit rng)
+    if snail.at != was_at { strides += 1 }
+  }
+
+  expect strides == if has_trail { 18 } else { 10 }
+}
+
 // This trail swings 20 mm wide of the straight way to lunch.
 fn lay_detour(edit heap: Heap, side: Int) {
   for step in 0..=60 {
