@@ -113,6 +113,15 @@ test "food that's just out of reach has to be crawled to" {
   expect eaten == 0 and snail.activity == :crawling(lunch, [])
 }
 
+test "a snail spends nothing more on food whose letter has been pulled away" {
+  var heap = picnic(), rng = random.new(1)
+  (start, activity) = each((origin, Activity.crawling(lunch, [])), (lunch, Activity.grazing(lunch)))
+  var snail = Snail { ..Snail(start, 0, 1000), activity, appetite: 5 }
+  heap.slide(0, Pose(Point { x: -110 * mm, y: 0 }))
+  while snail.food() == lunch { snail.tick(edit heap, edit rng) }
+  expect snail.moisture.level == 1000 and snail.at == start and snail.activity == :sniffing
+}
+
 test "with nothing to eat, a snail stays where it is and seals up" {
   var heap = Heap(), rng = random.new(1), snail = Snail(origin, 0, 300)
   for _ in 0..1000 { snail.tick(edit heap, edit rng) }
