@@ -77,6 +77,8 @@ pub fn Heap.exposed_at(self, at: Point) -> Cell {
   @letters[top].cell_at(at)
 }
 
+pub fn Heap.has_food_at(self, at: Point) -> Bool { @exposed_at(at).is_edible() }
+
 // Whether the same letters lie in the same places, and have at most lost some edible layers.
 pub spec fn Heap.is_worn_from(self, before: Heap) -> Bool {
   @letters.size == before.letters.size and every level, letter in before.letters {

@@ -111,6 +111,14 @@ pub fn Snail.tick(edit self, edit heap: Heap, edit rng: Rng) {
     @has_strode(old self, old heap)
   }
 
+  // It spends nothing on a place that has nothing to eat, and when its time comes it looks
+  // elsewhere.
+  claim if old @food() is some(food) and not (old heap).has_food_at(food) {
+    @at == old @at
+      and @moisture == old @moisture
+      and (old @pause > 1 or @moisture.is_sealed or @food() != food)
+  }
+
   // There's no free mouthful, and no last mouthful or stride as it seals itself in.
   claim has_same_paper(heap, old heap) or @has_grazed(old self, heap, old heap)
   claim if @moisture.is_sealed { @at == old @at and identical(heap, old heap) }
