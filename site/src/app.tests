@@ -1,7 +1,9 @@
+import shading { direction }
 import test_tabs { BrowserTab, css, open_tab, wait }
+import ./draw/figure { Figure }
 import ./looking {
-  Color, around, color_at, colors, drag, is_in_view, look, name_at, on_screen, open_mailbox, places,
-  point_at, twin_after,
+  Color, all_places, around, color_at, colors, drag, is_in_view, look, name_at, on_screen,
+  open_mailbox, places, point_at, twin_after,
 }
 import ./nametag { names }
 import ./rules/design { Design }
@@ -9,6 +11,7 @@ import ./rules/geometry { Point, mm, origin }
 import ./rules/grip { Grip }
 import ./rules/mailbox { Mailbox }
 import ./rules/paper { Layer }
+import ./rules/weather { ticks_per_second }
 
 with test_tabs
 
@@ -89,15 +92,6 @@ fn expect_stamps(tab: BrowserTab, twin: Mailbox) {
   expect seen >= 2
 }
 
-fn expect_trails_on_floor(tab: BrowserTab, twin: Mailbox) {
-  trail = places(twin, at => {
-    twin.heap.ground_at(at) == :fresh_slime
-      and around(at, gap: 3 * mm).all(near => twin.heap.top_at(near) is none)
-  })
-
-  for color in colors(tab, trail) { expect color.b > 80 }
-}
-
 // The snails have already uncovered the green letter's keepsake, whose sky is bright blue.
 fn expect_keepsake(tab: BrowserTab, twin: Mailbox) {
   letter = twin.heap.letters[2]
@@ -108,14 +102,35 @@ fn expect_keepsake(tab: BrowserTab, twin: Mailbox) {
   expect sky.b > sky.r + 80
 }
 
+// Whether no other snail is near enough to be drawn over this one.
+fn is_alone(twin: Mailbox, at: Point) -> Bool {
+  twin.snails.count(other => other.at.is_within(14 * mm, at)) == 1
+}
+
+// The snails as they're drawn after the first second. A figure trails behind its snail.
+fn first_figures() -> List<Figure> {
+  var twin = twin_after(0)
+  var figures = List.filled_by(twin.snails.size, number => Figure(number, twin.snails[number]))
+  for _ in 0..4 {
+    for _ in 0..ticks_per_second / 4 { twin.tick() }
+    for number, snail in twin.snails { figures[number].follow(snail, 0.25) }
+  }
+
+  figures
+}
+
 // A crawling snail's dark neck sticks out in front of its shell, against the pale paper.
 fn expect_bodies(tab: BrowserTab, twin: Mailbox) {
-  necks = twin.snails
-    .filter(snail => snail.activity is :crawling(_, _))
-    .map(snail => snail.at.ahead(snail.heading, 550))
-    .filter(neck => twin.heap.exposed_at(neck).top() == :cover)
+  var necks = List<Point>()
+  for number, figure in first_figures() {
+    snail = twin.snails[number]
+    if snail.activity is not :crawling(_, _) or not is_alone(twin, snail.at) { continue }
+    neck = Point.from_mm(figure.at + direction(figure.head_angle) * (6.8 * figure.size))
+    if twin.heap.exposed_at(neck).top() == :cover { necks.push(neck) }
+  }
+
   expect necks.size >= 5
-  expect colors(tab, necks).count(color => color.r < 170 and color.g < 150) * 2 > necks.size
+  expect colors(tab, necks).count(color => color.r < 170 and color.g < 150) * 4 > necks.size * 3
 }
 
 // Every sixth snail has a golden shell.
@@ -131,7 +146,6 @@ test "before long there are trails, holes and bare lining, which move with their
   (tab, twin) = (open_mailbox(), twin_after(11))
   wait(10s)
   look(tab)
-  expect_trails_on_floor(tab, twin)
 
   heap = twin.heap
   slime = places(twin, at => is_blank(twin, at) and heap.ground_at(at) == :fresh_slime)
@@ -154,6 +168,26 @@ test "before long there are trails, holes and bare lining, which move with their
   moved.drag(Grip { id: heap.letters[top_letter].id, local: origin }, corner)
   moved_lining = places(moved, at => shows(moved, at, :lining))
   for color in colors(tab, moved_lining) { expect color.g > color.r + 25 }
+}
+
+fn is_trail_on_floor(twin: Mailbox, at: Point) -> Bool {
+  twin.heap.ground_at(at) == :fresh_slime
+    and around(at, gap: 3 * mm).all(near => twin.heap.top_at(near) is none)
+}
+
+test "a snail that crosses the floor leaves a trail on it" {
+  set_time_limit(6m)
+  var twin = twin_after(1)
+  tab = open_mailbox()
+
+  // Snails seldom leave the letters, so this waits until one has.
+  while all_places(twin, at => is_trail_on_floor(twin, at)).size < 5 {
+    for _ in 0..5 * ticks_per_second { twin.tick() }
+    wait(5s)
+  }
+
+  look(tab)
+  for color in colors(tab, places(twin, at => is_trail_on_floor(twin, at))) { expect color.b > 80 }
 }
 
 test "a click leaves a bead of water in a damp patch" {
@@ -193,17 +227,20 @@ test "a dry spell seals snails in, as the tally says, and Wake brings them out" 
   tab.click("Hurry")
   wait(16s)
   tab.press("h")
-  wait(250ms)
   look(tab)
   expect tab.texts(css(".tally")) == [tally(twin)]
 
   // It takes a snail a few seconds to withdraw and make its chalky ring.
-  sleepers = twin_after(60).snails.filter(snail => snail.moisture.is_sealed)
-  ringed = sleepers.count(snail => {
-    colors(tab, List.filled_by(6, k => snail.at.ahead(F32(k), 470))).count(is_chalky) >= 2
-  })
+  var sleepers = 0, ringed = 0
+  for number, snail in twin_after(60).snails {
+    if not snail.moisture.is_sealed { continue }
+    radius = (Figure(number, snail).size * 520).to_int_clamped()
+    ring = colors(tab, List.filled_by(6, k => snail.at.ahead(F32(k), radius)))
+    sleepers += 1
+    if ring.count(is_chalky) >= 2 { ringed += 1 }
+  }
 
-  expect sleepers.size >= 5 and ringed * 3 >= sleepers.size * 2
+  expect sleepers >= 5 and ringed * 3 >= sleepers * 2
 
   for _ in twin.snails { tab.press("w") }
   wait(2s)
@@ -342,7 +379,7 @@ test "a flick throws drops on ahead of the hand, and a drag that comes to rest d
 test "Post brings a blue letter, which is still there after the GPU has been lost" {
   set_time_limit(6m)
   tab = open_mailbox()
-  wait(750ms)
+  wait(500ms)
   tab.click("Post")
   wait(3s)
   tab.lose_gpu(missing_for: 1s)

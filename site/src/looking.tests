@@ -78,8 +78,8 @@ pub fn is_in_view(twin: Mailbox, at: Point) -> Bool {
     and twin.drops.all(drop => not drop.at.is_within(6 * mm, at))
 }
 
-// Five places that are well inside the wanted part of the mailbox, and that no snail or drop hides.
-pub fn places(twin: Mailbox, is_wanted: fn(Point) -> Bool) -> List<Point> {
+// The places that are well inside the wanted part of the mailbox, and that no snail or drop hides.
+pub fn all_places(twin: Mailbox, is_wanted: fn(Point) -> Bool) -> List<Point> {
   var found = List<Point>()
   for y in -95..95 {
     for x in -185..185 {
@@ -89,6 +89,12 @@ pub fn places(twin: Mailbox, is_wanted: fn(Point) -> Bool) -> List<Point> {
     }
   }
 
+  found
+}
+
+// Five of those, well spread out.
+pub fn places(twin: Mailbox, is_wanted: fn(Point) -> Bool) -> List<Point> {
+  found = all_places(twin, is_wanted)
   expect found.size >= 5
   List.filled_by(5, k => found[(2 * k + 1) * found.size / 10])
 }
