@@ -39,6 +39,8 @@ pub fn find_food(heap: Heap, from: Point, edit rng: Rng) -> Point? {
 // The next mouthful is the nearest to the last one, which a snail feels for in a widening spiral.
 // So it tends to clean out one hole before it starts on another.
 pub fn next_mouthful(heap: Heap, last: Point, edit rng: Rng) -> Point? {
+  claim if result is some(next) { heap.has_food_at(next) }
+
   start = any_angle(edit rng)
   for attempt in 0..48 {
     place = last.ahead(start + F32(attempt) * golden_angle, 110 + attempt * 12)

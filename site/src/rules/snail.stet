@@ -77,11 +77,12 @@ spec fn Snail.has_strode(self, before: Snail, heap: Heap) -> Bool {
     }
 }
 
-// Whether it's on its way to food that's out of reach, and knows or senses a route that leads
-// nearer.
+// Whether it's on its way to food that's still there but out of reach, and knows or senses a route
+// that leads nearer.
 spec fn Snail.has_way_to_go(self, heap: Heap) -> Bool {
   :crawling(food, planned) = @activity else return false
-  gap(@at, food) > reach * reach
+  heap.has_food_at(food)
+    and gap(@at, food) > reach * reach
     and (not planned.is_empty()
       or any way in route.sense(heap, @at, @heading) { route.ends_nearer(way.stops, @at, food) })
 }
@@ -133,7 +134,9 @@ pub fn Snail.tick(edit self, edit heap: Heap, edit rng: Rng) {
 
   // When its time comes it does eat what's in reach, unless it has to seal itself in.
   claim if old @pause <= 1 and not @moisture.is_sealed and old @activity is :grazing(food) {
-    gap(old @at, food) > reach * reach or @has_grazed(old self, heap, old heap)
+    not (old heap).has_food_at(food)
+      or gap(old @at, food) > reach * reach
+      or @has_grazed(old self, heap, old heap)
   }
 
   // It never gives up while it could afford the dearest stride.
@@ -146,6 +149,8 @@ pub fn Snail.tick(edit self, edit heap: Heap, edit rng: Rng) {
   if @pause > 0 { return }
   match replace(edit @activity, :sniffing) {
     :sniffing => @sniff(heap, edit rng)
+    :crawling(food, _) | :grazing(food) if not heap.has_food_at(food) =>
+      @look_beside(heap, edit rng, food)
     :crawling(food, stops) => @crawl(edit heap, food, stops)
     :grazing(food) => @graze(edit heap, edit rng, food)
   }
@@ -159,6 +164,11 @@ fn Snail.sniff(edit self, heap: Heap, edit rng: Rng) {
   food = smell.find_food(heap, @at, edit rng) else return
   @appetite = rng.between(40, most_mouthfuls)
   @activity = :crawling(food, [])
+}
+
+// Its food has been eaten or moved. It makes do with any that's close by, or else sniffs again.
+fn Snail.look_beside(edit self, heap: Heap, edit rng: Rng, gone: Point) {
+  if smell.next_mouthful(heap, gone, edit rng) is some(food) { @activity = :crawling(food, []) }
 }
 
 fn Snail.crawl(edit self, edit heap: Heap, food: Point, take stops: List<Point>) {

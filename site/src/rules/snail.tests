@@ -122,6 +122,16 @@ test "a snail spends nothing more on food whose letter has been pulled away" {
   expect snail.moisture.level == 1000 and snail.at == start and snail.activity == :sniffing
 }
 
+test "a snail whose mouthful has been eaten by another makes for the food beside it" {
+  var heap = picnic(), rng = random.new(1)
+  var snail = Snail { ..Snail(origin, 0, 1000), activity: :crawling(lunch, []) }
+  for _ in 0..4 { rasp(edit heap, lunch) }
+  while snail.activity is :crawling(_, _) { snail.tick(edit heap, edit rng) }
+  expect snail.activity is :grazing(food)
+    and heap.has_food_at(food)
+    and food.is_within(7 * mm, lunch)
+}
+
 test "with nothing to eat, a snail stays where it is and seals up" {
   var heap = Heap(), rng = random.new(1), snail = Snail(origin, 0, 300)
   for _ in 0..1000 { snail.tick(edit heap, edit rng) }
