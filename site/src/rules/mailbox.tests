@@ -35,6 +35,19 @@ test "a drop wakes the sealed snail that it lands on, but not before it lands" {
   expect not mailbox.snails[sleeper].moisture.is_sealed
 }
 
+test "a drop wakes the sealed snail that it lands on, even in a huddle" {
+  set_time_limit(3m)
+  var mailbox = Mailbox(each(1, 2, 3))
+  run(edit mailbox, 70)
+  for number, snail in mailbox.snails {
+    if not snail.moisture.is_sealed { continue }
+    var watered = copy mailbox
+    watered.flick(origin, snail.at)
+    run(edit watered, 2)
+    expect not watered.snails[number].moisture.is_sealed
+  }
+}
+
 test "a drop's damp patch lasts 20 seconds and is gone in 30, on a letter or on the floor" {
   var mailbox = Mailbox(3)
   spot = each(origin, Point { x: 200 * mm, y: 0 })
