@@ -253,7 +253,9 @@ test "a dry spell seals snails in, as the tally says, and Wake brings them out" 
 
   for _ in 0..120 { watered.tick() }
   expect tab.texts(css(".tally")) == [tally(watered)]
-  expect watered.snails.count(snail => snail.moisture.is_sealed) < 5
+  for number, snail in twin.snails {
+    if snail.moisture.is_sealed { expect not watered.snails[number].moisture.is_sealed }
+  }
 }
 
 test "pointing at a snail shows its name and its water" {

@@ -40,17 +40,28 @@ pub fn Drop.splash(self, edit heap: Heap, edit snails: [Snail], edit rng: Rng) {
   }
 }
 
-// Gives each snail that's touching the drop a sip, and the air a little too.
+// Gives each snail that's touching the drop a sip, and the air a little too. A drop that's shared
+// may wake nobody, so the nearest sleeper has it to itself until it's awake.
 pub fn Drop.share(edit self, edit snails: [Snail]) {
   spec before = old @water + (old snails).sum(snail => snail.moisture.level)
   claim before - evaporation <= @water + snails.sum(snail => snail.moisture.level) <= before
   claim every number, snail in old snails { snails[number].has_rested(snail) }
 
-  for edit snail in snails {
-    if snail.at.is_within(@radius() + 7 * mm, @at) { @give_sip(edit snail) }
+  sleeper = @nearest_sleeper(snails)
+  for number, edit snail in snails {
+    if @touches(snail) and (sleeper is none or sleeper == number) { @give_sip(edit snail) }
   }
 
   @water -= min(@water, evaporation)
+}
+
+fn Drop.touches(self, snail: Snail) -> Bool { snail.at.is_within(@radius() + 7 * mm, @at) }
+
+fn Drop.nearest_sleeper(self, snails: [Snail]) -> Int? {
+  List
+    .filled_by(snails.size, number => number)
+    .filter(number => snails[number].moisture.is_sealed and @touches(snails[number]))
+    .min_by(number => snails[number].at.distance_squared(@at))
 }
 
 fn Drop.give_sip(edit self, edit snail: Snail) {

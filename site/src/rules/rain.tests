@@ -29,3 +29,13 @@ test "a tap wakes the sleeper under it, whoever else is there to drink" (
   drink_up(edit snails)
   expect not snails[number].moisture.is_sealed
 }
+
+test "what the sleeper leaves is shared by the snails that are touching the drop" {
+  var snails =
+    [parched(origin, true)] + [-3, 3, 12].map(x => parched(origin.ahead(0, x * mm), false))
+  drink_up(edit snails)
+
+  // The sleeper wakes after eight sips of 45. Then there are three rounds and a bit, and the air
+  // takes 3 at each.
+  expect snails.map(snail => snail.moisture.level) == [640, 280, 247, 100]
+}
