@@ -40,3 +40,13 @@ test "a sprinkled path is unbroken, even if the hand moves a little at a time" {
   for _ in 0..rain.fall_time { mailbox.tick() }
   for distance in 11..=77 { expect mailbox.heap.is_damp(hand.ahead(2, distance * mm)) }
 }
+
+test "a sprinkled path is unbroken across the edges of letters, and across lace" {
+  var mailbox = Mailbox.after_rain()
+  (from, to) = (Point { x: -190 * mm, y: each(-40, 60) * mm }, Point { x: 190 * mm, y: 80 * mm })
+  _ = sprinkle(edit mailbox, from, to)
+  for _ in 0..rain.fall_time { mailbox.tick() }
+  for distance in 11..=370 {
+    expect mailbox.heap.is_damp(from.ahead(from.angle_to(to), distance * mm))
+  }
+}
