@@ -78,3 +78,38 @@ test "slime and damp turn with their letter" (turn: u8) {
   expect heap.ground_at(pose.to_mailbox(trail)) == :fresh_slime
   expect heap.ground_at(pose.to_mailbox(puddle)) == :damp and heap.is_damp(pose.to_mailbox(puddle))
 }
+
+// A card near the origin. Each bit of `holes` cuts out one square in every block of sixteen.
+data Card { x: i8, y: i8, turn: u8, holes: u16, square: Int where 1 <= it <= 4 }
+
+fn heap_of(cards: [Card]) -> Heap {
+  var heap = Heap()
+  for id, card in cards {
+    paper = Paper(30, 20, at => {
+      (column, row) = (at.x.floor_div(card.square * mm), at.y.floor_div(card.square * mm))
+      is_hole = (card.holes >> (row.floor_mod(4) * 4 + column.floor_mod(4))) & 1 == 1
+      if is_hole { no_paper } else { Cell {} }
+    })
+
+    center = Point { x: Int(card.x) * 15, y: Int(card.y) * 15 }
+    heap.add(Letter(id, Pose(center, angle: F32(card.turn)), paper))
+  }
+
+  heap
+}
+
+test "a spill marks all the ground that shows around it, whichever surface that is" (
+  cards: List<Card>,
+) {
+  var heap = heap_of(cards)
+  (spill, ground, inside, outside) = each(
+    (Spill.slime, Ground.fresh_slime, 90, 4 * mm),
+    (Spill.water(8 * mm), Ground.damp, 6 * mm, 9 * mm),
+  )
+
+  heap.spill(origin, spill)
+  for step in 0..=200 {
+    expect heap.ground_at(origin.ahead(F32(step), inside * step / 200)) == ground
+    expect heap.ground_at(origin.ahead(F32(step), outside + step)) == :dry
+  }
+}
