@@ -2,8 +2,8 @@ import shading { direction }
 import test_tabs { BrowserTab, css, open_tab, wait }
 import ./draw/figure { Figure }
 import ./looking {
-  Color, all_places, around, color_at, colors, drag, is_in_view, look, name_at, on_screen,
-  open_mailbox, places, point_at, twin_after,
+  Color, around, color_at, colors, drag, is_in_view, look, name_at, on_screen, open_mailbox, places,
+  point_at, twin_after, wait_for_places,
 }
 import ./nametag { names }
 import ./rules/design { Design }
@@ -58,6 +58,12 @@ fn expect_box(tab: BrowserTab) {
   expect end_wall.count(color => color.g > color.r) > 10
 }
 
+// A letter's shadow reaches about 7 mm past its edge.
+fn is_in_shadow(twin: Mailbox, at: Point) -> Bool {
+  level = twin.heap.top_at(at) else -1
+  around(at, gap: 7 * mm).any(near => (twin.heap.top_at(near) else -1) > level)
+}
+
 fn expect_letters(tab: BrowserTab, twin: Mailbox) {
   heap = twin.heap
   paper = places(twin, at => is_blank(twin, at) and heap.ground_at(at) == :dry)
@@ -65,6 +71,7 @@ fn expect_letters(tab: BrowserTab, twin: Mailbox) {
     heap.exposed_at(at).is_glued
       and heap.exposed_at(at).top() == :cover
       and heap.ground_at(at) == :dry
+      and not is_in_shadow(twin, at)
   })
 
   for color in colors(tab, paper) {
@@ -141,14 +148,20 @@ fn expect_shells(tab: BrowserTab, twin: Mailbox) {
   }
 }
 
+fn is_trail_on_blank(twin: Mailbox, at: Point) -> Bool {
+  is_blank(twin, at) and twin.heap.ground_at(at) == :fresh_slime
+}
+
 test "before long there are trails, holes and bare lining, which move with their letter" {
   set_time_limit(6m)
-  (tab, twin) = (open_mailbox(), twin_after(11))
+  var twin = twin_after(11)
+  tab = open_mailbox()
   wait(10s)
+  wait_for_places(edit twin, is_trail_on_blank)
   look(tab)
 
   heap = twin.heap
-  slime = places(twin, at => is_blank(twin, at) and heap.ground_at(at) == :fresh_slime)
+  slime = places(twin, at => is_trail_on_blank(twin, at))
   lining = places(twin, at => shows(twin, at, :lining))
   holes = places(twin, at => {
     heap.top_at(at) is none and heap.letters.any(letter => letter.spans(at))
@@ -179,13 +192,7 @@ test "a snail that crosses the floor leaves a trail on it" {
   set_time_limit(6m)
   var twin = twin_after(1)
   tab = open_mailbox()
-
-  // Snails seldom leave the letters, so this waits until one has.
-  while all_places(twin, at => is_trail_on_floor(twin, at)).size < 5 {
-    for _ in 0..5 * ticks_per_second { twin.tick() }
-    wait(5s)
-  }
-
+  wait_for_places(edit twin, is_trail_on_floor)
   look(tab)
   for color in colors(tab, places(twin, at => is_trail_on_floor(twin, at))) { expect color.b > 80 }
 }
@@ -292,6 +299,7 @@ test "a crawling snail's food is circled in gold" {
 test "a letter slips under a snail, and carries it when it's next taken hold of" {
   set_time_limit(6m)
   (tab, twin) = (open_mailbox(), twin_after(1))
+  wait(500ms)
   letter = twin.heap.letters[top_letter]
   number = twin.snails.find_where(snail => {
     snail.at == snail.at.kept_inside(60 * mm)
@@ -396,8 +404,9 @@ test "Post brings a blue letter, which is still there after the GPU has been los
     local.is_within(12 * mm, Point { x: 0, y: 35 * mm }) and twin.heap.exposed_at(at).layers == 4
   })
 
+  // A sunbeam warms the blue a little.
   for color in colors(tab, paper) {
-    expect color.b > color.r + 10 and color.g > color.r + 10 and color.r > 150
+    expect color.b > color.r + 5 and color.g > color.r + 10 and color.r > 150
   }
 }
 
@@ -423,7 +432,8 @@ test "a pinch zooms about the fingers and follows them, and doesn't drag the let
   // Each snail should be twice as far from the fingers, which have moved 20 right and 30 up.
   var seen = 0
   for number, snail in twin.snails {
-    if not snail.at.is_within(65 * mm, middle) { continue }
+    is_under_another = twin.snails[number + 1..].any(later => later.at.is_within(7 * mm, snail.at))
+    if is_under_another or not snail.at.is_within(65 * mm, middle) { continue }
     (was_x, was_y) = on_screen(snail.at)
     tab.point_at(css("canvas"), x + 20.0 + (was_x - x) * 2.0, y - 30.0 + (was_y - y) * 2.0)
     expect tab.texts(css(".nametag h2")) == [names[number]]

@@ -79,7 +79,7 @@ pub fn is_in_view(twin: Mailbox, at: Point) -> Bool {
 }
 
 // The places that are well inside the wanted part of the mailbox, and that no snail or drop hides.
-pub fn all_places(twin: Mailbox, is_wanted: fn(Point) -> Bool) -> List<Point> {
+fn all_places(twin: Mailbox, is_wanted: fn(Point) -> Bool) -> List<Point> {
   var found = List<Point>()
   for y in -95..95 {
     for x in -185..185 {
@@ -97,6 +97,14 @@ pub fn places(twin: Mailbox, is_wanted: fn(Point) -> Bool) -> List<Point> {
   found = all_places(twin, is_wanted)
   expect found.size >= 5
   List.filled_by(5, k => found[(2 * k + 1) * found.size / 10])
+}
+
+// Lets the page and its twin run on until there are such places, which is up to the snails.
+pub fn wait_for_places(edit twin: Mailbox, is_wanted: fn(Mailbox, Point) -> Bool) {
+  while all_places(twin, at => is_wanted(twin, at)).size < 5 {
+    for _ in 0..5 * ticks_per_second { twin.tick() }
+    wait(5s)
+  }
 }
 
 pub fn colors(tab: BrowserTab, places: [Point]) -> List<Color> {

@@ -86,12 +86,16 @@ pub fn Film.ground_at(self, at: Point) -> Ground {
 
 pub type Spill = slime | water(radius: Size)
 
+pub fn Spill.radius(self) -> Size {
+  if self is :water(radius) { radius } else { trail_radius }
+}
+
 // A spill is thickest in its middle, so a trail or a wet patch narrows as it dries.
 pub fn Film.spill(edit self, at: Point, spill: Spill) {
   claim @columns == old @columns and @rows == old @rows
   claim if spill is :slime { @damp == old @damp } else { @slime == old @slime }
 
-  radius = if spill is :water(reach) { reach } else { trail_radius }
+  radius = spill.radius()
   center = @from_corner(at)
   (left, right) = patches_near(center.x, radius, @columns)
   (top, bottom) = patches_near(center.y, radius, @rows)

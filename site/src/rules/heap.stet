@@ -176,14 +176,16 @@ pub fn Heap.is_damp(self, at: Point) -> Bool {
   @letters[top].film.is_damp(@letters[top].pose.to_local(at))
 }
 
-// A spill falls until it meets paper, and smears the edges and the lace that it passes on the way.
+// A spill marks each letter that it meets. It runs over edges and through holes, so it only stops
+// at paper that's whole under all of it.
 pub fn Heap.spill(edit self, at: Point, spill: Spill) {
   claim has_same_paper(self, old self)
 
   for level in reverse 0..@letters.size {
     edit letter = @letters[level]
-    letter.film.spill(letter.pose.to_local(at), spill)
-    if letter.covers(at) { return }
+    local = letter.pose.to_local(at)
+    letter.film.spill(local, spill)
+    if letter.paper.is_whole_around(local, spill.radius()) { return }
   }
 
   @floor.spill(at, spill)

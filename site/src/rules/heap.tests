@@ -58,6 +58,13 @@ test "slime stays on the letter that it was laid on" {
   expect heap.ground_at(origin) == :dry
 }
 
+test "whole paper keeps a spill off the letter under it" {
+  var heap = two_letters()
+  heap.spill(origin, :water(8 * mm))
+  heap.slide(1, Pose(Point { x: 100 * mm, y: 0 }))
+  expect heap.ground_at(origin) == :dry
+}
+
 test "a trail is hidden while a letter lies over it, and is felt again through a hole" {
   var heap = two_letters()
   spot = Point { x: 25 * mm, y: 5 * mm }

@@ -86,6 +86,20 @@ pub fn Paper.cell_at(self, at: Point) -> Cell {
   @cells[index]
 }
 
+// Whether there's no hole or edge within this distance of a place. It tries one place in each cell,
+// which may be in the cell's far corner, so it looks a little further than it's asked to.
+pub fn Paper.is_whole_around(self, at: Point, distance: Int) -> Bool {
+  reach = distance + 3 * mm / 2
+  for y in -reach..=reach by mm {
+    for x in -reach..=reach by mm {
+      near = at.plus(Point { x, y })
+      if near.is_within(reach, at) and @cell_at(near).layers == 0 { return false }
+    }
+  }
+
+  true
+}
+
 pub spec fn Paper.is_worn_from(self, before: Paper) -> Bool {
   @columns == before.columns
     and @rows == before.rows
