@@ -146,6 +146,24 @@ test "passengers keep their places on a letter that's swung about by its corner"
   }
 }
 
+test "passengers keep their places in a long straight drag, however the letter lies" {
+  set_time_limit(3m)
+  var mailbox = Mailbox(3)
+  corner = Grip { ..top_grip, local: Point { x: 50 * mm, y: 30 * mm } }
+  held = mailbox.heap.letters[top_level].pose.to_mailbox(corner.local)
+  mailbox.drag(corner, held.ahead(2, each(30..50) * 40))
+  mailbox.let_go()
+
+  before = copy mailbox
+  from = before.heap.letters[top_level]
+  for step in 1..=300 { mailbox.drag(top_grip, from.pose.center.ahead(0, step * 20)) }
+  for number, snail in before.snails {
+    if not from.spans(snail.at) { continue }
+    seat = mailbox.heap.letters[top_level].pose.to_local(mailbox.snails[number].at)
+    expect seat.is_within(mm / 2, from.pose.to_local(snail.at))
+  }
+}
+
 // A few may crawl aboard by themselves as it passes.
 test "a long drag among crawling snails doesn't gather them on the letter" {
   var mailbox = Mailbox(3)
