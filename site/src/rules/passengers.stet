@@ -25,6 +25,13 @@ fn is_aboard(heap: Heap, level: Int, pose: Pose, at: Point) -> Bool {
     and (heap.top_at(at) else level) <= level
 }
 
+// Whether it's the very same place on the letter, so that no number of steps can add up to a slip.
+spec fn Step.keeps_seat(self, at: Point, before: Point) -> Bool {
+  @to.exact_local(at) == @from.exact_local(before)
+}
+
+spec fn is_against_wall(at: Point) -> Bool { at != at.kept_inside(wall_margin + 1) }
+
 // A passenger keeps its place on the letter, short of a wall. Any other snail is left as it was,
 // and is no passenger afterward, so no number of steps can pick it up.
 pub spec fn Step.has_moved_snail(
@@ -37,6 +44,7 @@ pub spec fn Step.has_moved_snail(
 ) -> Bool {
   if is_on(heap, @level, @from, before.at) and not was_slipped_under {
     snail.at == @to.to_mailbox(@from.to_local(before.at)).kept_inside(wall_margin)
+      and (@keeps_seat(snail.at, before.at) or is_against_wall(snail.at))
       and snail.moisture == before.moisture
       and not is_slipped_under
   } else {
@@ -48,7 +56,7 @@ pub spec fn Step.has_moved_snail(
 pub spec fn Step.has_moved_drop(self, heap: Heap, drop: Drop, before: Drop) -> Bool {
   if before.age < rain.fall_time { return drop == before }
   if is_on(heap, @level, @from, before.at) and not before.is_slipped_under {
-    drop == Drop { ..before, at: @to.to_mailbox(@from.to_local(before.at)) }
+    drop == Drop { ..before, at: drop.at } and @keeps_seat(drop.at, before.at)
   } else {
     drop == Drop { ..before, is_slipped_under: drop.is_slipped_under }
       and (drop.is_slipped_under or not is_on(heap, @level, @to, before.at))
