@@ -1,6 +1,7 @@
 // Places in the mailbox. The rules keep them in whole numbers, so that claims about them are exact.
 // Drawing uses Vec2s, in millimeters. In both, x runs right and y runs down from the floor's
 // middle.
+import math { pi }
 import shading { Vec2, direction, vec2 }
 
 // A Point has this many units to a millimeter.
@@ -9,8 +10,8 @@ pub const mm = 100
 pub const floor_width = 420 * mm
 pub const floor_height = 252 * mm
 
-// The length of the Point that stands for a direction.
-const unit_length = 16_384
+// A slope of 1 is kept as this whole number.
+const unit = 262_144
 
 pub data Point { x: Int, y: Int }
 
@@ -57,82 +58,65 @@ pub fn Point.kept_inside(self, margin: Int) -> Point {
   Point { x: @x.clamp(-right, right), y: @y.clamp(-bottom, bottom) }
 }
 
-// Where something flat lies, and which way its own x axis points. The axis is as long as a unit, to
-// within rounding, so a pose turns a thing and never stretches it.
-pub data Pose { center: Point, axis: Point }
-  where -unit_length <= axis.x <= unit_length
-    and -unit_length <= axis.y <= unit_length
-    and (axis.x * axis.x + axis.y * axis.y - unit_length * unit_length).abs() <= 2 * unit_length
+// Where something flat lies, and how it's turned. A turn is made of three shears, since a shear of
+// whole numbers can be undone exactly, and a rounded rotation can't. The first and last have the
+// slope `lean`, the tangent of half the angle, and the second has its `sine`. They only serve for a
+// quarter turn each way, so for more the thing `is_reversed` first.
+//
+// The two slopes agree to within rounding, so a pose turns a thing and never stretches it.
+pub data Pose { center: Point, is_reversed: Bool, lean: Int, sine: Int }
+  where -unit <= lean <= unit
+    and -unit <= sine <= unit
+    and (sine * (unit * unit + lean * lean) - 2 * lean * unit * unit).abs() <= 4 * unit * unit
 
 pub fn Pose.new(center: Point, angle: F32 = 0) -> Pose {
-  Pose { center, axis: origin.ahead(angle, unit_length) }
+  is_reversed = direction(angle).x < 0
+  axis = direction(angle) * if is_reversed { -1 } else { 1 }
+  Pose { center, is_reversed, lean: to_slope(axis.y / (1 + axis.x)), sine: to_slope(axis.y) }
 }
 
-pub fn Pose.angle(self) -> F32 { origin.angle_to(@axis) }
+fn to_slope(ratio: F32) -> Int { (ratio * F32(unit)).round().to_int_clamped(-unit, unit) }
+
+// This is from -pi to pi.
+pub fn Pose.angle(self) -> F32 {
+  turn = 2 * F32(@lean).atan2(F32(unit))
+  if not @is_reversed { turn } else if turn > 0 { turn - pi } else { turn + pi }
+}
 
 // A Point for proofs, whose numbers can't overflow.
 pub spec data Place { x: Int, y: Int }
 
 pub spec fn Pose.exact_local(self, at: Point) -> Place {
   (across, down) = (at.x - @center.x, at.y - @center.y)
-  Place {
-    x: (across * @axis.x + down * @axis.y + unit_length / 2).floor_div(unit_length),
-    y: (down * @axis.x - across * @axis.y + unit_length / 2).floor_div(unit_length),
-  }
+  midway = across + (down * @lean + unit / 2).floor_div(unit)
+  y = down - (midway * @sine + unit / 2).floor_div(unit)
+  x = midway + (y * @lean + unit / 2).floor_div(unit)
+  if @is_reversed { Place { x: -x, y: -y } } else { Place { x, y } }
 }
 
 // A place in the mailbox, as it's measured from the middle of the thing and along its sides.
 pub fn Pose.to_local(self, at: Point) -> Point {
   claim @exact_local(at) == Place { x: result.x, y: result.y }
 
-  (x, y) = (at.x - @center.x, at.y - @center.y)
-  Point { x: unscaled(x * @axis.x + y * @axis.y), y: unscaled(y * @axis.x - x * @axis.y) }
+  (across, down) = (at.x - @center.x, at.y - @center.y)
+  midway = across + rise(down, @lean)
+  y = down - rise(midway, @sine)
+  @reverse_if_needed(Point { x: midway + rise(y, @lean), y })
 }
 
 pub fn Pose.to_mailbox(self, local: Point) -> Point {
-  Point {
-    x: @center.x + unscaled(local.x * @axis.x - local.y * @axis.y),
-    y: @center.y + unscaled(local.x * @axis.y + local.y * @axis.x),
-  }
+  // A place on a thing is found again exactly, however the thing lies.
+  claim @exact_local(result) == Place { x: local.x, y: local.y }
+
+  Point { x, y } = @reverse_if_needed(local)
+  midway = x - rise(y, @lean)
+  down = y + rise(midway, @sine)
+  @center.plus(Point { x: midway - rise(down, @lean), y: down })
 }
 
-// A place that's within a meter of a thing's middle is found again, however the thing lies, to
-// within a seventh of a millimeter.
-pub proof fn is_found_again(pose: Pose, local: Point) {
-  require local.x.abs() <= 1000 * mm and local.y.abs() <= 1000 * mm
-  claim (pose.to_local(pose.to_mailbox(local)).x - local.x).abs() <= 14
-  claim (pose.to_local(pose.to_mailbox(local)).y - local.y).abs() <= 14
-
-  turned = pose.to_mailbox(local).minus(pose.center)
-  turns_back(pose, local.x, local.y, turned.x, turned.y)
-  turns_back(pose, local.y, -local.x, turned.y, -turned.x)
+fn Pose.reverse_if_needed(self, at: Point) -> Point {
+  if @is_reversed { origin.minus(at) } else { at }
 }
 
-// Turning there and back multiplies x by the square of the axis's length, and adds two roundings.
-proof fn turns_back(pose: Pose, x: Int, y: Int, turned_x: Int, turned_y: Int) {
-  spec (cos, sin) = (pose.axis.x, pose.axis.y)
-  spec slip_x = turned_x * unit_length - (x * cos - y * sin)
-  spec slip_y = turned_y * unit_length - (x * sin + y * cos)
-
-  require x.abs() <= 1000 * mm
-  require slip_x.abs() <= unit_length / 2 and slip_y.abs() <= unit_length / 2
-
-  claim (turned_x * cos + turned_y * sin - x * unit_length).abs() <= 14 * unit_length
-
-  spec stretch = cos * cos + sin * sin - unit_length * unit_length
-
-  // The error has three parts, and each of them is small.
-  prove (turned_x * cos + turned_y * sin - x * unit_length) * unit_length
-    == x * stretch + slip_x * cos + slip_y * sin
-  bounds_product(x, 1000 * mm, stretch, 2 * unit_length)
-  bounds_product(slip_x, unit_length / 2, cos, unit_length)
-  bounds_product(slip_y, unit_length / 2, sin, unit_length)
-}
-
-proof fn bounds_product(a: Int, most_a: Int, b: Int, most_b: Int) {
-  require -most_a <= a <= most_a and -most_b <= b <= most_b
-  claim -most_a * most_b <= a * b <= most_a * most_b
-}
-
-// This rounds to the nearest unit, or else a snail would creep across a letter that carried it.
-fn unscaled(product: Int) -> Int { (product + unit_length / 2).floor_div(unit_length) }
+// How far a slope rises over this distance, to the nearest whole number.
+fn rise(distance: Int, slope: Int) -> Int { (distance * slope + unit / 2).floor_div(unit) }

@@ -131,22 +131,9 @@ pub proof fn holes_move_with_their_letter(letter: Letter, to: Point, hole: Point
     == letter.cell_at(hole)
 }
 
-// However a letter is moved and turned, each cell is found where its middle has been taken to.
-pub proof fn holes_turn_with_their_letter(
-  letter: Letter,
-  to: Pose,
-  column: Size,
-  row: Size,
-  middle: Point,
-) {
-  require column < letter.paper.columns <= 2000 and row < letter.paper.rows <= 2000
-  require 2 * middle.x == (2 * column + 1 - letter.paper.columns) * mm
-  require 2 * middle.y == (2 * row + 1 - letter.paper.rows) * mm
-  claim Letter { ..letter, pose: to }.cell_at(to.to_mailbox(middle))
-    == letter.paper.cells[row * letter.paper.columns + column]
-
-  geometry.is_found_again(to, middle)
-  prove letter.paper.square_has(column, row, to.to_local(to.to_mailbox(middle)))
+// However a letter is moved and turned, each cell is found wherever a part of it has been taken to.
+pub proof fn holes_turn_with_their_letter(letter: Letter, to: Pose, local: Point) {
+  claim Letter { ..letter, pose: to }.cell_at(to.to_mailbox(local)) == letter.paper.cell_at(local)
 }
 
 // ## Slime and damp

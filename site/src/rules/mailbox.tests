@@ -138,11 +138,11 @@ test "passengers keep their places on a letter that's swung about by its corner"
 
   (from, to) = (before.heap.letters[top_level], mailbox.heap.letters[top_level])
   expect (to.pose.angle() - from.pose.angle()).abs() > 0.2
-  expect to.pose.to_local(mailbox.drops[0].at).is_within(mm / 2, grip.local)
+  expect to.pose.to_local(mailbox.drops[0].at) == grip.local
   for number, snail in before.snails {
     if not from.spans(snail.at) { continue }
     seat = from.pose.to_local(snail.at)
-    expect to.pose.to_local(mailbox.snails[number].at).is_within(mm / 2, seat)
+    expect to.pose.to_local(mailbox.snails[number].at) == seat
   }
 }
 
@@ -160,7 +160,7 @@ test "passengers keep their places in a long straight drag, however the letter l
   for number, snail in before.snails {
     if not from.spans(snail.at) { continue }
     seat = mailbox.heap.letters[top_level].pose.to_local(mailbox.snails[number].at)
-    expect seat.is_within(mm / 2, from.pose.to_local(snail.at))
+    expect seat == from.pose.to_local(snail.at)
   }
 }
 
