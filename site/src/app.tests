@@ -410,6 +410,11 @@ test "Post brings a blue letter, which is still there after the GPU has been los
   }
 }
 
+// Pointing at such a snail may name the one that's drawn over it.
+fn is_under_another(twin: Mailbox, number: Int) -> Bool {
+  twin.snails[number + 1..].any(later => later.at.is_within(7 * mm, twin.snails[number].at))
+}
+
 // Two fingers, this many pixels to either side of a place in the window.
 fn move_fingers(tab: BrowserTab, x: F64, y: F64, spread: F64) {
   tab.finger_move(css("canvas"), x - spread, y, finger: 1)
@@ -432,8 +437,7 @@ test "a pinch zooms about the fingers and follows them, and doesn't drag the let
   // Each snail should be twice as far from the fingers, which have moved 20 right and 30 up.
   var seen = 0
   for number, snail in twin.snails {
-    is_under_another = twin.snails[number + 1..].any(later => later.at.is_within(7 * mm, snail.at))
-    if is_under_another or not snail.at.is_within(65 * mm, middle) { continue }
+    if is_under_another(twin, number) or not snail.at.is_within(65 * mm, middle) { continue }
     (was_x, was_y) = on_screen(snail.at)
     tab.point_at(css("canvas"), x + 20.0 + (was_x - x) * 2.0, y - 30.0 + (was_y - y) * 2.0)
     expect tab.texts(css(".nametag h2")) == [names[number]]
@@ -441,6 +445,34 @@ test "a pinch zooms about the fingers and follows them, and doesn't drag the let
   }
 
   expect seen >= 5
+}
+
+// Checks by the snails' names that the view is zoomed right in on the window's middle, and that the
+// picture has then been moved by this many pixels.
+fn expect_close_view(tab: BrowserTab, twin: Mailbox, across: F64, down: F64) {
+  var seen = 0
+  for number, snail in twin.snails {
+    (was_x, was_y) = on_screen(snail.at)
+    (x, y) = (357.0 + (was_x - 357.0) * 3.5 + across, 219.0 + (was_y - 219.0) * 3.5 + down)
+    if is_under_another(twin, number) or not (0.0 < x < 714.0 and 0.0 < y < 390.0) { continue }
+    tab.point_at(css("canvas"), x, y)
+    expect tab.texts(css(".nametag h2")) == [names[number]]
+    seen += 1
+  }
+
+  expect seen >= 2
+}
+
+test "the arrow keys move the view once the help has been read" {
+  set_time_limit(6m)
+  (tab, twin) = (open_mailbox(), twin_after(1))
+  wait(500ms)
+  for _ in 0..9 { tab.scroll_by(css("canvas"), 0.0, -2000.0) }
+  tab.click("Help")
+  tab.click("Back to the snails")
+  expect_close_view(tab, twin, 0.0, 0.0)
+  tab.press("left")
+  expect_close_view(tab, twin, 71.4, 0.0)
 }
 
 test "the help opens and closes, and the hint follows the tool" {
