@@ -447,6 +447,10 @@ test "a pinch zooms about the fingers and follows them, and doesn't drag the let
   expect seen >= 5
 }
 
+fn zoom_right_in(tab: BrowserTab) {
+  for _ in 0..9 { tab.scroll_by(css("canvas"), 0.0, -2000.0) }
+}
+
 // Checks by the snails' names that the view is zoomed right in on the window's middle, and that the
 // picture has then been moved by this many pixels.
 fn expect_close_view(tab: BrowserTab, twin: Mailbox, across: F64, down: F64) {
@@ -467,12 +471,32 @@ test "the arrow keys move the view once the help has been read" {
   set_time_limit(6m)
   (tab, twin) = (open_mailbox(), twin_after(1))
   wait(500ms)
-  for _ in 0..9 { tab.scroll_by(css("canvas"), 0.0, -2000.0) }
+  zoom_right_in(tab)
   tab.click("Help")
   tab.click("Back to the snails")
   expect_close_view(tab, twin, 0.0, 0.0)
   tab.press("left")
   expect_close_view(tab, twin, 71.4, 0.0)
+}
+
+// Each key moves the picture by a tenth of the window, and the last brings it back.
+const arrow_tour = [
+  ("left", 71.4, 0.0), ("up", 71.4, 43.8), ("right", 0.0, 43.8), ("down", 0.0, 0.0),
+]
+
+test "every arrow key moves the view, whichever control has the focus" {
+  set_time_limit(6m)
+  (tab, twin) = (open_mailbox(), twin_after(1))
+  wait(500ms)
+  zoom_right_in(tab)
+  for _ in 0..tab.count(css("button:enabled")) {
+    tab.press("tab")
+    expect tab.count(css("button:focus")) == 1
+    for (key, across, down) in arrow_tour {
+      tab.press(key)
+      expect_close_view(tab, twin, across, down)
+    }
+  }
 }
 
 test "the help opens and closes, and the hint follows the tool" {
