@@ -47,7 +47,10 @@ task play {
 fn press_key(event: KeyEvent) {
   controls.press_key(event)
   canvas = @screen else return
-  motion = gestures.key(event, F64(canvas.client_width), F64(canvas.client_height)) else return
+
+  // gestures.key leaves a key to whatever has the focus, but no button here has a use for these.
+  key = KeyEvent { ..event, target_is_self: true }
+  motion = gestures.key(key, F64(canvas.client_width), F64(canvas.client_height)) else return
   session.move_camera(motion)
 }
 
