@@ -22,7 +22,10 @@ var listener = shortcuts.Listener()
 var shows_help = false
 
 pub fn press_key(event: KeyEvent) {
-  if @listener.press(event, key_bindings) is some(command) { run(command) }
+  command = @listener.press(event, key_bindings) else return
+
+  // Holding W wakes one snail after another, but a switch would only flicker.
+  if not (event.repeat and command == :hurry) { run(command) }
 }
 
 fn run(command: Command) {
