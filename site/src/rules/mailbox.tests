@@ -13,6 +13,18 @@ test "in a minute the snails have made holes, and most have borrowed a trail" {
   expect mailbox.snails.count(snail => snail.saved > 0) > snail_count / 2
 }
 
+// Snail number n first pays for a sniff at its nth turn.
+test "every snail has one turn at each tick" {
+  var mailbox = Mailbox(1)
+  before = copy mailbox
+  for ticks in 1..=snail_count {
+    mailbox.tick()
+    for number, snail in mailbox.snails {
+      expect (snail.moisture != before.snails[number].moisture) == (number <= ticks)
+    }
+  }
+}
+
 fn sealed_count(mailbox: Mailbox) -> Int { mailbox.snails.count(snail => snail.moisture.is_sealed) }
 
 test "some snails seal up in a dry spell, and the next shower wakes them all" {
