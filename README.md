@@ -4,9 +4,17 @@ Somebody has left a village mailbox open, and 48 snails are grazing its letters 
 
     stet run    # serves it at http://127.0.0.1:8080, for a browser that has WebGPU
 
+## Questions for the owner
+
+- **Should it be playable by keyboard alone?** The keys work the toolbar and the view. It takes a pointer to shift a letter, to sprinkle, to drop water anywhere but on a sleeper, or to watch a snail. The alternative is a cursor that the keys move.
+- **Should a visit be saved?** A reload loses the lace and the count of stamps, and starts from the same mailbox again. The postman also takes the best lace away for good, even from a hand that's holding it but hasn't yet moved it.
+- **May a bite reach under the edge of another letter?** A square millimeter that's partly covered counts as exposed, so a bite shows up to 1.4 mm under the edge once that letter is moved. The alternative leaves an uneaten rim along every edge.
+- **Should a snail smell what's under its nose?** It looks for a new meal from 35 to 115 mm away, which keeps it traveling. So it ignores dry glue that's slid right up to it, and would seal up on a small scrap of food if there were no other. A drop on that glue does tempt it.
+- **Should a snail think again at every stride?** It keeps to a route for its four strides, even if a cheaper one appears meanwhile.
+
 ## What you can do
 
-- **Tap** to drop water. It wakes and waters the snails that it touches, and the smell of wet paper tempts others. Wet glue tempts them most.
+- **Tap** to drop water. It waters the snails that it touches, starting with the nearest sleeper, and is enough to wake one or two. The smell of wet paper tempts others. Wet glue tempts them most.
 - **Drag a letter** to slide it through the heap. Its holes, its trails and its passengers go with it.
 - **Sprinkle** lays a cheap wet path where you drag, and throws a spray if you flick.
 - **Point at a snail** to see its name, its water, where it's going and the ground that it senses.
@@ -17,44 +25,46 @@ Somebody has left a village mailbox open, and 48 snails are grazing its letters 
 
 ### Proved
 
-`stet prove` proves these, of every call that returns. It isn't proved that nothing panics.
+`stet prove` proves these, of every call that returns. It isn't proved that nothing panics. The rules on strides and mouthfuls are proved of one snail's turn, and it's only tested that each snail has one turn a tick.
 
 - **No snail dries out or is lost.** There are always 48, and each has at least a tenth of its water. Paying for something seals a snail in exactly when that would take it below a tenth, and none seals while it can afford a stride on dry ground.
 - **A sealed snail doesn't crawl, eat or give way to a shove,** and it gets no last stride or mouthful as it seals. Through a whole tick of the mailbox it stays where it is, and it stays sealed until it has drunk its way back to 45%. Only a dragged letter moves it.
-- **A snail takes the cheapest sensed route that ends nearer its food.** Each stride is the next one of its route, or else the first of the cheapest such route, priced by the ground as it is then. When a stride is due and there's such a route, it goes on or seals up. A shove, a ride or a temptation makes it choose afresh. The shape of the 45 routes, and how often a stride is due, are only tested.
+- **A snail takes the cheapest sensed route that ends nearer its food.** Each stride is the next one of its route, or else the first of the cheapest such route, priced by the ground as it is then. When a stride is due, and there's still food and such a route, it goes on or seals up. A shove, a ride or a temptation makes it choose afresh. The shape of the 45 routes, and how often a stride is due, are only tested.
+- **A snail spends nothing on food that has gone.** If there's nothing to eat at the place that it had in mind, it takes no stride or mouthful, and looks elsewhere.
 - **A stride costs what the ground costs where it ends.** No ground is free, none is cheaper than fresh slime, and dry ground costs at least ten times as much. The ground at a place is read from the patch that's there, on the highest letter that has paper there, or else on the floor. Each drying fades all of a surface's slime and damp. Where a spill marks the ground, and how often it dries, are only tested.
 - **Only the top exposed layer is eaten.** A mouthful is paid for, and is within reach. It takes one layer, from cells under the mouth, of the one letter that's on top at its middle. The middle cell always loses its layer, if that's edible. How fully the rest of the disc is eaten is only tested.
 - **In a whole tick of the mailbox, no layer grows back and no tough layer goes.** A cell only loses layers if an awake, grazing snail can reach a part of it that has no paper over it. That's judged at the end of the tick, since one snail may eat through a hole that another has just made. A cell that's partly covered counts as exposed, and loses its layer all over. Slime and rain take no paper.
-- **Holes stay with their envelope.** Neither a drag nor the postman changes any letter's paper, and no letter leaves but the one that he came for. The cell that's found at a place is the square that it's in. After a straight move each hole is found just as far along, and after any move and turn each cell is found where its middle has been taken to. That a pose points at the angle that was asked for is only tested.
-- **A dragged letter carries its passengers, and picks up no others.** At each step, the snails and landed drops that are on it keep their places on it, to within rounding, unless a snail meets a wall. Every other one stays put, and the step doesn't make a passenger of it. That this lasts while the snails go on living between steps, and that the letter follows the finger, are only tested.
+- **Holes stay with their envelope.** Neither a drag nor the postman changes any letter's paper, and no letter leaves but the one that he came for. The cell that's found at a place is the square that it's in. After a straight move each hole is found just as far along, and after any move and turn it's found wherever it has been taken to. That a turn is a true one, by the angle that was asked for, is only tested.
+- **A dragged letter carries its passengers, and picks up no others.** At each step, the snails and landed drops that are on it keep exactly their places on it, unless a snail meets a wall. Every other one stays put, and the step doesn't make a passenger of it. That this lasts while the snails go on living between steps, and that the letter follows the finger, are only tested.
 - **What a snail sips from a drop is just what the drop loses.** Water isn't conserved overall, since drops dry up and a shower's air waters every snail.
 
 ### Checked as it runs
 
-Each pose checks that it only turns a letter and doesn't stretch it, and panics if not. The proof that holes turn with their letter rests on that. Each sheet of paper checks that it has a cell for every square.
+Each pose checks that it only turns a letter and doesn't stretch it, and panics if not. Each sheet of paper checks that it has a cell for every square.
 
 ### Only tested
 
 - The second snail along a trail spends far less than the first, and can make a journey that would have sealed it in. A snail follows a curved trail the long way round.
 - Snails prefer glue and damp, can't smell through paper, and gather at a drop.
-- Slime is laid where a snail has been, and goes stale. Slime and damp turn with their letter.
-- A letter can't be dragged through a wall, and its passengers slip by less than half a millimeter in a drag of 300 steps. Snails and drops stay in the box, under generated drags, drips and calls for the post.
+- Slime is laid where a snail has been, and goes stale. Slime and damp mark all the ground that shows under them, across edges and holes, and turn with their letter.
+- A tap wakes the sleeper that it lands on, whoever else is there to drink.
+- A letter can't be dragged through a wall. Snails and drops stay in the box, under generated drags, drips and calls for the post.
 - The postman takes the laciest letter, unless it's the last one that you dragged.
 - A flick throws six drops in a narrow fan, and a sprinkled path is unbroken.
 - A letter that's eaten bare is lace, and its stamps are spared.
 - A shower wakes every snail, and they're still eating after twenty minutes alone.
-- The page. No proof covers session.stet or the drawing. site/src/app.tests opens the page on a simulated GPU, and looks for the box, paper, glue, stamps, linings, holes, trails, snails awake and sealed, drops and damp, where a twin of the mailbox says they should be. It reads the tally and the nametag, and tries tapping, dragging, sprinkling, flicking, scrolling and pinching.
+- The page. No proof covers session.stet or the drawing. site/src/app.tests opens the page on a simulated GPU, and looks for the box, paper, glue, stamps, linings, holes, trails, snails awake and sealed, drops and damp, where a twin of the mailbox says they should be. It reads the tally and the nametag, and tries tapping, dragging, sprinkling, flicking, scrolling, pinching and the arrow keys.
 
-The streaks of a shower, the dots of sensed ground, the handwriting, and panning by the right button or the arrow keys have no tests. The page has only been run on Chromium's software GPU, so its frame rate on a real one hasn't been measured, and it has only been pinched by simulated fingers.
+The streaks of a shower, the dots of sensed ground, the handwriting, and panning by the right button have no tests. The page has only been run on Chromium's software GPU, so its frame rate on a real one hasn't been measured, and it has only been pinched by simulated fingers.
 
 ### Where the brief was silent
 
-- A snail first picks a piece of food by smell, and "nearer food" means nearer to that. It senses 45 routes of four strides in a fan ahead of it, and turns around if none leads nearer. It keeps to the route that it chose until that ends, even if the ground changes meanwhile.
+- A snail first picks a piece of food by smell, and "nearer food" means nearer to that. It senses 45 routes of four strides in a fan ahead of it, and turns around if none leads nearer. If its food is eaten or moved, it makes for any that's within about 7 mm of there, or else sniffs again.
 - Tough fibers run through the paper and can't be eaten, which is what makes the lace.
-- Letters keep their order in the heap when they're moved. Snails are never buried, since paper slips under them. Being carried or jostled costs a snail nothing.
+- Letters keep their order in the heap when they're moved. Snails are never buried, since paper slips under them. Being carried or jostled costs a snail nothing, but after a ride it sniffs again, which costs as much as a stride.
+- Slime and water run over edges and through holes, and seep a little way under the paper beside them.
 - A dragged letter carries the snails and drops that are on it or in its holes. Any that it's slid under stay where they are until you let go and take hold again. The postman's letters carry nobody.
-- There's a shower every 100 seconds, and a letter about every 70. With nine in the box, the postman first takes the most eaten, unless it's the last one that you dragged.
-- Every visit starts from the same mailbox, and nothing is saved.
+- There's a shower every 100 seconds, and a letter about every 70. With nine in the box, the postman first takes the most eaten, unless it's the last one that you dragged. Post does nothing while he's already at the door.
 
 ## The code
 
