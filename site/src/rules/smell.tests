@@ -14,6 +14,14 @@ test "glue is preferred to plain paper" {
   expect find_food(half_glued(), origin, edit rng) is some(food) and food.x > 0
 }
 
+test "a spot of glue that's close by is preferred to the plain paper all around" {
+  spot = Point { x: 20 * mm, y: 0 }
+  var heap = Heap(), rng = random.new(each(0..10))
+  paper = Paper(200, 200, at => Cell { is_glued: at.is_within(12 * mm, spot) })
+  heap.add(Letter(0, Pose(origin), paper))
+  expect find_food(heap, origin, edit rng) is some(food) and heap.exposed_at(food).is_glued
+}
+
 test "glue can't be smelled through another letter" {
   var heap = half_glued(), rng = random.new(1)
   heap.add(Letter(1, Pose(origin), Paper(200, 200, _ => Cell { tough: 4 })))

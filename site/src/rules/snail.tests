@@ -5,11 +5,11 @@ import ./paper { Cell, Paper }
 
 const lunch = Point { x: 60 * mm, y: 0 }
 
-// A sheet that's all too tough to eat, apart from some glue around `lunch`.
-fn picnic() -> Heap {
+// A sheet that's all too tough to eat, apart from a disc of glue.
+fn picnic(glue: Point = lunch, radius: Int = 12 * mm) -> Heap {
   var heap = Heap()
   paper = Paper(180, 100, at => {
-    if at.is_within(12 * mm, lunch) { Cell { is_glued: true } } else { Cell { tough: 4 } }
+    if at.is_within(radius, glue) { Cell { is_glued: true } } else { Cell { tough: 4 } }
   })
 
   heap.add(Letter(0, Pose(origin), paper))
@@ -90,6 +90,14 @@ test "left to itself, a snail finds the glue and eats a hole in it" {
   var heap = picnic(), rng = random.new(each(0..5)), snail = Snail(origin, 2, 1000)
   for _ in 0..3000 { snail.tick(edit heap, edit rng) }
   expect heap.letters[0].paper.cells.any(cell => cell.layers == 0)
+}
+
+test "a snail bites glue that's under or beside it within ten seconds" {
+  (distance, width) = each((0, 40), (20, 20))
+  var heap = picnic(glue: Point { x: distance * mm, y: 0 }, radius: width * mm / 2)
+  var rng = random.new(1), snail = Snail(origin, F32(each(0..6)), 1000)
+  for _ in 0..600 { snail.tick(edit heap, edit rng) }
+  expect heap.letters[0].paper.eaten > 0
 }
 
 // What a snail that's this far from lunch has eaten, after one try at it.
