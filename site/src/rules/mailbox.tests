@@ -13,6 +13,28 @@ test "in a minute the snails have made holes, and most have borrowed a trail" {
   expect mailbox.snails.count(snail => snail.saved > 0) > snail_count / 2
 }
 
+// A shove can shorten a stride, and a sip can hide what it cost, but seldom both at once.
+fn has_taken_stride(snail: Snail, before: Snail) -> Bool {
+  before.activity is :crawling(_, _)
+    and (snail.moisture.level < before.moisture.level or not snail.at.is_within(190, before.at))
+}
+
+test "left alone, the snails keep traveling, and mostly by one another's roads" {
+  set_time_limit(3m)
+  var mailbox = Mailbox.after_rain(), strides = 0, on_fresh_slime = 0
+  for _ in 0..200 * ticks_per_second {
+    before = copy mailbox.snails
+    mailbox.tick()
+    for number, snail in mailbox.snails {
+      if not has_taken_stride(snail, before[number]) { continue }
+      strides += 1
+      if snail.footing == :fresh_slime { on_fresh_slime += 1 }
+    }
+  }
+
+  expect strides >= 12_000 and on_fresh_slime * 2 > strides
+}
+
 // Snail number n first pays for a sniff at its nth turn.
 test "every snail has one turn at each tick" {
   var mailbox = Mailbox(1)

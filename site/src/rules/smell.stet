@@ -1,7 +1,7 @@
 // How a snail decides what to eat next.
 import math { tau }
 import random { Rng }
-import ./geometry { Point, mm }
+import ./geometry { Point, gap, mm }
 import ./heap { Heap }
 import ./route { wall_margin }
 
@@ -24,8 +24,21 @@ pub fn strength(heap: Heap, from: Point, food: Point) -> F32 {
   F32(appeal(heap, food)) / (food.minus(from).to_mm().length() + 50)
 }
 
+// Whether a disc 10 mm across lies within the walls, and has exposed food all over it.
+spec fn is_patch(heap: Heap, middle: Point) -> Bool {
+  middle == middle.kept_inside(5 * mm)
+    and every at: Point { gap(at, middle) > 5 * mm * 5 * mm or heap.has_food_at(at) }
+}
+
 // Sniffs at random places all around, and returns the one that smells strongest.
 pub fn find_food(heap: Heap, from: Point, edit rng: Rng) -> Point? {
+  // It never finds nothing while even the edge of a patch is within 35 mm.
+  claim if result is none and from == from.kept_inside(wall_margin) {
+    every middle: Point {
+      gap(from, middle) > 40 * mm * 40 * mm or not is_patch(heap, middle)
+    }
+  }
+
   var best: Point? = none, strongest: F32 = 0
   for _ in 0..sniffs {
     place = from.ahead(any_angle(edit rng), rng.between(nearest_sniff, farthest_sniff))
