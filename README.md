@@ -9,7 +9,6 @@ Somebody has left a village mailbox open, and 48 snails are grazing its letters 
 - **Should it be playable by keyboard alone?** The keys work the toolbar and the view. It takes a pointer to shift a letter, to sprinkle, to drop water anywhere but on a sleeper, or to watch a snail. The alternative is a cursor that the keys move.
 - **Should a visit be saved?** A reload loses the lace and the count of stamps, and starts from the same mailbox again. The postman also takes the best lace away for good, even from a hand that's holding it but hasn't yet moved it.
 - **May a bite reach under the edge of another letter?** A square millimeter that's partly covered counts as exposed, so a bite shows up to 1.4 mm under the edge once that letter is moved. The alternative leaves an uneaten rim along every edge.
-- **Should a snail smell what's under its nose?** It looks for a new meal from 35 to 115 mm away, which keeps it traveling. So it ignores dry glue that's slid right up to it, and would seal up on a small scrap of food if there were no other. A drop on that glue does tempt it.
 - **Should a snail think again at every stride?** It keeps to a route for its four strides, even if a cheaper one appears meanwhile.
 
 ## What you can do
@@ -31,6 +30,7 @@ Somebody has left a village mailbox open, and 48 snails are grazing its letters 
 - **A sealed snail doesn't crawl, eat or give way to a shove,** and it gets no last stride or mouthful as it seals. Through a whole tick of the mailbox it stays where it is, and it stays sealed until it has drunk its way back to 45%. Only a dragged letter moves it.
 - **A snail takes the cheapest sensed route that ends nearer its food.** Each stride is the next one of its route, or else the first of the cheapest such route, priced by the ground as it is then. When a stride is due, and there's still food and such a route, it goes on or seals up. A shove, a ride or a temptation makes it choose afresh. The shape of the 45 routes, and how often a stride is due, are only tested.
 - **A snail spends nothing on food that has gone.** If there's nothing to eat at the place that it had in mind, it takes no stride or mouthful, and looks elsewhere.
+- **A sniff never finds nothing while a patch of food lies exposed within 35 mm.** A patch is any food that takes in a disc 10 mm across, and smaller ones may be missed. Which food it picks is only tested.
 - **A stride costs what the ground costs where it ends.** No ground is free, none is cheaper than fresh slime, and dry ground costs at least ten times as much. The ground at a place is read from the patch that's there, on the highest letter that has paper there, or else on the floor. Each drying fades all of a surface's slime and damp. Where a spill marks the ground, and how often it dries, are only tested.
 - **Only the top exposed layer is eaten.** A mouthful is paid for, and is within reach. It takes one layer, from cells under the mouth, of the one letter that's on top at its middle. The middle cell always loses its layer, if that's edible. How fully the rest of the disc is eaten is only tested.
 - **In a whole tick of the mailbox, no layer grows back and no tough layer goes.** A cell only loses layers if an awake, grazing snail can reach a part of it that has no paper over it. That's judged at the end of the tick, since one snail may eat through a hole that another has just made. A cell that's partly covered counts as exposed, and loses its layer all over. Slime and rain take no paper.
@@ -45,7 +45,8 @@ Each pose checks that it only turns a letter and doesn't stretch it, and panics 
 ### Only tested
 
 - The second snail along a trail spends far less than the first, and can make a journey that would have sealed it in. A snail follows a curved trail the long way round.
-- Snails prefer glue and damp, can't smell through paper, and gather at a drop.
+- Snails prefer glue and damp, can't smell through paper, and gather at a drop. One bites glue that's under or beside it within ten seconds, if there's no other food.
+- Left alone for a visit's first 200 seconds, the snails make at least 12,000 strides, and over half are on fresh slime.
 - Slime is laid where a snail has been, and goes stale. Slime and damp mark all the ground that shows under them, across edges and holes, and turn with their letter.
 - A tap wakes the sleeper that it lands on, whoever else is there to drink.
 - A letter can't be dragged through a wall. Snails and drops stay in the box, under generated drags, drips and calls for the post.
@@ -60,6 +61,7 @@ The streaks of a shower, the dots of sensed ground, the handwriting, and panning
 ### Where the brief was silent
 
 - A snail first picks a piece of food by smell, and "nearer food" means nearer to that. It senses 45 routes of four strides in a fan ahead of it, and turns around if none leads nearer. If its food is eaten or moved, it makes for any that's within about 7 mm of there, or else sniffs again.
+- A sniff tries 36 random places from 35 to 115 mm away, which keeps a snail traveling. Unless the strongest is glue or damp, the snail makes for glue within 40 mm instead. It only settles for plain food that close if it smells nothing else.
 - Tough fibers run through the paper and can't be eaten, which is what makes the lace.
 - Letters keep their order in the heap when they're moved. Snails are never buried, since paper slips under them. Being carried or jostled costs a snail nothing, but after a ride it sniffs again, which costs as much as a stride.
 - Slime and water run over edges and through holes, and seep a little way under the paper beside them.

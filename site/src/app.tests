@@ -64,6 +64,14 @@ fn is_in_shadow(twin: Mailbox, at: Point) -> Bool {
   around(at, gap: 7 * mm).any(near => (twin.heap.top_at(near) else -1) > level)
 }
 
+// The edge of a flap is printed as a dark line, which shows through the glue along it.
+fn is_on_fold(twin: Mailbox, at: Point) -> Bool {
+  letter = twin.heap.letters[twin.heap.top_at(at) else return false]
+  (design, local) = (Design(letter.id), letter.pose.to_local(at).to_mm())
+  fold = (design.size * -0.5 - design.flap_tip()).normalize_or_zero()
+  design.side == :flap and fold.cross(vec2(-local.x.abs(), local.y) - design.flap_tip()).abs() < 0.7
+}
+
 fn expect_letters(tab: BrowserTab, twin: Mailbox) {
   heap = twin.heap
   paper = places(twin, at => is_blank(twin, at) and heap.ground_at(at) == :dry)
@@ -72,6 +80,7 @@ fn expect_letters(tab: BrowserTab, twin: Mailbox) {
       and heap.exposed_at(at).top() == :cover
       and heap.ground_at(at) == :dry
       and not is_in_shadow(twin, at)
+      and not is_on_fold(twin, at)
   })
 
   for color in colors(tab, paper) {
@@ -404,9 +413,9 @@ test "Post brings a blue letter, which is still there after the GPU has been los
     local.is_within(12 * mm, Point { x: 0, y: 35 * mm }) and twin.heap.exposed_at(at).layers == 4
   })
 
-  // A sunbeam warms the blue a little.
+  // A full sunbeam warms the blue, and leaves just 10 more green than red.
   for color in colors(tab, paper) {
-    expect color.b > color.r + 5 and color.g > color.r + 10 and color.r > 150
+    expect color.b > color.r + 5 and color.g >= color.r + 10 and color.r > 150
   }
 }
 

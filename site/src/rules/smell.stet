@@ -10,6 +10,11 @@ const nearest_sniff = 35 * mm
 const farthest_sniff = 115 * mm
 const golden_angle: F32 = 2.4
 
+// This reaches the middle of a 10 mm patch whose edge is 35 mm away.
+const close_range = 40 * mm
+const grid_gap = 3 * mm
+const grid_steps = close_range / grid_gap
+
 // How good the exposed layer smells. Glue is best, and damp brings out any smell. A layer that
 // another snail has opened beats a whole cover, which sends snails to the same places.
 pub fn appeal(heap: Heap, at: Point) -> Int {
@@ -17,6 +22,11 @@ pub fn appeal(heap: Heap, at: Point) -> Int {
   if not cell.is_edible() or at != at.kept_inside(wall_margin) { return 0 }
   flavor = if cell.tastes_of_glue() { 5 } else if cell.top() == :cover { 1 } else { 3 }
   if heap.is_damp(at) { flavor * 4 + 12 } else { flavor }
+}
+
+// Whether there's glue or damp food here.
+pub fn is_treat(heap: Heap, at: Point) -> Bool {
+  heap.has_food_at(at) and (heap.exposed_at(at).tastes_of_glue() or heap.is_damp(at))
 }
 
 // A smell fades with distance.
@@ -30,15 +40,29 @@ spec fn is_patch(heap: Heap, middle: Point) -> Bool {
     and every at: Point { gap(at, middle) > 5 * mm * 5 * mm or heap.has_food_at(at) }
 }
 
-// Sniffs at random places all around, and returns the one that smells strongest.
-pub fn find_food(heap: Heap, from: Point, edit rng: Rng) -> Point? {
-  // It never finds nothing while even the edge of a patch is within 35 mm.
-  claim if result is none and from == from.kept_inside(wall_margin) {
-    every middle: Point {
-      gap(from, middle) > 40 * mm * 40 * mm or not is_patch(heap, middle)
-    }
+// Whether a snail could be here, with the edge of a patch no more than 35 mm away.
+spec fn is_near_patch(heap: Heap, from: Point) -> Bool {
+  from == from.kept_inside(wall_margin) and any middle: Point {
+    gap(from, middle) <= 40 * mm * 40 * mm and is_patch(heap, middle)
   }
+}
 
+// Glue or damp food that's far off comes first, which keeps a snail traveling. Then comes glue
+// that's close by, then plain food far off, and last whatever is under its nose.
+pub fn find_food(heap: Heap, from: Point, edit rng: Rng) -> Point? {
+  claim if is_near_patch(heap, from) { result is not none }
+
+  far = sniff_afar(heap, from, edit rng)
+  if far is some(food) and is_treat(heap, food) { return food }
+  close = food_close_by(heap, from)
+  glue = close.filter(place => heap.exposed_at(place).tastes_of_glue())
+  glue.max_by(place => strength(heap, from, place))
+    else far
+    else close.max_by(place => strength(heap, from, place))
+}
+
+// Sniffs at random places all around, and returns the one that smells strongest.
+fn sniff_afar(heap: Heap, from: Point, edit rng: Rng) -> Point? {
   var best: Point? = none, strongest: F32 = 0
   for _ in 0..sniffs {
     place = from.ahead(any_angle(edit rng), rng.between(nearest_sniff, farthest_sniff))
@@ -47,6 +71,73 @@ pub fn find_food(heap: Heap, from: Point, edit rng: Rng) -> Point? {
   }
 
   best
+}
+
+// Tries each place on a grid that's too fine for a patch to slip through.
+fn food_close_by(heap: Heap, from: Point) -> List<Point> {
+  claim if result.is_empty() { not is_near_patch(heap, from) }
+
+  var found = List<Point>()
+  for row in -grid_steps..=grid_steps {
+    invariant not found.is_empty() or every at: Point {
+      at.y >= from.y + row * grid_gap or not is_smelled(heap, from, at)
+    }
+
+    for column in -grid_steps..=grid_steps {
+      invariant not found.is_empty() or every at: Point {
+        at.y > from.y + row * grid_gap
+          or (at.y == from.y + row * grid_gap and at.x >= from.x + column * grid_gap)
+          or not is_smelled(heap, from, at)
+      }
+
+      place = from.plus(Point { x: column * grid_gap, y: row * grid_gap })
+      if place.is_within(close_range, from) and appeal(heap, place) > 0 { found.push(place) }
+    }
+  }
+
+  proof patch_meets_grid(heap, from)
+  found
+}
+
+// Whether a place is on the grid, in range and has food.
+spec fn is_smelled(heap: Heap, from: Point, at: Point) -> Bool {
+  (at.x - from.x) % grid_gap == 0
+    and (at.y - from.y) % grid_gap == 0
+    and gap(at, from) <= close_range * close_range
+    and at == at.kept_inside(wall_margin)
+    and heap.has_food_at(at)
+}
+
+proof fn patch_meets_grid(heap: Heap, from: Point) {
+  claim if is_near_patch(heap, from) {
+    any at: Point { is_smelled(heap, from, at) }
+  }
+
+  prove every middle: Point {
+    if from == from.kept_inside(wall_margin)
+        and gap(from, middle) <= 40 * mm * 40 * mm
+        and is_patch(heap, middle) {
+      any at: Point { is_smelled(heap, from, at) }
+    }
+  } by {
+    rounds_into_patch(heap, from, middle)
+  }
+}
+
+// Rounding a patch's middle to the grid, toward the snail, gives a place that's still in the patch.
+proof fn rounds_into_patch(heap: Heap, from: Point, middle: Point) {
+  require from == from.kept_inside(wall_margin)
+  require gap(from, middle) <= 40 * mm * 40 * mm and is_patch(heap, middle)
+  claim any at: Point { is_smelled(heap, from, at) }
+
+  at = Point {
+    x: middle.x - (middle.x - from.x) % grid_gap,
+    y: middle.y - (middle.y - from.y) % grid_gap,
+  }
+
+  prove gap(at, middle) <= 5 * mm * 5 * mm
+  prove gap(at, from) <= gap(from, middle)
+  prove is_smelled(heap, from, at)
 }
 
 // The next mouthful is the nearest to the last one, which a snail feels for in a widening spiral.
