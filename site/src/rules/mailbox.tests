@@ -1,4 +1,5 @@
 import ./geometry { origin }
+import ./paper { Cell, Paper }
 import ./weather { ticks_per_second }
 
 fn run(edit mailbox: Mailbox, seconds: Int) {
@@ -242,6 +243,61 @@ test "a buried letter slides out from under the snails above it" {
   for number, snail in before.snails {
     expect (mailbox.snails[number].at != snail.at) == (before.heap.top_at(snail.at) == 0)
   }
+}
+
+// The card is held by the middle of its amber patch, which is 10 mm across.
+const card_grip = Grip { id: 1, local: origin }
+const beside_grazer = Point { x: 25 * mm, y: 0 }
+
+// Snail 0 is grazing a plain sheet, and the rest are sealed in 50 mm to its right. The card is far
+// off, and `has_lid` puts a third letter, too tough to eat, between the snails.
+fn grazing_mailbox(has_lid: Bool = false) -> Mailbox {
+  var heap = Heap(), rng = random.new(1), sleeper = Snail(Point { x: 50 * mm, y: 0 }, 0, 100)
+  heap.add(Letter(0, Pose(origin), Paper(200, 200, _ => Cell {})))
+  card = Paper(20, 20, at => Cell { is_glued: at.is_within(5 * mm, origin) })
+  heap.add(Letter(1, Pose(Point { x: -180 * mm, y: 0 }), card))
+  if has_lid {
+    heap.add(Letter(2, Pose(beside_grazer), Paper(24, 24, _ => Cell { tough: 4 })))
+  }
+
+  var grazer = Snail(origin, 0, 1000)
+  grazer.tempt(heap, origin)
+  grazer.tick(edit heap, edit rng)
+  sleeper.tick(edit heap, edit rng)
+  expect grazer.activity == :grazing(origin) and sleeper.moisture.is_sealed
+  Mailbox {
+    heap,
+    snails: [grazer] + List.filled(snail_count - 1, sleeper),
+    postman: Postman(3),
+    rng,
+  }
+}
+
+fn wants_glue_of(mailbox: Mailbox, snail: Snail, level: Int) -> Bool {
+  food = snail.food() else return false
+  mailbox.heap.top_at(food) == level and mailbox.heap.exposed_at(food).tastes_of_glue()
+}
+
+test "glue that's slid up to a grazing snail tempts it, and a sleeper just as close sleeps on" {
+  var mailbox = grazing_mailbox()
+  sleeper = copy mailbox.snails[1]
+  mailbox.drag(card_grip, beside_grazer)
+  mailbox.let_go()
+  run(edit mailbox, 2)
+  expect wants_glue_of(mailbox, mailbox.snails[0], 1) and mailbox.snails[0].at.x > 5 * mm
+  expect mailbox.snails[1] == sleeper
+  run(edit mailbox, 5)
+  expect mailbox.heap.letters[1].paper.cells.any(cell => cell.is_glued and cell.layers < 4)
+}
+
+test "glue that's slid under a third letter tempts nobody, and isn't eaten" {
+  var mailbox = grazing_mailbox(has_lid: true)
+  mailbox.drag(card_grip, beside_grazer)
+  before = copy mailbox.snails
+  mailbox.let_go()
+  expect mailbox.snails == before
+  run(edit mailbox, 60)
+  expect mailbox.heap.letters[0].paper.eaten > 0 and mailbox.heap.letters[1].paper.eaten == 0
 }
 
 test "after twenty minutes alone, the snails are still inside and still eating" {
