@@ -35,6 +35,9 @@ const first_places = [
 // Where the snails had been grazing before the visitor came.
 const old_pastures = [vec2(128, 84), vec2(-160, -44), vec2(8, -38)]
 
+// What the viewer is doing to a letter.
+type Hand = empty | moving(id: Int)
+
 // `slipped_under` has the numbers of the snails that the held letter has been slid under.
 pub type Mailbox {
   pub readonly heap: Heap,
@@ -43,6 +46,7 @@ pub type Mailbox {
   pub readonly ticks: Int = 0,
   pub readonly postman: Postman,
   pub readonly album: Album = Album(),
+  hand: Hand = :empty,
   last_dragged: Int? = none,
   slipped_under: Set<Int> = Set(),
   rng: Rng,
@@ -197,22 +201,28 @@ spec fn Mailbox.is_shifted(self, before: Mailbox, level: Int) -> Bool {
 // This does nothing if the postman has the letter.
 pub fn Mailbox.drag(edit self, grip: Grip, to: Point) {
   claim if old @heap.level_of(grip.id) is some(level) and not old @postman.is_holding(grip.id) {
-    @is_shifted(old self, level)
+    @is_shifted(old self, level) and @hand == :moving(grip.id)
   } else {
     identical(self, old self)
   }
 
   level = @heap.level_of(grip.id) else return
   if @postman.is_holding(grip.id) { return }
-  @last_dragged = grip.id
+  (@hand, @last_dragged) = (:moving(grip.id), grip.id)
   @shift(level, grip.pull(@heap.letters[level], to))
 }
 
 // Ends a drag. The next one carries whatever is on its letter by then.
 pub fn Mailbox.let_go(edit self) {
   claim @slipped_under.is_empty() and every drop in @drops { not drop.is_slipped_under }
-  claim identical(@heap, old @heap) and identical(@snails, old @snails)
+  claim identical(@heap, old @heap) and @hand == :empty
+  claim if old @hand is :moving(id) and @heap.level_of(id) is some(level) {
+    every number, before in old @snails { @snails[number].has_heeded_glue(before, @heap, level) }
+  } else {
+    identical(@snails, old @snails)
+  }
 
+  @hand = :empty
   @slipped_under.clear()
   for edit drop in @drops { drop.is_slipped_under = false }
 }

@@ -300,6 +300,35 @@ test "glue that's slid under a third letter tempts nobody, and isn't eaten" {
   expect mailbox.heap.letters[0].paper.eaten > 0 and mailbox.heap.letters[1].paper.eaten == 0
 }
 
+// The crumb's edge is within 35 mm of the snail, which has its nose in an opened layer, the best of
+// dry plain food. In the corner, the crumb may be pressed against the walls.
+test "a crumb of glue that's let go near a snail is eaten, wherever it lies" (
+  turn: u8,
+  distance: u8,
+  tilt: u8,
+  is_in_corner: Bool,
+) {
+  set_time_limit(3m)
+  from = if is_in_corner { Point { x: 196 * mm, y: -112 * mm } } else { origin }
+  middle = from.ahead(F32(turn), 37 * mm - Int(distance) * 10).kept_inside(2 * mm)
+  var heap = Heap(), snail = Snail(from, 0, 1000)
+  heap.add(Letter(0, Pose(from), Paper(12, 12, _ => Cell { layers: 2 })))
+  crumb = Paper(4, 4, at => Cell {
+    layers: if at.is_within(2 * mm, origin) { 4 } else { 0 },
+    is_glued: true,
+  })
+
+  heap.add(Letter(1, Pose(middle, angle: F32(tilt)), crumb))
+  snail.tempt(heap, from)
+
+  var mailbox = Mailbox { ..grazing_mailbox(), heap, hand: :moving(1) }
+  mailbox.snails[0] = snail
+  mailbox.let_go()
+  expect wants_glue_of(mailbox, mailbox.snails[0], 1)
+  run(edit mailbox, 12)
+  expect mailbox.heap.letters[1].paper.eaten > 0
+}
+
 test "after twenty minutes alone, the snails are still inside and still eating" {
   set_time_limit(3m)
   var mailbox = Mailbox(5)

@@ -57,6 +57,23 @@ pub spec fn Snail.can_eat(self, heap: Heap, level: Int, index: Int) -> Bool {
     and mouth.is_in_mouth(heap, level, index, food)
 }
 
+// Whether it has done as it should when the letter at this level was let go. If it's awake and near
+// that letter's glue, it makes for that by a fresh route, unless it wanted something as good.
+pub spec fn Snail.has_heeded_glue(self, before: Snail, heap: Heap, level: Int) -> Bool {
+  may_ignore = before.moisture.is_sealed
+    or not smell.is_near_crumb(heap, level, before.at)
+    or (before.food() is some(wanted)
+      and heap.has_food_at(wanted)
+      and (heap.exposed_at(wanted).tastes_of_glue() or heap.is_damp(wanted)))
+  (may_ignore and identical(self, before))
+    or (not before.moisture.is_sealed
+      and @at == before.at
+      and @moisture == before.moisture
+      and @activity is :crawling(food, stops)
+      and stops.is_empty()
+      and smell.is_glue_of(heap, level, food))
+}
+
 // The stops that it has yet to make.
 pub spec fn Snail.plan(self) -> [Point] {
   if @activity is :crawling(_, stops) { stops } else { [] }
