@@ -14,7 +14,7 @@ Somebody has left a village mailbox open, and 48 snails are grazing its letters 
 ## What you can do
 
 - **Tap** to drop water. It waters the snails that it touches, starting with the nearest sleeper, and is enough to wake one or two. The smell of wet paper tempts others. Wet glue tempts them most.
-- **Drag a letter** to slide it through the heap. Its holes, its trails and its passengers go with it.
+- **Drag a letter** to slide it through the heap. Its holes, its trails and its passengers go with it. When you let go, its glue tempts the snails nearby.
 - **Sprinkle** lays a cheap wet path where you drag, and throws a spray if you flick.
 - **Point at a snail** to see its name, its water, where it's going and the ground that it senses.
 - **Scroll or pinch** to look closer. Two fingers, the right button or the arrow keys move the view.
@@ -31,6 +31,7 @@ Somebody has left a village mailbox open, and 48 snails are grazing its letters 
 - **A snail takes the cheapest sensed route that ends nearer its food.** Each stride is the next one of its route, or else the first of the cheapest such route, priced by the ground as it is then. When a stride is due, and there's still food and such a route, it goes on or seals up. A shove, a ride or a temptation makes it choose afresh. The shape of the 45 routes, and how often a stride is due, are only tested.
 - **A snail spends nothing on food that has gone.** If there's nothing to eat at the place that it had in mind, it takes no stride or mouthful, and looks elsewhere.
 - **A sniff never finds nothing while a patch of food lies exposed within 35 mm.** A patch is any food that takes in a disc 10 mm across, and smaller ones may be missed. Which food it picks is only tested.
+- **Letting go of a letter that you've moved tempts each awake snail within 35 mm of its exposed glue.** The snail at once has that glue in mind, unless it wanted glue or damp food already, which it may keep to. Crumbs under 4 mm across may be missed. Buried glue tempts nobody, a sealed snail doesn't change at all, and no snail is moved or loses water by it. A tempted snail chooses its route afresh, and the rules on strides and mouthfuls hold for it as for any other. That it then gets there is only tested.
 - **A stride costs what the ground costs where it ends.** No ground is free, none is cheaper than fresh slime, and dry ground costs at least ten times as much. The ground at a place is read from the patch that's there, on the highest letter that has paper there, or else on the floor. Each drying fades all of a surface's slime and damp. Where a spill marks the ground, and how often it dries, are only tested.
 - **Only the top exposed layer is eaten.** A mouthful is paid for, and is within reach. It takes one layer, from cells under the mouth, of the one letter that's on top at its middle. The middle cell always loses its layer, if that's edible. How fully the rest of the disc is eaten is only tested.
 - **In a whole tick of the mailbox, no layer grows back and no tough layer goes.** A cell only loses layers if an awake, grazing snail can reach a part of it that has no paper over it. That's judged at the end of the tick, since one snail may eat through a hole that another has just made. A cell that's partly covered counts as exposed, and loses its layer all over. Slime and rain take no paper.
@@ -62,6 +63,7 @@ The streaks of a shower, the dots of sensed ground, the handwriting, and panning
 
 - A snail first picks a piece of food by smell, and "nearer food" means nearer to that. It senses 45 routes of four strides in a fan ahead of it, and turns around if none leads nearer. If its food is eaten or moved, it makes for any that's within about 7 mm of there, or else sniffs again.
 - A sniff tries 36 random places from 35 to 115 mm away, which keeps a snail traveling. Unless the strongest is glue or damp, the snail makes for glue within 40 mm instead. It only settles for plain food that close if it smells nothing else.
+- A shifted letter's glue is smelled up to 38 mm away, and each snail makes for the nearest bit. One that already wants glue or damp food only changes its mind for a much stronger smell, as it does for a drop.
 - Tough fibers run through the paper and can't be eaten, which is what makes the lace.
 - Letters keep their order in the heap when they're moved. Snails are never buried, since paper slips under them. Being carried or jostled costs a snail nothing, but after a ride it sniffs again, which costs as much as a stride.
 - Slime and water run over edges and through holes, and seep a little way under the paper beside them.

@@ -104,11 +104,16 @@ pub fn lift(event: PointerEvent) {
     spray(edit @mailbox, at, vec2(F32(across), F32(down)) * (flick_carry * @camera.mm_per_pixel()))
   }
 
-  if @pointers.count() == 0 { @drag = :nothing }
+  if @pointers.count() == 0 { end_drag() }
 }
 
 pub fn cancel(event: PointerEvent) {
   @pointers.cancel(event)
+  end_drag()
+}
+
+fn end_drag() {
+  @mailbox.let_go()
   @drag = :nothing
 }
 

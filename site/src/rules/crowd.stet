@@ -1,5 +1,6 @@
 // All the snails together: what they do to the heap between them, and to one another.
 import random { Rng }
+import ./bait
 import ./geometry { mm }
 import ./heap { Heap }
 import ./mouth
@@ -54,6 +55,14 @@ pub proof fn stays_within_reach(heap: Heap, before: Heap, snails: [Snail]) {
   } by {
     if snail.activity is :grazing(food) { mouth.stays_in_mouth(heap, before, level, index, food) }
   }
+}
+
+// Draws the snails that are near a letter's exposed glue toward it.
+pub fn lure(edit snails: [Snail], heap: Heap, level: Int) {
+  claim every number, before in old snails { snails[number].has_heeded_glue(before, heap, level) }
+
+  glue = bait.exposed_glue(heap, level)
+  for edit snail in snails { snail.heed_glue(heap, level, glue) }
 }
 
 // Snails that crowd around the same food, or share a trail, keep their shells apart.

@@ -212,7 +212,8 @@ pub fn Mailbox.drag(edit self, grip: Grip, to: Point) {
   @shift(level, grip.pull(@heap.letters[level], to))
 }
 
-// Ends a drag. The next one carries whatever is on its letter by then.
+// Ends a drag, and tempts the snails near its letter's glue. The next drag carries whatever is on
+// its letter by then.
 pub fn Mailbox.let_go(edit self) {
   claim @slipped_under.is_empty() and every drop in @drops { not drop.is_slipped_under }
   claim identical(@heap, old @heap) and @hand == :empty
@@ -220,6 +221,10 @@ pub fn Mailbox.let_go(edit self) {
     every number, before in old @snails { @snails[number].has_heeded_glue(before, @heap, level) }
   } else {
     identical(@snails, old @snails)
+  }
+
+  if @hand is :moving(id) and @heap.level_of(id) is some(level) {
+    crowd.lure(edit @snails, @heap, level)
   }
 
   @hand = :empty

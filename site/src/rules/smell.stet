@@ -137,26 +137,6 @@ proof fn rounds_into_patch(heap: Heap, from: Point, middle: Point) {
 
   prove gap(at, middle) <= 5 * mm * 5 * mm
   prove gap(at, from) <= gap(from, middle)
-  prove is_smelled(heap, from, at)
-}
-
-// Whether the letter at this level shows glue here that can be eaten.
-pub spec fn is_glue_of(heap: Heap, level: Int, at: Point) -> Bool {
-  heap.top_at(at) == level and heap.has_food_at(at) and heap.exposed_at(at).tastes_of_glue()
-}
-
-// Whether a disc 4 mm across lies within the walls, and is all exposed glue of that letter.
-spec fn is_crumb(heap: Heap, level: Int, middle: Point) -> Bool {
-  middle == middle.kept_inside(2 * mm) and every at: Point {
-    gap(at, middle) > 2 * mm * 2 * mm or is_glue_of(heap, level, at)
-  }
-}
-
-// Whether the edge of such a crumb is no more than 35 mm away.
-pub spec fn is_near_crumb(heap: Heap, level: Int, from: Point) -> Bool {
-  any middle: Point {
-    gap(from, middle) <= 37 * mm * 37 * mm and is_crumb(heap, level, middle)
-  }
 }
 
 // The next mouthful is the nearest to the last one, which a snail feels for in a widening spiral.

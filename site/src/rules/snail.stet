@@ -1,6 +1,7 @@
 // One snail: it smells out some food, crawls to it and grazes, paying in water for all that it
 // does.
 import random { Rng }
+import ./bait
 import ./film { Ground }
 import ./geometry { Point, Pose, gap, mm }
 import ./heap { Heap, has_same_paper }
@@ -61,7 +62,7 @@ pub spec fn Snail.can_eat(self, heap: Heap, level: Int, index: Int) -> Bool {
 // that letter's glue, it makes for that by a fresh route, unless it wanted something as good.
 pub spec fn Snail.has_heeded_glue(self, before: Snail, heap: Heap, level: Int) -> Bool {
   may_ignore = before.moisture.is_sealed
-    or not smell.is_near_crumb(heap, level, before.at)
+    or not bait.is_near_crumb(heap, level, before.at)
     or (before.food() is some(wanted)
       and heap.has_food_at(wanted)
       and (heap.exposed_at(wanted).tastes_of_glue() or heap.is_damp(wanted)))
@@ -71,7 +72,7 @@ pub spec fn Snail.has_heeded_glue(self, before: Snail, heap: Heap, level: Int) -
       and @moisture == before.moisture
       and @activity is :crawling(food, stops)
       and stops.is_empty()
-      and smell.is_glue_of(heap, level, food))
+      and bait.is_glue_of(heap, level, food))
 }
 
 // The stops that it has yet to make.
@@ -265,6 +266,21 @@ pub fn Snail.tempt(edit self, heap: Heap, food: Point) {
   in_mind = @food().map(place => smell.strength(heap, @at, place)) else 0
   if smell.strength(heap, @at, food) <= in_mind * 1.2 { return }
   (@activity, @appetite) = (:crawling(food, []), most_mouthfuls)
+}
+
+// `glue` is what shows of a letter that's just been let go. It beats any dry plain food, however
+// near that is.
+pub fn Snail.heed_glue(edit self, heap: Heap, level: Int, glue: [Point]) {
+  proved require bait.is_exposed_glue(glue, heap, level)
+  claim @has_heeded_glue(old self, heap, level)
+
+  proof bait.crumb_meets_grid(heap, level, @at)
+  lure = bait.nearest(glue, @at) else return
+  if @food() is some(food) and smell.is_treat(heap, food) {
+    @tempt(heap, lure)
+  } else if not @moisture.is_sealed {
+    (@activity, @appetite) = (:crawling(lure, []), most_mouthfuls)
+  }
 }
 
 pub fn Snail.food(self) -> Point? {

@@ -1,0 +1,118 @@
+// The glue on a letter that the viewer has just moved, and how far off it tempts a snail.
+import ./geometry { Point, floor_height, floor_width, gap, mm }
+import ./heap { Heap }
+
+// This reaches the whole millimeter at the middle of a 4 mm crumb whose edge is 35 mm away.
+const lure_range = 38 * mm
+
+// Whether the letter at this level shows glue here that can be eaten.
+pub spec fn is_glue_of(heap: Heap, level: Int, at: Point) -> Bool {
+  letter = heap.letters.get(level) else return false
+  index = letter.paper.exact_index(letter.pose.exact_local(at))
+  cell = letter.paper.cells.get(index) else return false
+  cell.is_edible() and cell.tastes_of_glue() and heap.is_uncovered(level, at)
+}
+
+// Whether a disc 4 mm across lies within the walls, and is all exposed glue of that letter.
+spec fn is_crumb(heap: Heap, level: Int, middle: Point) -> Bool {
+  middle == middle.kept_inside(2 * mm) and every at: Point {
+    gap(at, middle) > 2 * mm * 2 * mm or is_glue_of(heap, level, at)
+  }
+}
+
+// Whether the edge of such a crumb is no more than 35 mm away.
+pub spec fn is_near_crumb(heap: Heap, level: Int, from: Point) -> Bool {
+  any middle: Point {
+    gap(from, middle) <= 37 * mm * 37 * mm and is_crumb(heap, level, middle)
+  }
+}
+
+// The places where a letter shows glue, at each whole millimeter inside the walls. A snail's mouth
+// can reach them all, even in a corner.
+pub fn exposed_glue(heap: Heap, level: Int) -> List<Point> {
+  claim is_exposed_glue(result, heap, level)
+
+  var found = List<Point>()
+  (right, bottom) = (floor_width / 2 / mm - 1, floor_height / 2 / mm - 1)
+  for y in -bottom..=bottom {
+    invariant every place in found { is_glue_of(heap, level, place) }
+    invariant every at: Point {
+      at.y >= y * mm or not is_grid_glue(heap, level, at) or found.has(at)
+    }
+
+    for x in -right..=right {
+      invariant every place in found { is_glue_of(heap, level, place) }
+      invariant every at: Point {
+        at.y > y * mm
+          or (at.y == y * mm and at.x >= x * mm)
+          or not is_grid_glue(heap, level, at)
+          or found.has(at)
+      }
+
+      place = Point { x: x * mm, y: y * mm }
+      cell = heap.letters[level].cell_at(place)
+      if cell.is_edible() and cell.tastes_of_glue() and heap.top_at(place) == level {
+        found.push(place)
+      }
+    }
+  }
+
+  found
+}
+
+// Whether these places are all that letter's glue, and leave out no whole millimeter of it.
+pub spec fn is_exposed_glue(places: [Point], heap: Heap, level: Int) -> Bool {
+  (every place in places { is_glue_of(heap, level, place) })
+    and every at: Point { not is_grid_glue(heap, level, at) or places.has(at) }
+}
+
+spec fn is_grid_glue(heap: Heap, level: Int, at: Point) -> Bool {
+  at.x % mm == 0 and at.y % mm == 0 and at == at.kept_inside(mm) and is_glue_of(heap, level, at)
+}
+
+// The nearest of those places, if it's near enough to tempt a snail.
+pub fn nearest(glue: [Point], from: Point) -> Point? {
+  glue
+    .filter(place => place.is_within(lure_range, from))
+    .min_by(place => place.distance_squared(from))
+}
+
+// The whole millimeter that's nearest to a crumb's middle is in the crumb, and in range.
+pub proof fn crumb_meets_grid(heap: Heap, level: Int, from: Point) {
+  claim if is_near_crumb(heap, level, from) {
+    any at: Point {
+      is_grid_glue(heap, level, at) and gap(at, from) <= lure_range * lure_range
+    }
+  }
+
+  prove every middle: Point {
+    if gap(from, middle) <= 37 * mm * 37 * mm and is_crumb(heap, level, middle) {
+      any at: Point {
+        is_grid_glue(heap, level, at) and gap(at, from) <= lure_range * lure_range
+      }
+    }
+  } by {
+    rounds_into_crumb(heap, level, from, middle)
+  }
+}
+
+proof fn rounds_into_crumb(heap: Heap, level: Int, from: Point, middle: Point) {
+  require gap(from, middle) <= 37 * mm * 37 * mm and is_crumb(heap, level, middle)
+  claim any at: Point {
+    is_grid_glue(heap, level, at) and gap(at, from) <= lure_range * lure_range
+  }
+
+  at = Point {
+    x: (middle.x + mm / 2).floor_div(mm) * mm,
+    y: (middle.y + mm / 2).floor_div(mm) * mm,
+  }
+
+  prove gap(at, middle) <= 2 * mm * 2 * mm
+  prove (middle.x - from.x).abs() <= 37 * mm and (middle.y - from.y).abs() <= 37 * mm
+
+  // Half a millimeter adds at most this much to the square of a distance of up to 37.
+  growth = 37 * mm * mm + mm * mm / 4
+  prove (at.x - from.x) * (at.x - from.x) <= (middle.x - from.x) * (middle.x - from.x) + growth
+  prove (at.y - from.y) * (at.y - from.y) <= (middle.y - from.y) * (middle.y - from.y) + growth
+  prove gap(at, from) <= lure_range * lure_range
+}
