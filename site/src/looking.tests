@@ -79,7 +79,7 @@ pub fn is_in_view(twin: Mailbox, at: Point) -> Bool {
 }
 
 // The places that are well inside the wanted part of the mailbox, and that no snail or drop hides.
-fn all_places(twin: Mailbox, is_wanted: fn(Point) -> Bool) -> List<Point> {
+pub fn all_places(twin: Mailbox, is_wanted: fn(Point) -> Bool) -> List<Point> {
   var found = List<Point>()
   for y in -95..95 {
     for x in -185..185 {

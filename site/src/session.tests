@@ -1,5 +1,5 @@
 import test_tabs { BrowserTab, css, wait }
-import ./looking { color_at, look, open_mailbox, point_at, twin_after }
+import ./looking { all_places, color_at, colors, look, open_mailbox, places, point_at, twin_after }
 import ./rules/design { Design }
 import ./rules/geometry { origin }
 import ./rules/snail { Snail }
@@ -50,4 +50,75 @@ test "letting go of a letter sends a snail to its glue, with no further touch" {
   expect twin.heap.top_at(food) == 6 and twin.heap.exposed_at(food).tastes_of_glue()
   circle = color_at(tab, food.ahead(0, 4 * mm))
   expect circle.r > 200 and circle.g > 160 and circle.b < 80
+}
+
+fn filled(take twin: Mailbox) -> Mailbox {
+  for _ in 0..2 {
+    twin.send_for_post()
+    run(edit twin, 180)
+  }
+
+  twin
+}
+
+// The ids of the letters, with the most eaten first.
+fn by_lace(twin: Mailbox) -> List<Int> {
+  twin.heap.letters
+    .map(letter => (-letter.paper.share_eaten(), letter.id))
+    .sorted()
+    .map(pair => pair.1)
+}
+
+// Whether this letter's cover is all that lies over the floor here.
+fn is_all_there_is(twin: Mailbox, id: Int, at: Point) -> Bool {
+  twin.heap.exposed_at(at).top() == :cover
+    and twin.heap.letters.all(letter => letter.spans(at) == (letter.id == id))
+}
+
+fn leaves_laciest_in_sight(twin: Mailbox) -> Bool {
+  by_lace(twin)[..2].all(id => all_places(twin, at => is_all_there_is(twin, id, at)).size > 300)
+}
+
+// Presses Post twice, at a moment when the new letters won't bury the two that are most eaten.
+fn open_full_mailbox() -> (BrowserTab, Mailbox) {
+  var twin = twin_after(1)
+  tab = open_mailbox(has_touch: true)
+  wait(500ms)
+  while not leaves_laciest_in_sight(filled(twin)) {
+    run(edit twin, 60)
+    wait(1s)
+  }
+
+  for _ in 0..2 {
+    tab.click("Post")
+    wait(3s)
+  }
+
+  (tab, filled(twin))
+}
+
+fn places_on(twin: Mailbox, id: Int) -> List<Point> {
+  places(twin, at => is_all_there_is(twin, id, at))
+}
+
+// Presses P, and looks just as the letter that the postman takes goes out of the door.
+fn watch_collection(tab: BrowserTab) {
+  tab.press("p")
+  wait(1500ms)
+  look(tab)
+}
+
+// The floor is darker than any paper. A snail or a drop may have come to a place or two.
+fn is_still_there(tab: BrowserTab, twin: Mailbox, id: Int) -> Bool {
+  colors(tab, places_on(twin, id)).count(color => color.r > 140) >= 3
+}
+
+test "the postman doesn't take the laciest letter out of a hand that's holding it still" {
+  set_time_limit(6m)
+  (tab, twin) = open_full_mailbox()
+  laciest = by_lace(twin)[0]
+  point_at(tab, places_on(twin, laciest)[2])
+  tab.pointer_down()
+  watch_collection(tab)
+  expect is_still_there(tab, twin, laciest)
 }
