@@ -1,5 +1,7 @@
 import test_tabs { BrowserTab, css, wait }
-import ./looking { all_places, color_at, colors, look, open_mailbox, places, point_at, twin_after }
+import ./looking {
+  all_places, color_at, colors, look, on_screen, open_mailbox, places, point_at, twin_after,
+}
 import ./rules/design { Design }
 import ./rules/geometry { origin }
 import ./rules/snail { Snail }
@@ -121,4 +123,28 @@ test "the postman doesn't take the laciest letter out of a hand that's holding i
   tab.pointer_down()
   watch_collection(tab)
   expect is_still_there(tab, twin, laciest)
+}
+
+type Touch = hold | tap | interrupted_hold | hold_to_sprinkle
+
+test "after one letter has been dragged, another is spared only while it's held to shift" {
+  set_time_limit(6m)
+  touch = each(Touch.all)
+  (tab, full) = open_full_mailbox()
+  [first, second, ..] = by_lace(full) else panic("there are nine letters")
+  start = places_on(full, first)[2]
+  point_at(tab, start)
+  tab.pointer_down()
+  point_at(tab, start.ahead(0, 10 * mm))
+  point_at(tab, start)
+  tab.pointer_up()
+
+  (x, y) = on_screen(places_on(full, second)[2])
+  if touch == :hold_to_sprinkle { tab.press("2") }
+  tab.finger_down(css("canvas"), x, y)
+  if touch == :tap { tab.finger_up() }
+  if touch == :interrupted_hold { tab.cancel_touch() }
+  watch_collection(tab)
+  expect is_still_there(tab, full, first)
+  expect is_still_there(tab, full, second) == (touch == :hold)
 }

@@ -36,7 +36,7 @@ const first_places = [
 const old_pastures = [vec2(128, 84), vec2(-160, -44), vec2(8, -38)]
 
 // What the viewer is doing to a letter.
-type Hand = empty | moving(id: Int)
+type Hand = empty | holding(id: Int) | moving(id: Int)
 
 // `slipped_under` has the numbers of the snails that the held letter has been slid under.
 pub type Mailbox {
@@ -114,6 +114,12 @@ pub fn Mailbox.tick(edit self) {
   // Only the letter that the postman has come for can leave.
   claim every before in old @heap.letters {
     old @postman.is_collecting(before.id) or any letter in @heap.letters { letter.id == before.id }
+  }
+
+  // He never starts on the letter in the viewer's hand, or on the last one that was dragged.
+  claim @hand == old @hand and @last_dragged == old @last_dragged
+  claim if @postman.errand is :collecting(id, _) and not old @postman.is_collecting(id) {
+    @hand != :holding(id) and @hand != :moving(id) and @last_dragged != id
   }
 
   @ticks += 1
@@ -198,10 +204,17 @@ spec fn Mailbox.is_shifted(self, before: Mailbox, level: Int) -> Bool {
     }
 }
 
+// This doesn't make it the last one dragged, or stop a postman who has started pulling.
+pub fn Mailbox.take_hold(edit self, grip: Grip) {
+  claim identical(self, Mailbox { ..old self, hand: :holding(grip.id) })
+
+  @hand = :holding(grip.id)
+}
+
 // This does nothing if the postman has the letter.
 pub fn Mailbox.drag(edit self, grip: Grip, to: Point) {
   claim if old @heap.level_of(grip.id) is some(level) and not old @postman.is_holding(grip.id) {
-    @is_shifted(old self, level) and @hand == :moving(grip.id)
+    @is_shifted(old self, level) and @hand == :moving(grip.id) and @last_dragged == grip.id
   } else {
     identical(self, old self)
   }
@@ -216,7 +229,7 @@ pub fn Mailbox.drag(edit self, grip: Grip, to: Point) {
 // its letter by then.
 pub fn Mailbox.let_go(edit self) {
   claim @slipped_under.is_empty() and every drop in @drops { not drop.is_slipped_under }
-  claim identical(@heap, old @heap) and @hand == :empty
+  claim identical(@heap, old @heap) and @hand == :empty and @last_dragged == old @last_dragged
   claim if old @hand is :moving(id) and @heap.level_of(id) is some(level) {
     every number, before in old @snails { @snails[number].has_heeded_glue(before, @heap, level) }
   } else {

@@ -369,8 +369,43 @@ test "the postman leaves the laciest letter if it's the last one that was dragge
   expect (mailbox.heap.level_of(laciest.id) is not none) == is_dragged
 }
 
+fn middle_grip(letter: Letter) -> Grip { Grip { id: letter.id, local: origin } }
+
+// The letters are ranked from the most eaten.
+test "the postman takes the most eaten letter that's neither in the hand nor the last dragged" {
+  set_time_limit(3m)
+  var mailbox = full_mailbox()
+  ranked = copy mailbox.heap.letters.sorted_by(letter => -letter.paper.share_eaten())
+  (dragged, held, is_let_go) = (each(0..3), each(0..3), each(false, true))
+  mailbox.drag(middle_grip(ranked[dragged]), ranked[dragged].pose.center.ahead(0, mm))
+  mailbox.let_go()
+  mailbox.take_hold(middle_grip(ranked[held]))
+  if is_let_go { mailbox.let_go() }
+  mailbox.send_for_post()
+  run(edit mailbox, 3)
+
+  taken = [0, 1, 2].first_where(rank => rank != dragged and (is_let_go or rank != held))
+  for rank, letter in ranked { expect (mailbox.heap.level_of(letter.id) is none) == (rank == taken) }
+}
+
+test "once the postman has started pulling, it's too late to take hold" {
+  var mailbox = full_mailbox()
+  mailbox.send_for_post()
+  mailbox.tick()
+  :collecting(id, _) = copy mailbox.postman.errand else panic("he hasn't come")
+  mailbox.take_hold(Grip { id, local: origin })
+  mailbox.drag(Grip { id, local: origin }, origin)
+  run(edit mailbox, 2)
+  expect mailbox.heap.level_of(id) is none
+
+  before = copy mailbox.snails
+  mailbox.let_go()
+  expect mailbox.snails == before
+}
+
 // Places are in steps of 2 mm, so they go past the walls. An id may be of a letter that has gone.
 type Move =
+  | take_hold(id: u8)
   | pull(id: u8, x: i8, y: i8)
   | let_go
   | drip(x: i8, y: i8)
@@ -390,6 +425,7 @@ test "whatever the viewer does while the postman is at work, everything stays in
   mailbox.send_for_post()
   for move in moves {
     match move {
+      :take_hold(id) => mailbox.take_hold(Grip { id: 3 + Int(id) % 10, local: origin })
       :pull(id, x, y) => {
         mailbox.drag(
           Grip { id: 3 + Int(id) % 10, local: Point { x: 60 * mm, y: 40 * mm } },
