@@ -7,7 +7,7 @@ Somebody has left a village mailbox open, and 48 snails are grazing its letters 
 ## Questions for the owner
 
 - **Should it be playable by keyboard alone?** The keys work the toolbar and the view. It takes a pointer to shift a letter, to sprinkle, to drop water anywhere but on a sleeper, or to watch a snail. The alternative is a cursor that the keys move.
-- **Should a visit be saved?** A reload loses the lace and the count of stamps, and starts from the same mailbox again. The postman also takes the best lace away for good, even from a hand that's holding it but hasn't yet moved it.
+- **Should a visit be saved?** A reload loses the lace and the count of stamps, and starts from the same mailbox again.
 - **May a bite reach under the edge of another letter?** A square millimeter that's partly covered counts as exposed, so a bite shows up to 1.4 mm under the edge once that letter is moved. The alternative leaves an uneaten rim along every edge.
 - **Should a snail think again at every stride?** It keeps to a route for its four strides, even if a cheaper one appears meanwhile.
 
@@ -37,6 +37,7 @@ Somebody has left a village mailbox open, and 48 snails are grazing its letters 
 - **In a whole tick of the mailbox, no layer grows back and no tough layer goes.** A cell only loses layers if an awake, grazing snail can reach a part of it that has no paper over it. That's judged at the end of the tick, since one snail may eat through a hole that another has just made. A cell that's partly covered counts as exposed, and loses its layer all over. Slime and rain take no paper.
 - **Holes stay with their envelope.** Neither a drag nor the postman changes any letter's paper, and no letter leaves but the one that he came for. The cell that's found at a place is the square that it's in. After a straight move each hole is found just as far along, and after any move and turn it's found wherever it has been taken to. That a turn is a true one, by the angle that was asked for, is only tested.
 - **A dragged letter carries its passengers, and picks up no others.** At each step, the snails and landed drops that are on it keep exactly their places on it, unless a snail meets a wall. Every other one stays put, and the step doesn't make a passenger of it. That this lasts while the snails go on living between steps, and that the letter follows the finger, are only tested.
+- **The postman never starts to collect the letter in your hand,** moved or not, or the last one that you dragged. Taking hold of a letter or letting go doesn't make it the last one dragged. That the page tells the mailbox of each hold, and of its end, is only tested.
 - **What a snail sips from a drop is just what the drop loses.** Water isn't conserved overall, since drops dry up and a shower's air waters every snail.
 
 ### Checked as it runs
@@ -51,7 +52,7 @@ Each pose checks that it only turns a letter and doesn't stretch it, and panics 
 - Slime is laid where a snail has been, and goes stale. Slime and damp mark all the ground that shows under them, across edges and holes, and turn with their letter.
 - A tap wakes the sleeper that it lands on, whoever else is there to drink.
 - A letter can't be dragged through a wall. Snails and drops stay in the box, under generated drags, drips and calls for the post.
-- The postman takes the laciest letter, unless it's the last one that you dragged.
+- The postman takes the most eaten of the letters that he doesn't spare. Once he has started pulling, it's too late to take hold.
 - A flick throws six drops in a narrow fan, and a sprinkled path is unbroken.
 - A letter that's eaten bare is lace, and its stamps are spared.
 - A shower wakes every snail, and they're still eating after twenty minutes alone.
@@ -68,7 +69,7 @@ The streaks of a shower, the dots of sensed ground, the handwriting, and panning
 - Letters keep their order in the heap when they're moved. Snails are never buried, since paper slips under them. Being carried or jostled costs a snail nothing, but after a ride it sniffs again, which costs as much as a stride.
 - Slime and water run over edges and through holes, and seep a little way under the paper beside them.
 - A dragged letter carries the snails and drops that are on it or in its holes. Any that it's slid under stay where they are until you let go and take hold again. The postman's letters carry nobody.
-- There's a shower every 100 seconds, and a letter about every 70. With nine in the box, the postman first takes the most eaten, unless it's the last one that you dragged. Post does nothing while he's already at the door.
+- There's a shower every 100 seconds, and a letter about every 70. With nine in the box, the postman first takes one away for good. A letter is only in your hand while you hold it with Shift chosen, by one finger or the main button. Post does nothing while he's already at the door.
 
 ## The code
 

@@ -80,6 +80,8 @@ pub fn press(event: PointerEvent) {
     some(grip) if @tool == :shift => :shifting(grip)
     else => :sprinkling(place_of(event))
   }
+
+  if @drag is :shifting(grip) { @mailbox.take_hold(grip) }
 }
 
 pub fn move(event: PointerEvent) {

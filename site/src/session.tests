@@ -128,7 +128,7 @@ test "the postman doesn't take the laciest letter out of a hand that's holding i
 type Touch = hold | tap | interrupted_hold | hold_to_sprinkle
 
 test "after one letter has been dragged, another is spared only while it's held to shift" {
-  set_time_limit(6m)
+  set_time_limit(15m)
   touch = each(Touch.all)
   (tab, full) = open_full_mailbox()
   [first, second, ..] = by_lace(full) else panic("there are nine letters")

@@ -38,6 +38,10 @@ const old_pastures = [vec2(128, 84), vec2(-160, -44), vec2(8, -38)]
 // What the viewer is doing to a letter.
 type Hand = empty | holding(id: Int) | moving(id: Int)
 
+fn Hand.letter(self) -> Int? {
+  if self is :holding(id) | :moving(id) { id } else { none }
+}
+
 // `slipped_under` has the numbers of the snails that the held letter has been slid under.
 pub type Mailbox {
   pub readonly heap: Heap,
@@ -123,7 +127,7 @@ pub fn Mailbox.tick(edit self) {
   }
 
   @ticks += 1
-  @postman.tick(edit @heap, edit @rng, @last_dragged)
+  @postman.tick(edit @heap, edit @rng, [@hand.letter(), @last_dragged])
   spec posted = @heap
   crowd.tick(edit @snails, edit @heap, edit @rng)
   spec grazed = @heap

@@ -41,8 +41,8 @@ pub spec fn Postman.is_collecting(self, id: Int) -> Bool {
   @errand is :collecting(held, _) and held == id
 }
 
-// He never takes the `spared` letter.
-pub fn Postman.tick(edit self, edit heap: Heap, edit rng: Rng, spared: Int?) {
+// He never starts to collect a letter that's `spared`.
+pub fn Postman.tick(edit self, edit heap: Heap, edit rng: Rng, spared: [Int?]) {
   proved require @is_ahead_of(heap)
   claim @is_ahead_of(heap)
 
@@ -55,12 +55,12 @@ pub fn Postman.tick(edit self, edit heap: Heap, edit rng: Rng, spared: Int?) {
     }
   }
 
-  // No letter goes missing but the one that he came for, and he doesn't come for the spared one.
+  // No letter goes missing but the one that he came for, and he doesn't come for a spared one.
   claim every before in (old heap).letters {
     (old self).is_collecting(before.id) or any letter in heap.letters { letter.id == before.id }
   }
 
-  claim if spared is some(id) and @is_collecting(id) { (old self).is_collecting(id) }
+  claim if @errand is :collecting(id, _) and spared.has(id) { (old self).is_collecting(id) }
 
   @ticks += 1
   progress = F32(@ticks) / F32(sliding_time)
@@ -96,10 +96,10 @@ fn toward_door(resting: Pose, progress: F32) -> Pose {
   Pose(center, angle: mix(resting.angle(), 0, gone))
 }
 
-fn Postman.collect(edit self, heap: Heap, spared: Int?) {
+fn Postman.collect(edit self, heap: Heap, spared: [Int?]) {
   var most_eaten: F32 = -1
   for letter in heap.letters {
-    if letter.id == spared or letter.paper.share_eaten() <= most_eaten { continue }
+    if spared.has(letter.id) or letter.paper.share_eaten() <= most_eaten { continue }
     most_eaten = letter.paper.share_eaten()
     (@errand, @ticks) = (:collecting(letter.id, letter.pose), 0)
   }
