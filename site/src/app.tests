@@ -2,15 +2,18 @@ import shading { direction }
 import test_tabs { BrowserTab, css, open_tab, wait }
 import ./draw/figure { Figure }
 import ./looking {
-  Color, around, color_at, colors, drag, is_in_view, look, name_at, on_screen, open_mailbox, places,
-  point_at, twin_after, wait_for_places,
+  Color, around, close_up, color_at, color_close_up, colors, drag, is_in_close_up, is_in_view, look,
+  name_at, on_screen, open_mailbox, places, point_at, twin_after, wait_for_places, zoom_right_in,
 }
 import ./nametag { names }
 import ./rules/design { Design }
+import ./rules/film { Ground }
 import ./rules/geometry { Point, mm, origin }
 import ./rules/grip { Grip }
 import ./rules/mailbox { Mailbox }
 import ./rules/paper { Layer }
+import ./rules/route
+import ./rules/snail { Snail }
 import ./rules/weather { ticks_per_second }
 
 with test_tabs
@@ -456,17 +459,13 @@ test "a pinch zooms about the fingers and follows them, and doesn't drag the let
   expect seen >= 5
 }
 
-fn zoom_right_in(tab: BrowserTab) {
-  for _ in 0..9 { tab.scroll_by(css("canvas"), 0.0, -2000.0) }
-}
-
 // Checks by the snails' names that the view is zoomed right in on the window's middle, and that the
 // picture has then been moved by this many pixels.
 fn expect_close_view(tab: BrowserTab, twin: Mailbox, across: F64, down: F64) {
   var seen = 0
   for number, snail in twin.snails {
-    (was_x, was_y) = on_screen(snail.at)
-    (x, y) = (357.0 + (was_x - 357.0) * 3.5 + across, 219.0 + (was_y - 219.0) * 3.5 + down)
+    (was_x, was_y) = close_up(snail.at)
+    (x, y) = (was_x + across, was_y + down)
     if is_under_another(twin, number) or not (0.0 < x < 714.0 and 0.0 < y < 390.0) { continue }
     tab.point_at(css("canvas"), x, y)
     expect tab.texts(css(".nametag h2")) == [names[number]]
@@ -474,6 +473,55 @@ fn expect_close_view(tab: BrowserTab, twin: Mailbox, across: F64, down: F64) {
   }
 
   expect seen >= 2
+}
+
+// The end of one of the snail's routes that's on this ground, and whose dot no later one overlaps.
+fn dot_on(twin: Mailbox, snail: Snail, ground: Ground) -> Point? {
+  :crawling(food, _) = snail.activity else return none
+  if snail.at.is_within(20 * mm, food) { return none }
+  ends = route.sense(twin.heap, snail.at, snail.heading)
+    .filter(way => way.leads_nearer(snail.at, food))
+    .map(way => way.end())
+
+  for k, end in ends {
+    is_clear = not ends[k + 1..].any(later => later.is_within(120, end))
+    if is_clear and is_in_close_up(end) and twin.heap.ground_at(end) == ground { return end }
+  }
+
+  none
+}
+
+// A snail that can be pointed at now, and that will have both kinds of dot after a look.
+fn snail_at_trailside(twin: Mailbox) -> (Point, Point, Point)? {
+  var seen = copy twin
+  for _ in 0..ticks_per_second / 2 { seen.tick() }
+  for number, snail in seen.snails {
+    if is_under_another(twin, number) { continue }
+    on_trail = dot_on(seen, snail, :fresh_slime) else continue
+    on_dry = dot_on(seen, snail, :dry) else continue
+    return (twin.snails[number].at, on_trail, on_dry)
+  }
+
+  none
+}
+
+test "a watched snail's dots are blue on a fresh trail, and orange on dry paper" {
+  set_time_limit(6m)
+  var twin = twin_after(1)
+  tab = open_mailbox()
+  wait(500ms)
+  while snail_at_trailside(twin) is none {
+    for _ in 0..ticks_per_second { twin.tick() }
+    wait(1s)
+  }
+
+  (snail, on_trail, on_dry) = snail_at_trailside(twin) else panic("one has just been found")
+  point_at(tab, snail)
+  zoom_right_in(tab)
+  look(tab)
+  (blue, orange) = (color_close_up(tab, on_trail), color_close_up(tab, on_dry))
+  expect blue.r < 90 and blue.g > 200 and blue.b > 230
+  expect orange.r > 230 and 100 < orange.g < 150 and orange.b < 90
 }
 
 test "the arrow keys move the view once the help has been read" {

@@ -68,6 +68,27 @@ pub fn color_at(tab: BrowserTab, at: Point) -> Color {
   Color { r: color.r, g: color.g, b: color.b }
 }
 
+pub fn zoom_right_in(tab: BrowserTab) {
+  for _ in 0..9 { tab.scroll_by(css("canvas"), 0.0, -2000.0) }
+}
+
+// The window's place for one in the mailbox, once the view has been zoomed right in.
+pub fn close_up(at: Point) -> (F64, F64) {
+  (x, y) = on_screen(at)
+  (357.0 + (x - 357.0) * 3.5, 219.0 + (y - 219.0) * 3.5)
+}
+
+pub fn is_in_close_up(at: Point) -> Bool {
+  (x, y) = close_up(at)
+  0.0 < x < 714.0 and 0.0 < y < 438.0
+}
+
+pub fn color_close_up(tab: BrowserTab, at: Point) -> Color {
+  (x, y) = close_up(at)
+  color = tab.color_at(css("canvas"), x, y)
+  Color { r: color.r, g: color.g, b: color.b }
+}
+
 // A place, and eight more around it.
 pub fn around(at: Point, gap: Int = 120) -> List<Point> {
   List.filled_by(9, k => at.plus(Point { x: (k % 3 - 1) * gap, y: (k / 3 - 1) * gap }))
