@@ -2,11 +2,12 @@ import shading { direction }
 import test_tabs { BrowserTab, css, open_tab, wait }
 import ./draw/figure { Figure }
 import ./looking {
-  Color, around, close_up, color_at, color_close_up, colors, drag, is_in_close_up, is_in_view, look,
-  name_at, on_screen, open_mailbox, places, point_at, twin_after, wait_for_places, zoom_right_in,
+  Color, all_places, around, close_up, color_at, color_close_up, colors, drag, is_in_close_up,
+  is_in_view, look, name_at, on_screen, open_mailbox, places, point_at, twin_after, wait_for_places,
+  zoom_right_in,
 }
 import ./nametag { names }
-import ./rules/design { Design }
+import ./rules/design { Design, distance_to_stamp }
 import ./rules/film { Ground }
 import ./rules/geometry { Point, mm, origin }
 import ./rules/grip { Grip }
@@ -522,6 +523,31 @@ test "a watched snail's dots are blue on a fresh trail, and orange on dry paper"
   (blue, orange) = (color_close_up(tab, on_trail), color_close_up(tab, on_dry))
   expect blue.r < 90 and blue.g > 200 and blue.b > 230
   expect orange.r > 230 and 100 < orange.g < 150 and orange.b < 90
+}
+
+// A page's lines are ruled at a pitch of 1 / 8.5 of its height, and small letters stand about 4 mm
+// above their line. The message takes up the four lines after the greeting.
+fn is_in_message(twin: Mailbox, at: Point) -> Bool {
+  letter = twin.heap.letters[top_letter]
+  local = letter.pose.to_local(at).to_mm()
+  is_in_close_up(at)
+    and distance_to_stamp(local, Design(letter.id).keepsake) > 3
+    and local.x.abs() < 45
+    and [1, 2, 3, 4].any(line => 0 < (F32(line) - 2.7) * letter.size().y / 8.5 - local.y < 4)
+}
+
+test "where a letter has been eaten down to its page, there's dark ink on cream paper" {
+  set_time_limit(6m)
+  (tab, twin) = (open_mailbox(), twin_after(1))
+  zoom_right_in(tab)
+  look(tab)
+  message = all_places(twin, at => shows(twin, at, :page)).filter(at => is_in_message(twin, at))
+
+  // A stroke of the pen is thinner than a millimeter.
+  seen =
+    message.flat_map(at => [-33, 0, 33].map(x => color_close_up(tab, at.plus(Point { x, y: 0 }))))
+  expect seen.count(color => max(color.r, max(color.g, color.b)) < 100) >= 3
+  expect seen.count(color => color.b > 170 and color.r > color.b) * 2 > seen.size
 }
 
 test "the arrow keys move the view once the help has been read" {

@@ -385,7 +385,9 @@ test "the postman takes the most eaten letter that's neither in the hand nor the
   run(edit mailbox, 3)
 
   taken = [0, 1, 2].first_where(rank => rank != dragged and (is_let_go or rank != held))
-  for rank, letter in ranked { expect (mailbox.heap.level_of(letter.id) is none) == (rank == taken) }
+  for rank, letter in ranked {
+    expect (mailbox.heap.level_of(letter.id) is none) == (rank == taken)
+  }
 }
 
 test "once the postman has started pulling, it's too late to take hold" {
