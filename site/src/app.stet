@@ -9,6 +9,19 @@ import ./draw/scene { Scene }
 import ./nametag { Nametag }
 import ./session
 
+// A test's pointer can only drag by the main button, so a test stands in here to press another.
+port Mouse {
+  button(reported: Int) pure -> Int
+}
+
+type RealMouse {}
+
+RealMouse is Mouse {
+  fn button(self, reported: Int) -> Int { reported }
+}
+
+with Mouse = RealMouse {}
+
 var screen: HTMLCanvasElement? = none
 var has_gpu: Bool? = none
 
@@ -61,7 +74,7 @@ view Page() {
       role="img"
       aria-label="Snails grazing on a heap of letters in an open mailbox."
       on.mount={@screen = element}
-      on.pointerdown={session.press(event)}
+      on.pointerdown={session.press(PointerEvent { ..event, button: Mouse.button(event.button) })}
       on.pointermove={session.move(event)}
       on.pointerup={session.lift(event)}
       on.pointercancel={session.cancel(event)}

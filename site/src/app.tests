@@ -550,6 +550,61 @@ test "where a letter has been eaten down to its page, there's dark ink on cream 
   expect seen.count(color => color.b > 170 and color.r > color.b) * 2 > seen.size
 }
 
+type RightButton {}
+
+RightButton is Mouse {
+  fn button(self, _reported: Int) -> Int { 2 }
+}
+
+// Dry paper on the top letter, with room to drag from it in the close view.
+fn bare_spot(twin: Mailbox) -> Point {
+  places(twin, at => {
+    shows(twin, at, :cover)
+      and twin.heap.ground_at(at) == :dry
+      and is_in_close_up(at.ahead(0, 15 * mm))
+      and is_in_close_up(at)
+      and not twin.heap.exposed_at(at).is_glued
+  })[2]
+}
+
+test "a drag with the right button moves the view, and nothing else" with Mouse = RightButton {} {
+  set_time_limit(6m)
+  (tab, twin, later) = (open_mailbox(), twin_after(1), twin_after(2))
+  spot = bare_spot(later)
+  zoom_right_in(tab)
+  look(tab)
+  paper = color_close_up(tab, spot)
+
+  // In the close view, these 63 pixels are 12 mm.
+  (x, y) = close_up(spot)
+  tab.point_at(css("canvas"), x, y)
+  tab.pointer_down()
+  tab.point_at(css("canvas"), x + 63.0, y)
+  tab.pointer_up()
+  expect_close_view(tab, twin, 63.0, 0.0)
+  look(tab)
+  expect not is_bluer(color_close_up(tab, spot.ahead(0, 12 * mm)), paper)
+
+  // Once the whole box is in view again, the letter's lining is found where it was.
+  tab.press("0")
+  look(tab)
+  lining = places(later, at => shows(later, at, :lining))
+  for color in colors(tab, lining) { expect color.g > color.r + 25 }
+}
+
+// This is the browser's own right button.
+test "a right click drops no water" {
+  set_time_limit(6m)
+  (tab, spot) = (open_mailbox(), bare_spot(twin_after(2)))
+  look(tab)
+  paper = color_at(tab, spot)
+  point_at(tab, spot)
+  tab.right_click(css("canvas"))
+  wait(500ms)
+  look(tab)
+  expect not is_bluer(color_at(tab, spot), paper)
+}
+
 test "the arrow keys move the view once the help has been read" {
   set_time_limit(6m)
   (tab, twin) = (open_mailbox(), twin_after(1))
