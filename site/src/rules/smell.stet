@@ -51,6 +51,7 @@ spec fn is_near_patch(heap: Heap, from: Point) -> Bool {
 // that's close by, then plain food far off, and last whatever is under its nose.
 pub fn find_food(heap: Heap, from: Point, edit rng: Rng) -> Point? {
   claim if is_near_patch(heap, from) { result is not none }
+  claim if result is some(food) { heap.has_food_at(food) }
 
   far = sniff_afar(heap, from, edit rng)
   if far is some(food) and is_treat(heap, food) { return food }
@@ -65,6 +66,8 @@ pub fn find_food(heap: Heap, from: Point, edit rng: Rng) -> Point? {
 fn sniff_afar(heap: Heap, from: Point, edit rng: Rng) -> Point? {
   var best: Point? = none, strongest: F32 = 0
   for _ in 0..sniffs {
+    invariant strongest >= 0 and (best is not some(food) or heap.has_food_at(food))
+
     place = from.ahead(any_angle(edit rng), rng.between(nearest_sniff, farthest_sniff))
     smell = strength(heap, from, place)
     if smell > strongest { (best, strongest) = (place, smell) }
@@ -76,6 +79,7 @@ fn sniff_afar(heap: Heap, from: Point, edit rng: Rng) -> Point? {
 // Tries each place on a grid that's too fine for a patch to slip through.
 fn food_close_by(heap: Heap, from: Point) -> List<Point> {
   claim if result.is_empty() { not is_near_patch(heap, from) }
+  claim every place in result { heap.has_food_at(place) }
 
   var found = List<Point>()
   for row in -grid_steps..=grid_steps {
