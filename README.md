@@ -4,13 +4,6 @@ Somebody has left a village mailbox open, and 48 snails are grazing its letters 
 
     stet run    # serves it at http://127.0.0.1:8080, for a browser that has WebGPU
 
-## Questions for the owner
-
-- **Should it be playable by keyboard alone?** The keys work the toolbar and the view. It takes a pointer to shift a letter, to sprinkle, to drop water anywhere but on a sleeper, or to watch a snail. The alternative is a cursor that the keys move.
-- **Should a visit be saved?** A reload loses the lace and the count of stamps, and starts from the same mailbox again.
-- **May a bite reach under the edge of another letter?** A square millimeter that's partly covered counts as exposed, so a bite shows up to 1.4 mm under the edge once that letter is moved. The alternative leaves an uneaten rim along every edge.
-- **Should a snail think again at every stride?** It keeps to a route for its four strides, even if a cheaper one appears meanwhile.
-
 ## What you can do
 
 - **Tap** to drop water. It waters the snails that it touches, starting with the nearest sleeper, and is enough to wake one or two. The smell of wet paper tempts others. Wet glue tempts them most.
@@ -19,6 +12,10 @@ Somebody has left a village mailbox open, and 48 snails are grazing its letters 
 - **Point at a snail** to see its name, its water, where it's going and the ground that it senses.
 - **Scroll or pinch** to look closer. Two fingers, the right button or the arrow keys move the view.
 - **Wake** drips on a sealed snail, **Post** sends for a letter, and **Hurry** goes four times as fast. **Help** lists their keys.
+
+The keys work the toolbar and the view. It takes a pointer to shift a letter, to sprinkle, to aim a drop or to watch a snail.
+
+A visit isn't saved, for now. A reload loses the lace and the count of stamps, and starts from the same mailbox again.
 
 ## The rules
 
@@ -30,8 +27,8 @@ Somebody has left a village mailbox open, and 48 snails are grazing its letters 
 - **A sealed snail doesn't crawl, eat or give way to a shove,** and it gets no last stride or mouthful as it seals. Through a whole tick of the mailbox it stays where it is, and it stays sealed until it has drunk its way back to 45%. Only a dragged letter moves it.
 - **A snail takes the cheapest sensed route that ends nearer its food.** Each stride is the next one of its route, or else the first of the cheapest such route, priced by the ground as it is then. When a stride is due, and there's still food and such a route, it goes on or seals up. A shove, a ride or a temptation makes it choose afresh. The shape of the 45 routes, and how often a stride is due, are only tested.
 - **A snail spends nothing on food that has gone.** If there's nothing to eat at the place that it had in mind, it takes no stride or mouthful, and looks elsewhere.
-- **A sniff never finds nothing while a patch of food lies exposed within 35 mm.** A patch is any food that takes in a disc 10 mm across, and smaller ones may be missed. Which food it picks is only tested.
-- **Letting go of a letter that you've moved tempts each awake snail within 35 mm of its exposed glue.** The snail at once has that glue in mind, unless it wanted glue or damp food already, which it may keep to. Crumbs under 4 mm across may be missed. Buried glue tempts nobody, a sealed snail doesn't change at all, and no snail is moved or loses water by it. A tempted snail chooses its route afresh, and the rules on strides and mouthfuls hold for it as for any other. That it then gets there is only tested.
+- **A sniff never finds nothing while a patch of food lies exposed within 35 mm.** A patch is any food that takes in a disc 10 mm across, and smaller ones may be missed. What it finds is always exposed food. Which food it picks, and that the snail then sets off for it, are only tested.
+- **Letting go of a letter that you've moved tempts each awake snail within 35 mm of its exposed glue.** The snail at once has that glue in mind, unless it wanted glue or damp food already, which it may keep to. Crumbs under 4 mm across may be missed. Buried glue tempts nobody, a sealed snail doesn't change at all, and no snail is moved or loses water by it. A tempted snail chooses its route afresh, and the rules on strides and mouthfuls hold for it as for any other. That it then gets there, and that the page tells the mailbox when you let go, are only tested.
 - **A stride costs what the ground costs where it ends.** No ground is free, none is cheaper than fresh slime, and dry ground costs at least ten times as much. The ground at a place is read from the patch that's there, on the highest letter that has paper there, or else on the floor. Each drying fades all of a surface's slime and damp. Where a spill marks the ground, and how often it dries, are only tested.
 - **Only the top exposed layer is eaten.** A mouthful is paid for, and is within reach. It takes one layer, from cells under the mouth, of the one letter that's on top at its middle. The middle cell always loses its layer, if that's edible. How fully the rest of the disc is eaten is only tested.
 - **In a whole tick of the mailbox, no layer grows back and no tough layer goes.** A cell only loses layers if an awake, grazing snail can reach a part of it that has no paper over it. That's judged at the end of the tick, since one snail may eat through a hole that another has just made. A cell that's partly covered counts as exposed, and loses its layer all over. Slime and rain take no paper.
@@ -56,17 +53,19 @@ Each pose checks that it only turns a letter and doesn't stretch it, and panics 
 - A flick throws six drops in a narrow fan, and a sprinkled path is unbroken.
 - A letter that's eaten bare is lace, and its stamps are spared.
 - A shower wakes every snail, and they're still eating after twenty minutes alone.
-- The page. No proof covers session.stet or the drawing. site/src/app.tests opens the page on a simulated GPU, and looks for the box, paper, glue, stamps, linings, holes, trails, snails awake and sealed, drops and damp, where a twin of the mailbox says they should be. It reads the tally and the nametag, and tries tapping, dragging, sprinkling, flicking, scrolling, pinching and the arrow keys.
+- The page. No proof covers session.stet or the drawing. site/src/app.tests opens the page on a simulated GPU, and looks for the box, paper, glue, stamps, linings, holes, trails, snails awake and sealed, drops and damp, where a twin of the mailbox says they should be. Close up, it looks for the colors of the sensed dots, and the ink on an uncovered page. It reads the tally and the nametag, and tries tapping, dragging, sprinkling, flicking, scrolling, pinching, the right button and the arrow keys. site/src/session.tests holds letters and lets them go.
 
-The streaks of a shower, the dots of sensed ground, the handwriting, and panning by the right button have no tests. The page has only been run on Chromium's software GPU, so its frame rate on a real one hasn't been measured, and it has only been pinched by simulated fingers.
+The streaks of a shower, and the writing on the covers, have no tests. The page has only been run on Chromium's software GPU, so its frame rate on a real one hasn't been measured. It has only been pinched by simulated fingers, and dragged by a faked right button.
 
 ### Where the brief was silent
 
 - A snail first picks a piece of food by smell, and "nearer food" means nearer to that. It senses 45 routes of four strides in a fan ahead of it, and turns around if none leads nearer. If its food is eaten or moved, it makes for any that's within about 7 mm of there, or else sniffs again.
+- A snail keeps to its route for four strides, even if a cheaper one appears meanwhile. Only a shove, a ride, a temptation, sealing up, or reaching or losing its food ends a route sooner.
 - A sniff tries 36 random places from 35 to 115 mm away, which keeps a snail traveling. Unless the strongest is glue or damp, the snail makes for glue within 40 mm instead. It only settles for plain food that close if it smells nothing else.
 - A shifted letter's glue is smelled up to 38 mm away, and each snail makes for the nearest bit. One that already wants glue or damp food only changes its mind for a much stronger smell, as it does for a drop.
+- A partly covered square millimeter counts as exposed, so a bite can show up to 1.4 mm under the edge of another letter once that's moved.
 - Tough fibers run through the paper and can't be eaten, which is what makes the lace.
-- Letters keep their order in the heap when they're moved. Snails are never buried, since paper slips under them. Being carried or jostled costs a snail nothing, but after a ride it sniffs again, which costs as much as a stride.
+- Letters keep their order in the heap when they're moved. Snails are never buried, since paper slips under them. Being carried or jostled costs a snail nothing, but after a ride it sniffs again, which costs as much as a stride, unless it's tempted first.
 - Slime and water run over edges and through holes, and seep a little way under the paper beside them.
 - A dragged letter carries the snails and drops that are on it or in its holes. Any that it's slid under stay where they are until you let go and take hold again. The postman's letters carry nobody.
 - There's a shower every 100 seconds, and a letter about every 70. With nine in the box, the postman first takes one away for good. A letter is only in your hand while you hold it with Shift chosen, by one finger or the main button. Post does nothing while he's already at the door.
@@ -75,7 +74,7 @@ The streaks of a shower, the dots of sensed ground, the handwriting, and panning
 
 It's all in site/src. proofs/ has the proofs that took a long search, which `stet prove` saves.
 
-- rules/ is the world, and needs no GPU. Start with mailbox.stet. The brief's rules are in water.stet, route.stet, mouth.stet and heap.stet, and the claims on `Snail.tick`, `Mailbox.tick` and `Mailbox.drag` tie them together.
+- rules/ is the world, and needs no GPU. Start with mailbox.stet. The brief's rules are in water.stet, route.stet, mouth.stet and heap.stet, and the claims on `Snail.tick`, `Mailbox.tick`, `Mailbox.drag` and `Mailbox.let_go` tie them together. smell.stet and bait.stet choose a snail's food.
 - draw/ has the shaders, and scene.stet puts them in order. Holes and trails are drawn from the same grids that the rules read.
 - print/ sets each letter's words and stamps once, on a 2D canvas, to make textures for those shaders.
 - app.stet is the page, session.stet turns the pointer into changes to the world, and controls.stet is the toolbar.
