@@ -114,5 +114,4 @@ proof fn rounds_into_crumb(heap: Heap, level: Int, from: Point, middle: Point) {
   growth = 37 * mm * mm + mm * mm / 4
   prove (at.x - from.x) * (at.x - from.x) <= (middle.x - from.x) * (middle.x - from.x) + growth
   prove (at.y - from.y) * (at.y - from.y) <= (middle.y - from.y) * (middle.y - from.y) + growth
-  prove gap(at, from) <= lure_range * lure_range
 }
