@@ -9,13 +9,35 @@ Somebody has left a village mailbox open, and 48 snails are grazing its letters 
 - **Tap** to drop water. It waters the snails that it touches, starting with the nearest sleeper, and is enough to wake one or two. The smell of wet paper tempts others. Wet glue tempts them most.
 - **Drag a letter** to slide it through the heap. Its holes, its trails and its passengers go with it. When you let go, its glue tempts the snails nearby.
 - **Sprinkle** lays a cheap wet path where you drag, and throws a spray if you flick.
+- **Keep** takes the letter that you tap out of the box and into your album, once half of it has been eaten.
+- **Album** shows the stamps that you've found and the lace that you've kept, with each letter's message.
 - **Point at a snail** to see its name, its water, where it's going and the ground that it senses.
 - **Scroll or pinch** to look closer. Two fingers, the right button or the arrow keys move the view.
 - **Wake** drips on a sealed snail, **Post** sends for a letter, and **Hurry** goes four times as fast. **Help** lists their keys.
 
-The keys work the toolbar and the view. It takes a pointer to shift a letter, to sprinkle, to aim a drop or to watch a snail.
+The keys work the toolbar and the view. It takes a pointer to shift or keep a letter, to sprinkle, to aim a drop or to watch a snail.
 
-A visit isn't saved, for now. A reload loses the lace and the count of stamps, and starts from the same mailbox again.
+### Keeping a letter
+
+- A tap with Keep takes the letter that Shift would take hold of there, even if other paper lies over part of it. It drops no water, and a drag only moves the view.
+- It's refused if the postman has hold of the letter, or else if under half of what's edible has been eaten, or else if the album has twelve. You're told which, and nothing changes. A tap on the bare floor takes nothing.
+- While Keep is chosen, each letter that's half eaten is outlined, unless the postman has it. That's so even if it's buried or the album is full.
+- Snails and drops stay where they are, on whatever lay below. The box may be emptied, and the postman calls as ever.
+
+### The album
+
+- Opening it lets go of any letter, and the mailbox stands still until it's closed.
+- A letter's tucked-in stamp counts once, when it's uncovered, and stays yours whatever becomes of the letter. Keeping a letter doesn't uncover it. The first of each of the seven pictures is announced, except the two that a first visit begins with.
+- Kept letters come newest first, with their holes as they were, and no slime or damp. Those that the postman takes don't go in.
+- Throwing a letter away and starting over both ask first, and leave the album open. Starting over gives a first visit's mailbox and album.
+
+### Coming back
+
+- The browser keeps the album, each letter's place, turn, level and holes, each snail's place, water and seal, the weather, the last letter dragged, and the postman's errand and next letter. Trails, damp and drops are gone, and no time has passed. The view, the tool and Hurry aren't kept.
+- It's saved every five seconds of real time, on leaving, and at once on keeping, throwing away or starting over.
+- If what was saved can't be read, or couldn't have come from a real mailbox, you get a first visit and are told. If the browser won't save, you're told for as long as that lasts, and can play on.
+- Once a newer tab is opened, an older one stops saving and says so, until it's reloaded.
+- On an upright phone the view starts close, and zooms out to the whole box.
 
 ## The rules
 
