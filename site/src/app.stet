@@ -104,7 +104,7 @@ view Page() {
 
 view Tally() {
   live awake = session.mailbox.snails.size - session.sealed_count
-  live stamps = session.mailbox.album.count.with_noun("stamp", "stamps")
+  live stamps = session.mailbox.album.stamps.size.with_noun("stamp", "stamps")
 
   <p class="tally">"{@awake} awake · {session.sealed_count} sealed · {@stamps} uncovered"</p>
 }

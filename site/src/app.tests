@@ -235,7 +235,7 @@ test "a click leaves a bead of water in a damp patch" {
 
 fn tally(twin: Mailbox) -> Text {
   sealed = twin.snails.count(snail => snail.moisture.is_sealed)
-  "{48 - sealed} awake · {sealed} sealed · {twin.album.count} stamps uncovered"
+  "{48 - sealed} awake · {sealed} sealed · {twin.album.stamps.size} stamps uncovered"
 }
 
 fn is_chalky(color: Color) -> Bool { color.r > 200 and color.g > 200 and color.b > 185 }

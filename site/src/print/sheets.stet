@@ -54,7 +54,7 @@ fn print_address(pen: Pen, design: Design) {
 }
 
 fn print_postage(pen: Pen, design: Design) {
-  placed(pen, design.stamp(), 0, () => print_stamp(pen, design.id))
+  placed(pen, design.stamp(), 0, () => print_stamp(pen, design.stamp_picture()))
   placed(pen, design.stamp() + vec2(-23, 3), design.chance(6) * 0.4 - 0.1, () => {
     print_postmark(pen, 1 + design.id % 31)
   })
@@ -92,7 +92,7 @@ pub fn print_page(design: Design) -> Texture {
       pen,
       design.keepsake,
       design.chance(7) * 0.16 - 0.08,
-      () => print_stamp(pen, design.id + 3),
+      () => print_stamp(pen, design.keepsake_picture()),
     )
   })
 }

@@ -1,6 +1,6 @@
 // The village's postage stamps.
 import browser
-import ../rules/design { stamp_size }
+import ../rules/design { Picture, stamp_size }
 import ./pen { Pen, circle, fill, rectangle, stroke, use_type }
 
 // A picture has a sky, a `dark` shape and then a `pale` one. They lie within 8 mm of its middle.
@@ -64,18 +64,26 @@ const cottage = Issue {
   pale: "M-6 0H6V7H-6Z M-1 2H1V7H-1Z M-4.6 2H-2.6V4H-4.6Z M2.6 2H4.6V4H2.6Z",
 }
 
-const issues = [lighthouse, sailboat, toadstool, swallow, tulip, moonrise, cottage]
+table issue_of(picture: Picture) -> Issue {
+  :lighthouse => lighthouse
+  :sailboat => sailboat
+  :toadstool => toadstool
+  :swallow => swallow
+  :tulip => tulip
+  :moonrise => moonrise
+  :cottage => cottage
+}
 
-// Prints a stamp about the pen's origin. Any number picks one of the issues.
-pub fn print_stamp(pen: Pen, number: Int) {
-  issue = issues[number.floor_mod(issues.size)]
+// Prints a stamp about the pen's origin.
+pub fn print_stamp(pen: Pen, picture: Picture) {
+  issue = issue_of(picture)
   stroke(pen, "#0004", 0.5, perforated_edge())
   fill(pen, stamp_paper, perforated_edge())
 
-  picture = rectangle(stamp_size / 2 - 1.9)
+  frame = rectangle(stamp_size / 2 - 1.9)
   pen.save()
-  pen.clip(Path2D(picture), :nonzero)
-  fill(pen, issue.sky, picture)
+  pen.clip(Path2D(frame), :nonzero)
+  fill(pen, issue.sky, frame)
   fill(pen, issue.ink, issue.dark)
   fill(pen, stamp_paper, issue.pale)
   fill(pen, issue.ink, "M-9 6.4H9V11H-9Z")

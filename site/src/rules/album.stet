@@ -1,20 +1,21 @@
 // Counts the keepsake stamps that the snails have uncovered.
 import shading { vec2 }
-import ./design { Design, stamp_size }
+import ./design { Design, Picture, stamp_size }
 import ./geometry { Point }
 import ./heap { Heap, Letter }
 
-// `counted` has the ids of the letters that are still in the heap, and whose stamps are in `count`.
-pub type Album { pub readonly count: Int = 0, counted: List<Int> = [] }
+// `stamps` has the ids of the letters whose stamps have been found, so none can count twice.
+pub type Album { pub readonly stamps: Set<Int> = Set() }
 
 pub fn Album.new() -> Album { Album {} }
 
+pub fn Album.count_of(self, picture: Picture) -> Int {
+  @stamps.count(id => Design(id).keepsake_picture() == picture)
+}
+
 pub fn Album.update(edit self, heap: Heap) {
-  @counted.retain(id => heap.level_of(id) is not none)
   for letter in heap.letters {
-    if @counted.has(letter.id) or not shows_keepsake(letter) { continue }
-    @counted.push(letter.id)
-    @count += 1
+    if not @stamps.has(letter.id) and shows_keepsake(letter) { @stamps.add(letter.id) }
   }
 }
 

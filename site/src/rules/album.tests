@@ -15,10 +15,10 @@ test "a stamp counts once the lining has gone too, and only once, and after its 
   for _ in 0..3 {
     eat_layer_over_keepsake(edit heap)
     album.update(heap)
-    counts.push(album.count)
+    counts.push(album.stamps.size)
   }
 
   heap.remove(0)
   album.update(heap)
-  expect counts == [0, 1, 1] and album.count == 1
+  expect counts == [0, 1, 1] and album.stamps.size == 1
 }

@@ -8,6 +8,9 @@ pub type Side = address | flap
 // A `keepsake` is a loose stamp that the writer has tucked inside.
 pub data Design { id: Int, size: Vec2, side: Side, keepsake: Vec2 }
 
+// What's shown on a stamp.
+pub type Picture = lighthouse | sailboat | toadstool | swallow | tulip | moonrise | cottage
+
 pub const stamp_size = vec2(21, 25)
 
 const sizes = [vec2(162, 108), vec2(146, 96), vec2(178, 98), vec2(132, 104), vec2(154, 100)]
@@ -21,6 +24,12 @@ pub fn Design.new(id: Int) -> Design {
 
 // A number from 0 to 1 that's always the same for this letter and this `salt`.
 pub fn Design.chance(self, salt: Int) -> F32 { random(@id * 4099 + salt) }
+
+pub fn Design.stamp_picture(self) -> Picture { Picture.all[@id.floor_mod(Picture.all.size)] }
+
+pub fn Design.keepsake_picture(self) -> Picture {
+  Picture.all[(@id + 3).floor_mod(Picture.all.size)]
+}
 
 // The middle of the postage stamp, on the address side.
 pub fn Design.stamp(self) -> Vec2 { vec2(@size.x / 2 - 19, 20 - @size.y / 2) }

@@ -127,6 +127,9 @@ pub fn Mailbox.tick(edit self) {
   }
 
   @ticks += 1
+
+  // Stamps are otherwise looked for once a second, which could be too late for the one he takes.
+  if @postman.errand is :collecting(_, _) { @album.update(@heap) }
   @postman.tick(edit @heap, edit @rng, [@hand.letter(), @last_dragged])
   spec posted = @heap
   crowd.tick(edit @snails, edit @heap, edit @rng)

@@ -1,3 +1,4 @@
+import ./design { Picture }
 import ./geometry { origin }
 import ./paper { Cell, Paper }
 import ./weather { ticks_per_second }
@@ -403,6 +404,37 @@ test "once the postman has started pulling, it's too late to take hold" {
   before = copy mailbox.snails
   mailbox.let_go()
   expect mailbox.snails == before
+}
+
+test "a first visit has a sailboat and a tulip, and the pictures always add up to the tally" {
+  set_time_limit(3m)
+  var mailbox = Mailbox.after_rain()
+  expect Picture.all.map(picture => mailbox.album.count_of(picture)) == [0, 1, 0, 0, 1, 0, 0]
+  run(edit mailbox, 400)
+  expect mailbox.album.stamps.size > Picture.all.size
+  expect Picture.all.sum(picture => mailbox.album.count_of(picture)) == mailbox.album.stamps.size
+}
+
+// Eats down to a letter's tucked-in stamp, and through whatever lies over that.
+fn uncover_stamp(edit mailbox: Mailbox, id: Int) {
+  pose = mailbox.heap.letters[mailbox.heap.level_of(id) else panic("it has gone")].pose
+  for y in -14..14 {
+    for x in -12..12 {
+      at = pose.to_mailbox(Point.from_mm(Design(id).keepsake + vec2(F32(x), F32(y))))
+      for _ in 0..2 { mailbox.heap.bite(at) }
+    }
+  }
+}
+
+test "a stamp that's uncovered just as the postman goes out of the door still counts" {
+  var mailbox = full_mailbox()
+  mailbox.send_for_post()
+  for _ in 0..2 * ticks_per_second { mailbox.tick() }
+  :collecting(id, _) = copy mailbox.postman.errand else panic("he isn't collecting")
+  expect not mailbox.album.stamps.has(id)
+  uncover_stamp(edit mailbox, id)
+  mailbox.tick()
+  expect mailbox.heap.level_of(id) is none and mailbox.album.stamps.has(id)
 }
 
 // Places are in steps of 2 mm, so they go past the walls. An id may be of a letter that has gone.
