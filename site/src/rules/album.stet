@@ -1,11 +1,23 @@
-// Counts the keepsake stamps that the snails have uncovered.
+// What's the viewer's to keep: the stamps that the snails have uncovered, and the lace that has
+// been taken out of the box.
 import shading { vec2 }
 import ./design { Design, Picture, stamp_size }
 import ./geometry { Point }
 import ./heap { Heap, Letter }
+import ./paper { Pressed }
 
-// `stamps` has the ids of the letters whose stamps have been found, so none can count twice.
-pub type Album { pub readonly stamps: Set<Int> = Set() }
+pub const most_lace = 12
+
+// A letter that has been kept.
+pub data Lace { id: Int, paper: Pressed }
+
+// `stamps` has the ids of the letters whose stamps have been found, so none can count twice. The
+// newest lace comes first.
+pub type Album { pub readonly stamps: Set<Int> = Set(), pub readonly lace: List<Lace> = [] }
+  claim @lace.size <= most_lace
+  claim every older, kept in @lace {
+    every newer in 0..older { @lace[newer].id != kept.id }
+  }
 
 pub fn Album.new() -> Album { Album {} }
 
@@ -18,6 +30,18 @@ pub fn Album.update(edit self, heap: Heap) {
     if not @stamps.has(letter.id) and shows_keepsake(letter) { @stamps.add(letter.id) }
   }
 }
+
+pub fn Album.is_full(self) -> Bool { @lace.size >= most_lace }
+
+pub fn Album.has_lace(self, id: Int) -> Bool { @lace.any(kept => kept.id == id) }
+
+pub fn Album.add(edit self, letter: Letter) {
+  proved require not @is_full() and not @has_lace(letter.id)
+
+  @lace.insert(0, Lace { id: letter.id, paper: letter.paper.press() })
+}
+
+pub fn Album.throw_away(edit self, id: Int) { @lace.retain(kept => kept.id != id) }
 
 // A few crumbs may be left on it.
 fn shows_keepsake(letter: Letter) -> Bool {

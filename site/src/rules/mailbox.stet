@@ -5,7 +5,7 @@ import ./album { Album }
 import ./crowd
 import ./design { Design }
 import ./geometry { Point, Pose, mm }
-import ./grip { Grip }
+import ./grip { Grip, grip_at }
 import ./heap { Heap, Letter, has_same_paper }
 import ./mill
 import ./passengers { Step }
@@ -59,6 +59,10 @@ pub type Mailbox {
   claim @snails.size == snail_count
   claim every snail in @snails { snail.moisture.level > 0 }
   claim @postman.is_ahead_of(@heap)
+  // No letter is in both the box and the album, and the postman won't bring one that's been kept.
+  claim every kept in @album.lace {
+    kept.id < @postman.next_id and every letter in @heap.letters { letter.id != kept.id }
+  }
 
 pub fn Mailbox.new(seed: u16) -> Mailbox {
   var rng = random.new(seed), heap = Heap(), snails = List<Snail>()
@@ -188,6 +192,29 @@ pub fn Mailbox.send_for_post(edit self) {
 
   @postman.hurry()
 }
+
+// ## Keeping
+
+pub type Refusal = postman_has_it | under_half(percent: Int) | album_is_full
+
+// Moves the letter that a finger would take hold of here into the album, and returns its id. That's
+// none on the bare floor.
+pub fn Mailbox.keep(edit self, at: Point) -> Int? {
+  grip = try grip_at(@heap, at)
+  level = @heap.level_of(grip.id) else panic("a grip is on a letter")
+  paper = @heap.letters[level].paper
+  if @postman.is_holding(grip.id) { fail Refusal.postman_has_it }
+  if not paper.is_half_eaten() { fail Refusal.under_half(paper.eaten * 100 / paper.edible) }
+  if @album.is_full() { fail Refusal.album_is_full }
+
+  // Its stamp may have been uncovered since the last look.
+  @album.update(@heap)
+  @album.add(@heap.letters[level])
+  @heap.remove(level)
+  grip.id
+}
+
+pub fn Mailbox.throw_away(edit self, id: Int) { @album.throw_away(id) }
 
 // ## Dragging
 

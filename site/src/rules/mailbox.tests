@@ -437,6 +437,156 @@ test "a stamp that's uncovered just as the postman goes out of the door still co
   expect mailbox.heap.level_of(id) is none and mailbox.album.stamps.has(id)
 }
 
+// ## Keeping
+
+// A card that began with 1,000 edible mouthfuls, and has lost this many.
+fn card(id: Int, at: Point, eaten: Int) -> Letter {
+  var paper = Paper(25, 10, _ => Cell {})
+  for bite in 0..eaten {
+    paper.rasp(Point { x: (bite / 4 % 25 - 12) * mm, y: (bite / 100 - 5) * mm })
+  }
+
+  expect paper.edible == 1000 and paper.eaten == eaten
+  Letter(id, Pose(at), paper)
+}
+
+fn in_row(id: Int) -> Point { Point { x: (id * 26 - 180) * mm, y: 0 } }
+
+fn row_of_cards(eaten: [Int]) -> Mailbox {
+  var heap = Heap()
+  for id, count in eaten { heap.add(card(id, in_row(id), count)) }
+  Mailbox { ..Mailbox(3), heap, postman: Postman(eaten.size) }
+}
+
+fn is_same(a: Mailbox, b: Mailbox) -> Bool {
+  (a.heap, a.snails, a.drops, a.postman, a.album) == (b.heap, b.snails, b.drops, b.postman, b.album)
+}
+
+fn expect_refusal(mailbox: Mailbox, at: Point, expected: Refusal) {
+  var tried = copy mailbox, refusal: Refusal? = none
+  _ = tried.keep(at) catch why { refusal = why }
+  expect refusal == expected and is_same(tried, mailbox)
+}
+
+fn lace_ids(mailbox: Mailbox) -> List<Int> { mailbox.album.lace.map(kept => kept.id) }
+
+test "a letter is refused at 499 mouthfuls of 1,000, as 49%, and kept at 500" {
+  var mailbox = row_of_cards([499, 500, 0])
+  expect_refusal(mailbox, in_row(0), :under_half(49))
+  expect_refusal(mailbox, in_row(2), :under_half(0))
+  expect mailbox.keep(in_row(1)) == 1 and lace_ids(mailbox) == [1]
+}
+
+test "Keep takes the top letter even through a hole in it, and nothing from the bare floor" {
+  var mailbox = row_of_cards([900])
+  mailbox.heap.add(card(1, in_row(0), 400))
+  mailbox.postman = Postman(2)
+  hole = in_row(0).plus(Point { x: 0, y: -4 * mm })
+  expect mailbox.heap.top_at(hole) != 1
+  expect_refusal(mailbox, hole, :under_half(40))
+
+  before = copy mailbox
+  expect mailbox.keep(origin) is none and is_same(mailbox, before)
+}
+
+test "a full album refuses a letter that's ready, until one has been thrown away" {
+  var mailbox = row_of_cards(List.filled(13, 600) + [300])
+  for id in 0..12 { expect mailbox.keep(in_row(id)) == id }
+  expect_refusal(mailbox, in_row(12), :album_is_full)
+  expect_refusal(mailbox, in_row(13), :under_half(30))
+
+  mailbox.throw_away(4)
+  expect mailbox.keep(in_row(12)) == 12
+  expect lace_ids(mailbox) == [12, 11, 10, 9, 8, 7, 6, 5, 3, 2, 1, 0]
+}
+
+test "a letter that the postman has is refused for that, whatever else is wrong" {
+  var mailbox = row_of_cards(List.filled(12, 600) + List.filled(9, each(300, 600)))
+  for id in 0..12 { _ = mailbox.keep(in_row(id)) }
+  mailbox.send_for_post()
+  mailbox.tick()
+  :collecting(_, from) = copy mailbox.postman.errand else panic("he hasn't come")
+  expect_refusal(mailbox, from.center, :postman_has_it)
+
+  for _ in 0..230 { mailbox.tick() }
+  :delivering(_, to) = copy mailbox.postman.errand else panic("he has nothing to deliver")
+  expect_refusal(mailbox, to.center, :postman_has_it)
+  expect mailbox.album.lace.size == 12 and lace_ids(mailbox)[0] == 11
+}
+
+// Takes one mouthful from each cell in turn that can be seen, but spares the tucked-in stamp.
+pub fn graze_until(edit mailbox: Mailbox, id: Int, percent: Int) {
+  level = mailbox.heap.level_of(id) else panic("it has gone")
+  letter = copy mailbox.heap.letters[level]
+  for y in -54..54 {
+    for x in -89..89 {
+      local = Point { x: x * mm + 50, y: y * mm + 50 }
+      if design.distance_to_stamp(local.to_mm(), Design(id).keepsake) < 1 { continue }
+      at = letter.pose.to_mailbox(local)
+      for _ in 0..4 {
+        if mailbox.heap.letters[level].paper.eaten * 100 >= letter.paper.edible * percent { return }
+        if mailbox.heap.top_at(at) == level { mailbox.heap.bite(at) }
+      }
+    }
+  }
+
+  panic("too much of it is covered")
+}
+
+// The yellow letter at the lower right of a first visit, and a place where it can be tapped.
+pub const yellow = 6
+pub const on_yellow = Point { x: 130 * mm, y: 60 * mm }
+
+// It lies partly under the pink letter. Snail 0 is sealed in on it, and snail 1 is awake there.
+pub fn with_yellow_lace() -> Mailbox {
+  var mailbox = Mailbox.after_rain()
+  graze_until(edit mailbox, yellow, 60)
+  mailbox.snails[0] = Snail(Point { x: 160 * mm, y: 96 * mm }, 0, 100)
+  mailbox.snails[0].tick(edit mailbox.heap, edit mailbox.rng)
+  mailbox.snails[1] = Snail(Point { x: 100 * mm, y: 98 * mm }, 0, 700)
+  mailbox
+}
+
+test "keeping the yellow letter takes just that, with its holes, and leaves the snails and drops" {
+  set_time_limit(3m)
+  var mailbox = with_yellow_lace()
+  mailbox.flick(origin, on_yellow)
+  before = copy mailbox
+  letter = before.heap.letters[3]
+  expect letter.spans(before.snails[0].at) and before.snails[0].moisture.is_sealed
+  expect letter.spans(before.snails[1].at) and not before.snails[1].moisture.is_sealed
+  expect before.heap.top_at(letter.pose.to_mailbox(Point { x: -60 * mm, y: -40 * mm })) == 6
+
+  expect mailbox.keep(on_yellow) == yellow
+  expect mailbox.heap.letters == before.heap.letters[..3] + before.heap.letters[4..]
+  expect mailbox.snails == before.snails and mailbox.drops == before.drops
+  expect mailbox.album.stamps == before.album.stamps
+  run(edit mailbox, 300)
+  expect mailbox.album.lace.map(kept => kept.paper.unfold()) == [letter.paper]
+  expect not mailbox.album.stamps.has(yellow)
+}
+
+test "a stamp that was uncovered a moment before its letter is kept counts, and outlasts it" {
+  var mailbox = Mailbox(3)
+  graze_until(edit mailbox, 9, 60)
+  uncover_stamp(edit mailbox, 9)
+  expect mailbox.keep(origin) == 9 and mailbox.album.stamps == Set.of([9])
+  mailbox.throw_away(9)
+  expect mailbox.album.lace.is_empty() and mailbox.album.stamps == Set.of([9])
+}
+
+test "the box may be emptied, and the postman still calls" {
+  var mailbox = row_of_cards([500, 1000])
+  for id in 0..2 { _ = mailbox.keep(in_row(id)) }
+  run(edit mailbox, 69)
+  expect mailbox.heap.letters.is_empty()
+  run(edit mailbox, 60)
+  expect mailbox.heap.letters.map(letter => letter.id) == [2]
+  expect mailbox.heap.letters[0].paper.eaten > 0
+}
+
+// ## Anything at all
+
 // Places are in steps of 2 mm, so they go past the walls. An id may be of a letter that has gone.
 type Move =
   | take_hold(id: u8)

@@ -19,6 +19,8 @@ pub fn Cell.top(self) -> Layer? { Layer.all.get(@layers - 1) }
 
 pub fn Cell.is_edible(self) -> Bool { @layers > @tough }
 
+fn Cell.edible_layers(self) -> Int { max(@layers - @tough, 0) }
+
 pub fn Cell.tastes_of_glue(self) -> Bool { @is_glued and @top() is some(:cover | :lining) }
 
 // Whether it's the same cell, less any number of edible layers.
@@ -37,6 +39,7 @@ pub type Paper {
   pub readonly edible: Int,
   pub readonly eaten: Int = 0,
 } where cells.size == columns * rows
+  claim @eaten >= 0 and @edible == @eaten + @cells.sum(cell => cell.edible_layers())
 
 // `cell_at` is given the middle of each cell.
 pub fn Paper.new(columns: Size, rows: Size, cell_at: fn(Point) -> Cell) -> Paper {
@@ -45,10 +48,12 @@ pub fn Paper.new(columns: Size, rows: Size, cell_at: fn(Point) -> Cell) -> Paper
     cell_at(Point { x: (2 * column + 1 - columns) * mm / 2, y: (2 * row + 1 - rows) * mm / 2 })
   })
 
-  Paper { columns, rows, cells, edible: cells.sum(cell => max(cell.layers - cell.tough, 0)) }
+  Paper { columns, rows, cells, edible: cells.sum(cell => cell.edible_layers()) }
 }
 
 pub fn Paper.share_eaten(self) -> F32 { F32(@eaten) / F32(max(@edible, 1)) }
+
+pub fn Paper.is_half_eaten(self) -> Bool { 2 * @eaten >= @edible }
 
 // Whether a place is in the square millimeter at this column and row.
 pub spec fn Paper.square_has(self, column: Int, row: Int, at: Point) -> Bool {
@@ -119,3 +124,24 @@ pub fn Paper.rasp(edit self, at: Point) {
   @cells[index].layers -= 1
   @eaten += 1
 }
+
+// ## Pressing
+
+// Paper that's put away, with just a byte for each cell. In base five, that byte's digits say
+// whether the cell is glued, how many of its layers are tough, and how many are left.
+pub data Pressed { columns: Size, rows: Size, cells: List<u8>, eaten: Size }
+  where cells.size == columns * rows and cells.all(code => code < 50)
+
+pub fn Paper.press(self) -> Pressed {
+  cells =
+    @cells.map(cell => u8((if cell.is_glued { 25 } else { 0 }) + cell.tough * 5 + cell.layers))
+  Pressed { columns: @columns, rows: @rows, cells, eaten: @eaten }
+}
+
+pub fn Pressed.unfold(self) -> Paper {
+  cells = @cells.map(code => Cell { layers: code % 5, tough: code / 5 % 5, is_glued: code >= 25 })
+  edible = @eaten + cells.sum(cell => cell.edible_layers())
+  Paper { columns: @columns, rows: @rows, cells, edible, eaten: @eaten }
+}
+
+pub proof fn pressing_loses_nothing(paper: Paper) { claim paper.press().unfold() == paper }

@@ -39,3 +39,9 @@ test "each cell is made for the place where it's found" (across: i8, down: i8) {
 
   expect paper.cell_at(at).is_glued and paper.cells.count(cell => cell.is_glued) == 1
 }
+
+test "pressed paper unfolds as it was" (first: Cell, second: Cell, bites: u8) {
+  var paper = Paper(3, 2, at => if at.x < 0 { first } else { second })
+  for _ in 0..bites % 5 { paper.rasp(origin) }
+  expect paper.press().unfold() == paper
+}

@@ -20,7 +20,7 @@ const outside = vec2(-480, 0)
 pub type Errand = away | collecting(id: Int, from: Pose) | delivering(id: Int, to: Pose)
 
 // `ticks` is how long he has been on this errand.
-pub type Postman { pub readonly errand: Errand = :away, ticks: Int = 0, next_id: Int }
+pub type Postman { pub readonly errand: Errand = :away, ticks: Int = 0, pub readonly next_id: Int }
 
 pub fn Postman.new(next_id: Int) -> Postman { Postman { next_id } }
 
