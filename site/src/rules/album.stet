@@ -1,5 +1,6 @@
 // What's the viewer's to keep: the stamps that the snails have uncovered, and the lace that has
 // been taken out of the box.
+import json { Json }
 import shading { vec2 }
 import ./design { Design, Picture, stamp_size }
 import ./geometry { Point }
@@ -18,6 +19,9 @@ pub type Album { pub readonly stamps: Set<Int> = Set(), pub readonly lace: List<
   claim every older, kept in @lace {
     every newer in 0..older { @lace[newer].id != kept.id }
   }
+
+pub Lace is Json
+pub Album is Json
 
 pub fn Album.new() -> Album { Album {} }
 

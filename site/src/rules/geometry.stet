@@ -1,6 +1,7 @@
 // Places in the mailbox. The rules keep them in whole numbers, so that claims about them are exact.
 // Drawing uses Vec2s, in millimeters. In both, x runs right and y runs down from the floor's
 // middle.
+import json { Json }
 import math { pi }
 import shading { Vec2, direction, vec2 }
 
@@ -14,6 +15,7 @@ pub const floor_height = 252 * mm
 const unit = 262_144
 
 pub data Point { x: Int, y: Int }
+pub Point is Json
 
 pub const origin = Point { x: 0, y: 0 }
 
@@ -58,6 +60,8 @@ pub fn Point.kept_inside(self, margin: Int) -> Point {
   Point { x: @x.clamp(-right, right), y: @y.clamp(-bottom, bottom) }
 }
 
+pub fn Point.is_on_floor(self) -> Bool { self == @kept_inside(0) }
+
 // Where something flat lies, and how it's turned. A turn is made of three shears, since a shear of
 // whole numbers can be undone exactly, and a rounded rotation can't. The first and last have the
 // slope `lean`, the tangent of half the angle, and the second has its `sine`. They only serve for a
@@ -68,6 +72,8 @@ pub data Pose { center: Point, is_reversed: Bool, lean: Int, sine: Int }
   where -unit <= lean <= unit
     and -unit <= sine <= unit
     and (sine * (unit * unit + lean * lean) - 2 * lean * unit * unit).abs() <= 4 * unit * unit
+
+pub Pose is Json
 
 pub fn Pose.new(center: Point, angle: F32 = 0) -> Pose {
   is_reversed = direction(angle).x < 0

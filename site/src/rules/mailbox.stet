@@ -11,6 +11,7 @@ import ./mill
 import ./passengers { Step }
 import ./post { Postman }
 import ./rain { Drop }
+import ./saved { Saved, SavedLetter }
 import ./smell
 import ./snail { Snail }
 import ./water { Amount }
@@ -215,6 +216,43 @@ pub fn Mailbox.keep(edit self, at: Point) -> Int? {
 }
 
 pub fn Mailbox.throw_away(edit self, id: Int) { @album.throw_away(id) }
+
+// ## Coming back
+
+pub fn Mailbox.save(self) -> Saved {
+  Saved {
+    letters: @heap.letters.map(letter => {
+      SavedLetter { id: letter.id, pose: letter.pose, paper: letter.paper.press() }
+    }),
+    snails: @snails.map(snail => snail.save()),
+    ticks: @ticks % weather.ticks_per_spell,
+    postman: @postman,
+    last_dragged: @last_dragged,
+    album: @album,
+  }
+}
+
+// This is none if what was saved breaks any rule of a mailbox.
+pub fn Mailbox.restore(saved: Saved) -> Mailbox? {
+  if saved.snails.size != snail_count or not saved.is_in_range() { return none }
+  var heap = Heap()
+  for letter in saved.letters {
+    if heap.letters.any(lower => lower.id >= letter.id) { return none }
+    heap.add(Letter(letter.id, letter.pose, letter.paper.unfold()))
+  }
+
+  if heap.letters.any(letter => saved.album.has_lace(letter.id)) { return none }
+  if not saved.postman.can_resume(heap) { return none }
+  Mailbox {
+    heap,
+    snails: List.filled_by(snail_count, number => Snail.restore(saved.snails[number], number)),
+    ticks: saved.ticks,
+    postman: saved.postman,
+    album: saved.album,
+    last_dragged: saved.last_dragged,
+    rng: random.stream(saved.postman.next_id, saved.ticks),
+  }
+}
 
 // ## Dragging
 

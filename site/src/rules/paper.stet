@@ -1,5 +1,6 @@
 // The layers of one letter, as a grid of square millimeters. Places on it are measured from its own
 // middle, so it doesn't know where it lies, and its holes can't be left behind.
+import json { Json }
 import ./geometry { Place, Point, mm }
 
 // These go from the bottom up, so a cell that has n layers left has the first n of them.
@@ -131,6 +132,8 @@ pub fn Paper.rasp(edit self, at: Point) {
 // whether the cell is glued, how many of its layers are tough, and how many are left.
 pub data Pressed { columns: Size, rows: Size, cells: List<u8>, eaten: Size }
   where cells.size == columns * rows and cells.all(code => code < 50)
+
+pub Pressed is Json
 
 pub fn Paper.press(self) -> Pressed {
   cells =

@@ -1,5 +1,6 @@
 // The postman, who slides new letters in at the door, and takes away the laciest to make room.
 // He's quick about it, so the paper slips under the snails and doesn't carry them off.
+import json { Json }
 import random { Rng }
 import shading { mix, vec2 }
 import ./design { Design }
@@ -22,6 +23,9 @@ pub type Errand = away | collecting(id: Int, from: Pose) | delivering(id: Int, t
 // `ticks` is how long he has been on this errand.
 pub type Postman { pub readonly errand: Errand = :away, ticks: Int = 0, pub readonly next_id: Int }
 
+pub Errand is Json
+pub Postman is Json
+
 pub fn Postman.new(next_id: Int) -> Postman { Postman { next_id } }
 
 pub fn Postman.hurry(edit self) {
@@ -39,6 +43,15 @@ pub spec fn Postman.is_ahead_of(self, heap: Heap) -> Bool {
 
 pub spec fn Postman.is_collecting(self, id: Int) -> Bool {
   @errand is :collecting(held, _) and held == id
+}
+
+// Whether a postman who was saved can go on from where he was, with this heap.
+pub fn Postman.can_resume(self, heap: Heap) -> Bool {
+  heap.letters.all(letter => letter.id < @next_id) and match @errand {
+    :away => 0 <= @ticks <= time_between_calls
+    :collecting(id, resting) | :delivering(id, resting) =>
+      0 <= @ticks < sliding_time and heap.level_of(id) is not none and resting.center.is_on_floor()
+  }
 }
 
 // He never starts to collect a letter that's `spared`.

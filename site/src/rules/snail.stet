@@ -7,6 +7,7 @@ import ./geometry { Point, Pose, gap, mm }
 import ./heap { Heap, has_same_paper }
 import ./mouth { is_bitten, is_mouthful, rasp }
 import ./route { wall_margin }
+import ./saved { SavedSnail }
 import ./smell
 import ./water { Amount, Moisture }
 
@@ -39,6 +40,23 @@ pub type Snail {
 
 pub fn Snail.new(at: Point, heading: F32, water: Amount, pause: Int = 0) -> Snail {
   Snail { at, heading, moisture: Moisture(water), pause }
+}
+
+pub fn Snail.save(self) -> SavedSnail {
+  SavedSnail { at: @at, heading: @heading, moisture: @moisture, saved: @saved, food: @food() }
+}
+
+// It has the same food in mind, but the trails have gone, so it feels for a new route.
+pub fn Snail.restore(kept: SavedSnail, pause: Int) -> Snail {
+  Snail {
+    at: kept.at,
+    heading: kept.heading,
+    moisture: kept.moisture,
+    activity: if kept.food is some(food) { :crawling(food, []) } else { :sniffing },
+    saved: kept.saved,
+    appetite: most_mouthfuls / 2,
+    pause,
+  }
 }
 
 // Whether it's where it was, has lost no water, and has only woken if it has drunk enough.

@@ -1,5 +1,6 @@
 // The water in one snail's body. Other modules can only change it through these methods, so no
 // snail can dry out, whatever they ask of it.
+import json { Json }
 
 pub const full = 1000
 
@@ -18,6 +19,8 @@ pub type Moisture { pub readonly level: Amount, pub readonly is_sealed: Bool = f
   claim @level >= reserve
   // This is the harm to rule out, whatever the reserve is set to.
   claim @level > 0
+
+pub Moisture is Json
 
 pub fn Moisture.new(level: Amount) -> Moisture { Moisture { level: max(level, reserve) } }
 

@@ -1,0 +1,153 @@
+import ./geometry { origin }
+import ./grip { Grip }
+import ./heap
+import ./mailbox { Mailbox, graze_until, on_yellow, with_yellow_lace, yellow }
+import ./weather { ticks_per_second }
+
+pub fn text_of(mailbox: Mailbox) -> Text { json.encode(mailbox.save()) }
+
+pub fn read(text: Str) -> Mailbox? { Mailbox.restore(try json.try_decode<Saved>(text)) }
+
+pub fn come_back(mailbox: Mailbox) -> Mailbox {
+  read(text_of(mailbox)) else panic("a real mailbox couldn't be read")
+}
+
+fn run(edit mailbox: Mailbox, ticks: Int) {
+  for _ in 0..ticks { mailbox.tick() }
+}
+
+test "the mailbox and the album come back as they were" {
+  set_time_limit(3m)
+  var left = with_yellow_lace()
+  run(edit left, 190 * ticks_per_second)
+  left.drag(Grip { id: 7, local: Point { x: 50 * mm, y: 30 * mm } }, origin)
+  top = copy left.heap.letters[8]
+  graze_until(edit left, top.id, 50)
+  expect left.keep(top.pose.center) == top.id
+
+  back = come_back(left)
+  expect back.heap.letters.map(letter => (letter.id, letter.pose, letter.paper))
+    == left.heap.letters.map(letter => (letter.id, letter.pose, letter.paper))
+  expect back.snails.map(snail => (snail.at, snail.moisture, snail.saved))
+    == left.snails.map(snail => (snail.at, snail.moisture, snail.saved))
+  expect back.album == left.album and back.postman == left.postman
+  expect back.save().last_dragged == 7
+  for later in 0..100 {
+    ticks = later * ticks_per_second
+    expect weather.sunshine(back.ticks + ticks) == weather.sunshine(left.ticks + ticks)
+  }
+}
+
+test "a kept letter stays out of the box, and is the same after five more minutes" {
+  set_time_limit(3m)
+  var left = with_yellow_lace()
+  paper = copy left.heap.letters[3].paper
+  _ = left.keep(on_yellow)
+  var back = come_back(left)
+  expect back.snails.size == 48 and back.snails[0].moisture.is_sealed
+  run(edit back, 300 * ticks_per_second)
+  expect back.heap.level_of(yellow) is none
+  expect come_back(back).album.lace.map(kept => (kept.id, kept.paper.unfold())) == [(yellow, paper)]
+}
+
+test "coming back again and again counts no stamp twice" {
+  var mailbox = Mailbox.after_rain()
+  for _ in 0..3 {
+    mailbox = come_back(mailbox)
+    run(edit mailbox, 61)
+    expect mailbox.album.stamps.size == 2
+  }
+}
+
+// There are nine letters, and the postman has just come for the yellow one.
+pub fn with_postman_at_door() -> Mailbox {
+  var mailbox = with_yellow_lace()
+  for _ in 0..2 {
+    mailbox.send_for_post()
+    run(edit mailbox, 3 * ticks_per_second)
+  }
+
+  mailbox.send_for_post()
+  mailbox
+}
+
+fn is_within_walls(letter: heap.Letter) -> Bool {
+  (right, bottom) = (letter.paper.columns * mm / 2 - 5, letter.paper.rows * mm / 2 - 5)
+  [(right, bottom), (-right, bottom), (right, -bottom), (-right, -bottom)].all(
+    ((x, y)) => letter.pose.to_mailbox(Point { x, y }).is_on_floor()
+  )
+}
+
+test "the postman finishes his errand, whenever it was interrupted" {
+  set_time_limit(3m)
+  var left = with_postman_at_door()
+  run(edit left, each(0, 1, 60, 120, 121, 180, 240))
+  var back = come_back(left)
+  run(edit back, 5 * ticks_per_second)
+  expect back.heap.letters.map(letter => letter.id) == [3, 4, 5, 7, 8, 9, 10, 11, 12]
+  expect back.heap.letters.all(is_within_walls)
+  expect back.postman.errand == :away and back.album.lace.is_empty()
+}
+
+pub type Damage =
+  | cut_in_half
+  | snail_missing
+  | in_box_and_album
+  | extra_snail
+  | dry_snail
+  | snail_outside
+  | far_food
+  | lost_heading
+  | letter_twice
+  | lace_twice
+  | letter_outside
+  | wrong_size
+  | huge_size
+  | impossible_cell
+  | next_letter_is_kept
+  | errand_for_no_letter
+  | endless_errand
+  | future_stamp
+
+// The pink letter has been kept, and the postman is bringing another.
+pub fn damaged(damage: Damage) -> Text {
+  var mailbox = Mailbox(3)
+  graze_until(edit mailbox, 9, 50)
+  pink = mailbox.save().letters[6]
+  _ = mailbox.keep(origin)
+  if damage != :next_letter_is_kept { mailbox.send_for_post() }
+  mailbox.tick()
+  whole = text_of(mailbox)
+  expect read(whole) is not none
+
+  var saved = mailbox.save()
+  far = Point { x: Int.max_value(), y: 0 }
+  match damage {
+    :cut_in_half => return whole[..whole.size / 2]
+    :snail_missing => _ = saved.snails.pop()
+    :in_box_and_album => saved.letters.insert(6, pink)
+    :extra_snail => saved.snails.push(copy saved.snails[0])
+    :dry_snail => return whole.replace(":{saved.snails[0].moisture.level},", ":0,")
+    :snail_outside => saved.snails[0].at = far
+    :far_food => saved.snails[0].food = far
+    :lost_heading => saved.snails[0].heading = F32.nan()
+    :letter_twice => saved.letters.insert(0, copy saved.letters[0])
+    :lace_twice =>
+      return whole.replace(`"lace":[`, `"lace":[` + json.encode(saved.album.lace[0]) + ",")
+    :letter_outside => saved.letters[0].pose.center = far
+    :wrong_size => saved.letters[0].paper = pink.paper
+    :huge_size => return whole.replace(`"columns":154`, `"columns":72057594037927936`)
+    :impossible_cell => return whole.replace(`"cells":"G`, `"cells":"z`)
+    :next_letter_is_kept => saved.postman = Postman(9)
+    :errand_for_no_letter => _ = saved.letters.pop()
+    :endless_errand => return whole.replace(`"ticks":0`, `"ticks":500`)
+    :future_stamp => return whole.replace(`"stamps":[]`, `"stamps":[11]`)
+  }
+
+  json.encode(saved)
+}
+
+test "what's damaged can't be read" {
+  set_time_limit(3m)
+  expect read(damaged(each(Damage.all))) is none
+}
