@@ -35,6 +35,9 @@ footer.bar { bottom: 0; }
 .bar h1 { font-size: 1.2rem; font-style: italic; font-weight: normal; color: inherit; }
 .bar h1, .bar p { margin: 0; padding: 0.05rem 0.7rem; border-radius: 1rem; background: #06100bc0; }
 
+.saving { flex-basis: 100%; display: flex; justify-content: center; }
+.saving p { color: #3b2a22; background: #f7e2a0; text-align: center; }
+
 .toolbar {
   display: flex;
   gap: 2px;
@@ -64,6 +67,9 @@ footer.bar { bottom: 0; }
 .nametag h2 { margin: 0; font-size: 1.15rem; font-style: italic; color: var(--primary-text); }
 .nametag p { margin: 0; }
 
+.toasts { --toasts-inset: auto 0.5rem 3.2rem auto; }
+.toast { background: var(--label-paper); }
+
 dialog { background: var(--label-paper); }
 dialog h2 { outline: none; }
 
@@ -71,5 +77,7 @@ dialog h2 { outline: none; }
 
 @media (max-width: 700px) {
   header.bar, footer.bar { flex-direction: column; }
+  .saving { flex-basis: auto; }
   .nametag { bottom: 5.8rem; }
+  .toasts { --toasts-inset: auto 0.5rem 5.8rem 0.5rem; }
 }

@@ -7,6 +7,7 @@ import extra/gestures
 import ./controls
 import ./draw/scene { Scene }
 import ./nametag { Nametag }
+import ./saving
 import ./session
 
 // A test's pointer can only drag by the main button, so a test stands in here to press another.
@@ -40,6 +41,7 @@ task find_gpu {
 
 task play {
   run while @has_gpu == true and @screen is some(canvas)
+  restart on session.mailbox_number
 
   var scene = Scene(session.mailbox)
   var last_frame = await Window.next_frame()
@@ -84,7 +86,7 @@ view Page() {
     if @has_gpu == false {
       <p class="no-gpu" role="alert">"This page needs a browser that has WebGPU."</p>
     } else {
-      <header class="bar"><h1>"Snails in the Mailbox"</h1><Tally/></header>
+      <header class="bar"><h1>"Snails in the Mailbox"</h1><Tally/><saving.Warning/></header>
       <footer class="bar">
         <p>
           match session.tool {

@@ -3,7 +3,7 @@ import test_tabs { BrowserTab, css, open_tab, wait }
 import ./draw/figure { Figure }
 import ./looking {
   Color, all_places, around, close_up, color_at, color_close_up, colors, drag, is_in_close_up,
-  is_in_view, look, name_at, on_screen, open_mailbox, places, point_at, twin_after, wait_for_places,
+  is_in_view, look, name_at, on_screen, open_mailbox, places, point_at, tally, twin_after, wait_for_places,
   zoom_right_in,
 }
 import ./nametag { names }
@@ -231,11 +231,6 @@ test "a click leaves a bead of water in a damp patch" {
   [bead, damp] = colors(tab, watched) else panic("two places have two colors")
   expect paper.r > paper.b + 20 and bead.b > bead.r
   expect damp.r < beside.r - 12
-}
-
-fn tally(twin: Mailbox) -> Text {
-  sealed = twin.snails.count(snail => snail.moisture.is_sealed)
-  "{48 - sealed} awake · {sealed} sealed · {twin.album.stamps.size} stamps uncovered"
 }
 
 fn is_chalky(color: Color) -> Bool { color.r > 200 and color.g > 200 and color.b > 185 }

@@ -2,6 +2,7 @@
 import icons { Icon }
 import widgets/dialog
 import widgets/shortcuts
+import widgets/toasts
 import widgets/tooltips
 import ./session
 
@@ -55,6 +56,7 @@ pub view Toolbar() {
 // These are drawn outside the bars, whose styles they'd inherit.
 pub view Popups() {
   <tooltips.Tooltips/>
+  <toasts.ToastList/>
   if @shows_help { <Help/> }
 }
 

@@ -4,10 +4,12 @@ import test_tabs { BrowserTab, css, open_blank_tab, wait }
 import ./rules/geometry { Point, mm }
 import ./rules/mailbox { Mailbox }
 import ./rules/weather { ticks_per_second }
+import ./saving { mailbox_key, newest_tab_key }
 
 pub data Color { r: Int, g: Int, b: Int }
 
-pub fn open_mailbox(has_touch: Bool = false) -> BrowserTab {
+// `saved` is what an earlier visit left in the browser.
+pub fn open_mailbox(has_touch: Bool = false, saved: Str? = none) -> BrowserTab {
   tab = open_blank_tab()
   if has_touch { tab.add_touch_screen() }
   tab.add_gpu()
@@ -15,8 +17,17 @@ pub fn open_mailbox(has_touch: Bool = false) -> BrowserTab {
   tab.set_frame_rate(4)
   tab.set_gpu_drawing(false)
   tab.visit("/")
+  if saved is some(text) { come_back_to(tab, text) }
   wait(500ms)
   tab
+}
+
+// Only an open page can be given a saved mailbox, so it's made to stand back as if for a newer tab.
+pub fn come_back_to(tab: BrowserTab, saved: Str) {
+  number = tab.stored(:local, newest_tab_key)?.to_int() else panic("the tab has no number")
+  tab.store(:local, newest_tab_key, "{number + 1}")
+  tab.store(:unsent, mailbox_key, saved)
+  tab.reload()
 }
 
 // A test's GPU is slow, so it only draws when the test is about to look. This takes half a second.
@@ -30,6 +41,11 @@ pub fn twin_after(seconds: Int) -> Mailbox {
   var twin = Mailbox.after_rain()
   for _ in 0..seconds * ticks_per_second { twin.tick() }
   twin
+}
+
+pub fn tally(twin: Mailbox) -> Text {
+  sealed = twin.snails.count(snail => snail.moisture.is_sealed)
+  "{48 - sealed} awake · {sealed} sealed · {twin.album.stamps.size} stamps uncovered"
 }
 
 // The window's place for one in the mailbox. At this size there are 1.5 pixels to a millimeter.

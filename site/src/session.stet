@@ -1,12 +1,15 @@
 // The page's state: the mailbox, the camera, and what the viewer's hand is doing to them.
 import shading { Vec2, vec2 }
+import storage
 import extra/gestures
+import widgets/toasts
 import ./camera { Camera }
 import ./rules/geometry { Point, mm }
 import ./rules/grip { Grip, grip_at }
 import ./rules/mailbox { Mailbox }
 import ./rules/sprinkler { spray, sprinkle }
 import ./rules/weather { ticks_per_second }
+import ./saving
 
 // A flick throws water as far as the hand would have gone in this many milliseconds.
 const flick_carry: F32 = 150
@@ -15,7 +18,12 @@ pub type Tool = shift | sprinkle
 
 type Drag = nothing | panning | shifting(Grip) | sprinkling(last_drop: Point)
 
-pub var mailbox = Mailbox.after_rain()
+var found = saving.load()
+pub var mailbox = if @found is :mailbox(saved) { saved } else { Mailbox.after_rain() }
+
+// This goes up when another mailbox takes this one's place.
+pub var mailbox_number = 0
+
 pub var camera = Camera()
 pub var tool = Tool.shift
 pub var is_hurrying = false
@@ -31,6 +39,41 @@ var drag = Drag.nothing
 
 // This starts partway to a tick, so that a little jitter in the frames doesn't skip or double one.
 var ticks_due = 0.25
+
+task report_unreadable {
+  if replace(edit @found, :nothing) is :unreadable {
+    toasts.show("Your mailbox couldn't be read, so here is a new one.", kind: :warning, duration: 0s)
+  }
+}
+
+fn change_mailbox(take other: Mailbox) {
+  (@mailbox, @watched) = (other, none)
+  @mailbox_number += 1
+}
+
+task save_often {
+  loop {
+    await sleep(5s)
+    saving.save(@mailbox)
+  }
+}
+
+task save_on_leaving {
+  loop {
+    await Window.wait_for(["visibilitychange", "pagehide"])
+    saving.save(@mailbox)
+  }
+}
+
+live newer_tabs = storage.watch(saving.newest_tab_key, on.outside_change: saving.check_for_newer_tab())
+
+// The last save may arrive just after the page has opened, from an older tab or after a crash.
+live late_saves = storage.watch(saving.mailbox_key, on.outside_change: take_late_save())
+
+fn take_late_save() {
+  saving.check_for_newer_tab()
+  if not saving.has_begun() and saving.load() is :mailbox(saved) { change_mailbox(saved) }
+}
 
 // Returns how many seconds have passed for the snails.
 pub fn advance(real_seconds: F64, window: Vec2) -> F32 {

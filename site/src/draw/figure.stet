@@ -45,6 +45,8 @@ pub fn Figure.new(number: Int, snail: Snail) -> Figure {
     quirk: random(number + 900),
     shell: srgb(shell),
     bands: srgb(bands),
+    outside: one_if(not snail.moisture.is_sealed),
+    seal: one_if(snail.moisture.is_sealed),
   }
 }
 

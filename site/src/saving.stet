@@ -1,0 +1,74 @@
+// Keeps the mailbox and its album in the browser. They're one text, so that a letter on its way
+// from one to the other can't be saved in both, or in neither.
+import json
+import ./rules/mailbox { Mailbox }
+import ./rules/saved { Saved }
+
+// This is in the area :unsent, since a browser that's killed can lose a minute of any other.
+pub const mailbox_key = "mailbox"
+
+const unread_key = "mailbox.unread"
+pub const newest_tab_key = "newest-tab"
+
+pub type Trouble = refused | newer_tab
+
+pub var trouble: Trouble? = none
+
+// Each tab takes a higher number than any before it, and only the highest may save.
+var tab_number = take_tab_number()
+
+// What this tab last tried to save.
+var last_text: Text? = none
+
+fn newest_tab() -> Int { Storage.get(:local, newest_tab_key)?.to_int() else 0 }
+
+// The clock puts tabs in order even if storage is too full to take their numbers.
+fn take_tab_number() -> Int {
+  number = max(Clock.now().ms(), newest_tab().checked_add(1) else 0)
+  _ = Storage.set(:local, newest_tab_key, "{number}")
+  number
+}
+
+pub fn check_for_newer_tab() {
+  if newest_tab() > @tab_number { @trouble = :newer_tab }
+}
+
+pub fn has_begun() -> Bool { @last_text is not none or @trouble == :newer_tab }
+
+pub type Found = nothing | unreadable | mailbox(Mailbox)
+
+// What can't be read is set aside, since the next save would erase it.
+pub fn load() -> Found {
+  text = Storage.get(:unsent, mailbox_key) else return :nothing
+  if json.try_decode<Saved>(text) is some(saved) and Mailbox.restore(saved) is some(mailbox) {
+    return :mailbox(mailbox)
+  }
+
+  _ = Storage.set(:local, unread_key, text)
+  :unreadable
+}
+
+pub fn save(mailbox: Mailbox) {
+  check_for_newer_tab()
+  if @trouble == :newer_tab { return }
+  text = json.encode(mailbox.save())
+  if @last_text == text and @trouble is none { return }
+  is_saved =
+    Storage.set(:local, newest_tab_key, "{@tab_number}") and Storage.set(:unsent, mailbox_key, text)
+  @trouble = if is_saved { none } else { :refused }
+  @last_text = text
+}
+
+pub view Warning() {
+  <div class="saving" role="status">
+    match @trouble {
+      some(:refused) => <p>
+        "This browser won't save, so your mailbox will only last for this visit."
+      </p>
+      some(:newer_tab) => <p>
+        "Your mailbox is open in a newer tab, so this one has stopped saving."
+      </p>
+      none => {}
+    }
+  </div>
+}

@@ -1,0 +1,130 @@
+import test_tabs { BrowserTab, css, wait }
+import ./looking { come_back_to, name_at, open_mailbox, tally, twin_after }
+import ./rules/mailbox { with_yellow_lace }
+import ./rules/saved { Damage, come_back, damaged, read, text_of }
+import ./rules/weather { ticks_per_second }
+
+with test_tabs
+
+const unreadable = "Your mailbox couldn't be read, so here is a new one."
+const refused = "This browser won't save, so your mailbox will only last for this visit."
+const outdated = "Your mailbox is open in a newer tab, so this one has stopped saving."
+
+pub fn stored_text(tab: BrowserTab) -> Text {
+  tab.stored(:unsent, mailbox_key) else panic("nothing has been saved")
+}
+
+pub fn stored(tab: BrowserTab) -> Mailbox {
+  read(stored_text(tab)) else panic("what was saved can't be read")
+}
+
+// Hiding a tab makes it save.
+pub fn mailbox_now(tab: BrowserTab) -> Mailbox {
+  tab.hide()
+  tab.show()
+  stored(tab)
+}
+
+fn after(take twin: Mailbox, seconds: Int) -> Mailbox {
+  for _ in 0..seconds * ticks_per_second { twin.tick() }
+  twin
+}
+
+test "a first visit goes as ever, and is there again after a reload" {
+  set_time_limit(6m)
+  (tab, twin) = (open_mailbox(), twin_after(3))
+  wait(2500ms)
+  tab.reload()
+  expect stored_text(tab) == text_of(twin)
+  wait(1s)
+  expect text_of(mailbox_now(tab)) == text_of(after(come_back(twin), 1))
+  expect not tab.is_visible(unreadable) and tab.texts(css(".saving p")).is_empty()
+  expect tab.browser_messages().is_empty()
+}
+
+test "what's saved is never ten seconds behind" {
+  set_time_limit(6m)
+  start = Mailbox(3)
+  tab = open_mailbox(saved: text_of(start))
+  for seconds in 1..=21 {
+    wait(1s)
+    expect stored(tab).ticks > (seconds - 10) * ticks_per_second
+  }
+}
+
+test "no time passes while the viewer is away, and the snails have their names, water and seals" {
+  set_time_limit(6m)
+  left = after(with_yellow_lace(), 60)
+  tab = open_mailbox(saved: text_of(left))
+  wait(500ms)
+  tab.close()
+  wait(5m)
+
+  (again, twin) = (open_mailbox(), after(come_back(after(come_back(left), 1)), 1))
+  wait(500ms)
+  expect again.texts(css(".tally")) == [tally(twin)]
+  expect name_at(again, left.snails[0].at) == ["Agnes"]
+  expect again.texts(css(".nametag p"))[0] == "Sealed in, waiting for rain"
+  expect again.has_text(css(".nametag .muted"), "Water {left.snails[0].moisture.level / 10}%")
+}
+
+test "a mailbox that can't be read gives way to a first visit, and the viewer is told" {
+  set_time_limit(10m)
+  (tab, first_visit) = (open_mailbox(), text_of(twin_after(1)))
+  for damage in [Damage.cut_in_half, :snail_missing, :in_box_and_album, :lace_twice] {
+    text = damaged(damage)
+    come_back_to(tab, text)
+    wait(1s)
+    expect tab.is_visible(unreadable) and tab.stored(:local, unread_key) == text
+    expect text_of(mailbox_now(tab)) == first_visit
+  }
+}
+
+test "if the browser won't save, the viewer is told for as long as that lasts, and plays on" {
+  set_time_limit(6m)
+  tab = open_mailbox()
+  tab.set_storage_full(true)
+  wait(5500ms)
+  expect tab.texts(css(".saving p")) == [refused] and tab.stored(:unsent, mailbox_key) is none
+  tab.set_storage_full(false)
+  wait(5s)
+  expect tab.texts(css(".saving p")).is_empty()
+  expect text_of(mailbox_now(tab)) == text_of(twin_after(11))
+}
+
+test "once a newer tab is opened, an older one says so and never saves again" {
+  set_time_limit(6m)
+  older = open_mailbox()
+  newer = open_mailbox()
+  expect older.texts(css(".saving p")) == [outdated]
+  older.press("p")
+  wait(6s)
+  expect newer.texts(css(".saving p")).is_empty()
+  newer.close()
+  last = stored_text(older)
+  expect stored(older).heap.letters.size == 7
+  wait(6s)
+  older.reload()
+  expect stored_text(older) == last
+  wait(500ms)
+  expect older.texts(css(".saving p")).is_empty()
+}
+
+test "a tab that slept through the opening of a newer one doesn't save over it" {
+  set_time_limit(6m)
+  tab = open_mailbox()
+  tab.store(:local, newest_tab_key, "{Int.max_value() - 1}", is_heard: false)
+  wait(6s)
+  expect tab.stored(:unsent, mailbox_key) is none and tab.texts(css(".saving p")) == [outdated]
+}
+
+test "a save that arrives just after the page has opened is taken up, and a later one isn't" {
+  set_time_limit(6m)
+  tab = open_mailbox()
+  tab.store(:unsent, mailbox_key, text_of(Mailbox(20)))
+  wait(1s)
+  expect mailbox_now(tab).heap.letters[0].id == 20
+  tab.store(:unsent, mailbox_key, text_of(Mailbox(40)))
+  wait(1s)
+  expect mailbox_now(tab).heap.letters[0].id == 20
+}
