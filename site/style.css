@@ -14,6 +14,7 @@ canvas { position: fixed; inset: 0; width: 100%; height: 100%; touch-action: non
 canvas.tool-shift { cursor: grab; }
 canvas.tool-shift:active { cursor: grabbing; }
 canvas.tool-sprinkle { cursor: crosshair; }
+canvas.tool-keep { cursor: pointer; }
 
 /* The bars lie over the hedge, and let the pointer through to the canvas. */
 .bar {
@@ -69,6 +70,10 @@ footer.bar { bottom: 0; }
 
 .toasts { --toasts-inset: auto 0.5rem 3.2rem auto; }
 .toast { background: var(--label-paper); }
+
+/* A toast may lie over the next letter to be tapped. */
+.toasts, .toast { pointer-events: none; }
+.toast button { pointer-events: auto; }
 
 dialog { background: var(--label-paper); }
 dialog h2 { outline: none; }

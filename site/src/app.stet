@@ -55,7 +55,13 @@ task play {
     size = vec2(F32(canvas.client_width), F32(canvas.client_height))
     passed = session.advance(seconds, size)
     scene.catch_up(session.mailbox, passed)
-    scene.draw(canvas, session.mailbox, session.camera.shown(), session.watched)
+    scene.draw(
+      canvas,
+      session.mailbox,
+      session.camera.shown(),
+      session.watched,
+      session.tool == :keep,
+    )
   }
 }
 
@@ -92,6 +98,7 @@ view Page() {
           match session.tool {
             :shift => "Tap for a raindrop. Drag a letter to shift it."
             :sprinkle => "Drag to lay a wet path. Flick to throw drops."
+            :keep => "Tap a half-eaten letter, edged in gold, to keep it."
           }
         </p>
         <controls.Toolbar/>

@@ -3,8 +3,8 @@ import test_tabs { BrowserTab, css, open_tab, wait }
 import ./draw/figure { Figure }
 import ./looking {
   Color, all_places, around, close_up, color_at, color_close_up, colors, drag, is_in_close_up,
-  is_in_view, look, name_at, on_screen, open_mailbox, places, point_at, tally, twin_after, wait_for_places,
-  zoom_right_in,
+  is_in_view, look, name_at, on_screen, open_mailbox, places, point_at, tally, twin_after,
+  wait_for_places, zoom_right_in,
 }
 import ./nametag { names }
 import ./rules/design { Design, distance_to_stamp }

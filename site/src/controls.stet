@@ -9,6 +9,7 @@ import ./session
 table Command | label: Str | keys: Str | hint: Str {
   shift       | "Shift"    | "1"       | "Drag to shift a letter"
   sprinkle    | "Sprinkle" | "2"       | "Drag to lay a wet path, or flick to throw drops"
+  keep        | "Keep"     | "3"       | "Tap a half-eaten letter to put it in your album"
   wake        | "Wake"     | "w"       | "Drip on a snail that has sealed itself in"
   post        | "Post"     | "p"       | "Send for another letter"
   hurry       | "Hurry"    | "h"       | "Go four times as fast"
@@ -33,6 +34,7 @@ fn run(command: Command) {
   match command {
     :shift => session.pick_up(:shift)
     :sprinkle => session.pick_up(:sprinkle)
+    :keep => session.pick_up(:keep)
     :wake => session.wake_a_snail()
     :post => session.send_for_post()
     :hurry => session.toggle_hurry()
@@ -46,6 +48,7 @@ pub view Toolbar() {
     <Button command={:sprinkle} is_on={session.tool == :sprinkle}>
       <Icon name={icons.droplets}/>
     </Button>
+    <Button command={:keep} is_on={session.tool == :keep}><Icon name={icons.bookmark}/></Button>
     <Button command={:wake} disabled={session.sealed_count == 0}><Icon name={icons.snail}/></Button>
     <Button command={:post}><Icon name={icons.mail}/></Button>
     <Button command={:hurry} is_on={session.is_hurrying}><Icon name={icons.fast_forward}/></Button>

@@ -43,6 +43,10 @@ pub fn twin_after(seconds: Int) -> Mailbox {
   twin
 }
 
+pub fn news(tab: BrowserTab) -> List<Text> {
+  tab.texts(css(".toast")).map(text => text.replace(" ×", ""))
+}
+
 pub fn tally(twin: Mailbox) -> Text {
   sealed = twin.snails.count(snail => snail.moisture.is_sealed)
   "{48 - sealed} awake · {sealed} sealed · {twin.album.stamps.size} stamps uncovered"
@@ -56,6 +60,12 @@ pub fn on_screen(at: Point) -> (F64, F64) {
 pub fn point_at(tab: BrowserTab, at: Point) {
   (x, y) = on_screen(at)
   tab.point_at(css("canvas"), x, y)
+}
+
+pub fn tap_at(tab: BrowserTab, at: Point) {
+  point_at(tab, at)
+  tab.pointer_down()
+  tab.pointer_up()
 }
 
 // The pointer rests before it's let go, so this is never a flick.

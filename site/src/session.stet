@@ -4,9 +4,11 @@ import storage
 import extra/gestures
 import widgets/toasts
 import ./camera { Camera }
+import ./print/words { Words }
+import ./rules/album { most_lace }
 import ./rules/geometry { Point, mm }
 import ./rules/grip { Grip, grip_at }
-import ./rules/mailbox { Mailbox }
+import ./rules/mailbox { Mailbox, Refusal }
 import ./rules/sprinkler { spray, sprinkle }
 import ./rules/weather { ticks_per_second }
 import ./saving
@@ -14,9 +16,10 @@ import ./saving
 // A flick throws water as far as the hand would have gone in this many milliseconds.
 const flick_carry: F32 = 150
 
-pub type Tool = shift | sprinkle
+pub type Tool = shift | sprinkle | keep
 
-type Drag = nothing | panning | shifting(Grip) | sprinkling(last_drop: Point)
+// `choosing` moves the view as `panning` does, but may turn out to be a tap.
+type Drag = nothing | panning | choosing | shifting(Grip) | sprinkling(last_drop: Point)
 
 var found = saving.load()
 pub var mailbox = if @found is :mailbox(saved) { saved } else { Mailbox.after_rain() }
@@ -42,7 +45,11 @@ var ticks_due = 0.25
 
 task report_unreadable {
   if replace(edit @found, :nothing) is :unreadable {
-    toasts.show("Your mailbox couldn't be read, so here is a new one.", kind: :warning, duration: 0s)
+    toasts.show(
+      "Your mailbox couldn't be read, so here is a new one.",
+      kind: :warning,
+      duration: 0s,
+    )
   }
 }
 
@@ -65,7 +72,8 @@ task save_on_leaving {
   }
 }
 
-live newer_tabs = storage.watch(saving.newest_tab_key, on.outside_change: saving.check_for_newer_tab())
+live newer_tabs =
+  storage.watch(saving.newest_tab_key, on.outside_change: saving.check_for_newer_tab())
 
 // The last save may arrive just after the page has opened, from an older tab or after a crash.
 live late_saves = storage.watch(saving.mailbox_key, on.outside_change: take_late_save())
@@ -96,7 +104,13 @@ fn snail_at(at: Point) -> Int? {
   @mailbox.snails.find_last_where(snail => snail.at.is_within(6 * mm, at))
 }
 
-pub fn pick_up(tool: Tool) { @tool = tool }
+pub fn pick_up(tool: Tool) {
+  @tool = tool
+  if tool == :keep and @drag is :shifting(_) | :sprinkling(_) {
+    @mailbox.let_go()
+    @drag = :choosing
+  }
+}
 
 pub fn toggle_hurry() { @is_hurrying = not @is_hurrying }
 
@@ -113,13 +127,34 @@ pub fn wake_a_snail() {
 
 fn drip(at: Point) { @mailbox.flick(at.ahead(1, -14 * mm), at) }
 
-// A drag that starts on the bare floor has no letter to shift, so it sprinkles with either tool.
+fn keep(at: Point) {
+  kept = @mailbox.keep(at) catch why { return toasts.show(explain(why)) }
+  id = kept else return
+  saving.save(@mailbox)
+  news = "The letter to {Words(id).to} is in your album"
+  if saving.trouble is none {
+    toasts.show("{news}.", kind: :success)
+  } else {
+    toasts.show("{news} for this visit, but it isn't saved.", kind: :warning)
+  }
+}
+
+fn explain(why: Refusal) -> Text {
+  match why {
+    :postman_has_it => "The postman has hold of that letter."
+    :under_half(percent) => "That letter is {percent}% eaten. It needs half before you can keep it."
+    :album_is_full => "Your album is full, with {most_lace} letters. Throw one away to make room."
+  }
+}
+
+// A drag that starts on the bare floor has no letter to shift, so Shift sprinkles there too.
 pub fn press(event: PointerEvent) {
   @pointers.press(event)
   @flick = gestures.Flick.new()
   @mailbox.let_go()
   @drag = match grip_at(@mailbox.heap, place_of(event)) {
     _ if event.button != 0 or @pointers.count() > 1 => :panning
+    _ if @tool == :keep => :choosing
     some(grip) if @tool == :shift => :shifting(grip)
     else => :sprinkling(place_of(event))
   }
@@ -135,7 +170,7 @@ pub fn move(event: PointerEvent) {
     :shifting(grip) => @mailbox.drag(grip, place_of(event))
     :sprinkling(last_drop) =>
       @drag = :sprinkling(sprinkle(edit @mailbox, last_drop, place_of(event)))
-    :panning => move_camera(motion)
+    :panning | :choosing => move_camera(motion)
     :nothing => return
   }
 }
@@ -143,7 +178,7 @@ pub fn move(event: PointerEvent) {
 pub fn lift(event: PointerEvent) {
   at = place_of(event)
   if @pointers.lift(event) and @drag != :panning {
-    drip(at)
+    if @tool == :keep { keep(at) } else { drip(at) }
     @watched = snail_at(at)
   } else if @drag is :sprinkling(_) and @flick.speed(event.time_stamp) is some((across, down)) {
     spray(edit @mailbox, at, vec2(F32(across), F32(down)) * (flick_carry * @camera.mm_per_pixel()))

@@ -1,10 +1,15 @@
 import test_tabs { BrowserTab, css, wait }
 import ./looking {
-  all_places, color_at, colors, look, on_screen, open_mailbox, places, point_at, twin_after,
+  all_places, color_at, colors, look, news, on_screen, open_mailbox, places, point_at, tap_at,
+  twin_after, zoom_right_in, close_up,
 }
+import ./nametag
 import ./rules/design { Design }
 import ./rules/geometry { origin }
+import ./rules/mailbox { on_yellow, with_yellow_lace, yellow }
+import ./rules/saved { come_back, text_of, with_postman_at_door }
 import ./rules/snail { Snail }
+import ./saving { mailbox_now, stored }
 
 with test_tabs
 
@@ -147,4 +152,104 @@ test "after one letter has been dragged, another is spared only while it's held 
   watch_collection(tab)
   expect is_still_there(tab, full, first)
   expect is_still_there(tab, full, second) == (touch == :hold)
+}
+
+// ## Keeping
+
+test "with Keep, a tap on a letter that's under half eaten only says so, and a drag moves the view" {
+  set_time_limit(6m)
+  tab = open_mailbox()
+  tab.press("3")
+  tap_at(tab, origin)
+  tap_at(tab, Point { x: 194 * mm, y: -58 * mm })
+  expect news(tab) == ["That letter is 20% eaten. It needs half before you can keep it."]
+
+  // In the close view, the drag takes everything 63 pixels to the right.
+  zoom_right_in(tab)
+  (x, y) = close_up(origin)
+  tab.point_at(css("canvas"), x, y)
+  tab.pointer_down()
+  tab.point_at(css("canvas"), x + 63.0, y)
+  tab.pointer_up()
+  wait(2500ms)
+
+  // A drop or a shifted letter would have set the snails on another course by now.
+  twin = twin_after(3)
+  expect text_of(mailbox_now(tab)) == text_of(twin)
+  number = twin.snails.find_last_where(snail => snail.at.is_within(30 * mm, origin))
+    else panic("no snail is near the middle")
+  (snail_x, snail_y) = close_up(twin.snails[number].at)
+  tab.point_at(css("canvas"), snail_x + 63.0, snail_y)
+  expect tab.texts(css(".nametag h2")) == [nametag.names[number]]
+}
+
+test "choosing Keep in the middle of a drag lets go of the letter" {
+  set_time_limit(6m)
+  tab = open_mailbox()
+  point_at(tab, origin)
+  tab.pointer_down()
+  point_at(tab, origin.ahead(0, 20 * mm))
+  moved = mailbox_now(tab).heap.letters[6].pose
+  expect moved.center.x > 0
+  tab.press("3")
+  point_at(tab, origin.ahead(0, 60 * mm))
+  tab.pointer_up()
+  expect mailbox_now(tab).heap.letters[6].pose == moved and news(tab).is_empty()
+}
+
+// How much of a letter's lower edge is gold, out of ten places.
+fn ribbon_along(tab: BrowserTab, twin: Mailbox, level: Int) -> Int {
+  letter = twin.heap.letters[level]
+  edge = List.filled_by(10, k => {
+    letter.pose.to_mailbox(Point { x: (k - 2) * 8 * mm, y: letter.paper.rows * mm / 2 + 160 })
+  })
+
+  colors(tab, edge)
+    .count(color => color.r > 240 and color.g > 180 and color.b < 210 and color.r > color.b + 45)
+}
+
+test "Keep marks the yellow letter, and a tap takes it and saves that at once" {
+  set_time_limit(6m)
+  var twin = come_back(with_yellow_lace())
+  tab = open_mailbox(saved: text_of(twin))
+  look(tab)
+  expect ribbon_along(tab, twin, 3) == 0
+  tab.click("Keep")
+  look(tab)
+  expect ribbon_along(tab, twin, 3) >= 8
+  expect ribbon_along(tab, twin, 4) == 0
+
+  before = mailbox_now(tab)
+  tap_at(tab, on_yellow)
+  expect news(tab) == ["The letter to The Postmistress is in your album."]
+  after = stored(tab)
+  expect after.heap.letters == before.heap.letters[..3] + before.heap.letters[4..]
+  expect after.snails == before.snails and after.snails[0].moisture.is_sealed
+  expect after.album.lace.map(kept => kept.paper.unfold()) == [before.heap.letters[3].paper]
+
+  // The floor is darker than any paper.
+  look(tab)
+  bared = places(before, at => is_all_there_is(before, yellow, at))
+  expect colors(tab, bared).count(color => color.r < 115) >= 4
+  counts = tab.texts(css(".tally"))
+  tab.reload()
+  wait(500ms)
+  expect tab.texts(css(".tally")) == counts
+  expect mailbox_now(tab).album == after.album and stored(tab).heap.level_of(yellow) is none
+}
+
+test "Keep is refused while the postman pulls, and he finishes after a reload" {
+  set_time_limit(6m)
+  tab = open_mailbox(saved: text_of(with_postman_at_door()))
+  tab.press("3")
+  pulled = mailbox_now(tab)
+  expect pulled.postman.is_holding(yellow)
+  tap_at(tab, places(pulled, at => grip_at(pulled.heap, at)?.id == yellow)[2])
+  expect news(tab) == ["The postman has hold of that letter."]
+
+  tab.reload()
+  wait(5s)
+  later = mailbox_now(tab)
+  expect later.heap.letters.map(letter => letter.id) == [3, 4, 5, 7, 8, 9, 10, 11, 12]
+  expect later.postman.errand == :away and later.album.lace.is_empty()
 }

@@ -13,6 +13,7 @@ import ./figure { Figure }
 import ./ivy { Leaf }
 import ./light { Light }
 import ./raindrops
+import ./ribbon
 import ./sheen { Sheen }
 import ./snail_shader
 
@@ -58,6 +59,7 @@ pub fn Scene.draw(
   mailbox: Mailbox,
   camera: Camera2d,
   watched: Int?,
+  marks_ready: Bool,
 ) {
   frame = Frame(canvas)
   time = F32(mailbox.ticks) / F32(ticks_per_second)
@@ -65,7 +67,7 @@ pub fn Scene.draw(
   frame.render_to_screen(black, (edit pass) => {
     pass.camera = camera
     pass.fill(pixel => box.color_at(pixel.position_2d(), @floor, light))
-    for letter in mailbox.heap.letters { @envelopes[letter.id].draw(edit pass, letter, light) }
+    @draw_letters(edit pass, mailbox, marks_ready, light)
     @draw_snails(edit pass, light)
     raindrops.draw(edit pass, mailbox.drops, light)
     ivy.draw(edit pass, @leaves, light)
@@ -74,6 +76,23 @@ pub fn Scene.draw(
       feelers.draw(edit pass, mailbox.snails[number], mailbox.heap, light)
     }
   })
+}
+
+fn Scene.draw_letters(
+  self,
+  edit pass: RenderPass,
+  mailbox: Mailbox,
+  marks_ready: Bool,
+  light: Light,
+) {
+  for letter in mailbox.heap.letters {
+    @envelopes[letter.id].draw(edit pass, letter, light)
+    if marks_ready and mailbox.is_ready(letter) { ribbon.draw(edit pass, letter, :ribbon, light) }
+  }
+
+  for letter in mailbox.heap.letters {
+    if marks_ready and mailbox.is_ready(letter) { ribbon.draw(edit pass, letter, :stitches, light) }
+  }
 }
 
 // All the bodies go first, so that none lies over another snail's shell.

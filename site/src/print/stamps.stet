@@ -66,12 +66,12 @@ const cottage = Issue {
 
 table issue_of(picture: Picture) -> Issue {
   :lighthouse => lighthouse
-  :sailboat => sailboat
-  :toadstool => toadstool
-  :swallow => swallow
-  :tulip => tulip
-  :moonrise => moonrise
-  :cottage => cottage
+  :sailboat   => sailboat
+  :toadstool  => toadstool
+  :swallow    => swallow
+  :tulip      => tulip
+  :moonrise   => moonrise
+  :cottage    => cottage
 }
 
 // Prints a stamp about the pen's origin.

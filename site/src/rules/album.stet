@@ -16,6 +16,7 @@ pub data Lace { id: Int, paper: Pressed }
 // newest lace comes first.
 pub type Album { pub readonly stamps: Set<Int> = Set(), pub readonly lace: List<Lace> = [] }
   claim @lace.size <= most_lace
+  // allow(slow-guard): the claim above limits it to twelve.
   claim every older, kept in @lace {
     every newer in 0..older { @lace[newer].id != kept.id }
   }

@@ -198,6 +198,11 @@ pub fn Mailbox.send_for_post(edit self) {
 
 pub type Refusal = postman_has_it | under_half(percent: Int) | album_is_full
 
+// Whether a letter could be kept, if the album had room.
+pub fn Mailbox.is_ready(self, letter: Letter) -> Bool {
+  letter.paper.is_half_eaten() and not @postman.is_holding(letter.id)
+}
+
 // Moves the letter that a finger would take hold of here into the album, and returns its id. That's
 // none on the bare floor.
 pub fn Mailbox.keep(edit self, at: Point) -> Int? {

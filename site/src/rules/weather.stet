@@ -9,9 +9,7 @@ const shower_length = 30
 
 pub const ticks_per_spell = spell_length * ticks_per_second
 
-fn seconds_into_spell(ticks: Int) -> F32 {
-  F32(ticks % ticks_per_spell) / F32(ticks_per_second)
-}
+fn seconds_into_spell(ticks: Int) -> F32 { F32(ticks % ticks_per_spell) / F32(ticks_per_second) }
 
 pub fn is_raining(ticks: Int) -> Bool { sunshine(ticks) < 0.4 }
 
