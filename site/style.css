@@ -10,7 +10,7 @@
 
 html, body { margin: 0; height: 100%; overflow: hidden; background: #0b1a12; }
 
-canvas { position: fixed; inset: 0; width: 100%; height: 100%; touch-action: none; }
+canvas.mailbox { position: fixed; inset: 0; width: 100%; height: 100%; touch-action: none; }
 canvas.tool-shift { cursor: grab; }
 canvas.tool-shift:active { cursor: grabbing; }
 canvas.tool-sprinkle { cursor: crosshair; }
@@ -77,6 +77,19 @@ footer.bar { bottom: 0; }
 
 dialog { background: var(--label-paper); }
 dialog h2 { outline: none; }
+
+.album { width: min(68rem, 100vw - 1rem); max-width: none; max-height: calc(100dvh - 1rem); }
+.album::backdrop { background: #0b1a12; }
+.album > header { display: flex; align-items: center; justify-content: space-between; }
+.album h2 { margin: 0; font-size: 1.6rem; font-style: italic; color: var(--primary-text); }
+.album h3 { margin: 0.6rem 0; font-size: 0.85rem; letter-spacing: 0.15em; text-transform: uppercase; }
+
+.stamps { display: flex; flex-wrap: wrap; justify-content: center; gap: 0.5rem 3%; margin: 0; padding: 0; }
+.stamps li { display: grid; align-content: start; justify-items: center; gap: 0.2rem; width: 5.5rem; margin: 0; }
+.stamps canvas { width: 4.5rem; }
+.stamps span { font-size: 0.85rem; font-style: italic; white-space: nowrap; }
+.stamps .found canvas { rotate: -2deg; filter: drop-shadow(1px 2px 2px #3b2a2266); }
+.stamps .found:nth-child(even) canvas { rotate: 2.5deg; }
 
 .no-gpu { position: fixed; inset: 45% 1rem auto; text-align: center; color: var(--label-paper); }
 

@@ -4,6 +4,7 @@ import gpu
 import graphics
 import shading { vec2 }
 import extra/gestures
+import ./album_pages { AlbumPages }
 import ./controls
 import ./draw/scene { Scene }
 import ./nametag { Nametag }
@@ -51,6 +52,7 @@ task play {
     // A hidden tab gets no frames, so the gap is limited.
     seconds = min(now - last_frame, 250.0) / 1000.0
     last_frame = now
+    if session.is_album_open { continue }
     graphics.resize_to_display(canvas)
     size = vec2(F32(canvas.client_width), F32(canvas.client_height))
     passed = session.advance(seconds, size)
@@ -66,6 +68,7 @@ task play {
 }
 
 fn press_key(event: KeyEvent) {
+  if session.is_album_open { return }
   controls.press_key(event)
   canvas = @screen else return
 
@@ -78,7 +81,7 @@ fn press_key(event: KeyEvent) {
 view Page() {
   <main class="light" on.keydown={press_key(event)}>
     <canvas
-      class="tool-{session.tool.name}"
+      class="mailbox tool-{session.tool.name}"
       role="img"
       aria-label="Snails grazing on a heap of letters in an open mailbox."
       on.mount={@screen = element}
@@ -106,6 +109,7 @@ view Page() {
       if session.watched is some(number) {
         <Nametag number={number} snail={session.mailbox.snails[number]}/>
       }
+      if session.is_album_open { <AlbumPages/> }
       <controls.Popups/>
     }
   </main>
@@ -113,7 +117,7 @@ view Page() {
 
 view Tally() {
   live awake = session.mailbox.snails.size - session.sealed_count
-  live stamps = session.mailbox.album.stamps.size.with_noun("stamp", "stamps")
+  live stamps = session.stamp_count.with_noun("stamp", "stamps")
 
   <p class="tally">"{@awake} awake · {session.sealed_count} sealed · {@stamps} uncovered"</p>
 }

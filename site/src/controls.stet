@@ -13,6 +13,7 @@ table Command | label: Str | keys: Str | hint: Str {
   wake        | "Wake"     | "w"       | "Drip on a snail that has sealed itself in"
   post        | "Post"     | "p"       | "Send for another letter"
   hurry       | "Hurry"    | "h"       | "Go four times as fast"
+  album       | "Album"    | "a"       | "Look at your stamps and your lace"
   help        | "Help"     | "?"       | "Show how it works"
 }
 
@@ -38,6 +39,7 @@ fn run(command: Command) {
     :wake => session.wake_a_snail()
     :post => session.send_for_post()
     :hurry => session.toggle_hurry()
+    :album => session.open_album()
     :help => @shows_help = true
   }
 }
@@ -52,6 +54,7 @@ pub view Toolbar() {
     <Button command={:wake} disabled={session.sealed_count == 0}><Icon name={icons.snail}/></Button>
     <Button command={:post}><Icon name={icons.mail}/></Button>
     <Button command={:hurry} is_on={session.is_hurrying}><Icon name={icons.fast_forward}/></Button>
+    <Button command={:album}><Icon name={icons.book_open}/></Button>
     <Button command={:help}><Icon name={icons.info}/></Button>
   </div>
 }

@@ -28,5 +28,8 @@ test "however long a key is held, the toolbar stays as its first press left it" 
     }
 
     tab.key_up(command.keys)
+
+    // The next key wouldn't get past the album.
+    if command == :album { tab.click("Close") }
   }
 }

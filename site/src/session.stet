@@ -30,11 +30,17 @@ pub var mailbox_number = 0
 pub var camera = Camera()
 pub var tool = Tool.shift
 pub var is_hurrying = false
+pub var is_album_open = false
 
 // The number of the snail that was last pointed at.
 pub var watched: Int? = none
 
 pub live sealed_count = @mailbox.snails.count(snail => snail.moisture.is_sealed)
+
+pub live stamp_count = @mailbox.album.stamps.size
+
+// The pictures that the viewer already knows of.
+var announced = @mailbox.album.pictures()
 
 var pointers = gestures.Pointers.new()
 var flick = gestures.Flick.new()
@@ -55,7 +61,18 @@ task report_unreadable {
 
 fn change_mailbox(take other: Mailbox) {
   (@mailbox, @watched) = (other, none)
+  @announced = @mailbox.album.pictures()
   @mailbox_number += 1
+}
+
+task announce_new_pictures {
+  restart on @stamp_count
+
+  for picture in @mailbox.album.pictures() {
+    if @announced.has(picture) { continue }
+    @announced.push(picture)
+    toasts.show("Your first {picture.name} stamp! It's in your album.", kind: :success)
+  }
 }
 
 task save_often {
@@ -111,6 +128,15 @@ pub fn pick_up(tool: Tool) {
     @drag = :choosing
   }
 }
+
+// The canvas may never hear the end of a press that's under the album, so that's forgotten.
+pub fn open_album() {
+  @pointers = gestures.Pointers.new()
+  end_drag()
+  @is_album_open = true
+}
+
+pub fn close_album() { @is_album_open = false }
 
 pub fn toggle_hurry() { @is_hurrying = not @is_hurrying }
 

@@ -9,7 +9,7 @@ const pixels_per_mm = 8.0
 pub type Pen = OffscreenCanvasRenderingContext2D
 
 // The pen works in millimeters, from the middle of the sheet.
-pub fn print_sheet(size: Vec2, color: Str, print: fn(Pen)) -> Texture {
+pub fn print_image(size: Vec2, color: Str, print: fn(Pen)) -> ImageBitmap {
   (width, height) = (F64(size.x) * pixels_per_mm, F64(size.y) * pixels_per_mm)
   sheet = OffscreenCanvas(width, height)
 
@@ -22,9 +22,12 @@ pub fn print_sheet(size: Vec2, color: Str, print: fn(Pen)) -> Texture {
   pen.line_cap = :round
   pen.text_align = :center
   print(pen)
+  sheet.transfer_to_image_bitmap()
+}
 
+pub fn print_sheet(size: Vec2, color: Str, print: fn(Pen)) -> Texture {
   sampler = Sampler { repeats: false, mipmaps: false }
-  graphics.create_texture_from_image(sheet.transfer_to_image_bitmap(), sampler: sampler)
+  graphics.create_texture_from_image(print_image(size, color, print), sampler: sampler)
     else panic("every GPU can hold a sheet of this size")
 }
 

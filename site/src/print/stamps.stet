@@ -92,6 +92,9 @@ pub fn print_stamp(pen: Pen, picture: Picture) {
   pen.restore()
 }
 
+// The place in an album where a stamp will go.
+pub fn print_outline(pen: Pen) { stroke(pen, "#8a7656", 0.25, perforated_edge()) }
+
 fn perforated_edge() -> Text {
   (across, down) = (stamp_size.x / 20 - 0.6, stamp_size.y / 24 - 0.6)
   "M{stamp_size.x / -2} {stamp_size.y / -2}"

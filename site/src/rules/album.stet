@@ -30,6 +30,10 @@ pub fn Album.count_of(self, picture: Picture) -> Int {
   @stamps.count(id => Design(id).keepsake_picture() == picture)
 }
 
+pub fn Album.pictures(self) -> List<Picture> {
+  Picture.all.filter(picture => @count_of(picture) > 0)
+}
+
 pub fn Album.update(edit self, heap: Heap) {
   for letter in heap.letters {
     if not @stamps.has(letter.id) and shows_keepsake(letter) { @stamps.add(letter.id) }
