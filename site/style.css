@@ -80,22 +80,52 @@ dialog h2 { outline: none; }
 
 .album { width: min(68rem, 100vw - 1rem); max-width: none; max-height: calc(100dvh - 1rem); }
 .album::backdrop { background: #0b1a12; }
-.album > header { display: flex; align-items: center; justify-content: space-between; }
+.album > header { display: flex; align-items: center; gap: 0.5rem; margin: 0; }
+.album header > :first-child { flex: 1; }
 .album h2 { margin: 0; font-size: 1.6rem; font-style: italic; color: var(--primary-text); }
 .album h3 { margin: 0.6rem 0; font-size: 0.85rem; letter-spacing: 0.15em; text-transform: uppercase; }
 
-.stamps { display: flex; flex-wrap: wrap; justify-content: center; gap: 0.5rem 3%; margin: 0; padding: 0; }
-.stamps li { display: grid; align-content: start; justify-items: center; gap: 0.2rem; width: 5.5rem; margin: 0; }
-.stamps canvas { width: 4.5rem; }
-.stamps span { font-size: 0.85rem; font-style: italic; white-space: nowrap; }
+.stamps { display: flex; flex-wrap: wrap; justify-content: space-evenly; gap: 0.3rem 0; margin: 0; padding: 0; }
+.stamps li { display: grid; align-content: start; justify-items: center; gap: 0.2rem; width: 14%; margin: 0; }
+.stamps canvas { width: min(5.5rem, 80%); }
+.stamps span { font-size: 0.85rem; white-space: nowrap; }
 .stamps .found canvas { rotate: -2deg; filter: drop-shadow(1px 2px 2px #3b2a2266); }
 .stamps .found:nth-child(even) canvas { rotate: 2.5deg; }
+
+.no-lace { padding: 2.5rem 1.5rem; border: 1px dashed #8a7656; text-align: center; font-style: italic; }
+
+.spread { display: grid; grid-template-columns: minmax(0, 2fr) minmax(0, 1fr); gap: 1rem 1.5rem; }
+.spread .zoomable-frame { background: #171320; }
+
+/* The zoom buttons would hide a corner of the lace. */
+.spread > div:not(:hover, :focus-within) button { opacity: 0; }
+canvas.lace { display: block; width: 100%; }
+.leaves { display: flex; align-items: center; gap: 0.5rem; margin-block: 0.4rem; }
+
+.message { display: flex; flex-direction: column; align-items: start; gap: 0.8rem; }
+.message dl { display: grid; grid-template-columns: auto 1fr; align-items: baseline; gap: 0.2rem 0.8rem; margin: 0; }
+.message dt { color: var(--muted-foreground); font-weight: normal; }
+.message dd { margin: 0; font-size: 1.2rem; font-style: italic; }
+.message p { flex: 1; margin: 0; padding-top: 0.8rem; border-top: 1px solid #8a765655; font-size: 1.15rem; line-height: 1.6; }
+
+@media (prefers-reduced-motion: no-preference) {
+  canvas.lace, .message { animation: turn-page 0.35s ease-out; }
+}
+
+@keyframes turn-page { from { opacity: 0; translate: 0.8rem; } }
 
 .no-gpu { position: fixed; inset: 45% 1rem auto; text-align: center; color: var(--label-paper); }
 
 @media (max-width: 700px) {
   header.bar, footer.bar { flex-direction: column; }
   .saving { flex-basis: auto; }
+  .album { margin-top: 0.5rem; padding: 0.8rem; }
+  .stamps { justify-content: center; }
+  .stamps li { width: 24%; }
+  .stamps canvas { width: 3rem; }
+  .stamps span { font-size: 0.75rem; }
+  .message p { font-size: 1.05rem; line-height: 1.45; }
+  .spread { grid-template-columns: minmax(0, 1fr); }
   .nametag { bottom: 5.8rem; }
   .toasts { --toasts-inset: auto 0.5rem 5.8rem 0.5rem; }
 }

@@ -1,9 +1,11 @@
 import test_tabs { BrowserTab, css, wait }
-import ./looking { news, open_mailbox, point_at, tally, twin_after }
-import ./rules/geometry { mm, origin }
+import ./looking { around, color_at, look, news, open_mailbox, point_at, tally, tap_at, twin_after }
+import ./rules/geometry { Point, mm, origin }
 import ./rules/grip { Grip }
-import ./rules/saved { text_of }
-import ./saving { mailbox_now }
+import ./rules/mailbox { on_yellow, with_yellow_lace }
+import ./rules/paper { Cell, Paper }
+import ./rules/saved { text_of, with_full_album }
+import ./saving { mailbox_now, stored, stored_text }
 
 with test_tabs
 
@@ -27,6 +29,8 @@ test "a first visit's album has a sailboat and a tulip, and the mailbox waits wh
   (blue, pink) = (sky_of(tab, :sailboat), sky_of(tab, :tulip))
   expect blue.b > blue.r + 80 and pink.r > pink.g + 80 and sky_of(tab, :swallow).a == 0
   expect tab.texts(css(".tally")) == ["48 awake · 0 sealed · 2 stamps uncovered"]
+  expect tab.is_visible("Stamps · 2 uncovered")
+  expect tab.is_visible(css(".no-lace")) and tab.count(css(".lace")) == 0
 
   tab.press("p")
   wait(1m)
@@ -90,4 +94,144 @@ test "only the first of each picture is announced, briefly, and the album adds u
   tab.reload()
   wait(500ms)
   expect news(tab).is_empty()
+}
+
+// The colors that the album shows for the places that are well inside the wanted cells. The yellow
+// letter lies straight, in the middle of its picture, with 6 mm to spare above and below.
+fn lace_colors(
+  tab: BrowserTab,
+  paper: Paper,
+  is_wanted: fn(Cell) -> Bool,
+) -> List<test_tabs.TestColor> {
+  frame = tab.bounding_box(css(".lace"))
+  scale = frame.height / F64((paper.rows + 12) * mm)
+  found = List
+    .filled_by(140 * 90, k => Point { x: (k % 140 - 70) * mm, y: (k / 140 - 45) * mm })
+    .filter(at => around(at).all(near => is_wanted(paper.cell_at(near))))
+
+  expect found.size >= 30
+  List.filled_by(30, k => {
+    at = found[k * found.size / 30]
+    (x, y) = (frame.width / 2.0 + F64(at.x) * scale, frame.height / 2.0 + F64(at.y) * scale)
+    tab.color_at(css(".lace"), x, y)
+  })
+}
+
+fn expect_yellow_lace(tab: BrowserTab, paper: Paper) {
+  expect tab.texts(css(".message dd")) == ["The Postmistress", "G. Nettle"]
+  expect tab.texts(css(".message p")) == [
+    "My last three letters arrived full of holes. My wife has put one under the teapot, where it is much admired. Might we have five more to match?",
+  ]
+
+  for hole in lace_colors(tab, paper, cell => cell.layers == 0) {
+    expect hole.a == 255 and max(hole.r, max(hole.g, hole.b)) < 45
+  }
+
+  for lining in lace_colors(tab, paper, cell => cell.top() == :lining) {
+    expect lining.b > lining.r + 40
+  }
+
+  // A few places have ink or the stamp on them, but none is slimy.
+  cover = lace_colors(tab, paper, cell => cell.top() == :cover and not cell.is_glued)
+  expect cover.count(color => color.r > 220 and color.r > color.b + 60) * 10 > cover.size * 8
+}
+
+test "a kept letter is shown with its holes and its words, after a reload or a lost GPU too" {
+  set_time_limit(10m)
+  tab = open_mailbox(saved: text_of(with_yellow_lace()))
+  wait(3s)
+  paper = mailbox_now(tab).heap.letters[3].paper
+  tab.press("3")
+  tap_at(tab, on_yellow)
+  tab.set_gpu_drawing(true)
+  tab.press("a")
+  wait(1s)
+  expect_yellow_lace(tab, paper)
+
+  tab.set_gpu_drawing(false)
+  tab.reload()
+  wait(1s)
+  tab.press("a")
+  tab.lose_gpu(missing_for: 1s)
+  tab.set_gpu_drawing(true)
+  wait(4s)
+  expect_yellow_lace(tab, paper)
+}
+
+// Whose letter the album is open at, and which page that is.
+fn page_shown(tab: BrowserTab) -> List<Text> {
+  [tab.texts(css(".message dd"))[0], tab.texts(css(".leaves span"))[0]]
+}
+
+test "a full album is leafed through from the newest, and has room once one is thrown away" {
+  set_time_limit(10m)
+  twin = with_full_album()
+  (ready, unready) = (Point { x: 0, y: 66 * mm }, Point { x: 0, y: -64 * mm })
+  tab = open_mailbox(saved: text_of(twin))
+  tab.press("3")
+  tap_at(tab, unready)
+  tap_at(tab, ready)
+  expect news(tab) == [
+    "Your album is full, with 12 letters. Throw one away to make room.",
+    "That letter is 30% eaten. It needs half before you can keep it.",
+  ]
+
+  tab.press("a")
+  stamps = stamps_shown(tab)
+  tab.press("left")
+  expect page_shown(tab) == ["Lady Burdock", "1 of 12"]
+  tab.click("Older")
+  expect page_shown(tab) == ["Capt. J. Whelk", "2 of 12"]
+  tab.press_in(css(".zoomable-frame"), "right")
+  expect page_shown(tab) == ["Miss Clara Dewberry", "3 of 12"]
+  tab.click("Newer")
+  for _ in 0..11 { tab.press("right") }
+  expect page_shown(tab) == ["Lady Burdock", "12 of 12"]
+
+  tab.click("Throw away")
+  tab.click("Cancel")
+  expect page_shown(tab) == ["Lady Burdock", "12 of 12"]
+  tab.click("Throw away")
+  tab.click("Throw it away")
+  expect page_shown(tab) == ["Mr. Silas Crumb", "11 of 11"] and stamps_shown(tab) == stamps
+  expect stored(tab).album.lace == twin.album.lace[..11]
+
+  tab.press("escape")
+  tap_at(tab, ready)
+  tab.press("a")
+  expect page_shown(tab) == ["Mr. Silas Crumb", "1 of 12"]
+  expect stored(tab).album.lace[0].id == 21
+}
+
+test "with storage full, a kept letter is in the album for this visit, and said not to be saved" {
+  set_time_limit(6m)
+  left = text_of(with_yellow_lace())
+  tab = open_mailbox(saved: left)
+  tab.set_storage_full(true)
+  tab.press("3")
+  tap_at(tab, on_yellow)
+  expect news(tab)
+    == ["The letter to The Postmistress is in your album for this visit, but it isn't saved."]
+  tab.press("a")
+  expect page_shown(tab) == ["The Postmistress", "1 of 1"]
+  expect tab.has_text(css(".album .saving"), "This browser won't save")
+  expect stored_text(tab) == left
+}
+
+test "Start over asks first, and then saves and draws a first visit" {
+  set_time_limit(6m)
+  tab = open_mailbox(saved: text_of(with_full_album()))
+  tab.press("a")
+  tab.click("Start over")
+  tab.click("Cancel")
+  expect page_shown(tab) == ["Lady Burdock", "1 of 12"]
+  tab.click("Start over")
+  tab.click("Yes, start over")
+  expect stored_text(tab) == text_of(twin_after(0))
+  expect tab.is_visible(css(".no-lace")) and news(tab) == ["The mailbox is as you first found it."]
+
+  // The yellow letter is back, where there was bare floor.
+  tab.click("Close")
+  look(tab)
+  expect color_at(tab, Point { x: 50 * mm, y: 95 * mm }).r > 180
 }

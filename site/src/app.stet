@@ -109,7 +109,7 @@ view Page() {
       if session.watched is some(number) {
         <Nametag number={number} snail={session.mailbox.snails[number]}/>
       }
-      if session.is_album_open { <AlbumPages/> }
+      if session.is_album_open { <AlbumPages has_gpu={@has_gpu == true}/> }
       <controls.Popups/>
     }
   </main>

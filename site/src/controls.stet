@@ -63,6 +63,7 @@ pub view Toolbar() {
 pub view Popups() {
   <tooltips.Tooltips/>
   <toasts.ToastList/>
+  <dialog.ConfirmDialog/>
   if @shows_help { <Help/> }
 }
 

@@ -43,6 +43,7 @@ pub fn twin_after(seconds: Int) -> Mailbox {
   twin
 }
 
+// The newest comes first.
 pub fn news(tab: BrowserTab) -> List<Text> {
   tab.texts(css(".toast")).map(text => text.replace(" ×", ""))
 }

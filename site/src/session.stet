@@ -138,6 +138,16 @@ pub fn open_album() {
 
 pub fn close_album() { @is_album_open = false }
 
+pub fn throw_away(id: Int) {
+  @mailbox.throw_away(id)
+  saving.save(@mailbox)
+}
+
+pub fn start_over() {
+  change_mailbox(Mailbox.after_rain())
+  saving.save(@mailbox)
+}
+
 pub fn toggle_hurry() { @is_hurrying = not @is_hurrying }
 
 pub fn send_for_post() { @mailbox.send_for_post() }

@@ -67,15 +67,15 @@ pub fn Envelope.draw(self, edit pass: RenderPass, letter: Letter, light: Light) 
     quad => quad,
     (pixel, _) => @color_at(
       (pixel.uv - 0.5) * with_shadow,
-      pixel.position_2d(),
+      light.on(pixel.position_2d()),
       shadow_fall,
       light,
     ),
   )
 }
 
-// `local` is the place on the letter, and `at` is the same place in the mailbox.
-fn Envelope.color_at(self, local: Vec2, at: Vec2, shadow_fall: Vec2, light: Light) -> Rgba {
+// `local` is the place on the letter, and `lit` is the light that falls there.
+pub fn Envelope.color_at(self, local: Vec2, lit: Rgb, shadow_fall: Vec2, light: Light) -> Rgba {
   fibers = noise(local * 2.3)
   remaining = @sample(@layers, local) + (fibers - 0.5) * 0.07
   (cover, lining) = (light.coverage(0.5 - remaining.r), light.coverage(0.5 - remaining.g))
@@ -95,7 +95,7 @@ fn Envelope.color_at(self, local: Vec2, at: Vec2, shadow_fall: Vec2, light: Ligh
   color = color.mix(@sheen.coat(color, local, shadow_fall, light), 0.55 + 0.45 * cover)
 
   solid = back * light.coverage(edge)
-  (color * light.on(at) * solid).with_alpha(solid + (1 - solid) * @shadow_at(local, shadow_fall))
+  (color * lit * solid).with_alpha(solid + (1 - solid) * @shadow_at(local, shadow_fall))
 }
 
 fn sum(layers: Rgba) -> F32 { layers.r + layers.g + layers.b + layers.a }

@@ -89,6 +89,24 @@ test "the postman finishes his errand, whenever it was interrupted" {
   expect back.postman.errand == :away and back.album.lace.is_empty()
 }
 
+// Twelve letters have been kept, the last of them number 20. The box has just two: 21 is 60% eaten
+// and 22 is 30% eaten.
+pub fn with_full_album() -> Mailbox {
+  var album = Album(), saved = Mailbox(21).save()
+  for id in 9..=20 {
+    var earlier = Mailbox(u16(id - 6))
+    graze_until(edit earlier, id, 50 + id)
+    album.add(earlier.heap.letters[6])
+  }
+
+  album.update(Mailbox.after_rain().heap)
+  saved.letters.truncate(2)
+  var mailbox = Mailbox.restore(Saved { ..saved, album }) else panic("it's sound")
+  graze_until(edit mailbox, 21, 60)
+  graze_until(edit mailbox, 22, 30)
+  mailbox
+}
+
 pub type Damage =
   | cut_in_half
   | snail_missing
