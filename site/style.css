@@ -116,8 +116,15 @@ canvas.lace { display: block; width: 100%; }
 
 .no-gpu { position: fixed; inset: 45% 1rem auto; text-align: center; color: var(--label-paper); }
 
+/* With their words, the buttons would push the hint up under the nametag. */
+@media (max-width: 1000px) {
+  .toolbar .wide-only { display: none; }
+}
+
 @media (max-width: 700px) {
   header.bar, footer.bar { flex-direction: column; }
+  .toolbar { width: min(100%, 24rem); }
+  .toolbar button { flex: 1; min-width: 0; padding-inline: 0; }
   .saving { flex-basis: auto; }
   .album { margin-top: 0.5rem; padding: 0.8rem; }
   .stamps { justify-content: center; }
@@ -127,5 +134,5 @@ canvas.lace { display: block; width: 100%; }
   .message p { font-size: 1.05rem; line-height: 1.45; }
   .spread { grid-template-columns: minmax(0, 1fr); }
   .nametag { bottom: 5.8rem; }
-  .toasts { --toasts-inset: auto 0.5rem 5.8rem 0.5rem; }
+  .toasts { --toasts-inset: 7rem 0.5rem auto; margin-inline: auto; }
 }

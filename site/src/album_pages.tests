@@ -235,3 +235,57 @@ test "Start over asks first, and then saves and draws a first visit" {
   look(tab)
   expect color_at(tab, Point { x: 50 * mm, y: 95 * mm }).r > 180
 }
+
+fn expect_on_phone(tab: BrowserTab, target: Str) {
+  for box in tab.bounding_boxes(target) {
+    expect box.x >= 0.0
+      and box.x + box.width <= 390.0
+      and box.y >= 0.0
+      and box.y + box.height <= 800.0
+  }
+}
+
+// How many of ten places on a line are red paint. Moss and ivy hide some of each wall.
+fn red_along(tab: BrowserTab, from: (F64, F64), step: (F64, F64)) -> Int {
+  List
+    .filled_by(10, k => {
+      (x, y) = (from.0 + step.0 * F64(k), from.1 + step.1 * F64(k))
+      tab.color_at(css(".mailbox"), (x + 246.0) * 390.0 / 476.0, 400.0 + y * 390.0 / 476.0)
+    })
+    .count(color => color.r > color.g + 35)
+}
+
+test "on an upright phone, the whole box, every button and a kept letter are on the screen" {
+  set_time_limit(10m)
+  tab = open_mailbox(has_touch: true, saved: text_of(with_full_album()))
+  tab.resize(390, 800)
+  wait(500ms)
+  for finger in [1, 2] {
+    tab.finger_down(css(".mailbox"), F64(finger * 350 - 330), 400.0, finger: finger)
+  }
+
+  for finger in [1, 2] {
+    tab.finger_move(css(".mailbox"), F64(finger * 40 + 135), 400.0, finger: finger)
+  }
+
+  for finger in [1, 2] { tab.finger_up(finger: finger) }
+  look(tab)
+  expect red_along(tab, (-200.0, -131.0), (30.0, 0.0)) >= 3
+  expect red_along(tab, (-200.0, 131.0), (30.0, 0.0)) >= 3
+  expect red_along(tab, (-235.0, -100.0), (0.0, 22.0)) >= 3
+  expect red_along(tab, (215.0, -100.0), (0.0, 22.0)) >= 1
+  expect tab.count(css(".toolbar button")) == 8
+  expect_on_phone(tab, css("button"))
+
+  tab.click("Album")
+  for _ in 0..11 {
+    wait(500ms)
+    expect_on_phone(tab, css(".album button, .stamps li, .lace, .message"))
+    expect not tab.overflows_horizontally(css("html, .album"))
+    tab.click("Older")
+  }
+
+  tab.click("Close")
+  tab.resize(320, 640)
+  expect tab.bounding_boxes(css("button")).all(box => box.x >= 0.0 and box.x + box.width <= 320.0)
+}

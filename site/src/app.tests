@@ -640,6 +640,10 @@ test "the help opens and closes, and the hint follows the tool" {
   expect tab.is_visible("Drag to lay a wet path. Flick to throw drops.")
   tab.press("?")
   expect tab.is_visible("Somebody left the mailbox open")
+  for word in ["Choose Keep", "Your album", "Start over"] {
+    expect tab.has_text(css("dialog"), word)
+  }
+
   tab.click("Back to the snails")
   expect not tab.is_visible("Somebody left the mailbox open")
 }

@@ -13,14 +13,20 @@ pub fn Camera.new() -> Camera { Camera {} }
 
 pub fn Camera.resize(edit self, window: Vec2) {
   @window = window.max(vec2(1, 1))
+  @zoom = max(@zoom, @farthest_zoom())
   @keep_scene_in_view()
 }
 
 // A window that's far from the scene's shape crops it, rather than shrink the snails to specks.
-pub fn Camera.mm_per_pixel(self) -> F32 {
+fn Camera.first_mm_per_pixel(self) -> F32 {
   to_fit = scene_size / @window
-  min(max(to_fit.x, to_fit.y), min(to_fit.x, to_fit.y) * 1.3) / @zoom
+  min(max(to_fit.x, to_fit.y), min(to_fit.x, to_fit.y) * 1.3)
 }
+
+// An upright window can be zoomed out from there, until it takes in the scene's whole width.
+fn Camera.farthest_zoom(self) -> F32 { min(@first_mm_per_pixel() / (scene_size.x / @window.x), 1) }
+
+pub fn Camera.mm_per_pixel(self) -> F32 { @first_mm_per_pixel() / @zoom }
 
 pub fn Camera.shown(self) -> Camera2d {
   size = @window * @mm_per_pixel()
@@ -32,7 +38,7 @@ pub fn Camera.to_mailbox(self, pixel: Vec2) -> Vec2 { @shown().top_left + pixel 
 // Zooms by `scale`, and brings what was at one pixel to another.
 pub fn Camera.follow(edit self, from: Vec2, to: Vec2, scale: F32) {
   held = @to_mailbox(from)
-  @zoom = (@zoom * scale).clamp(1, closest_zoom)
+  @zoom = (@zoom * scale).clamp(@farthest_zoom(), closest_zoom)
   @center += held - @to_mailbox(to)
   @keep_scene_in_view()
 }

@@ -96,12 +96,21 @@ view Help() {
         "patch. Only the top layer can be eaten, so shift the letters to bring more to light."
       </p>
       <p>
+        "Once half of a letter has been eaten, you can save it from the postman. Choose Keep, and "
+        "tap a letter that's edged in gold. Your album holds twelve, and every stamp that you've "
+        "found. The snails wait while you read it."
+      </p>
+      <p>
+        "This browser remembers your mailbox and your album, and no time passes while you're "
+        "away. To begin again, choose Start over in the album."
+      </p>
+      <p>
         "Point at a snail to watch it. The ring is its water, and the gold circle is where it's "
         "going. The dots ahead of it are blue where the way is cheap, and orange where it's dry."
       </p>
       <p>
-        "Scroll or pinch to look closer. Two fingers, the right button or the arrow keys move "
-        "the view."
+        "Scroll or pinch to look closer, or to see the whole box. Two fingers, the right button "
+        "or the arrow keys move the view."
       </p>
       <shortcuts.Sheet commands={key_bindings}/>
       <button class="primary" on.click={@shows_help = false}>"Back to the snails"</button>
