@@ -34,7 +34,20 @@ pub fn Album.pictures(self) -> List<Picture> {
   Picture.all.filter(picture => @count_of(picture) > 0)
 }
 
+// Whether it has the stamps that it had, and those that are uncovered in this heap, and no others.
+pub spec fn Album.has_found(self, before: Album, heap: Heap) -> Bool {
+  (every id in before.stamps { @stamps.has(id) })
+    and (every letter in heap.letters { not shows_keepsake(letter) or @stamps.has(letter.id) })
+    and every id in @stamps {
+      before.stamps.has(id)
+        or any letter in heap.letters { letter.id == id and shows_keepsake(letter) }
+    }
+}
+
 pub fn Album.update(edit self, heap: Heap) {
+  claim identical(@lace, old @lace)
+  claim @has_found(old self, heap)
+
   for letter in heap.letters {
     if not @stamps.has(letter.id) and shows_keepsake(letter) { @stamps.add(letter.id) }
   }

@@ -64,6 +64,11 @@ pub type Mailbox {
   claim every kept in @album.lace {
     kept.id < @postman.next_id and every letter in @heap.letters { letter.id != kept.id }
   }
+  // A stamp that's been found stays found, and nothing else touches the lace but these two.
+  claim every method {
+    every id in old @album.stamps { @album.stamps.has(id) }
+  }
+  claim every method except [keep, throw_away] { identical(@album.lace, old @album.lace) }
 
 pub fn Mailbox.new(seed: u16) -> Mailbox {
   var rng = random.new(seed), heap = Heap(), snails = List<Snail>()
@@ -203,9 +208,48 @@ pub fn Mailbox.is_ready(self, letter: Letter) -> Bool {
   letter.paper.is_half_eaten() and not @postman.is_holding(letter.id)
 }
 
+// Whether this is the highest letter that has a place inside its outline.
+spec fn Mailbox.is_under_finger(self, level: Int, at: Point) -> Bool {
+  0 <= level < @heap.letters.size
+    and @heap.letters[level].spans(at)
+    and every upper, letter in @heap.letters { upper <= level or not letter.spans(at) }
+}
+
+// Whether just this letter has left the box, and is first in the album, cell for cell.
+spec fn Mailbox.has_kept(self, before: Mailbox, level: Int) -> Bool {
+  letter = before.heap.letters.get(level) else return false
+  newest = @album.lace.first() else return false
+  newest.id == letter.id
+    and newest.paper.unfold() == letter.paper
+    and @album.lace[1..] == before.album.lace
+    and @heap.letters == before.heap.letters[..level] + before.heap.letters[level + 1..]
+}
+
 // Moves the letter that a finger would take hold of here into the album, and returns its id. That's
 // none on the bare floor.
 pub fn Mailbox.keep(edit self, at: Point) -> Int? {
+  claim identical(self, Mailbox { ..old self, heap: @heap, album: @album })
+  claim if fails or result is none { identical(self, old self) }
+  claim (succeeds and result is none)
+    == (every letter in old @heap.letters { not letter.spans(at) })
+  claim every level, letter in old @heap.letters {
+    (eaten, edible) = (letter.paper.eaten, letter.paper.edible)
+    if not (old self).is_under_finger(level, at) {
+      true
+    } else if old @postman.is_holding(letter.id) {
+      fails :postman_has_it
+    } else if 2 * eaten < edible {
+      fails :under_half(percent) and percent * edible <= 100 * eaten < (percent + 1) * edible
+    } else if old @album.lace.size == 12 {
+      fails :album_is_full
+    } else {
+      succeeds and result == letter.id and @has_kept(old self, level)
+    }
+  }
+
+  // It counts no stamp that the snails hadn't uncovered, and misses none that they had.
+  claim if succeeds and result is not none { @album.has_found(old @album, old @heap) }
+
   grip = try grip_at(@heap, at)
   level = @heap.level_of(grip.id) else panic("a grip is on a letter")
   paper = @heap.letters[level].paper
@@ -220,11 +264,37 @@ pub fn Mailbox.keep(edit self, at: Point) -> Int? {
   grip.id
 }
 
-pub fn Mailbox.throw_away(edit self, id: Int) { @album.throw_away(id) }
+pub fn Mailbox.throw_away(edit self, id: Int) {
+  claim identical(self, Mailbox { ..old self, album: @album })
+    and @album.stamps == old @album.stamps
+  claim @album.lace == (old @album.lace).filter(kept => kept.id != id)
+
+  @album.throw_away(id)
+}
 
 // ## Coming back
 
+// Whether this is the mailbox that was saved, in all that the viewer has been promised.
+spec fn Mailbox.is_as_saved(self, saved: Saved) -> Bool {
+  @heap.letters.size == saved.letters.size
+    and (every level, letter in saved.letters {
+      @heap.letters[level].id == letter.id
+        and @heap.letters[level].pose == letter.pose
+        and @heap.letters[level].paper == letter.paper.unfold()
+    })
+    and @snails.size == saved.snails.size
+    and (every number, snail in saved.snails {
+      @snails[number].at == snail.at and @snails[number].moisture == snail.moisture
+    })
+    and @ticks % weather.ticks_per_spell == saved.ticks
+    and @postman == saved.postman
+    and @last_dragged == saved.last_dragged
+    and identical(@album, saved.album)
+}
+
 pub fn Mailbox.save(self) -> Saved {
+  claim @is_as_saved(result)
+
   Saved {
     letters: @heap.letters.map(letter => {
       SavedLetter { id: letter.id, pose: letter.pose, paper: letter.paper.press() }
@@ -239,6 +309,8 @@ pub fn Mailbox.save(self) -> Saved {
 
 // This is none if what was saved breaks any rule of a mailbox.
 pub fn Mailbox.restore(saved: Saved) -> Mailbox? {
+  claim if result is some(mailbox) { mailbox.is_as_saved(saved) }
+
   if saved.snails.size != snail_count or not saved.is_in_range() { return none }
   var heap = Heap()
   for letter in saved.letters {

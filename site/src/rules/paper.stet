@@ -136,6 +136,8 @@ pub data Pressed { columns: Size, rows: Size, cells: List<u8>, eaten: Size }
 pub Pressed is Json
 
 pub fn Paper.press(self) -> Pressed {
+  claim result.unfold() == self
+
   cells =
     @cells.map(cell => u8((if cell.is_glued { 25 } else { 0 }) + cell.tough * 5 + cell.layers))
   Pressed { columns: @columns, rows: @rows, cells, eaten: @eaten }
@@ -146,5 +148,3 @@ pub fn Pressed.unfold(self) -> Paper {
   edible = @eaten + cells.sum(cell => cell.edible_layers())
   Paper { columns: @columns, rows: @rows, cells, edible, eaten: @eaten }
 }
-
-pub proof fn pressing_loses_nothing(paper: Paper) { claim paper.press().unfold() == paper }

@@ -68,6 +68,12 @@ pub fn Postman.tick(edit self, edit heap: Heap, edit rng: Rng, spared: [Int?]) {
     }
   }
 
+  // Any letter that he brings has a number that he's never used.
+  claim @next_id >= old @next_id
+  claim every letter in heap.letters {
+    letter.id >= old @next_id or any before in (old heap).letters { before.id == letter.id }
+  }
+
   // No letter goes missing but the one that he came for, and he doesn't come for a spared one.
   claim every before in (old heap).letters {
     (old self).is_collecting(before.id) or any letter in heap.letters { letter.id == before.id }
