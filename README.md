@@ -21,21 +21,22 @@ The keys work the toolbar and the view. It takes a pointer to shift or keep a le
 
 - A tap with Keep takes the letter that Shift would take hold of there, even if other paper lies over part of it. It drops no water, and a drag only moves the view.
 - It's refused if the postman has hold of the letter, or else if under half of what's edible has been eaten, or else if the album has twelve. You're told which, and nothing changes. A tap on the bare floor takes nothing.
-- While Keep is chosen, each letter that's half eaten is outlined, unless the postman has it. That's so even if it's buried or the album is full.
+- While Keep is chosen, each letter that's half eaten is edged in gold, unless the postman has it. That's so even if it's buried or the album is full. Choosing Keep in the middle of a drag lets go of the letter.
 - Snails and drops stay where they are, on whatever lay below. The box may be emptied, and the postman calls as ever.
 
 ### The album
 
 - Opening it lets go of any letter, and the mailbox stands still until it's closed.
 - A letter's tucked-in stamp counts once, when it's uncovered, and stays yours whatever becomes of the letter. Keeping a letter doesn't uncover it. The first of each of the seven pictures is announced, except the two that a first visit begins with.
-- Kept letters come newest first, with their holes as they were, and no slime or damp. Those that the postman takes don't go in.
+- Kept letters come newest first, one to a page, with their holes as they were, and no slime or damp. Buttons, a swipe or the arrow keys turn the pages. Those that the postman takes don't go in.
 - Throwing a letter away and starting over both ask first, and leave the album open. Starting over gives a first visit's mailbox and album.
 
 ### Coming back
 
 - The browser keeps the album, each letter's place, turn, level and holes, each snail's place, water and seal, the weather, the last letter dragged, and the postman's errand and next letter. Trails, damp and drops are gone, and no time has passed. The view, the tool and Hurry aren't kept.
 - It's saved every five seconds of real time, on leaving, and at once on keeping, throwing away or starting over.
-- If what was saved can't be read, or couldn't have come from a real mailbox, you get a first visit and are told. If the browser won't save, you're told for as long as that lasts, and can play on.
+- If what was saved can't be read, or breaks a rule such as there being 48 snails, you get a first visit and are told. The unread text is set aside in the browser, under `mailbox.unread`. If the browser won't save, you're told for as long as that lasts, and can play on.
+- After a crash, the last save comes back a moment after the page opens.
 - Once a newer tab is opened, an older one stops saving and says so, until it's reloaded.
 - On an upright phone the view starts close, and zooms out to the whole box.
 
@@ -57,11 +58,16 @@ The keys work the toolbar and the view. It takes a pointer to shift or keep a le
 - **Holes stay with their envelope.** Neither a drag nor the postman changes any letter's paper, and no letter leaves but the one that he came for. The cell that's found at a place is the square that it's in. After a straight move each hole is found just as far along, and after any move and turn it's found wherever it has been taken to. That a turn is a true one, by the angle that was asked for, is only tested.
 - **A dragged letter carries its passengers, and picks up no others.** At each step, the snails and landed drops that are on it keep exactly their places on it, unless a snail meets a wall. Every other one stays put, and the step doesn't make a passenger of it. That this lasts while the snails go on living between steps, and that the letter follows the finger, are only tested.
 - **The postman never starts to collect the letter in your hand,** moved or not, or the last one that you dragged. Taking hold of a letter or letting go doesn't make it the last one dragged. That the page tells the mailbox of each hold, and of its end, is only tested.
+- **Keep takes the top letter whose outline is under the tap, or refuses for the first reason that applies,** with the percentage rounded down. A refusal, or a tap on the bare floor, changes nothing. Otherwise just that letter leaves the box, and comes first in the album, cell for cell. No snail or drop changes at all.
+- **A kept letter never changes.** Only keeping and throwing away touch the lace, and they leave the other kept letters as they were, and in order. The page only throws away or starts over after a yes.
+- **No letter is in both the box and the album,** or in the album twice, and there are at most twelve. That holds for a mailbox that has been come back to as well.
+- **A letter's stamp counts at most once, and stays found** until you start over. Keeping a letter counts just the stamps that are uncovered. What counts as uncovered, that a tick notices it, and that the seven pictures add up to the tally, are only tested.
+- **A mailbox that comes back is the one that was saved:** its album, each letter's place, turn, level and cells, each snail's number, place, water and seal, the weather, the postman and the last letter dragged. It has 48 snails, none dry. That a real mailbox is never turned away as damaged, and its trip through JSON and the browser's storage, are only tested.
 - **What a snail sips from a drop is just what the drop loses.** Water isn't conserved overall, since drops dry up and a shower's air waters every snail.
 
 ### Checked as it runs
 
-Each pose checks that it only turns a letter and doesn't stretch it, and panics if not. Each sheet of paper checks that it has a cell for every square.
+Each pose checks that it only turns a letter and doesn't stretch it, and panics if not. Each sheet of paper checks that it has a cell for every square. What's read from storage is checked against the rules above before it's used.
 
 ### Only tested
 
@@ -75,9 +81,10 @@ Each pose checks that it only turns a letter and doesn't stretch it, and panics 
 - A flick throws six drops in a narrow fan, and a sprinkled path is unbroken.
 - A letter that's eaten bare is lace, and its stamps are spared.
 - A shower wakes every snail, and they're still eating after twenty minutes alone.
-- The page. No proof covers session.stet or the drawing. site/src/app.tests opens the page on a simulated GPU, and looks for the box, paper, glue, stamps, linings, holes, trails, snails awake and sealed, drops and damp, where a twin of the mailbox says they should be. Close up, it looks for the colors of the sensed dots, and the ink on an uncovered page. It reads the tally and the nametag, and tries tapping, dragging, sprinkling, flicking, scrolling, pinching, the right button and the arrow keys. site/src/session.tests holds letters and lets them go.
+- Whenever the postman is interrupted, he finishes his errand after a reload. Eighteen kinds of damage to a save are each turned away.
+- The page. But for asking first, no proof covers session.stet, saving.stet or the drawing. site/src/app.tests opens the page on a simulated GPU, and looks for the box, paper, glue, stamps, linings, holes, trails, snails awake and sealed, drops and damp, where a twin of the mailbox says they should be. Close up, it looks for the colors of the sensed dots, and the ink on an uncovered page. It reads the tally and the nametag, and tries tapping, dragging, sprinkling, flicking, scrolling, pinching, the right button and the arrow keys. site/src/session.tests holds letters, lets them go and keeps them. site/src/album_pages.tests reads the stamps, the lace and the messages, on a phone's screen too, and site/src/saving.tests reloads, fills the storage and opens a second tab.
 
-The streaks of a shower, and the writing on the covers, have no tests. The page has only been run on Chromium's software GPU, so its frame rate on a real one hasn't been measured. It has only been pinched by simulated fingers, and dragged by a faked right button.
+The streaks of a shower, the writing on the covers, the stitches over a buried letter and swiping the album have no tests. Coming back after a crash was tried by hand, by killing Chromium. The largest save is 440 KB, and takes about 10 ms to make. The page has only been run on Chromium's software GPU, so its frame rate on a real one hasn't been measured. It has only been pinched by simulated fingers, and dragged by a faked right button.
 
 ### Where the brief was silent
 
@@ -90,15 +97,16 @@ The streaks of a shower, and the writing on the covers, have no tests. The page 
 - Letters keep their order in the heap when they're moved. Snails are never buried, since paper slips under them. Being carried or jostled costs a snail nothing, but after a ride it sniffs again, which costs as much as a stride, unless it's tempted first.
 - Slime and water run over edges and through holes, and seep a little way under the paper beside them.
 - A dragged letter carries the snails and drops that are on it or in its holes. Any that it's slid under stay where they are until you let go and take hold again. The postman's letters carry nobody.
+- A snail that comes back has the same food in mind, and chooses its route afresh.
 - There's a shower every 100 seconds, and a letter about every 70. With nine in the box, the postman first takes one away for good. A letter is only in your hand while you hold it with Shift chosen, by one finger or the main button. Post does nothing while he's already at the door.
 
 ## The code
 
-It's all in site/src. proofs/ has the proofs that took a long search, which `stet prove` saves.
+It's all in site/src. proofs/ has the proofs that took a long search, which `stet prove` saves. saved/ has `stet accept`'s record of the types that the browser keeps.
 
-- rules/ is the world, and needs no GPU. Start with mailbox.stet. The brief's rules are in water.stet, route.stet, mouth.stet and heap.stet, and the claims on `Snail.tick`, `Mailbox.tick`, `Mailbox.drag` and `Mailbox.let_go` tie them together. smell.stet and bait.stet choose a snail's food.
+- rules/ is the world, and needs no GPU. Start with mailbox.stet. The brief's rules are in water.stet, route.stet, mouth.stet and heap.stet, and the claims on `Snail.tick`, `Mailbox.tick`, `Mailbox.drag` and `Mailbox.let_go` tie them together. smell.stet and bait.stet choose a snail's food. album.stet has the stamps and the lace, and saved.stet what's kept between visits.
 - draw/ has the shaders, and scene.stet puts them in order. Holes and trails are drawn from the same grids that the rules read.
 - print/ sets each letter's words and stamps once, on a 2D canvas, to make textures for those shaders.
-- app.stet is the page, session.stet turns the pointer into changes to the world, and controls.stet is the toolbar.
+- app.stet is the page, session.stet turns the pointer into changes to the world, and controls.stet is the toolbar. album_pages.stet shows the album, and saving.stet reads and writes the browser's storage.
 
-The page uses Stet's look, icons, dialog, tooltips, shortcuts and extra/gestures. It leaves out extra/zoomable, which scales markup and takes a drag for panning. Here a drag moves a letter, and zooming has to move the shaders' camera to stay sharp.
+The page uses Stet's look, icons, dialog, toasts, tooltips, shortcuts and extra/gestures, and extra/zoomable for the album's lace. The mailbox does without extra/zoomable, which scales markup and takes a drag for panning. There a drag moves a letter, and zooming has to move the shaders' camera to stay sharp. The album has no tabs, since its stamps and its lace fit on one page. Saving doesn't use `storage.slot`, which keeps every tab the same, where here an older tab goes its own way.
