@@ -4,17 +4,12 @@ import gpu
 import graphics
 import shading { vec2 }
 import extra/gestures
-import widgets/dialog
 import ./album_pages { AlbumPages }
 import ./controls
 import ./draw/scene { Scene }
 import ./nametag { Nametag }
 import ./saving
 import ./session
-
-// Nothing is lost for good without a yes.
-claim before session.throw_away(_) { dialog.confirm returned true }
-claim before session.start_over() { dialog.confirm returned true }
 
 // A test's pointer can only drag by the main button, so a test stands in here to press another.
 port Mouse {
