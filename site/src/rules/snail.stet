@@ -221,6 +221,8 @@ fn Snail.crawl(edit self, edit heap: Heap, food: Point, take stops: List<Point>)
       return
     }
 
+    // This spares the proof of `Snail.tick` a long search.
+    prove route.is_cheapest(chosen.stops, heap, @at, @heading, food)
     stops = chosen.stops
   }
 
