@@ -55,7 +55,7 @@ The keys work the toolbar and the view. It takes a pointer to shift or keep a le
 - **A stride costs what the ground costs where it ends.** No ground is free, none is cheaper than fresh slime, and dry ground costs at least ten times as much. The ground at a place is read from the patch that's there, on the highest letter that has paper there, or else on the floor. Each drying fades all of a surface's slime and damp. Where a spill marks the ground, and how often it dries, are only tested.
 - **Only the top exposed layer is eaten.** A mouthful is paid for, and is within reach. It takes one layer, from cells under the mouth, of the one letter that's on top at its middle. The middle cell always loses its layer, if that's edible. How fully the rest of the disc is eaten is only tested.
 - **In a whole tick of the mailbox, no layer grows back and no tough layer goes.** A cell only loses layers if an awake, grazing snail can reach a part of it that has no paper over it. That's judged at the end of the tick, since one snail may eat through a hole that another has just made. A cell that's partly covered counts as exposed, and loses its layer all over. Slime and rain take no paper.
-- **Holes stay with their envelope.** Neither a drag nor the postman changes any letter's paper, and no letter leaves but the one that he came for. The cell that's found at a place is the square that it's in. After a straight move each hole is found just as far along, and after any move and turn it's found wherever it has been taken to. That a turn is a true one, by the angle that was asked for, is only tested.
+- **Holes stay with their envelope.** Neither a drag nor the postman changes any letter's paper, and no letter leaves but the one that he came for, or one that you keep. The cell that's found at a place is the square that it's in. After a straight move each hole is found just as far along, and after any move and turn it's found wherever it has been taken to. That a turn is a true one, by the angle that was asked for, is only tested.
 - **A dragged letter carries its passengers, and picks up no others.** At each step, the snails and landed drops that are on it keep exactly their places on it, unless a snail meets a wall. Every other one stays put, and the step doesn't make a passenger of it. That this lasts while the snails go on living between steps, and that the letter follows the finger, are only tested.
 - **The postman never starts to collect the letter in your hand,** moved or not, or the last one that you dragged. Taking hold of a letter or letting go doesn't make it the last one dragged. That the page tells the mailbox of each hold, and of its end, is only tested.
 - **Keep takes the top letter whose outline is under the tap, or refuses for the first reason that applies,** with the percentage rounded down. A refusal, or a tap on the bare floor, changes nothing. Otherwise just that letter leaves the box, and comes first in the album, cell for cell. No snail or drop changes at all.
