@@ -10,7 +10,7 @@ Somebody has left a village mailbox open, and 48 snails are grazing its letters 
 - **Drag a letter** to slide it through the heap. Its holes, its trails and its passengers go with it. When you let go, its glue tempts the snails nearby.
 - **Sprinkle** lays a cheap wet path where you drag, and throws a spray if you flick.
 - **Keep** takes the letter that you tap out of the box and into your album, once half of it has been eaten.
-- **Album** shows the stamps that you've found and the lace that you've kept, with each letter's message.
+- **Album** shows the stamps that you've found and the lace that you've kept, with each letter's message. **Put back** gives a kept letter to the snails again.
 - **Point at a snail** to see its name, its water, where it's going and the ground that it senses.
 - **Scroll or pinch** to look closer. Two fingers, the right button or the arrow keys move the view.
 - **Wake** drips on a sealed snail, **Post** sends for a letter, and **Hurry** goes four times as fast. **Help** lists their keys.
@@ -21,6 +21,7 @@ The keys work the toolbar and the view. It takes a pointer to shift or keep a le
 
 - A tap with Keep takes the letter that Shift would take hold of there, even if other paper lies over part of it. It drops no water, and a drag only moves the view.
 - It's refused if the postman has hold of the letter, or else if under half of what's edible has been eaten, or else if the album has twelve. You're told which, and nothing changes. A tap on the bare floor takes nothing.
+- If it's refused as under half, and the tap is also inside the outline of a gold-edged letter below, you're told that a ready one is underneath, and to tap where it shows or shift the one on top.
 - While Keep is chosen, each letter that's half eaten is edged in gold, unless the postman has it. That's so even if it's buried or the album is full. Choosing Keep in the middle of a drag lets go of the letter.
 - Snails and drops stay where they are, on whatever lay below. The box may be emptied, and the postman calls as ever.
 
@@ -31,10 +32,18 @@ The keys work the toolbar and the view. It takes a pointer to shift or keep a le
 - Kept letters come newest first, one to a page, with their holes as they were, and no slime or damp. Buttons, a swipe or the arrow keys turn the pages. Those that the postman takes don't go in.
 - Throwing a letter away and starting over both ask first, and leave the album open. Starting over gives a first visit's mailbox and album.
 
+### Putting a letter back
+
+- Put back doesn't ask first. The album closes, and you're told briefly. The other kept letters stay in their order.
+- The letter lies straight in the middle of the box, on top of all the others, even one that the postman is bringing. It has the print and the holes that it had in the album, and no slime or damp.
+- The paper slips under the snails and drops, as the postman's does. No snail is moved, woken or tempted by that, or loses any water.
+- It counts as the letter that you last dragged, so the postman spares it until you drag or put back another. Otherwise it's a letter like any other, and its stamp still counts only once.
+- The box has room for twelve, counting any that the postman has hold of. With twelve there, nothing changes, the album stays open at that letter, and you're told that the box is full.
+
 ### Coming back
 
 - The browser keeps the album, each letter's place, turn, level and holes, each snail's place, water and seal, the weather, the last letter dragged, and the postman's errand and next letter. Trails, damp and drops are gone, and no time has passed. The view, the tool and Hurry aren't kept.
-- It's saved every five seconds of real time, on leaving, and at once on keeping, throwing away or starting over.
+- It's saved every five seconds of real time, on leaving, and at once on keeping, putting back, throwing away or starting over.
 - If what was saved can't be read, or breaks a rule such as there being 48 snails, you get a first visit and are told. The unread text is set aside in the browser, under `mailbox.unread`. If the browser won't save, you're told for as long as that lasts, and can play on.
 - After a crash, the last save comes back a moment after the page opens.
 - Once a newer tab is opened, an older one stops saving and says so, until it's reloaded.
@@ -98,7 +107,7 @@ The streaks of a shower, the writing on the covers, the stitches over a buried l
 - Slime and water run over edges and through holes, and seep a little way under the paper beside them.
 - A dragged letter carries the snails and drops that are on it or in its holes. Any that it's slid under stay where they are until you let go and take hold again. The postman's letters carry nobody.
 - A snail that comes back has the same food in mind, and chooses its route afresh.
-- There's a shower every 100 seconds, and a letter about every 70. With nine in the box, the postman first takes one away for good. A letter is only in your hand while you hold it with Shift chosen, by one finger or the main button. Post does nothing while he's already at the door.
+- There's a shower every 100 seconds, and a letter about every 70. With nine or more in the box, the postman first takes one away for good. A letter is only in your hand while you hold it with Shift chosen, by one finger or the main button. Post does nothing while he's already at the door.
 
 ## The code
 
