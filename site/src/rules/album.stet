@@ -63,7 +63,7 @@ pub fn Album.add(edit self, letter: Letter) {
   @lace.insert(0, Lace { id: letter.id, paper: letter.paper.press() })
 }
 
-pub fn Album.throw_away(edit self, id: Int) { @lace.retain(kept => kept.id != id) }
+pub fn Album.remove(edit self, id: Int) { @lace.retain(kept => kept.id != id) }
 
 // A few crumbs may be left on it.
 fn shows_keepsake(letter: Letter) -> Bool {

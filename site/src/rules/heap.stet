@@ -5,6 +5,9 @@ import ./film { Film, Ground, Spill }
 import ./geometry { Point, Pose, floor_height, floor_width, mm }
 import ./paper { Cell, Paper, no_paper }
 
+// The box has room for this many letters.
+pub const capacity = 12
+
 pub data Letter { id: Int, pose: Pose, paper: Paper, film: Film }
 
 pub fn Letter.new(id: Int, pose: Pose, take paper: Paper) -> Letter {
@@ -37,15 +40,15 @@ pub fn Letter.size(self) -> Vec2 { vec2(F32(@paper.columns), F32(@paper.rows)) }
 
 // The letters go from the bottom up.
 pub type Heap { pub readonly letters: List<Letter>, pub readonly floor: Film }
-  // They keep the order that they came in, and no two share an id.
+  // No two share an id.
   claim every upper, letter in @letters {
-    every lower in 0..upper { @letters[lower].id < letter.id }
+    every lower in 0..upper { @letters[lower].id != letter.id }
   }
 
 pub fn Heap.new() -> Heap { Heap { letters: [], floor: Film(floor_width, floor_height) } }
 
 pub fn Heap.add(edit self, take letter: Letter) {
-  proved require every earlier in @letters { earlier.id < letter.id }
+  proved require every earlier in @letters { earlier.id != letter.id }
 
   @letters.push(letter)
 }

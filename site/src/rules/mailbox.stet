@@ -4,9 +4,9 @@ import shading { Vec2, noise, vec2 }
 import ./album { Album }
 import ./crowd
 import ./design { Design }
-import ./geometry { Point, Pose, mm }
+import ./geometry { Point, Pose, mm, origin }
 import ./grip { Grip, grip_at }
-import ./heap { Heap, Letter, has_same_paper }
+import ./heap { Heap, Letter, capacity, has_same_paper }
 import ./mill
 import ./passengers { Step }
 import ./post { Postman }
@@ -64,11 +64,11 @@ pub type Mailbox {
   claim every kept in @album.lace {
     kept.id < @postman.next_id and every letter in @heap.letters { letter.id != kept.id }
   }
-  // A stamp that's been found stays found, and nothing else touches the lace but these two.
+  // A stamp that's been found stays found, and nothing else touches the lace but these three.
   claim every method {
     every id in old @album.stamps { @album.stamps.has(id) }
   }
-  claim every method except [keep, throw_away] { identical(@album.lace, old @album.lace) }
+  claim every method except [keep, put_back, throw_away] { identical(@album.lace, old @album.lace) }
 
 pub fn Mailbox.new(seed: u16) -> Mailbox {
   var rng = random.new(seed), heap = Heap(), snails = List<Snail>()
@@ -269,7 +269,20 @@ pub fn Mailbox.throw_away(edit self, id: Int) {
     and @album.stamps == old @album.stamps
   claim @album.lace == (old @album.lace).filter(kept => kept.id != id)
 
-  @album.throw_away(id)
+  @album.remove(id)
+}
+
+pub data BoxIsFull {}
+
+// Lays a kept letter on top of the heap. Like the postman's, it slips under the snails and drops.
+pub fn Mailbox.put_back(edit self, id: Int) {
+  require @album.has_lace(id)
+
+  if @heap.letters.size >= capacity { fail BoxIsFull {} }
+  kept = @album.lace.first_where(kept => kept.id == id) else panic("it's in the album")
+  @heap.add(Letter(id, Pose(origin), kept.paper.unfold()))
+  @album.remove(id)
+  @last_dragged = id
 }
 
 // ## Coming back

@@ -10,6 +10,7 @@ import ./heap { Heap, Letter }
 import ./mill
 import ./weather { ticks_per_second }
 
+// With this many in the box, or more, he takes one before he brings one.
 pub const most_letters = 9
 
 const time_between_calls = 70 * ticks_per_second
