@@ -327,7 +327,7 @@ pub fn Mailbox.restore(saved: Saved) -> Mailbox? {
   if saved.snails.size != snail_count or not saved.is_in_range() { return none }
   var heap = Heap()
   for letter in saved.letters {
-    if heap.letters.any(lower => lower.id >= letter.id) { return none }
+    if heap.letters.any(lower => lower.id == letter.id) { return none }
     heap.add(Letter(letter.id, letter.pose, letter.paper.unfold()))
   }
 

@@ -789,7 +789,7 @@ test "whatever the viewer does while the postman is at work, everything stays in
   }
 }
 
-type Chore = move(Move) | keep(level: u8) | throw_away(place: u8) | come_back
+type Chore = move(Move) | keep(level: u8) | put_back(place: u8) | throw_away(place: u8) | come_back
 
 type Chores = List<Chore> where it.size <= 12
 
@@ -811,6 +811,11 @@ test "whatever the viewer does, the mailbox can be come back to, and the lace is
         if letters.first_where(letter => letter.id == kept) is some(letter) {
           taken.insert(0, (letter.id, letter.paper))
         }
+      }
+      :put_back(place) => if not taken.is_empty() {
+        (id, paper) = taken.remove(Int(place) % taken.size)
+        mailbox.put_back(id)
+        expect mailbox.heap.letters.last() == Letter(id, Pose(origin), paper)
       }
       :throw_away(place) => if Int(place) < taken.size {
         mailbox.throw_away(taken.remove(Int(place)).0)

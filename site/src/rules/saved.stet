@@ -3,6 +3,7 @@ import json { Json }
 import ./album { Album }
 import ./design { Design }
 import ./geometry { Point, Pose, mm }
+import ./heap
 import ./paper { Pressed }
 import ./post { Postman }
 import ./water { Moisture }
@@ -35,7 +36,7 @@ pub fn Saved.is_in_range(self) -> Bool {
   next_id = @postman.next_id
   0 <= next_id < largest_count
     and 0 <= @ticks < weather.ticks_per_spell
-    and @letters.size <= post.most_letters
+    and @letters.size <= heap.capacity
     and @letters.all(letter => {
       0 <= letter.id < next_id
         and is_paper_of(letter.id, letter.paper)

@@ -1,6 +1,5 @@
 import ./geometry { origin }
 import ./grip { Grip }
-import ./heap
 import ./mailbox { Mailbox, graze_until, on_yellow, with_yellow_lace, yellow }
 import ./weather { ticks_per_second }
 
@@ -107,6 +106,39 @@ pub fn with_full_album() -> Mailbox {
   mailbox
 }
 
+// The box has twelve letters, of which the top ten have been put back. The album has 10 and 9.
+pub fn with_full_box() -> Mailbox {
+  var mailbox = with_full_album()
+  for id in reverse 11..=20 { mailbox.put_back(id) }
+  mailbox
+}
+
+test "a full box comes back in its order, and what was last put back is still the last dragged" {
+  set_time_limit(3m)
+  left = with_full_box()
+  back = come_back(left)
+  expect back.heap.letters.map(letter => letter.id)
+    == [21, 22, 20, 19, 18, 17, 16, 15, 14, 13, 12, 11]
+  expect back.heap.letters == left.heap.letters and back.album == left.album
+  expect back.save().last_dragged == 11
+}
+
+test "the postman finishes in a full box, whenever a letter was put back and the visit ended" {
+  set_time_limit(3m)
+  var left = with_full_box()
+  expect left.keep(origin) == 11
+  ticks = each(1, 120, 121, 240)
+  left.send_for_post()
+  run(edit left, ticks)
+  left.put_back(9)
+  var back = come_back(left)
+  run(edit back, 5 * ticks_per_second)
+  ids = back.heap.letters.map(letter => letter.id)
+  expect ids[..10] == [21, 22, 19, 18, 17, 16, 15, 14, 13, 12]
+  expect ids[10..] == if ticks <= 120 { [9, 28] } else { [28, 9] }
+  expect back.heap.letters[2..].all(is_within_walls) and back.postman.errand == :away
+}
+
 pub type Damage =
   | cut_in_half
   | snail_missing
@@ -117,6 +149,7 @@ pub type Damage =
   | far_food
   | lost_heading
   | letter_twice
+  | thirteen_letters
   | lace_twice
   | letter_outside
   | wrong_size
@@ -150,6 +183,10 @@ pub fn damaged(damage: Damage) -> Text {
     :far_food => saved.snails[0].food = far
     :lost_heading => saved.snails[0].heading = F32.nan()
     :letter_twice => saved.letters.insert(0, copy saved.letters[0])
+    :thirteen_letters => {
+      saved = with_full_box().save()
+      saved.letters.push(Mailbox(3).save().letters[0])
+    }
     :lace_twice =>
       return whole.replace(`"lace":[`, `"lace":[` + json.encode(saved.album.lace[0]) + ",")
     :letter_outside => saved.letters[0].pose.center = far
