@@ -106,7 +106,8 @@ canvas.lace { display: block; width: 100%; }
 .message dl { display: grid; grid-template-columns: auto 1fr; align-items: baseline; gap: 0.2rem 0.8rem; margin: 0; }
 .message dt { color: var(--muted-foreground); font-weight: normal; }
 .message dd { margin: 0; font-size: 1.2rem; font-style: italic; }
-.message p { flex: 1; margin: 0; padding-top: 0.8rem; border-top: 1px solid #8a765655; font-size: 1.15rem; line-height: 1.6; }
+.message p { margin: 0; padding-top: 0.8rem; border-top: 1px solid #8a765655; font-size: 1.15rem; line-height: 1.6; }
+.message footer { display: flex; flex-wrap: wrap; gap: 0.5rem; }
 
 @media (prefers-reduced-motion: no-preference) {
   canvas.lace, .message { animation: turn-page 0.35s ease-out; }

@@ -107,9 +107,14 @@ view Message(id: Int) {
       <dt>"From"</dt><dd>{words.from}</dd>
     </dl>
     <p>{words.message}</p>
-    <button class="ghost small" on.click={ask_to_throw_away(id)}>
-      <Icon name={icons.trash}/>"Throw away"
-    </button>
+    <footer>
+      <button class="small" on.click={session.put_back(id)}>
+        <Icon name={icons.undo_2}/>"Put back"
+      </button>
+      <button class="ghost small" on.click={ask_to_throw_away(id)}>
+        <Icon name={icons.trash}/>"Throw away"
+      </button>
+    </footer>
   </article>
 }
 

@@ -1,10 +1,12 @@
 import test_tabs { BrowserTab, css, wait }
-import ./looking { around, color_at, look, news, open_mailbox, point_at, tally, tap_at, twin_after }
+import ./looking {
+  around, color_at, colors, look, news, open_mailbox, places, point_at, tally, tap_at, twin_after,
+}
 import ./rules/geometry { Point, mm, origin }
 import ./rules/grip { Grip }
-import ./rules/mailbox { on_yellow, with_yellow_lace }
+import ./rules/mailbox { Mailbox, on_yellow, with_yellow_kept, with_yellow_lace, yellow }
 import ./rules/paper { Cell, Paper }
-import ./rules/saved { text_of, with_full_album }
+import ./rules/saved { text_of, with_full_album, with_full_box }
 import ./saving { mailbox_now, stored, stored_text }
 
 with test_tabs
@@ -203,6 +205,99 @@ test "a full album is leafed through from the newest, and has room once one is t
   expect stored(tab).album.lace[0].id == 21
 }
 
+// ## Putting back
+
+test "Put back closes the album, saves at once, and draws the yellow letter on top in the middle" {
+  set_time_limit(10m)
+  tab = open_mailbox(saved: text_of(with_yellow_lace()))
+  tab.press("3")
+  tap_at(tab, on_yellow)
+  tab.press("1")
+  wait(6s)
+  tab.press("a")
+  before = mailbox_now(tab)
+  tab.click("Put back")
+  expect tab.count(css("dialog")) == 0
+  expect news(tab)[0] == "The letter to The Postmistress is back in the box."
+  after = stored(tab)
+  letter = after.heap.letters[6]
+  expect after.heap.letters[..6] == before.heap.letters and after.album.lace.is_empty()
+  expect letter.id == yellow and letter.paper == before.album.lace[0].paper.unfold()
+
+  // The pink letter lies just below it.
+  look(tab)
+  cover = places(after, at => letter.cell_at(at) == Cell {} and at.y > 30 * mm)
+  expect colors(tab, cover).count(color => color.g > 170 and color.g > color.b + 35) >= 4
+  holes = places(after, at => {
+    letter.spans(at) and after.heap.top_at(at) == 5 and after.heap.exposed_at(at) == Cell {}
+  })
+
+  expect colors(tab, holes).count(color => color.r > 150 and color.g < color.b + 20) >= 4
+  wait(5s)
+  expect not news(tab).has("The letter to The Postmistress is back in the box.")
+  tab.press("a")
+  expect tab.is_visible(css(".no-lace"))
+}
+
+test "snails stay as they were when a letter is put back, and then ride on it" {
+  set_time_limit(6m)
+  tab = open_mailbox(saved: text_of(with_yellow_kept()))
+  tab.press("a")
+  before = mailbox_now(tab)
+  tab.click("Put back")
+  expect mailbox_now(tab).snails == before.snails
+  expect before.snails[0].moisture.is_sealed and not before.snails[1].moisture.is_sealed
+
+  shift = Point { x: 30 * mm, y: 0 }
+  point_at(tab, origin)
+  tab.pointer_down()
+  point_at(tab, shift)
+  tab.pointer_up()
+  after = mailbox_now(tab)
+  for number in [0, 1] {
+    expect after.snails[number].at == before.snails[number].at.plus(shift)
+  }
+}
+
+fn letter_ids(mailbox: Mailbox) -> List<Int> { mailbox.heap.letters.map(letter => letter.id) }
+
+test "Put back takes the letter that's shown, and a full box leaves the album open at the next" {
+  set_time_limit(10m)
+  var twin = with_full_box()
+  expect twin.keep(origin) == 11
+  tab = open_mailbox(saved: text_of(twin))
+  tab.press("a")
+  tab.click("Older")
+  expect page_shown(tab) == ["Mr. Silas Crumb", "2 of 3"]
+  tab.click("Put back")
+  expect letter_ids(stored(tab)) == letter_ids(twin) + [10]
+
+  tab.press("a")
+  expect page_shown(tab) == ["Miss Edith Plumb", "1 of 2"]
+  tab.click("Older")
+  full = text_of(mailbox_now(tab))
+  tab.click("Put back")
+  expect news(tab)[0] == "The box is full, with 12 letters. Keep one to make room."
+  expect page_shown(tab) == ["Lady Burdock", "2 of 2"] and text_of(mailbox_now(tab)) == full
+
+  tab.click("Close")
+  tab.press("3")
+  tap_at(tab, origin)
+  tab.press("a")
+  for _ in 0..2 { tab.click("Older") }
+  tab.click("Put back")
+  tab.reload()
+  wait(500ms)
+  expect letter_ids(mailbox_now(tab)) == letter_ids(twin) + [9]
+
+  // The postman takes the most eaten, which is number 20, and his new letter comes in on top.
+  tab.press("p")
+  wait(5s)
+  expect letter_ids(mailbox_now(tab)) == [21, 22, 19, 18, 17, 16, 15, 14, 13, 12, 9, 28]
+}
+
+// ## Saving, starting over and phones
+
 test "with storage full, a kept letter is in the album for this visit, and said not to be saved" {
   set_time_limit(6m)
   left = text_of(with_yellow_lace())
@@ -281,6 +376,7 @@ test "on an upright phone, the whole box, every button and a kept letter are on 
   for _ in 0..11 {
     wait(500ms)
     expect_on_phone(tab, css(".album button, .stamps li, .lace, .message"))
+    expect tab.texts(css(".message button")) == ["Put back", "Throw away"]
     expect not tab.overflows_horizontally(css("html, .album"))
     tab.click("Older")
   }

@@ -101,6 +101,11 @@ view Help() {
         "found. The snails wait while you read it."
       </p>
       <p>
+        "To let the snails finish a kept letter, choose Put back in the album. It's laid on top, "
+        "in the middle of the box, which has room for twelve. The postman leaves it alone until "
+        "you drag or put back another."
+      </p>
+      <p>
         "This browser remembers your mailbox and your album, and no time passes while you're "
         "away. To begin again, choose Start over in the album."
       </p>

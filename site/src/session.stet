@@ -8,6 +8,7 @@ import ./print/words { Words }
 import ./rules/album { most_lace }
 import ./rules/geometry { Point, mm }
 import ./rules/grip { Grip, grip_at }
+import ./rules/heap { capacity }
 import ./rules/mailbox { Mailbox, Refusal }
 import ./rules/sprinkler { spray, sprinkle }
 import ./rules/weather { ticks_per_second }
@@ -137,6 +138,16 @@ pub fn open_album() {
 }
 
 pub fn close_album() { @is_album_open = false }
+
+pub fn put_back(id: Int) {
+  @mailbox.put_back(id) catch _ {
+    return toasts.show("The box is full, with {capacity} letters. Keep one to make room.")
+  }
+
+  saving.save(@mailbox)
+  close_album()
+  toasts.show("The letter to {Words(id).to} is back in the box.", kind: :success)
+}
 
 pub fn throw_away(id: Int) {
   @mailbox.throw_away(id)
