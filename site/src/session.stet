@@ -189,7 +189,11 @@ fn keep(at: Point) {
 fn explain(why: Refusal) -> Text {
   match why {
     :postman_has_it => "The postman has hold of that letter."
-    :under_half(percent) => "That letter is {percent}% eaten. It needs half before you can keep it."
+    :under_half(percent, covers_ready) => {
+      reason = "That letter is {percent}% eaten. It needs half before you can keep it."
+      if not covers_ready { return reason }
+      "{reason} A ready one is underneath. Tap where it shows, or shift the one on top."
+    }
     :album_is_full => "Your album is full, with {most_lace} letters. Throw one away to make room."
   }
 }

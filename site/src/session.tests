@@ -6,7 +6,9 @@ import ./looking {
 import ./nametag
 import ./rules/design { Design }
 import ./rules/geometry { origin }
-import ./rules/mailbox { on_yellow, with_yellow_lace, yellow }
+import ./rules/mailbox {
+  on_yellow, with_blue_over_yellow, with_yellow_kept, with_yellow_lace, yellow,
+}
 import ./rules/saved { come_back, text_of, with_postman_at_door }
 import ./rules/snail { Snail }
 import ./saving { mailbox_now, stored }
@@ -236,6 +238,35 @@ test "Keep marks the yellow letter, and a tap takes it and saves that at once" {
   wait(500ms)
   expect tab.texts(css(".tally")) == counts
   expect mailbox_now(tab).album == after.album and stored(tab).heap.level_of(yellow) is none
+}
+
+test "a tap on a letter that hides a ready one says so, and where that one shows it can be kept" {
+  set_time_limit(6m)
+  tab = open_mailbox(saved: text_of(with_blue_over_yellow()))
+  tab.press("3")
+  tap_at(tab, on_yellow)
+  tap_at(tab, Point { x: 130 * mm, y: -10 * mm })
+  expect news(tab) == [
+    "That letter is 38% eaten. It needs half before you can keep it.",
+    "That letter is 38% eaten. It needs half before you can keep it. A ready one is underneath. Tap where it shows, or shift the one on top.",
+  ]
+
+  expect mailbox_now(tab).album.lace.is_empty()
+  tap_at(tab, Point { x: 70 * mm, y: 96 * mm })
+  expect news(tab)[0] == "The letter to The Postmistress is in your album."
+}
+
+test "a letter that's been put back is edged in gold, and can be kept again" {
+  set_time_limit(6m)
+  tab = open_mailbox(saved: text_of(with_yellow_kept()))
+  tab.press("a")
+  tab.click("Put back")
+  tab.press("3")
+  look(tab)
+  before = mailbox_now(tab)
+  expect ribbon_along(tab, before, 6) >= 8
+  tap_at(tab, origin)
+  expect stored(tab).album.lace.map(kept => kept.paper.unfold()) == [before.heap.letters[6].paper]
 }
 
 test "Keep is refused while the postman pulls, and he finishes after a reload" {

@@ -201,7 +201,8 @@ pub fn Mailbox.send_for_post(edit self) {
 
 // ## Keeping
 
-pub type Refusal = postman_has_it | under_half(percent: Int) | album_is_full
+// `covers_ready` says that a letter that's ready lies lower down, at the place that was tapped.
+pub type Refusal = postman_has_it | under_half(percent: Int, covers_ready: Bool) | album_is_full
 
 // Whether a letter could be kept, if the album had room.
 pub fn Mailbox.is_ready(self, letter: Letter) -> Bool {
@@ -239,7 +240,7 @@ pub fn Mailbox.keep(edit self, at: Point) -> Int? {
     } else if old @postman.is_holding(letter.id) {
       fails :postman_has_it
     } else if 2 * eaten < edible {
-      fails :under_half(percent) and percent * edible <= 100 * eaten < (percent + 1) * edible
+      fails :under_half(percent, _) and percent * edible <= 100 * eaten < (percent + 1) * edible
     } else if old @album.lace.size == 12 {
       fails :album_is_full
     } else {
@@ -254,7 +255,11 @@ pub fn Mailbox.keep(edit self, at: Point) -> Int? {
   level = @heap.level_of(grip.id) else panic("a grip is on a letter")
   paper = @heap.letters[level].paper
   if @postman.is_holding(grip.id) { fail Refusal.postman_has_it }
-  if not paper.is_half_eaten() { fail Refusal.under_half(paper.eaten * 100 / paper.edible) }
+  if not paper.is_half_eaten() {
+    covers_ready = @heap.letters[..level].any(lower => lower.spans(at) and @is_ready(lower))
+    fail Refusal.under_half(paper.eaten * 100 / paper.edible, covers_ready)
+  }
+
   if @album.is_full() { fail Refusal.album_is_full }
 
   // Its stamp may have been uncovered since the last look.

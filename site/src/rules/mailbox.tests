@@ -471,8 +471,8 @@ fn lace_ids(mailbox: Mailbox) -> List<Int> { mailbox.album.lace.map(kept => kept
 
 test "a letter is refused at 499 mouthfuls of 1,000, as 49%, and kept at 500" {
   var mailbox = row_of_cards([499, 500, 0])
-  expect_refusal(mailbox, in_row(0), :under_half(49))
-  expect_refusal(mailbox, in_row(2), :under_half(0))
+  expect_refusal(mailbox, in_row(0), :under_half(49, false))
+  expect_refusal(mailbox, in_row(2), :under_half(0, false))
   expect mailbox.keep(in_row(1)) == 1 and lace_ids(mailbox) == [1]
 }
 
@@ -482,17 +482,48 @@ test "Keep takes the top letter even through a hole in it, and nothing from the 
   mailbox.postman = Postman(2)
   hole = in_row(0).plus(Point { x: 0, y: -4 * mm })
   expect mailbox.heap.top_at(hole) != 1
-  expect_refusal(mailbox, hole, :under_half(40))
+  expect_refusal(mailbox, hole, :under_half(40, true))
 
   before = copy mailbox
   expect mailbox.keep(origin) is none and is_same(mailbox, before)
+}
+
+// Lays a card that's 38% eaten on top of the heap.
+fn cover_up(edit mailbox: Mailbox, at: Point) {
+  id = mailbox.postman.next_id
+  mailbox.postman = Postman(id + 1)
+  mailbox.heap.add(card(id, at, 380))
+}
+
+test "a refusal tells of a ready letter only if that's under the very place, however deep" {
+  var mailbox = row_of_cards([500, 499])
+  between = in_row(0).plus(Point { x: 13 * mm, y: 0 })
+  for _ in 0..each(1, 2) { cover_up(edit mailbox, between) }
+  expect_refusal(mailbox, between.plus(Point { x: -mm, y: 0 }), :under_half(38, true))
+  expect_refusal(mailbox, between, :under_half(38, false))
+  expect_refusal(mailbox, between.plus(Point { x: mm, y: 0 }), :under_half(38, false))
+
+  // The lower card has a hole here, but the place is still inside its gold edge.
+  hole = between.plus(Point { x: -mm, y: -4 * mm })
+  expect not mailbox.heap.letters[0].covers(hole)
+  expect_refusal(mailbox, hole, :under_half(38, true))
+}
+
+test "a half-eaten letter that the postman has isn't said to be ready underneath" {
+  var mailbox = row_of_cards([600] + List.filled(7, 0))
+  cover_up(edit mailbox, in_row(0))
+  expect_refusal(mailbox, in_row(0), :under_half(38, true))
+  mailbox.send_for_post()
+  mailbox.tick()
+  expect mailbox.postman.is_holding(0)
+  expect_refusal(mailbox, in_row(0), :under_half(38, false))
 }
 
 test "a full album refuses a letter that's ready, until one has been thrown away" {
   var mailbox = row_of_cards(List.filled(13, 600) + [300])
   for id in 0..12 { expect mailbox.keep(in_row(id)) == id }
   expect_refusal(mailbox, in_row(12), :album_is_full)
-  expect_refusal(mailbox, in_row(13), :under_half(30))
+  expect_refusal(mailbox, in_row(13), :under_half(30, false))
 
   mailbox.throw_away(4)
   expect mailbox.keep(in_row(12)) == 12
@@ -543,6 +574,15 @@ pub fn with_yellow_lace() -> Mailbox {
   mailbox.snails[0] = Snail(Point { x: 160 * mm, y: 96 * mm }, 0, 100)
   mailbox.snails[0].tick(edit mailbox.heap, edit mailbox.rng)
   mailbox.snails[1] = Snail(Point { x: 100 * mm, y: 98 * mm }, 0, 700)
+  mailbox
+}
+
+// The blue letter from Cousin Mabel is 38% eaten, and lies over most of the yellow one.
+pub fn with_blue_over_yellow() -> Mailbox {
+  var mailbox = with_yellow_lace()
+  mailbox.postman = Postman(11)
+  mailbox.heap.add(Letter(10, Pose(Point { x: 100 * mm, y: 36 * mm }), mill.make_paper(Design(10))))
+  graze_until(edit mailbox, 10, 38)
   mailbox
 }
 
