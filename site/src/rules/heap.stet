@@ -57,6 +57,18 @@ pub fn Heap.remove(edit self, level: Int) { _ = @letters.remove(level) }
 
 pub fn Heap.level_of(self, id: Int) -> Int? { @letters.find_where(letter => letter.id == id) }
 
+// Whether all that lies under a letter lay under it before, unless that letter is new. So letters
+// never change places, and a new one comes in on top.
+pub spec fn Heap.keeps_order_of(self, before: Heap) -> Bool {
+  every upper, letter in @letters {
+    every was, earlier in before.letters {
+      earlier.id != letter.id or every lower in 0..upper {
+        any below in 0..was { before.letters[below].id == @letters[lower].id }
+      }
+    }
+  }
+}
+
 // Whether a place has no paper over it, on any letter above this level.
 pub spec fn Heap.is_uncovered(self, level: Int, at: Point) -> Bool {
   every upper, letter in @letters { upper <= level or not letter.has_paper_at(at) }

@@ -1,7 +1,7 @@
 // Everything in the mailbox, and the order in which it moves. Nothing here needs a GPU.
 import random { Rng }
 import shading { Vec2, noise, vec2 }
-import ./album { Album }
+import ./album { Album, Lace }
 import ./crowd
 import ./design { Design }
 import ./geometry { Point, Pose, mm, origin }
@@ -60,6 +60,9 @@ pub type Mailbox {
   claim @snails.size == snail_count
   claim every snail in @snails { snail.moisture.level > 0 }
   claim @postman.is_ahead_of(@heap)
+  // The box never overflows, and its letters keep the order that they came in.
+  claim @heap.letters.size <= 12
+  claim every method { @heap.keeps_order_of(old @heap) }
   // No letter is in both the box and the album, and the postman won't bring one that's been kept.
   claim every kept in @album.lace {
     kept.id < @postman.next_id and every letter in @heap.letters { letter.id != kept.id }
@@ -216,6 +219,16 @@ spec fn Mailbox.is_under_finger(self, level: Int, at: Point) -> Bool {
     and every upper, letter in @heap.letters { upper <= level or not letter.spans(at) }
 }
 
+// Whether a place is inside the outline of a lower letter that's half eaten, and not the postman's.
+spec fn Mailbox.has_ready_below(self, level: Int, at: Point) -> Bool {
+  any lower, letter in @heap.letters {
+    lower < level
+      and letter.spans(at)
+      and 2 * letter.paper.eaten >= letter.paper.edible
+      and not @postman.is_holding(letter.id)
+  }
+}
+
 // Whether just this letter has left the box, and is first in the album, cell for cell.
 spec fn Mailbox.has_kept(self, before: Mailbox, level: Int) -> Bool {
   letter = before.heap.letters.get(level) else return false
@@ -240,7 +253,9 @@ pub fn Mailbox.keep(edit self, at: Point) -> Int? {
     } else if old @postman.is_holding(letter.id) {
       fails :postman_has_it
     } else if 2 * eaten < edible {
-      fails :under_half(percent, _) and percent * edible <= 100 * eaten < (percent + 1) * edible
+      fails :under_half(percent, covers_ready)
+        and percent * edible <= 100 * eaten < (percent + 1) * edible
+        and covers_ready == (old self).has_ready_below(level, at)
     } else if old @album.lace.size == 12 {
       fails :album_is_full
     } else {
@@ -277,11 +292,44 @@ pub fn Mailbox.throw_away(edit self, id: Int) {
   @album.remove(id)
 }
 
+// ## Putting back
+
 pub data BoxIsFull {}
+
+// Whether this letter is on top of the heap, straight, clean and in the middle, with the others as
+// they were.
+spec fn Mailbox.has_put_back(self, before: Mailbox, kept: Lace) -> Bool {
+  top = @heap.letters.last() else return false
+  top.id == kept.id
+    and top.paper == kept.paper.unfold()
+    and top.pose.center == origin
+    and (top.pose.is_reversed, top.pose.lean, top.pose.sine) == (false, 0, 0)
+    and top.film.slime.all(level => level == 0)
+    and top.film.damp.all(level => level == 0)
+    and @heap.letters == before.heap.letters + [top]
+    and @heap.floor == before.heap.floor
+}
 
 // Lays a kept letter on top of the heap. Like the postman's, it slips under the snails and drops.
 pub fn Mailbox.put_back(edit self, id: Int) {
   require @album.has_lace(id)
+  claim fails == (old @heap.letters.size == 12)
+  claim if fails {
+    identical(self, old self)
+  } else {
+    identical(self, Mailbox { ..old self, heap: @heap, album: @album, last_dragged: id })
+      and (every kept in old @album.lace { kept.id != id or @has_put_back(old self, kept) })
+      and @album.lace == (old @album.lace).filter(kept => kept.id != id)
+      and @album.stamps == old @album.stamps
+  }
+
+  // Whatever happens, no snail is disturbed, and no kept letter is lost.
+  claim identical(@snails, old @snails)
+  claim every kept in old @album.lace {
+    @album.lace.has(kept) or any letter in @heap.letters {
+      letter.id == kept.id and letter.paper == kept.paper.unfold()
+    }
+  }
 
   if @heap.letters.size >= capacity { fail BoxIsFull {} }
   kept = @album.lace.first_where(kept => kept.id == id) else panic("it's in the album")

@@ -75,6 +75,10 @@ pub fn Postman.tick(edit self, edit heap: Heap, edit rng: Rng, spared: [Int?]) {
     letter.id >= old @next_id or any before in (old heap).letters { before.id == letter.id }
   }
 
+  // It comes in on top, and with nine or more in the box, only as another goes out.
+  claim heap.keeps_order_of(old heap)
+  claim heap.letters.size <= max((old heap).letters.size, 9)
+
   // No letter goes missing but the one that he came for, and he doesn't come for a spared one.
   claim every before in (old heap).letters {
     (old self).is_collecting(before.id) or any letter in heap.letters { letter.id == before.id }
