@@ -67,9 +67,12 @@ The keys work the toolbar and the view. It takes a pointer to shift or keep a le
 - **Holes stay with their envelope.** Neither a drag nor the postman changes any letter's paper, and no letter leaves but the one that he came for, or one that you keep. The cell that's found at a place is the square that it's in. After a straight move each hole is found just as far along, and after any move and turn it's found wherever it has been taken to. That a turn is a true one, by the angle that was asked for, is only tested.
 - **A dragged letter carries its passengers, and picks up no others.** At each step, the snails and landed drops that are on it keep exactly their places on it, unless a snail meets a wall. Every other one stays put, and the step doesn't make a passenger of it. That this lasts while the snails go on living between steps, and that the letter follows the finger, are only tested.
 - **The postman never starts to collect the letter in your hand,** moved or not, or the last one that you dragged. Taking hold of a letter or letting go doesn't make it the last one dragged. That the page tells the mailbox of each hold, and of its end, is only tested.
-- **Keep takes the top letter whose outline is under the tap, or refuses for the first reason that applies,** with the percentage rounded down. A refusal, or a tap on the bare floor, changes nothing. Otherwise just that letter leaves the box, and comes first in the album, cell for cell. No snail or drop changes at all.
-- **A kept letter never changes.** Only keeping and throwing away touch the lace, and they leave the other kept letters as they were, and in order.
-- **No letter is in both the box and the album,** or in the album twice, and there are at most twelve. That holds for a mailbox that has been come back to as well.
+- **Keep takes the top letter whose outline is under the tap, or refuses for the first reason that applies,** with the percentage rounded down. A refusal as under half tells of a ready letter exactly when one lies lower down at that place. A refusal, or a tap on the bare floor, changes nothing. Otherwise just that letter leaves the box, and comes first in the album, cell for cell. No snail or drop changes at all.
+- **A letter that's put back is the one that was in the album,** cell for cell, and with the same number. It lies straight in the middle, on top, with no slime or damp, and is the last one dragged. The other letters and the stamps don't change. It's refused exactly when the box has twelve, and then nothing changes. That its print, which is made from its number, looks the same is only tested.
+- **Putting a letter back changes no snail or drop at all,** so none is moved, woken or loses water. Each kept letter is then still in the album, or else in the box.
+- **The box never has more than twelve letters,** and the postman never adds to their number once there are nine. Letters never change places in the heap, and one that comes in goes on top.
+- **A kept letter never changes while it's in the album.** Only keeping, putting back and throwing away touch the lace, and they leave the other kept letters as they were, and in order.
+- **No letter is in both the box and the album,** or in either twice, and the album has at most twelve. That holds for a mailbox that has been come back to as well.
 - **A letter's stamp counts at most once, and stays found** until you start over. Keeping a letter counts just the stamps that are uncovered. What counts as uncovered, that a tick notices it, and that the seven pictures add up to the tally, are only tested.
 - **A mailbox that comes back is the one that was saved:** its album, each letter's place, turn, level and cells, each snail's number, place, water and seal, the weather, the postman and the last letter dragged. It has 48 snails, none dry. That a real mailbox is never turned away as damaged, and its trip through JSON and the browser's storage, are only tested.
 - **What a snail sips from a drop is just what the drop loses.** Water isn't conserved overall, since drops dry up and a shower's air waters every snail.
@@ -90,10 +93,11 @@ Each pose checks that it only turns a letter and doesn't stretch it, and panics 
 - A flick throws six drops in a narrow fan, and a sprinkled path is unbroken.
 - A letter that's eaten bare is lace, and its stamps are spared.
 - A shower wakes every snail, and they're still eating after twenty minutes alone.
-- Whenever the postman is interrupted, he finishes his errand after a reload. Eighteen kinds of damage to a save are each turned away.
-- The page. No proof covers session.stet, saving.stet, the album's pages or the drawing. site/src/app.tests opens the page on a simulated GPU, and looks for the box, paper, glue, stamps, linings, holes, trails, snails awake and sealed, drops and damp, where a twin of the mailbox says they should be. Close up, it looks for the colors of the sensed dots, and the ink on an uncovered page. It reads the tally and the nametag, and tries tapping, dragging, sprinkling, flicking, scrolling, pinching, the right button and the arrow keys. site/src/session.tests holds letters, lets them go and keeps them. site/src/album_pages.tests reads the stamps, the lace and the messages, on a phone's screen too, and answers no and yes to throwing away and starting over, and site/src/saving.tests reloads, fills the storage and opens a second tab.
+- A letter that's put back is eaten further, and can be kept again. The postman takes it like any other, once another has been dragged.
+- Whenever the postman is interrupted, he finishes his errand after a reload, in a full box too. Nineteen kinds of damage to a save are each turned away.
+- The page. No proof covers session.stet, saving.stet, the album's pages or the drawing. site/src/app.tests opens the page on a simulated GPU, and looks for the box, paper, glue, stamps, linings, holes, trails, snails awake and sealed, drops and damp, where a twin of the mailbox says they should be. Close up, it looks for the colors of the sensed dots, and the ink on an uncovered page. It reads the tally and the nametag, and tries tapping, dragging, sprinkling, flicking, scrolling, pinching, the right button and the arrow keys. site/src/session.tests holds letters, lets them go and keeps them. site/src/album_pages.tests reads the stamps, the lace and the messages, on a phone's screen too, puts letters back, and answers no and yes to throwing away and starting over, and site/src/saving.tests reloads, fills the storage and opens a second tab.
 
-The streaks of a shower, the writing on the covers, the stitches over a buried letter and swiping the album have no tests. Coming back after a crash was tried by hand, by killing Chromium. The largest save is 440 KB, and takes about 10 ms to make. The page has only been run on Chromium's software GPU, so its frame rate on a real one hasn't been measured. It has only been pinched by simulated fingers, and dragged by a faked right button.
+The streaks of a shower, the writing on the covers, the stitches over a buried letter and swiping the album have no tests. Coming back after a crash was tried by hand, by killing Chromium. The largest save has 21 letters between the box and the album. It's about 450 KB, and takes about 10 ms to make. The page has only been run on Chromium's software GPU, so its frame rate on a real one hasn't been measured. It has only been pinched by simulated fingers, and dragged by a faked right button.
 
 ### Where the brief was silent
 
