@@ -53,29 +53,41 @@ The keys work the toolbar and the view. It takes a pointer to shift or keep a le
 
 ### Proved
 
-`stet prove` proves these, of every call that returns. It isn't proved that nothing panics. The rules on strides and mouthfuls are proved of one snail's turn, and it's only tested that each snail has one turn a tick.
+`stet prove` proves these rules of the world. A *tick* is a sixtieth of a second there, and a *cell* is a square millimeter of a letter. Three gaps apply throughout:
 
-- **No snail dries out or is lost.** There are always 48, and each has at least a tenth of its water. Paying for something seals a snail in exactly when that would take it below a tenth, and none seals while it can afford a stride on dry ground.
-- **A sealed snail doesn't crawl, eat or give way to a shove,** and it gets no last stride or mouthful as it seals. Through a whole tick of the mailbox it stays where it is, and it stays sealed until it has drunk its way back to 45%. Only a dragged letter moves it.
-- **A snail takes the cheapest sensed route that ends nearer its food.** Each stride is the next one of its route, or else the first of the cheapest such route, priced by the ground as it is then. When a stride is due, and there's still food and such a route, it goes on or seals up. A shove, a ride or a temptation makes it choose afresh. The shape of the 45 routes, and how often a stride is due, are only tested.
-- **A snail spends nothing on food that has gone.** If there's nothing to eat at the place that it had in mind, it takes no stride or mouthful, and looks elsewhere.
-- **A sniff never finds nothing while a patch of food lies exposed within 35 mm.** A patch is any food that takes in a disc 10 mm across, and smaller ones may be missed. What it finds is always exposed food. Which food it picks, and that the snail then sets off for it, are only tested.
-- **Letting go of a letter that you've moved tempts each awake snail within 35 mm of its exposed glue.** The snail at once has that glue in mind, unless it wanted glue or damp food already, which it may keep to. Crumbs under 4 mm across may be missed. Buried glue tempts nobody, a sealed snail doesn't change at all, and no snail is moved or loses water by it. A tempted snail chooses its route afresh, and the rules on strides and mouthfuls hold for it as for any other. That it then gets there, and that the page tells the mailbox when you let go, are only tested.
-- **A stride costs what the ground costs where it ends.** No ground is free, none is cheaper than fresh slime, and dry ground costs at least ten times as much. The ground at a place is read from the patch that's there, on the highest letter that has paper there, or else on the floor. Each drying fades all of a surface's slime and damp. Where a spill marks the ground, and how often it dries, are only tested.
-- **Only the top exposed layer is eaten.** A mouthful is paid for, and is within reach. It takes one layer, from cells under the mouth, of the one letter that's on top at its middle. The middle cell always loses its layer, if that's edible. How fully the rest of the disc is eaten is only tested.
-- **In a whole tick of the mailbox, no layer grows back and no tough layer goes.** A cell only loses layers if an awake, grazing snail can reach a part of it that has no paper over it. That's judged at the end of the tick, since one snail may eat through a hole that another has just made. A cell that's partly covered counts as exposed, and loses its layer all over. Slime and rain take no paper.
-- **Holes stay with their envelope.** Neither a drag nor the postman changes any letter's paper, and no letter leaves but the one that he came for, or one that you keep. The cell that's found at a place is the square that it's in. After a straight move each hole is found just as far along, and after any move and turn it's found wherever it has been taken to. That a turn is a true one, by the angle that was asked for, is only tested.
-- **A dragged letter carries its passengers, and picks up no others.** At each step, the snails and landed drops that are on it keep exactly their places on it, unless a snail meets a wall. Every other one stays put, and the step doesn't make a passenger of it. That this lasts while the snails go on living between steps, and that the letter follows the finger, are only tested.
-- **The postman never starts to collect the letter in your hand,** moved or not, or the last one that you dragged. Taking hold of a letter or letting go doesn't make it the last one dragged. That the page tells the mailbox of each hold, and of its end, is only tested.
-- **Keep takes the top letter whose outline is under the tap, or refuses for the first reason that applies,** with the percentage rounded down. A refusal as under half tells of a ready letter exactly when one lies lower down at that place. A refusal, or a tap on the bare floor, changes nothing. Otherwise just that letter leaves the box, and comes first in the album, cell for cell. No snail or drop changes at all.
-- **A letter that's put back is the one that was in the album,** cell for cell, and with the same number. It lies straight in the middle, on top, with no slime or damp, and is the last one dragged. The other letters and the stamps don't change. It's refused exactly when the box has twelve, and then nothing changes. That its print, which is made from its number, looks the same is only tested.
-- **Putting a letter back changes no snail or drop at all,** so none is moved, woken or loses water. Each kept letter is then still in the album, or else in the box.
-- **The box never has more than twelve letters,** and the postman never adds to their number once there are nine. Letters never change places in the heap, and one that comes in goes on top.
-- **A kept letter never changes while it's in the album.** Only keeping, putting back and throwing away touch the lace, and they leave the other kept letters as they were, and in order.
-- **No letter is in both the box and the album,** or in either twice, and the album has at most twelve. That holds for a mailbox that has been come back to as well.
-- **A letter's stamp counts at most once, and stays found** until you start over. Keeping a letter counts just the stamps that are uncovered. What counts as uncovered, that a tick notices it, and that the seven pictures add up to the tally, are only tested.
-- **A mailbox that comes back is the one that was saved:** its album, each letter's place, turn, level and cells, each snail's number, place, water and seal, the weather, the postman and the last letter dragged. It has 48 snails, none dry. That a real mailbox is never turned away as damaged, and its trip through JSON and the browser's storage, are only tested.
-- **What a snail sips from a drop is just what the drop loses.** Water isn't conserved overall, since drops dry up and a shower's air waters every snail.
+- The page isn't proved. That your taps and drags reach the rules, and all that's drawn, said or stored, are only tested.
+- It isn't proved that nothing panics.
+- The rules on strides and mouthfuls are proved of one snail's turn. That each snail has one turn a tick is only tested.
+
+#### Snails
+
+- **No snail dries out or is lost.** There are always 48, and each has at least a tenth of its water. One seals itself in when its next stride, sniff or mouthful would take it below that, and never while it can afford a stride on dry ground.
+- **A sealed snail doesn't crawl, eat or give way to a shove,** and gets no last stride or mouthful as it seals. It stays sealed until it has drunk its way back to 45%. Only a dragged letter moves it.
+- **A snail takes the cheapest sensed route that ends nearer its food,** going by the ground as it is when it chooses. It keeps to that route, but chooses afresh after a shove, a ride or a temptation. While it has food in mind and such a route, it takes each stride that's due, or else seals up. The shape of the 45 routes, and how often a stride is due, are only tested.
+- **A stride costs what the ground costs where it ends.** That's the ground that shows from above, so a buried trail is no help. No ground is free, none is cheaper than fresh slime, and dry ground costs at least ten times as much. Where slime and damp are laid, and that they dry up on every letter and the floor, are only tested.
+- **A snail spends nothing on food that has gone.** It takes no stride or mouthful, and looks elsewhere.
+- **A sniff always finds food if some lies exposed within 35 mm,** though it may miss a patch under 10 mm across. What it finds is always exposed food. Which food it picks, and that the snail then sets off, are only tested.
+- **Letting go of a letter that you've moved tempts each awake snail within 35 mm of its exposed glue.** The snail at once has that glue in mind, unless it already wanted glue or damp food. Crumbs under 4 mm across may be missed. Buried glue tempts nobody, sealed snails don't change, and no snail is moved or loses water by it. That a tempted snail gets there is only tested.
+- **What a snail sips from a drop is just what the drop loses.** Drops also dry up, and a shower's air waters every snail, so the total isn't fixed.
+
+#### Letters
+
+- **Only the top exposed layer is eaten.** A mouthful costs water and is within the snail's reach. It takes one layer from cells under the mouth, all on the letter that's on top at its middle. The middle cell always loses its layer, if that's edible. How fully the others do is only tested.
+- **No layer grows back, and tough fibers are never eaten.** A cell only loses a layer where an awake, grazing snail can reach it with no paper in the way. A cell that's partly covered counts as exposed. Slime and rain take no paper.
+- **Holes stay with their envelope,** however it's moved or turned. Neither a drag nor the postman changes any paper. That a letter turns by the right angle is only tested.
+- **A dragged letter carries its passengers, and picks up no others.** At each step of a drag, the snails and landed drops on it keep exactly their places on it, unless a snail meets a wall. All others stay put. That this lasts through a whole drag, while the snails crawl about, and that the letter follows your finger, are only tested.
+- **No letter leaves the box unless you keep it or the postman collects it.** He never starts on the letter in your hand, or on the last one that you dragged or put back. Just holding a letter doesn't count as dragging it. Which of the others he picks is only tested.
+- **The box never has more than twelve letters,** and once it has nine, the postman never adds to their number. Letters keep their order in the heap, and one that comes in goes on top.
+
+#### The album, and coming back
+
+- **Keep takes the top letter whose outline is under the tap, or refuses for the first reason that applies.** Just that letter leaves the box, and comes first in the album, cell for cell. No snail or drop changes. A refusal, or a tap on the bare floor, changes nothing.
+- **A refusal as under half gives the percentage, rounded down,** and tells of a ready letter exactly when one lies lower down at that place. Both go by a running count of what's been eaten, as Keep itself does. That the count matches the holes is only tested.
+- **A letter that's put back is the one that was in the album,** cell for cell. It lies straight in the middle, on top, with no slime or damp. No other letter, stamp, snail or drop changes. It's refused exactly when the box has twelve, and then nothing changes.
+- **A kept letter stays in the album, unchanged,** until you put it back, throw it away or start over. The kept letters stay in their order.
+- **No letter is in both the box and the album,** or in either twice, and the album has at most twelve. That's so after coming back too.
+- **A letter's stamp counts at most once, and stays found** until you start over. Keeping a letter misses no stamp that's uncovered, and adds none that isn't. What counts as uncovered, that stamps are noticed while the snails graze, and that the seven pictures add up to the tally, are only tested.
+- **A save that's accepted gives back the mailbox that it was made from.** That covers the album, each letter's place, turn, level and holes, each snail's place, water and seal, the weather, the postman and the last letter dragged. It's only tested that a real save is accepted, and that the page finds the latest one. After a crash it may not, as REVIEWS.md says.
 
 ### Checked as it runs
 
