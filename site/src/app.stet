@@ -23,6 +23,7 @@ RealMouse is Mouse {
 }
 
 with Mouse = RealMouse {}
+with saving.Recovery = saving.BrowserRecovery {}
 
 var screen: HTMLCanvasElement? = none
 var has_gpu: Bool? = none

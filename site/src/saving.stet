@@ -10,6 +10,22 @@ pub const mailbox_key = "mailbox"
 const unread_key = "mailbox.unread"
 pub const newest_tab_key = "newest-tab"
 
+// What a crash took from :unsent is put back a moment after the page opens, unless the page has
+// written there by then. A test can't crash its browser, so it stands in here to make that slow.
+pub port Recovery {
+  finish() within forever
+}
+
+pub data BrowserRecovery {}
+
+// Nothing is heard if there was nothing to put back, but a request for a file waits its turn.
+pub BrowserRecovery is Recovery {
+  fn finish(self) -> Recovery.finish {
+    _ = await Storage.get_file(mailbox_key)
+    :ok
+  }
+}
+
 pub type Trouble = refused | newer_tab
 
 pub var trouble: Trouble? = none

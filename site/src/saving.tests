@@ -1,6 +1,6 @@
 import test_tabs { BrowserTab, css, wait }
 import ./looking { come_back_to, name_at, open_mailbox, tally, twin_after }
-import ./rules/mailbox { with_yellow_lace }
+import ./rules/mailbox { with_yellow_kept, with_yellow_lace, yellow }
 import ./rules/saved { Damage, come_back, damaged, read, text_of }
 import ./rules/weather { ticks_per_second }
 
@@ -127,4 +127,39 @@ test "a save that arrives just after the page has opened is taken up, and a late
   tab.store(:unsent, mailbox_key, text_of(Mailbox(40)))
   wait(1s)
   expect mailbox_now(tab).heap.letters[0].id == 20
+}
+
+// ## After a crash
+
+// The page goes on waiting until the test says that it's done.
+type SlowRecovery { is_done: Bool = false }
+
+SlowRecovery is Recovery {
+  fn finish(self) -> Recovery.finish {
+    if @is_done { :ok } else { :timed_out }
+  }
+}
+
+// What a crash took only comes back if the page hasn't written over what it left.
+fn recover(tab: BrowserTab, left: Str, last: Str) {
+  if stored_text(tab) == left { tab.store(:unsent, mailbox_key, last) }
+}
+
+test "after a crash, a page that's hidden at once still gets its kept letter"
+    with Recovery = SlowRecovery {} {
+  set_time_limit(6m)
+  (left, last) = (text_of(with_yellow_lace()), with_yellow_kept())
+  tab = open_mailbox(saved: left)
+  tab.hide()
+  recover(tab, left, text_of(last))
+  Recovery.is_done = true
+  wait(500ms)
+  tab.show()
+  for _ in 0..2 {
+    tab.press("a")
+    expect tab.texts(css(".message dd")) == ["The Postmistress", "G. Nettle"]
+    expect mailbox_now(tab).album == last.album and stored(tab).heap.level_of(yellow) is none
+    tab.reload()
+    wait(500ms)
+  }
 }
