@@ -1,7 +1,7 @@
 import test_tabs { BrowserTab, css, wait }
-import ./looking { come_back_to, name_at, open_mailbox, tally, twin_after }
-import ./rules/mailbox { with_yellow_kept, with_yellow_lace, yellow }
-import ./rules/saved { Damage, come_back, damaged, read, text_of }
+import ./looking { come_back_to, name_at, news, open_mailbox, tally, tap_at, twin_after }
+import ./rules/mailbox { on_yellow, with_yellow_kept, with_yellow_lace, yellow }
+import ./rules/saved { Damage, come_back, damaged, read, text_of, with_full_album }
 import ./rules/weather { ticks_per_second }
 
 with test_tabs
@@ -9,6 +9,7 @@ with test_tabs
 const unreadable = "Your mailbox couldn't be read, so here is a new one."
 const refused = "This browser won't save, so your mailbox will only last for this visit."
 const outdated = "Your mailbox is open in a newer tab, so this one has stopped saving."
+const recovering = "Nothing is saved until this browser has finished looking for your last save."
 
 pub fn stored_text(tab: BrowserTab) -> Text {
   tab.stored(:unsent, mailbox_key) else panic("nothing has been saved")
@@ -162,4 +163,64 @@ test "after a crash, a page that's hidden at once still gets its kept letter"
     tab.reload()
     wait(500ms)
   }
+}
+
+type Meanwhile = hide | reload | close | play | keep
+
+test "whatever is done before the last save has come back, nothing takes its place"
+    with Recovery = SlowRecovery {} {
+  set_time_limit(15m)
+  (left, last) = (text_of(with_yellow_lace()), with_full_album())
+  var tab = open_mailbox(saved: left)
+  match each(Meanwhile.all) {
+    :hide => {
+      tab.hide()
+      tab.show()
+    }
+    :reload => tab.reload()
+    :close => {
+      tab.close()
+      tab = open_mailbox()
+    }
+    :play => {
+      wait(5s)
+      expect tab.texts(css(".saving p")) == [recovering]
+    }
+    :keep => {
+      tab.press("3")
+      tap_at(tab, on_yellow)
+      expect news(tab)
+        == ["The letter to The Postmistress is in your album, but it isn't saved yet."]
+    }
+  }
+
+  recover(tab, left, text_of(last))
+  Recovery.is_done = true
+  wait(500ms)
+  expect mailbox_now(tab).album.lace == last.album.lace
+  expect tab.texts(css(".saving p")).is_empty()
+}
+
+test "if no later save comes back, what was held back is saved as soon as that's known"
+    with Recovery = SlowRecovery {} {
+  set_time_limit(6m)
+  tab = open_mailbox(saved: text_of(with_yellow_lace()))
+  tab.press("3")
+  tap_at(tab, on_yellow)
+  expect not stored(tab).album.has_lace(yellow)
+  Recovery.is_done = true
+  wait(500ms)
+  expect stored(tab).album.has_lace(yellow) and tab.texts(css(".saving p")).is_empty()
+}
+
+test "a last save that comes back unreadable is set aside, and the viewer is told once"
+    with Recovery = SlowRecovery {} {
+  set_time_limit(6m)
+  (left, last) = (text_of(Mailbox(20)), damaged(:snail_missing))
+  tab = open_mailbox(saved: left)
+  recover(tab, left, last)
+  Recovery.is_done = true
+  wait(500ms)
+  expect news(tab) == [unreadable] and tab.stored(:local, unread_key) == last
+  expect mailbox_now(tab).heap.letters[0].id == 3
 }
