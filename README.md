@@ -44,8 +44,10 @@ The keys work the toolbar and the view. It takes a pointer to shift or keep a le
 
 - The browser keeps the album, each letter's place, turn, level and holes, each snail's place, water and seal, the weather, the last letter dragged, and the postman's errand and next letter. Trails, damp and drops are gone, and no time has passed. The view, the tool and Hurry aren't kept.
 - It's saved every five seconds of real time, on leaving, and at once on keeping, putting back, throwing away or starting over.
-- If what was saved can't be read, or breaks a rule such as there being 48 snails, you get a first visit and are told. The unread text is set aside in the browser, under `mailbox.unread`. If the browser won't save, you're told for as long as that lasts, and can play on.
-- After a crash, the last save comes back a moment after the page opens.
+- If what was saved can't be read, or breaks a rule such as there being 48 snails, you get a first visit and are told. The unread text is set aside in the browser, under `mailbox.unread`, but only if the browser has room. If the browser won't save, you're told for as long as that lasts, and can play on.
+- After a crash, the last save comes back a moment after the page opens, and takes the place of the older mailbox that shows until then. The page saves nothing until the browser has finished looking for it, however long that takes, so hiding, reloading or closing the page can't lose it.
+- A save that falls due in that moment is made as soon as it's over, and you're told meanwhile. What you did in it is lost if you leave first, or if a later save comes back.
+- Two limits remain. A crash can take a save that's still on its way to the disk. And if the browser can't read its own copy of the last save, or has no room to put it back, the page can't tell, and goes on from the older mailbox.
 - Once a newer tab is opened, an older one stops saving and says so, until it's reloaded.
 - On an upright phone the view starts close, and zooms out to the whole box.
 
@@ -87,7 +89,7 @@ The keys work the toolbar and the view. It takes a pointer to shift or keep a le
 - **A kept letter stays in the album, unchanged,** until you put it back, throw it away or start over. The kept letters stay in their order.
 - **No letter is in both the box and the album,** or in either twice, and the album has at most twelve. That's so after coming back too.
 - **A letter's stamp counts at most once, and stays found** until you start over. Keeping a letter misses no stamp that's uncovered, and adds none that isn't. What counts as uncovered, that stamps are noticed while the snails graze, and that the seven pictures add up to the tally, are only tested.
-- **A save that's accepted gives back the mailbox that it was made from.** That covers the album, each letter's place, turn, level and holes, each snail's place, water and seal, the weather, the postman and the last letter dragged. It's only tested that a real save is accepted, and that the page finds the latest one. After a crash it may not, as REVIEWS.md says.
+- **A save that's accepted gives back the mailbox that it was made from.** That covers the album, each letter's place, turn, level and holes, each snail's place, water and seal, the weather, the postman and the last letter dragged. It's only tested that a real save is accepted, and that the page finds the latest one.
 
 ### Checked as it runs
 
@@ -107,9 +109,9 @@ Each pose checks that it only turns a letter and doesn't stretch it, and panics 
 - A shower wakes every snail, and they're still eating after twenty minutes alone.
 - A letter that's put back is eaten further, and can be kept again. The postman takes it like any other, once another has been dragged.
 - Whenever the postman is interrupted, he finishes his errand after a reload, in a full box too. Nineteen kinds of damage to a save are each turned away.
-- The page. No proof covers session.stet, saving.stet, the album's pages or the drawing. site/src/app.tests opens the page on a simulated GPU, and looks for the box, paper, glue, stamps, linings, holes, trails, snails awake and sealed, drops and damp, where a twin of the mailbox says they should be. Close up, it looks for the colors of the sensed dots, and the ink on an uncovered page. It reads the tally and the nametag, and tries tapping, dragging, sprinkling, flicking, scrolling, pinching, the right button and the arrow keys. site/src/session.tests holds letters, lets them go and keeps them. site/src/album_pages.tests reads the stamps, the lace and the messages, on a phone's screen too, puts letters back, and answers no and yes to throwing away and starting over, and site/src/saving.tests reloads, fills the storage and opens a second tab.
+- The page. No proof covers session.stet, saving.stet, the album's pages or the drawing. site/src/app.tests opens the page on a simulated GPU, and looks for the box, paper, glue, stamps, linings, holes, trails, snails awake and sealed, drops and damp, where a twin of the mailbox says they should be. Close up, it looks for the colors of the sensed dots, and the ink on an uncovered page. It reads the tally and the nametag, and tries tapping, dragging, sprinkling, flicking, scrolling, pinching, the right button and the arrow keys. site/src/session.tests holds letters, lets them go and keeps them. site/src/album_pages.tests reads the stamps, the lace and the messages, on a phone's screen too, puts letters back, and answers no and yes to throwing away and starting over, and site/src/saving.tests reloads, fills the storage, opens a second tab, and hides, reloads, closes and plays while a stand-in holds back the last save.
 
-The streaks of a shower, the writing on the covers, the stitches over a buried letter and swiping the album have no tests. Coming back after a crash was tried by hand, by killing Chromium. The largest save has 21 letters between the box and the album. It's about 450 KB, and takes about 10 ms to make. The page has only been run on Chromium's software GPU, so its frame rate on a real one hasn't been measured. It has only been pinched by simulated fingers, and dragged by a faked right button.
+The streaks of a shower, the writing on the covers, the stitches over a buried letter and swiping the album have no tests. Coming back after a crash was tried by hand, by killing Chromium. The page knows that the looking is over because Stet only then answers a request for a file. That was seen in Chromium, but Stet's guides don't promise it, so try it again with a new Stet. The largest save has 21 letters between the box and the album. It's about 450 KB, and takes about 10 ms to make. The page has only been run on Chromium's software GPU, so its frame rate on a real one hasn't been measured. It has only been pinched by simulated fingers, and dragged by a faked right button.
 
 ### Where the brief was silent
 

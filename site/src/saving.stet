@@ -26,14 +26,18 @@ pub BrowserRecovery is Recovery {
   }
 }
 
-pub type Trouble = refused | newer_tab
+pub type Trouble = refused | newer_tab | recovering
 
 pub var trouble: Trouble? = none
 
 // Each tab takes a higher number than any before it, and only the highest may save.
 var tab_number = take_tab_number()
 
-// What this tab last tried to save.
+// Until this is true, what's in storage may be older than the last save.
+var has_recovered = false
+
+// What this tab last read, and what it last tried to save.
+var loaded_text = Storage.get(:unsent, mailbox_key)
 var last_text: Text? = none
 
 fn newest_tab() -> Int { Storage.get(:local, newest_tab_key)?.to_int() else 0 }
@@ -49,13 +53,16 @@ pub fn check_for_newer_tab() {
   if newest_tab() > @tab_number { @trouble = :newer_tab }
 }
 
-pub fn has_begun() -> Bool { @last_text is not none or @trouble == :newer_tab }
+pub fn wait_for_recovery() {
+  _ = await Recovery.finish()
+  @has_recovered = true
+}
 
 pub type Found = nothing | unreadable | mailbox(Mailbox)
 
 // What can't be read is set aside, since the next save would erase it.
 pub fn load() -> Found {
-  text = Storage.get(:unsent, mailbox_key) else return :nothing
+  text = @loaded_text else return :nothing
   if json.try_decode<Saved>(text) is some(saved) and Mailbox.restore(saved) is some(mailbox) {
     return :mailbox(mailbox)
   }
@@ -64,9 +71,25 @@ pub fn load() -> Found {
   :unreadable
 }
 
+// This only finds a save that has arrived since the last load, and before this tab went its own
+// way.
+pub fn load_late_save() -> Found {
+  check_for_newer_tab()
+  if @last_text is not none or @trouble == :newer_tab { return :nothing }
+  text = Storage.get(:unsent, mailbox_key)
+  if text == @loaded_text { return :nothing }
+  @loaded_text = text
+  load()
+}
+
 pub fn save(mailbox: Mailbox) {
   check_for_newer_tab()
   if @trouble == :newer_tab { return }
+  if not @has_recovered {
+    @trouble = :recovering
+    return
+  }
+
   text = json.encode(mailbox.save())
   if @last_text == text and @trouble is none { return }
   is_saved =
@@ -83,6 +106,9 @@ pub view Warning() {
       </p>
       some(:newer_tab) => <p>
         "Your mailbox is open in a newer tab, so this one has stopped saving."
+      </p>
+      some(:recovering) => <p>
+        "Nothing is saved until this browser has finished looking for your last save."
       </p>
       none => {}
     }

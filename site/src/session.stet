@@ -50,14 +50,15 @@ var drag = Drag.nothing
 // This starts partway to a tick, so that a little jitter in the frames doesn't skip or double one.
 var ticks_due = 0.25
 
-task report_unreadable {
-  if replace(edit @found, :nothing) is :unreadable {
-    toasts.show(
-      "Your mailbox couldn't be read, so here is a new one.",
-      kind: :warning,
-      duration: 0s,
-    )
-  }
+task finish_loading {
+  if replace(edit @found, :nothing) is :unreadable { report_unreadable() }
+  await saving.wait_for_recovery()
+  take_late_save()
+  if saving.trouble == :recovering { saving.save(@mailbox) }
+}
+
+fn report_unreadable() {
+  toasts.show("Your mailbox couldn't be read, so here is a new one.", kind: :warning, duration: 0s)
 }
 
 fn change_mailbox(take other: Mailbox) {
@@ -97,8 +98,14 @@ live newer_tabs =
 live late_saves = storage.watch(saving.mailbox_key, on.outside_change: take_late_save())
 
 fn take_late_save() {
-  saving.check_for_newer_tab()
-  if not saving.has_begun() and saving.load() is :mailbox(saved) { change_mailbox(saved) }
+  match saving.load_late_save() {
+    :mailbox(saved) => change_mailbox(saved)
+    :unreadable => {
+      change_mailbox(Mailbox.after_rain())
+      report_unreadable()
+    }
+    :nothing => {}
+  }
 }
 
 // Returns how many seconds have passed for the snails.
@@ -179,10 +186,10 @@ fn keep(at: Point) {
   id = kept else return
   saving.save(@mailbox)
   news = "The letter to {Words(id).to} is in your album"
-  if saving.trouble is none {
-    toasts.show("{news}.", kind: :success)
-  } else {
-    toasts.show("{news} for this visit, but it isn't saved.", kind: :warning)
+  match saving.trouble {
+    none => toasts.show("{news}.", kind: :success)
+    some(:recovering) => toasts.show("{news}, but it isn't saved yet.", kind: :warning)
+    else => toasts.show("{news} for this visit, but it isn't saved.", kind: :warning)
   }
 }
 
