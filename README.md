@@ -37,12 +37,14 @@ The keys work the toolbar and the view. It takes a pointer to shift or keep a le
 - Put back doesn't ask first. The album closes, and you're told briefly. The other kept letters stay in their order.
 - The letter lies straight in the middle of the box, on top of all the others, even one that the postman is bringing. It has the print and the holes that it had in the album, and no slime or damp.
 - The paper slips under the snails and drops, as the postman's does. No snail is moved, woken or tempted by that, or loses any water.
-- It counts as the letter that you last dragged, so the postman spares it until you drag or put back another. Otherwise it's a letter like any other, and its stamp still counts only once.
+- The postman never takes it, whatever you drag afterward, and after a reload too. Putting back doesn't change which letter was last dragged. Otherwise it's a letter like any other, and its stamp still counts only once.
+- With nine or more in the box and none that he may take, his call passes with nothing taken or brought, and the next is due in 70 seconds. If you pressed Post, you're told why.
 - The box has room for twelve, counting any that the postman has hold of. With twelve there, nothing changes, the album stays open at that letter, and you're told that the box is full.
 
 ### Coming back
 
-- The browser keeps the album, each letter's place, turn, level and holes, each snail's place, water and seal, the weather, the last letter dragged, and the postman's errand and next letter. Trails, damp and drops are gone, and no time has passed. The view, the tool and Hurry aren't kept.
+- The browser keeps the album, each letter's place, turn, level and holes, each snail's place, water and seal, the weather, the last letter dragged, which letters were put back, and the postman's errand and next letter. Trails, damp and drops are gone, and no time has passed. The view, the tool and Hurry aren't kept.
+- A save from a version that didn't record which letters were put back still loads, with none counted as put back.
 - It's saved every five seconds of real time, on leaving, and at once on keeping, putting back, throwing away or starting over.
 - If what was saved can't be read, or breaks a rule such as there being 48 snails, you get a first visit and are told. The unread text is set aside in the browser, under `mailbox.unread`, but only if the browser has room. If the browser won't save, you're told for as long as that lasts, and can play on.
 - After a crash, the last save comes back a moment after the page opens, and takes the place of the older mailbox that shows until then. The page saves nothing until the browser has finished looking for it, however long that takes, so hiding, reloading or closing the page can't lose it.
