@@ -740,6 +740,25 @@ test "the postman spares a letter that's been put back, until another is dragged
   expect letter_ids(mailbox) == [2, 3, 4, 6, 7, 8, 9, 10, 11, 12]
 }
 
+test "two letters that are put back outlast a drag, a reload and eleven calls" {
+  set_time_limit(3m)
+  var mailbox = full_mailbox()
+  for (id, percent) in [(11, 66), (10, 64)] {
+    graze_until(edit mailbox, id, percent)
+    expect mailbox.keep(mailbox.heap.letters[id - 3].pose.center) == id
+  }
+
+  graze_until(edit mailbox, 9, 56)
+  for id in [11, 10] { mailbox.put_back(id) }
+  call_postman(edit mailbox)
+  expect letter_ids(mailbox) == [3, 4, 5, 6, 7, 8, 11, 10, 12]
+
+  mailbox.drag(Grip { id: 12, local: origin }, origin)
+  mailbox = saved.come_back(mailbox)
+  for _ in 0..10 { call_postman(edit mailbox) }
+  expect mailbox.postman.next_id == 23 and [11, 10].all(id => letter_ids(mailbox).has(id))
+}
+
 fn expect_box_is_full(mailbox: Mailbox, id: Int) {
   var tried = copy mailbox
   expect tried.put_back(id) fails BoxIsFull {}
