@@ -43,7 +43,8 @@ fn Hand.letter(self) -> Int? {
   if self is :holding(id) | :moving(id) { id } else { none }
 }
 
-// `slipped_under` has the numbers of the snails that the held letter has been slid under.
+// `returned` has the ids of all the letters that have ever been put back, and `slipped_under` the
+// numbers of the snails that the held letter has been slid under.
 pub type Mailbox {
   pub readonly heap: Heap,
   pub readonly snails: List<Snail>,
@@ -53,6 +54,7 @@ pub type Mailbox {
   pub readonly album: Album = Album(),
   hand: Hand = :empty,
   last_dragged: Int? = none,
+  returned: Set<Int> = Set(),
   slipped_under: Set<Int> = Set(),
   rng: Rng,
 }
@@ -67,11 +69,20 @@ pub type Mailbox {
   claim every kept in @album.lace {
     kept.id < @postman.next_id and every letter in @heap.letters { letter.id != kept.id }
   }
+  claim every kept in @album.lace { not @postman.is_collecting(kept.id) }
   // A stamp that's been found stays found, and nothing else touches the lace but these three.
   claim every method {
     every id in old @album.stamps { @album.stamps.has(id) }
   }
   claim every method except [keep, put_back, throw_away] { identical(@album.lace, old @album.lace) }
+  // Once a letter has been put back, it only leaves the box by being kept.
+  claim every id in @returned { id < @postman.next_id and not @postman.is_collecting(id) }
+  claim every method except [put_back] { identical(@returned, old @returned) }
+  claim every method except [keep] {
+    every before in old @heap.letters {
+      not @returned.has(before.id) or any letter in @heap.letters { letter.id == before.id }
+    }
+  }
 
 pub fn Mailbox.new(seed: u16) -> Mailbox {
   var rng = random.new(seed), heap = Heap(), snails = List<Snail>()
@@ -317,7 +328,16 @@ pub fn Mailbox.put_back(edit self, id: Int) {
   claim if fails {
     identical(self, old self)
   } else {
-    identical(self, Mailbox { ..old self, heap: @heap, album: @album, last_dragged: id })
+    identical(self, Mailbox {
+      ..old self,
+      heap: @heap,
+      album: @album,
+      last_dragged: id,
+      returned: @returned,
+    })
+      and (every other: Int {
+        @returned.has(other) == (other == id or old @returned.has(other))
+      })
       and (every kept in old @album.lace { kept.id != id or @has_put_back(old self, kept) })
       and @album.lace == (old @album.lace).filter(kept => kept.id != id)
       and @album.stamps == old @album.stamps
@@ -336,6 +356,7 @@ pub fn Mailbox.put_back(edit self, id: Int) {
   @heap.add(Letter(id, Pose(origin), kept.paper.unfold()))
   @album.remove(id)
   @last_dragged = id
+  @returned.add(id)
 }
 
 // ## Coming back
@@ -355,6 +376,7 @@ spec fn Mailbox.is_as_saved(self, saved: Saved) -> Bool {
     and @ticks % weather.ticks_per_spell == saved.ticks
     and @postman == saved.postman
     and @last_dragged == saved.last_dragged
+    and identical(@returned, saved.returned)
     and identical(@album, saved.album)
 }
 
@@ -369,6 +391,7 @@ pub fn Mailbox.save(self) -> Saved {
     ticks: @ticks % weather.ticks_per_spell,
     postman: @postman,
     last_dragged: @last_dragged,
+    returned: @returned,
     album: @album,
   }
 }
@@ -386,6 +409,7 @@ pub fn Mailbox.restore(saved: Saved) -> Mailbox? {
 
   if heap.letters.any(letter => saved.album.has_lace(letter.id)) { return none }
   if not saved.postman.can_resume(heap) { return none }
+  if saved.postman.errand is :collecting(id, _) and saved.returned.has(id) { return none }
   Mailbox {
     heap,
     snails: List.filled_by(snail_count, number => Snail.restore(saved.snails[number], number)),
@@ -393,6 +417,7 @@ pub fn Mailbox.restore(saved: Saved) -> Mailbox? {
     postman: saved.postman,
     album: saved.album,
     last_dragged: saved.last_dragged,
+    returned: saved.returned,
     rng: random.stream(saved.postman.next_id, saved.ticks),
   }
 }

@@ -85,6 +85,9 @@ pub fn Postman.tick(edit self, edit heap: Heap, edit rng: Rng, spared: [Int?]) {
   }
 
   claim if @errand is :collecting(id, _) and spared.has(id) { (old self).is_collecting(id) }
+  claim if @errand is :collecting(id, _) and not (old self).is_collecting(id) {
+    any before in (old heap).letters { before.id == id }
+  }
 
   @ticks += 1
   progress = F32(@ticks) / F32(sliding_time)

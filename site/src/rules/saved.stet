@@ -24,6 +24,7 @@ pub data Saved {
   ticks: Int,
   postman: Postman,
   last_dragged: Int?,
+  returned: Set<Int> = Set(),
   album: Album,
 }
 
@@ -49,6 +50,7 @@ pub fn Saved.is_in_range(self) -> Bool {
         and 0 <= snail.saved < largest_count
         and is_near_box(snail.food else snail.at)
     })
+    and @returned.all(id => 0 <= id < next_id)
     and @album.stamps.all(id => 0 <= id < next_id)
     and @album.lace.all(kept => 0 <= kept.id < next_id and is_paper_of(kept.id, kept.paper))
 }
