@@ -80,18 +80,19 @@ The keys work the toolbar and the view. It takes a pointer to shift or keep a le
 - **No layer grows back, and tough fibers are never eaten.** A cell only loses a layer where an awake, grazing snail can reach it with no paper in the way. A cell that's partly covered counts as exposed. Slime and rain take no paper.
 - **Holes stay with their envelope,** however it's moved or turned. Neither a drag nor the postman changes any paper. That a letter turns by the right angle is only tested.
 - **A dragged letter carries its passengers, and picks up no others.** At each step of a drag, the snails and landed drops on it keep exactly their places on it, unless a snail meets a wall. All others stay put. That this lasts through a whole drag, while the snails crawl about, and that the letter follows your finger, are only tested.
-- **No letter leaves the box unless you keep it or the postman collects it.** He never starts on the letter in your hand, or on the last one that you dragged or put back. Just holding a letter doesn't count as dragging it. Which of the others he picks is only tested.
+- **No letter leaves the box unless you keep it or the postman collects it.** He never starts on the letter in your hand, or on the last one that you dragged. Just holding a letter doesn't count as dragging it. That he takes one of the others, and which, is only tested.
+- **A letter that has been put back only leaves the box if you keep it.** With nine or more in the box and none that he may take, the postman takes nothing and brings nothing.
 - **The box never has more than twelve letters,** and once it has nine, the postman never adds to their number. Letters keep their order in the heap, and one that comes in goes on top.
 
 #### The album, and coming back
 
 - **Keep takes the top letter whose outline is under the tap, or refuses for the first reason that applies.** Just that letter leaves the box, and comes first in the album, cell for cell. No snail or drop changes. A refusal, or a tap on the bare floor, changes nothing.
 - **A refusal as under half gives the percentage, rounded down,** and tells of a ready letter exactly when one lies lower down at that place. Both go by a running count of what's been eaten, as Keep itself does. That the count matches the holes is only tested.
-- **A letter that's put back is the one that was in the album,** cell for cell. It lies straight in the middle, on top, with no slime or damp. No other letter, stamp, snail or drop changes. It's refused exactly when the box has twelve, and then nothing changes.
+- **A letter that's put back is the one that was in the album,** cell for cell. It lies straight in the middle, on top, with no slime or damp. No other letter, stamp, snail or drop changes, and nor does which was last dragged. It's refused exactly when the box has twelve, and then nothing changes.
 - **A kept letter stays in the album, unchanged,** until you put it back, throw it away or start over. The kept letters stay in their order.
 - **No letter is in both the box and the album,** or in either twice, and the album has at most twelve. That's so after coming back too.
 - **A letter's stamp counts at most once, and stays found** until you start over. Keeping a letter misses no stamp that's uncovered, and adds none that isn't. What counts as uncovered, that stamps are noticed while the snails graze, and that the seven pictures add up to the tally, are only tested.
-- **A save that's accepted gives back the mailbox that it was made from.** That covers the album, each letter's place, turn, level and holes, each snail's place, water and seal, the weather, the postman and the last letter dragged. It's only tested that a real save is accepted, and that the page finds the latest one.
+- **A save that's accepted gives back the mailbox that it was made from.** That covers the album, each letter's place, turn, level and holes, each snail's place, water and seal, the weather, the postman, the last letter dragged and which were put back. It's only tested that a real save is accepted, and that the page finds the latest one.
 
 ### Checked as it runs
 
@@ -109,8 +110,8 @@ Each pose checks that it only turns a letter and doesn't stretch it, and panics 
 - A flick throws six drops in a narrow fan, and a sprinkled path is unbroken.
 - A letter that's eaten bare is lace, and its stamps are spared.
 - A shower wakes every snail, and they're still eating after twenty minutes alone.
-- A letter that's put back is eaten further, and can be kept again. The postman takes it like any other, once another has been dragged.
-- Whenever the postman is interrupted, he finishes his errand after a reload, in a full box too. Nineteen kinds of damage to a save are each turned away.
+- A letter that's put back is eaten further, and can be kept again.
+- Whenever the postman is interrupted, he finishes his errand after a reload, in a full box too. A mailbox comes back after his calls have passed, and so does an older version's. Twenty-one kinds of damage to a save are each turned away.
 - The page. No proof covers session.stet, saving.stet, the album's pages or the drawing. site/src/app.tests opens the page on a simulated GPU, and looks for the box, paper, glue, stamps, linings, holes, trails, snails awake and sealed, drops and damp, where a twin of the mailbox says they should be. Close up, it looks for the colors of the sensed dots, and the ink on an uncovered page. It reads the tally and the nametag, and tries tapping, dragging, sprinkling, flicking, scrolling, pinching, the right button and the arrow keys. site/src/session.tests holds letters, lets them go and keeps them. site/src/album_pages.tests reads the stamps, the lace and the messages, on a phone's screen too, puts letters back, and answers no and yes to throwing away and starting over, and site/src/saving.tests reloads, fills the storage, opens a second tab, and hides, reloads, closes and plays while a stand-in holds back the last save.
 
 The streaks of a shower, the writing on the covers, the stitches over a buried letter and swiping the album have no tests. Coming back after a crash was tried by hand, by killing Chromium. The page knows that the looking is over because Stet only then answers a request for a file. That was seen in Chromium, but Stet's guides don't promise it, so try it again with a new Stet. The largest save has 21 letters between the box and the album. It's about 450 KB, and takes about 10 ms to make. The page has only been run on Chromium's software GPU, so its frame rate on a real one hasn't been measured. It has only been pinched by simulated fingers, and dragged by a faked right button.
@@ -127,7 +128,7 @@ The streaks of a shower, the writing on the covers, the stitches over a buried l
 - Slime and water run over edges and through holes, and seep a little way under the paper beside them.
 - A dragged letter carries the snails and drops that are on it or in its holes. Any that it's slid under stay where they are until you let go and take hold again. The postman's letters carry nobody.
 - A snail that comes back has the same food in mind, and chooses its route afresh.
-- There's a shower every 100 seconds, and a letter about every 70. With nine or more in the box, the postman first takes one away for good. A letter is only in your hand while you hold it with Shift chosen, by one finger or the main button. Post does nothing while he's already at the door.
+- There's a shower every 100 seconds, and a letter about every 70. With nine or more in the box, the postman first takes one away for good, or else brings none. A letter is only in your hand while you hold it with Shift chosen, by one finger or the main button. Post does nothing while he's already at the door.
 
 ## The code
 

@@ -290,10 +290,10 @@ test "Put back takes the letter that's shown, and a full box leaves the album op
   wait(500ms)
   expect letter_ids(mailbox_now(tab)) == letter_ids(twin) + [9]
 
-  // The postman takes the most eaten, which is number 20, and his new letter comes in on top.
+  // The postman takes number 21, the most eaten that wasn't put back, and his own goes on top.
   tab.press("p")
   wait(5s)
-  expect letter_ids(mailbox_now(tab)) == [21, 22, 19, 18, 17, 16, 15, 14, 13, 12, 9, 28]
+  expect letter_ids(mailbox_now(tab)) == [22, 20, 19, 18, 17, 16, 15, 14, 13, 12, 9, 28]
 }
 
 // ## Saving, starting over and phones

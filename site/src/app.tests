@@ -640,7 +640,7 @@ test "the help opens and closes, and the hint follows the tool" {
   expect tab.is_visible("Drag to lay a wet path. Flick to throw drops.")
   tab.press("?")
   expect tab.is_visible("Somebody left the mailbox open")
-  for word in ["Choose Keep", "Your album", "Put back", "Start over"] {
+  for word in ["Choose Keep", "Your album", "Put back", "never takes", "Start over"] {
     expect tab.has_text(css("dialog"), word)
   }
 

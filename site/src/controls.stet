@@ -102,8 +102,9 @@ view Help() {
       </p>
       <p>
         "To let the snails finish a kept letter, choose Put back in the album. It's laid on top, "
-        "in the middle of the box, which has room for twelve. The postman leaves it alone until "
-        "you drag or put back another."
+        "in the middle of the box, which has room for twelve. The postman never takes a letter "
+        "that you've put back. With nine or more in the box and none that he may take, he brings "
+        "nothing either."
       </p>
       <p>
         "This browser remembers your mailbox and your album, and no time passes while you're "

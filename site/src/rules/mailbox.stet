@@ -154,7 +154,7 @@ pub fn Mailbox.tick(edit self) {
 
   // Stamps are otherwise looked for once a second, which could be too late for the one he takes.
   if @postman.errand is :collecting(_, _) { @album.update(@heap) }
-  @postman.tick(edit @heap, edit @rng, [@hand.letter(), @last_dragged])
+  @postman.tick(edit @heap, edit @rng, [@hand.letter(), @last_dragged], @returned)
   spec posted = @heap
   crowd.tick(edit @snails, edit @heap, edit @rng)
   spec grazed = @heap
@@ -328,13 +328,7 @@ pub fn Mailbox.put_back(edit self, id: Int) {
   claim if fails {
     identical(self, old self)
   } else {
-    identical(self, Mailbox {
-      ..old self,
-      heap: @heap,
-      album: @album,
-      last_dragged: id,
-      returned: @returned,
-    })
+    identical(self, Mailbox { ..old self, heap: @heap, album: @album, returned: @returned })
       and (every other: Int {
         @returned.has(other) == (other == id or old @returned.has(other))
       })
@@ -355,7 +349,6 @@ pub fn Mailbox.put_back(edit self, id: Int) {
   kept = @album.lace.first_where(kept => kept.id == id) else panic("it's in the album")
   @heap.add(Letter(id, Pose(origin), kept.paper.unfold()))
   @album.remove(id)
-  @last_dragged = id
   @returned.add(id)
 }
 

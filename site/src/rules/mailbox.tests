@@ -726,18 +726,18 @@ fn call_postman(edit mailbox: Mailbox) {
   run(edit mailbox, 5)
 }
 
-test "the postman spares a letter that's been put back, until another is dragged" {
-  var mailbox = with_two_kept(9)
+test "the postman spares both the last letter dragged and one that's been put back since" {
+  var mailbox = with_two_kept(8)
   mailbox.drag(Grip { id: 5, local: origin }, in_row(5))
   mailbox.let_go()
   mailbox.put_back(0)
   call_postman(edit mailbox)
-  expect letter_ids(mailbox) == [2, 3, 4, 6, 7, 8, 9, 10, 0, 11]
+  expect letter_ids(mailbox) == [2, 3, 4, 5, 6, 8, 9, 0, 10]
 
   mailbox.drag(Grip { id: 2, local: origin }, in_row(1))
   mailbox.let_go()
   call_postman(edit mailbox)
-  expect letter_ids(mailbox) == [2, 3, 4, 6, 7, 8, 9, 10, 11, 12]
+  expect letter_ids(mailbox) == [2, 3, 4, 6, 8, 9, 0, 10, 11]
 }
 
 test "two letters that are put back outlast a drag, a reload and eleven calls" {
@@ -855,10 +855,12 @@ type Chores = List<Chore> where it.size <= 12
 // A real mailbox that was turned away as damaged would cost the viewer the whole album.
 test "whatever the viewer does, the mailbox can be come back to, and the lace is as it was kept" (
   chores: Chores,
+  were_all_put_back: Bool,
 ) {
   set_time_limit(3m)
   var mailbox = full_mailbox(), taken = List<(Int, Paper)>()
   for id in [11, 10] { graze_until(edit mailbox, id, 50) }
+  if were_all_put_back { mailbox.returned = Set.of(letter_ids(mailbox)) }
   mailbox.send_for_post()
   for chore in chores + [:come_back] {
     match chore {

@@ -55,8 +55,8 @@ pub fn Postman.can_resume(self, heap: Heap) -> Bool {
   }
 }
 
-// He never starts to collect a letter that's `spared`.
-pub fn Postman.tick(edit self, edit heap: Heap, edit rng: Rng, spared: [Int?]) {
+// He never starts to collect a letter that's `spared` for now, or that the viewer has `returned`.
+pub fn Postman.tick(edit self, edit heap: Heap, edit rng: Rng, spared: [Int?], returned: Set<Int>) {
   proved require @is_ahead_of(heap)
   claim @is_ahead_of(heap)
 
@@ -84,10 +84,24 @@ pub fn Postman.tick(edit self, edit heap: Heap, edit rng: Rng, spared: [Int?]) {
     (old self).is_collecting(before.id) or any letter in heap.letters { letter.id == before.id }
   }
 
-  claim if @errand is :collecting(id, _) and spared.has(id) { (old self).is_collecting(id) }
+  claim if @errand is :collecting(id, _) and (spared.has(id) or returned.has(id)) {
+    (old self).is_collecting(id)
+  }
+
   claim if @errand is :collecting(id, _) and not (old self).is_collecting(id) {
     any before in (old heap).letters { before.id == id }
   }
+
+  // With nine or more and none that he may take, his call passes, and he doesn't wait at the door.
+  spec is_all_spared = every letter in (old heap).letters {
+    spared.has(letter.id) or returned.has(letter.id)
+  }
+
+  claim if old @errand == :away and (old heap).letters.size >= 9 and is_all_spared {
+    @errand == :away and identical(heap, old heap)
+  }
+
+  claim if @errand == :away { @ticks < time_between_calls }
 
   @ticks += 1
   progress = F32(@ticks) / F32(sliding_time)
@@ -97,13 +111,17 @@ pub fn Postman.tick(edit self, edit heap: Heap, edit rng: Rng, spared: [Int?]) {
       if heap.letters.size < most_letters {
         @deliver(edit heap, edit rng)
       } else {
-        @collect(heap, spared)
+        @collect(heap, spared, returned)
       }
     }
     :collecting(id, from) => {
       heap.slide(level_of(heap, id), toward_door(from, progress))
       if @ticks < sliding_time { return }
       heap.remove(level_of(heap, id))
+      prove every before in (old heap).letters {
+        before.id == id or any letter in heap.letters { letter.id == before.id }
+      }
+
       @deliver(edit heap, edit rng)
     }
     :delivering(id, to) => {
@@ -123,12 +141,15 @@ fn toward_door(resting: Pose, progress: F32) -> Pose {
   Pose(center, angle: mix(resting.angle(), 0, gone))
 }
 
-fn Postman.collect(edit self, heap: Heap, spared: [Int?]) {
+fn Postman.collect(edit self, heap: Heap, spared: [Int?], returned: Set<Int>) {
+  // If he finds nothing to take, the wait for his next call starts now.
+  @ticks = 0
   var most_eaten: F32 = -1
   for letter in heap.letters {
-    if spared.has(letter.id) or letter.paper.share_eaten() <= most_eaten { continue }
+    if spared.has(letter.id) or returned.has(letter.id) { continue }
+    if letter.paper.share_eaten() <= most_eaten { continue }
     most_eaten = letter.paper.share_eaten()
-    (@errand, @ticks) = (:collecting(letter.id, letter.pose), 0)
+    @errand = :collecting(letter.id, letter.pose)
   }
 }
 

@@ -4,8 +4,8 @@ import ./paper { Cell, Paper }
 fn call(edit heap: Heap, spared: Int? = none) {
   var postman = Postman(100), rng = random.new(1)
   postman.hurry()
-  postman.tick(edit heap, edit rng, [spared])
-  while postman.errand != :away { postman.tick(edit heap, edit rng, [spared]) }
+  postman.tick(edit heap, edit rng, [spared], Set())
+  while postman.errand != :away { postman.tick(edit heap, edit rng, [spared], Set()) }
 }
 
 // A row of cards. The one whose id is 4 has had two bites, and 6 has had one.

@@ -113,14 +113,15 @@ pub fn with_full_box() -> Mailbox {
   mailbox
 }
 
-test "a full box comes back in its order, and what was last put back is still the last dragged" {
+test "a full box comes back in its order, and knows which letters were put back" {
   set_time_limit(3m)
   left = with_full_box()
   back = come_back(left)
   expect back.heap.letters.map(letter => letter.id)
     == [21, 22, 20, 19, 18, 17, 16, 15, 14, 13, 12, 11]
   expect back.heap.letters == left.heap.letters and back.album == left.album
-  expect back.save().last_dragged == 11
+  expect back.save().last_dragged is none
+  expect back.save().returned == Set.of(List.filled_by(10, k => 11 + k))
 }
 
 test "the postman finishes in a full box, whenever a letter was put back and the visit ended" {
@@ -134,9 +135,55 @@ test "the postman finishes in a full box, whenever a letter was put back and the
   var back = come_back(left)
   run(edit back, 5 * ticks_per_second)
   ids = back.heap.letters.map(letter => letter.id)
-  expect ids[..10] == [21, 22, 19, 18, 17, 16, 15, 14, 13, 12]
+  expect ids[..10] == [22, 20, 19, 18, 17, 16, 15, 14, 13, 12]
   expect ids[10..] == if ticks <= 120 { [9, 28] } else { [28, 9] }
-  expect back.heap.letters[2..].all(is_within_walls) and back.postman.errand == :away
+  expect back.heap.letters[1..].all(is_within_walls) and back.postman.errand == :away
+}
+
+// The box has nine letters, all put back, with 12 on top.
+pub fn with_nine_put_back() -> Mailbox {
+  emptied = Saved { ..with_full_album().save(), letters: [] }
+  var mailbox = Mailbox.restore(emptied) else panic("it's sound")
+  for id in reverse 12..=20 { mailbox.put_back(id) }
+  mailbox
+}
+
+fn letter_ids(mailbox: Mailbox) -> List<Int> { mailbox.heap.letters.map(letter => letter.id) }
+
+test "with nothing that he may take, the postman's calls pass, and the mailbox still comes back" {
+  set_time_limit(3m)
+  var mailbox = with_nine_put_back()
+  (nine, lace) = (letter_ids(mailbox), copy mailbox.album.lace)
+  mailbox.send_for_post()
+  for ticks in [1, 1, 300 * ticks_per_second] {
+    run(edit mailbox, ticks)
+    mailbox = come_back(mailbox)
+    expect letter_ids(mailbox) == nine and mailbox.album.lace == lace
+  }
+
+  // He isn't waiting at the door for room.
+  expect mailbox.keep(origin) == 12
+  run(edit mailbox, ticks_per_second)
+  expect letter_ids(mailbox) == nine[..8]
+  mailbox.send_for_post()
+  run(edit mailbox, 5 * ticks_per_second)
+  expect letter_ids(mailbox) == nine[..8] + [28]
+}
+
+test "a save that doesn't say which letters were put back loads whole, with none counted so" {
+  set_time_limit(3m)
+  var saved = with_nine_put_back().save()
+  saved.letters += Mailbox(21).save().letters[..3]
+  text = json.encode(Saved { ..saved, returned: Set() }).replace(`"returned":[],`, "")
+  expect not text.contains("returned")
+
+  var back = read(text) else panic("it was turned away")
+  expect back.heap.letters.size == 12 and back.album.lace.size == 3
+  expect back.save().letters == saved.letters and back.album == saved.album
+  expect back.save().returned.is_empty()
+  back.send_for_post()
+  back.tick()
+  expect back.postman.is_holding(20)
 }
 
 pub type Damage =
@@ -159,6 +206,8 @@ pub type Damage =
   | errand_for_no_letter
   | endless_errand
   | future_stamp
+  | future_letter_put_back
+  | errand_for_letter_put_back
 
 // The pink letter has been kept, and the postman is bringing another.
 pub fn damaged(damage: Damage) -> Text {
@@ -197,6 +246,12 @@ pub fn damaged(damage: Damage) -> Text {
     :errand_for_no_letter => _ = saved.letters.pop()
     :endless_errand => return whole.replace(`"ticks":0`, `"ticks":500`)
     :future_stamp => return whole.replace(`"stamps":[]`, `"stamps":[11]`)
+    :future_letter_put_back => saved.returned.add(11)
+    :errand_for_letter_put_back => {
+      var pulled = with_postman_at_door()
+      pulled.tick()
+      saved = Saved { ..pulled.save(), returned: Set.of([yellow]) }
+    }
   }
 
   json.encode(saved)
