@@ -10,6 +10,7 @@ import ./rules/geometry { Point, mm }
 import ./rules/grip { Grip, grip_at }
 import ./rules/heap { capacity }
 import ./rules/mailbox { Mailbox, Refusal }
+import ./rules/post { most_letters }
 import ./rules/sprinkler { spray, sprinkle }
 import ./rules/weather { ticks_per_second }
 import ./saving
@@ -43,6 +44,9 @@ pub live stamp_count = @mailbox.album.stamps.size
 // The pictures that the viewer already knows of.
 var announced = @mailbox.album.pictures()
 
+// Whether Post has been pressed, for a call that's due at the next tick.
+var awaits_post = false
+
 var pointers = gestures.Pointers.new()
 var flick = gestures.Flick.new()
 var drag = Drag.nothing
@@ -62,7 +66,7 @@ fn report_unreadable() {
 }
 
 fn change_mailbox(take other: Mailbox) {
-  (@mailbox, @watched) = (other, none)
+  (@mailbox, @watched, @awaits_post) = (other, none, false)
   @announced = @mailbox.album.pictures()
   @mailbox_number += 1
 }
@@ -116,6 +120,7 @@ pub fn advance(real_seconds: F64, window: Vec2) -> F32 {
   while @ticks_due >= 1.0 {
     @mailbox.tick()
     @ticks_due -= 1.0
+    if replace(edit @awaits_post, false) and @mailbox.postman.errand == :away { explain_no_post() }
   }
 
   F32(seconds)
@@ -168,7 +173,17 @@ pub fn start_over() {
 
 pub fn toggle_hurry() { @is_hurrying = not @is_hurrying }
 
-pub fn send_for_post() { @mailbox.send_for_post() }
+pub fn send_for_post() {
+  @mailbox.send_for_post()
+  @awaits_post = @mailbox.postman.errand == :away
+}
+
+fn explain_no_post() {
+  toasts.show(
+    "No post. With {most_letters} or more in the box the postman has to take one, but he leaves "
+      + "those that you've put back, are holding or dragged last."
+  )
+}
 
 // This passes over a snail that has a drop already, so quick presses wake one after another.
 pub fn wake_a_snail() {

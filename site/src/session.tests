@@ -9,7 +9,7 @@ import ./rules/geometry { origin }
 import ./rules/mailbox {
   on_yellow, with_blue_over_yellow, with_yellow_kept, with_yellow_lace, yellow,
 }
-import ./rules/saved { come_back, text_of, with_postman_at_door }
+import ./rules/saved { come_back, text_of, with_nine_put_back, with_postman_at_door }
 import ./rules/snail { Snail }
 import ./saving { mailbox_now, stored }
 
@@ -154,6 +154,36 @@ test "after one letter has been dragged, another is spared only while it's held 
   watch_collection(tab)
   expect is_still_there(tab, full, first)
   expect is_still_there(tab, full, second) == (touch == :hold)
+}
+
+test "when the postman may take nothing, the viewer is told why, but only after pressing Post" {
+  set_time_limit(10m)
+  var due = with_nine_put_back()
+  due.send_for_post()
+  nine = due.heap.letters.map(letter => letter.id)
+  tab = open_mailbox(saved: text_of(due))
+  expect news(tab).is_empty()
+  tab.press("p")
+  wait(500ms)
+  expect news(tab) == [
+    "No post. With 9 or more in the box the postman has to take one, but he leaves those that you've put back, are holding or dragged last.",
+  ]
+
+  tab.reload()
+  wait(500ms)
+  expect mailbox_now(tab).heap.letters.map(letter => letter.id) == nine
+  tab.press("3")
+  tap_at(tab, origin)
+
+  // All but the first press find him at the door.
+  for _ in 0..9 {
+    tab.press("p")
+    wait(250ms)
+  }
+
+  expect mailbox_now(tab).heap.letters.map(letter => letter.id) == nine[..8] + [28]
+  expect stored(tab).postman.errand == :away
+  expect not news(tab).any(text => text.starts_with("No post"))
 }
 
 // ## Keeping
