@@ -61,6 +61,20 @@ test "letting go of a letter sends a snail to its glue, with no further touch" {
   expect circle.r > 200 and circle.g > 160 and circle.b < 80
 }
 
+test "a letter stays where it was left when the page is hidden in the middle of a drag" {
+  set_time_limit(6m)
+  tab = open_mailbox()
+  point_at(tab, on_yellow)
+  tab.pointer_down()
+  point_at(tab, on_yellow.ahead(0, -20 * mm))
+  tab.hide()
+  left = stored(tab)
+  expect left.save().last_dragged == yellow
+  tab.show()
+  point_at(tab, origin)
+  expect mailbox_now(tab).heap.letters[3].pose == left.heap.letters[3].pose
+}
+
 fn filled(take twin: Mailbox) -> Mailbox {
   for _ in 0..2 {
     twin.send_for_post()
