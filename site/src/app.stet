@@ -11,15 +11,18 @@ import ./nametag { Nametag }
 import ./saving
 import ./session
 
-// A test's pointer can only drag by the main button, so a test stands in here to press another.
+// A test's pointer can only drag by the main button, and can't let go unheard, so a test stands in
+// here for those.
 port Mouse {
   button(reported: Int) pure -> Int
+  buttons_down(reported: Int) pure -> Int
 }
 
 type RealMouse {}
 
 RealMouse is Mouse {
   fn button(self, reported: Int) -> Int { reported }
+  fn buttons_down(self, reported: Int) -> Int { reported }
 }
 
 with Mouse = RealMouse {}

@@ -10,12 +10,15 @@ import ./nametag { names }
 import ./rules/design { Design, distance_to_stamp }
 import ./rules/film { Ground }
 import ./rules/geometry { Point, mm, origin }
-import ./rules/grip { Grip }
-import ./rules/mailbox { Mailbox }
+import ./rules/grip { Grip, grip_at }
+import ./rules/mailbox { Mailbox, on_yellow, with_yellow_lace }
 import ./rules/paper { Layer }
 import ./rules/route
+import ./rules/saved { come_back, text_of }
 import ./rules/snail { Snail }
+import ./rules/sprinkler { sprinkle }
 import ./rules/weather { ticks_per_second }
+import ./saving { mailbox_now }
 
 with test_tabs
 
@@ -549,6 +552,7 @@ type RightButton {}
 
 RightButton is Mouse {
   fn button(self, _reported: Int) -> Int { 2 }
+  fn buttons_down(self, reported: Int) -> Int { reported }
 }
 
 // Dry paper on the top letter, with room to drag from it in the close view.
@@ -598,6 +602,102 @@ test "a right click drops no water" {
   wait(500ms)
   look(tab)
   expect not is_bluer(color_at(tab, spot), paper)
+}
+
+type UnheardRelease { is_let_go: Bool = false }
+
+UnheardRelease is Mouse {
+  fn button(self, reported: Int) -> Int { reported }
+  fn buttons_down(self, reported: Int) -> Int {
+    if @is_let_go { 0 } else { reported }
+  }
+}
+
+type Ending = hidden | bare_move
+
+// The pointer is at this place in the window, and is left there.
+fn end_press(tab: BrowserTab, ending: Ending, at: (F64, F64)) {
+  match ending {
+    :hidden => {
+      tab.hide()
+      tab.show()
+    }
+    :bare_move => tab.point_at(css("canvas"), at.0 - 30.0, at.1)
+  }
+
+  tab.point_at(css("canvas"), at.0, at.1)
+}
+
+// Presses at the path's start, and goes along it as fast as a flick. The twin is then let go of.
+fn press_along(tab: BrowserTab, edit twin: Mailbox, tool: session.Tool, path: [Point]) {
+  grip = grip_at(twin.heap, path[0]) else panic("there's no letter here")
+  var last_drop = path[0]
+  tab.press("{Int(tool) + 1}")
+  point_at(tab, path[0])
+  tab.pointer_down()
+  for to in path[1..] {
+    wait(50ms)
+    for _ in 0..3 { twin.tick() }
+    point_at(tab, to)
+    if tool == :shift { twin.drag(grip, to) }
+    if tool == :sprinkle { last_drop = sprinkle(edit twin, last_drop, to) }
+  }
+
+  twin.let_go()
+}
+
+test "with any tool, a press that's over does nothing more, and is no tap or flick"
+    with Mouse = UnheardRelease {} {
+  set_time_limit(15m)
+  ending = each(Ending.all)
+  var twin = come_back(with_yellow_lace())
+  tab = open_mailbox(saved: text_of(twin))
+  wait(500ms)
+  for _ in 0..ticks_per_second { twin.tick() }
+
+  // Keep goes first, while the yellow letter is where it can be tapped.
+  sweep = List.filled_by(3, k => on_yellow.plus(Point { x: k * -40 * mm, y: 0 }))
+  still: List<Point> = [on_yellow]
+  for tool in [session.Tool.keep, :sprinkle, :shift] {
+    for (path, wanders) in [
+      (still, false),
+      (still, true),
+      (sweep, false),
+      (sweep.reversed(), true),
+    ] {
+      press_along(tab, edit twin, tool, path)
+      Mouse.is_let_go = ending != :hidden
+      end_press(tab, ending, on_screen(path[path.size - 1]))
+      Mouse.is_let_go = false
+      if wanders { point_at(tab, origin) }
+      tab.pointer_up()
+      expect text_of(mailbox_now(tab)) == text_of(twin)
+    }
+  }
+
+  // A stray drop would set the snails on another course.
+  wait(3s)
+  for _ in 0..3 * ticks_per_second { twin.tick() }
+  expect text_of(mailbox_now(tab)) == text_of(twin)
+}
+
+test "a press that's over no longer moves the view" with Mouse = UnheardRelease {} {
+  set_time_limit(10m)
+  (tab, twin) = (open_mailbox(), twin_after(1))
+  wait(500ms)
+  zoom_right_in(tab)
+  tab.press("3")
+  for earlier, ending in Ending.all {
+    tab.point_at(css("canvas"), 300.0, 200.0)
+    tab.pointer_down()
+    tab.point_at(css("canvas"), 321.0, 200.0)
+    Mouse.is_let_go = ending != :hidden
+    end_press(tab, ending, (321.0, 200.0))
+    Mouse.is_let_go = false
+    tab.point_at(css("canvas"), 500.0, 300.0)
+    tab.pointer_up()
+    expect_close_view(tab, twin, F64(earlier + 1) * 21.0, 0.0)
+  }
 }
 
 test "the arrow keys move the view once the help has been read" {
