@@ -17,6 +17,8 @@ Somebody has left a village mailbox open, and 48 snails are grazing its letters 
 
 The keys work the toolbar and the view. It takes a pointer to shift or keep a letter, to sprinkle, to aim a drop or to watch a snail.
 
+A press is over once the page is hidden, or its mouse moves with no button down. A letter is then let go where it lies, and sprinkling and moving the view stop. That's never a tap or a flick.
+
 ### Keeping a letter
 
 - A tap with Keep takes the letter that Shift would take hold of there, even if other paper lies over part of it. It drops no water, and a drag only moves the view.
@@ -112,7 +114,7 @@ Each pose checks that it only turns a letter and doesn't stretch it, and panics 
 - A shower wakes every snail, and they're still eating after twenty minutes alone.
 - A letter that's put back is eaten further, and can be kept again.
 - Whenever the postman is interrupted, he finishes his errand after a reload, in a full box too. A mailbox comes back after his calls have passed, and so does an older version's. Twenty-one kinds of damage to a save are each turned away.
-- The page. No proof covers session.stet, saving.stet, the album's pages or the drawing. site/src/app.tests opens the page on a simulated GPU, and looks for the box, paper, glue, stamps, linings, holes, trails, snails awake and sealed, drops and damp, where a twin of the mailbox says they should be. Close up, it looks for the colors of the sensed dots, and the ink on an uncovered page. It reads the tally and the nametag, and tries tapping, dragging, sprinkling, flicking, scrolling, pinching, the right button and the arrow keys. site/src/session.tests holds letters, lets them go and keeps them. site/src/album_pages.tests reads the stamps, the lace and the messages, on a phone's screen too, puts letters back, and answers no and yes to throwing away and starting over, and site/src/saving.tests reloads, fills the storage, opens a second tab, and hides, reloads, closes and plays while a stand-in holds back the last save.
+- The page. No proof covers session.stet, saving.stet, the album's pages or the drawing. site/src/app.tests opens the page on a simulated GPU, and looks for the box, paper, glue, stamps, linings, holes, trails, snails awake and sealed, drops and damp, where a twin of the mailbox says they should be. Close up, it looks for the colors of the sensed dots, and the ink on an uncovered page. It reads the tally and the nametag, and tries tapping, dragging, sprinkling, flicking, scrolling, pinching, the right button and the arrow keys. It ends each tool's presses by hiding the page and by a faked bare pointer. site/src/session.tests holds letters, lets them go and keeps them. site/src/album_pages.tests reads the stamps, the lace and the messages, on a phone's screen too, puts letters back, and answers no and yes to throwing away and starting over, and site/src/saving.tests reloads, fills the storage, opens a second tab, and hides, reloads, closes and plays while a stand-in holds back the last save.
 
 The streaks of a shower, the writing on the covers, the stitches over a buried letter and swiping the album have no tests. Coming back after a crash was tried by hand, by killing Chromium. The page knows that the looking is over because Stet only then answers a request for a file. That was seen in Chromium, but Stet's guides don't promise it, so try it again with a new Stet. The largest save has 21 letters between the box and the album. It's about 450 KB, and takes about 10 ms to make. The page has only been run on Chromium's software GPU, so its frame rate on a real one hasn't been measured. It has only been pinched by simulated fingers, and dragged by a faked right button.
 

@@ -71,6 +71,15 @@ task play {
   }
 }
 
+// The canvas never hears of a button that's let go in another window. This hears each move first,
+// wherever on the page it is.
+fn watch_for_bare_pointer() {
+  window.on_pointermove(
+    event => if Mouse.buttons_down(event.buttons) == 0 { session.end_press_of(event.pointer_id) },
+    capture: true,
+  )
+}
+
 fn press_key(event: KeyEvent) {
   if session.is_album_open { return }
   controls.press_key(event)
@@ -83,7 +92,7 @@ fn press_key(event: KeyEvent) {
 }
 
 view Page() {
-  <main class="light" on.keydown={press_key(event)}>
+  <main class="light" on.mount={watch_for_bare_pointer()} on.keydown={press_key(event)}>
     <canvas
       class="mailbox tool-{session.tool.name}"
       role="img"

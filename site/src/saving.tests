@@ -19,7 +19,7 @@ pub fn stored(tab: BrowserTab) -> Mailbox {
   read(stored_text(tab)) else panic("what was saved can't be read")
 }
 
-// Hiding a tab makes it save.
+// Hiding a tab makes it save, and ends any press.
 pub fn mailbox_now(tab: BrowserTab) -> Mailbox {
   tab.hide()
   tab.show()

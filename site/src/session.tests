@@ -75,6 +75,16 @@ test "a letter stays where it was left when the page is hidden in the middle of 
   expect mailbox_now(tab).heap.letters[3].pose == left.heap.letters[3].pose
 }
 
+test "a mouse that moves with no button down doesn't end a finger's drag" {
+  set_time_limit(6m)
+  tab = open_mailbox(has_touch: true)
+  (x, y) = on_screen(on_yellow)
+  tab.finger_down(css("canvas"), x, y)
+  point_at(tab, origin)
+  tab.finger_move(css("canvas"), x - 60.0, y)
+  expect mailbox_now(tab).save().last_dragged == yellow
+}
+
 fn filled(take twin: Mailbox) -> Mailbox {
   for _ in 0..2 {
     twin.send_for_post()
@@ -235,7 +245,10 @@ test "choosing Keep in the middle of a drag lets go of the letter" {
   point_at(tab, origin)
   tab.pointer_down()
   point_at(tab, origin.ahead(0, 20 * mm))
-  moved = mailbox_now(tab).heap.letters[6].pose
+
+  // Hiding the tab to make it save would end the drag too.
+  wait(5s)
+  moved = stored(tab).heap.letters[6].pose
   expect moved.center.x > 0
   tab.press("3")
   point_at(tab, origin.ahead(0, 60 * mm))
