@@ -1,12 +1,13 @@
 import test_tabs { BrowserTab, css, wait }
 import ./looking {
-  around, color_at, colors, look, news, open_mailbox, places, point_at, tally, tap_at, twin_after,
+  around, click_here, color_at, colors, look, news, open_mailbox, places, point_at, tally, tap_at,
+  twin_after,
 }
 import ./rules/geometry { Point, mm, origin }
 import ./rules/grip { Grip }
 import ./rules/mailbox { Mailbox, on_yellow, with_yellow_kept, with_yellow_lace, yellow }
 import ./rules/paper { Cell, Paper }
-import ./rules/saved { text_of, with_full_album, with_full_box }
+import ./rules/saved { text_of, with_full_album, with_full_box, with_nine_put_back }
 import ./saving { mailbox_now, stored, stored_text }
 
 with test_tabs
@@ -294,6 +295,27 @@ test "Put back takes the letter that's shown, and a full box leaves the album op
   tab.press("p")
   wait(5s)
   expect letter_ids(mailbox_now(tab)) == [22, 20, 19, 18, 17, 16, 15, 14, 13, 12, 9, 28]
+}
+
+test "a double click on Put back leaves the letter in the box, and a click a second later keeps it" {
+  set_time_limit(10m)
+  tab = open_mailbox(saved: text_of(with_nine_put_back()))
+  tab.resize(1920, 1080)
+  wait(500ms)
+  tab.press("3")
+  tab.press("a")
+  tab.click("Older")
+  wait(500ms)
+  tab.hover("Put back")
+  click_here(tab)
+  wait(100ms)
+  click_here(tab)
+  expect news(tab) == ["The letter to Mr. Silas Crumb is back in the box."]
+  expect letter_ids(stored(tab)).last() == 10
+  expect stored(tab).album.lace.map(kept => kept.id) == [11, 9]
+  wait(1s)
+  click_here(tab)
+  expect stored(tab).album.lace.map(kept => kept.id) == [10, 11, 9]
 }
 
 // ## Saving, starting over and phones

@@ -65,6 +65,11 @@ pub fn point_at(tab: BrowserTab, at: Point) {
 
 pub fn tap_at(tab: BrowserTab, at: Point) {
   point_at(tab, at)
+  click_here(tab)
+}
+
+// Clicks whatever is under the pointer.
+pub fn click_here(tab: BrowserTab) {
   tab.pointer_down()
   tab.pointer_up()
 }
