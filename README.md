@@ -19,6 +19,8 @@ The keys work the toolbar and the view. It takes a pointer to shift or keep a le
 
 A press is over once the page is hidden, or its mouse moves with no button down. A letter is then let go where it lies, and sprinkling and moving the view stop. That's never a tap or a flick.
 
+When a click or tap closes the album or Help, another within half a second and 20 px of it does nothing to the mailbox, with any tool, or on Wake, Post or Hurry. A press that goes on to move farther is a drag as usual. All other taps count, however quick.
+
 ### Keeping a letter
 
 - A tap with Keep takes the letter that Shift would take hold of there, even if other paper lies over part of it. It drops no water, and a drag only moves the view.
@@ -114,7 +116,7 @@ Each pose checks that it only turns a letter and doesn't stretch it, and panics 
 - A shower wakes every snail, and they're still eating after twenty minutes alone.
 - A letter that's put back is eaten further, and can be kept again.
 - Whenever the postman is interrupted, he finishes his errand after a reload, in a full box too. A mailbox comes back after his calls have passed, and so does an older version's. Twenty-one kinds of damage to a save are each turned away.
-- The page. No proof covers session.stet, saving.stet, the album's pages or the drawing. site/src/app.tests opens the page on a simulated GPU, and looks for the box, paper, glue, stamps, linings, holes, trails, snails awake and sealed, drops and damp, where a twin of the mailbox says they should be. Close up, it looks for the colors of the sensed dots, and the ink on an uncovered page. It reads the tally and the nametag, and tries tapping, dragging, sprinkling, flicking, scrolling, pinching, the right button and the arrow keys. It ends each tool's presses by hiding the page and by a faked bare pointer. site/src/session.tests holds letters, lets them go and keeps them. site/src/album_pages.tests reads the stamps, the lace and the messages, on a phone's screen too, puts letters back, and answers no and yes to throwing away and starting over, and site/src/saving.tests reloads, fills the storage, opens a second tab, and hides, reloads, closes and plays while a stand-in holds back the last save.
+- The page. No proof covers session.stet, saving.stet, the album's pages or the drawing. site/src/app.tests opens the page on a simulated GPU, and looks for the box, paper, glue, stamps, linings, holes, trails, snails awake and sealed, drops and damp, where a twin of the mailbox says they should be. Close up, it looks for the colors of the sensed dots, and the ink on an uncovered page. It reads the tally and the nametag, and tries tapping, dragging, sprinkling, flicking, scrolling, pinching, the right button and the arrow keys. It ends each tool's presses by hiding the page and by a faked bare pointer. site/src/session.tests holds letters, lets them go and keeps them. site/src/controls.tests closes the album and Help by double clicks. site/src/album_pages.tests reads the stamps, the lace and the messages, on a phone's screen too, puts letters back, and answers no and yes to throwing away and starting over, and site/src/saving.tests reloads, fills the storage, opens a second tab, and hides, reloads, closes and plays while a stand-in holds back the last save.
 
 The streaks of a shower, the writing on the covers, the stitches over a buried letter and swiping the album have no tests. Coming back after a crash was tried by hand, by killing Chromium. The page knows that the looking is over because Stet only then answers a request for a file. That was seen in Chromium, but Stet's guides don't promise it, so try it again with a new Stet. The largest save has 21 letters between the box and the album. It's about 450 KB, and takes about 10 ms to make. The page has only been run on Chromium's software GPU, so its frame rate on a real one hasn't been measured. It has only been pinched by simulated fingers, and dragged by a faked right button.
 
@@ -139,6 +141,6 @@ It's all in site/src. proofs/ has the proofs that took a long search, which `ste
 - rules/ is the world, and needs no GPU. Start with mailbox.stet. The brief's rules are in water.stet, route.stet, mouth.stet and heap.stet, and the claims on `Snail.tick`, `Mailbox.tick`, `Mailbox.drag` and `Mailbox.let_go` tie them together. smell.stet and bait.stet choose a snail's food. album.stet has the stamps and the lace, and saved.stet what's kept between visits.
 - draw/ has the shaders, and scene.stet puts them in order. Holes and trails are drawn from the same grids that the rules read.
 - print/ sets each letter's words and stamps once, on a 2D canvas, to make textures for those shaders.
-- app.stet is the page, session.stet turns the pointer into changes to the world, and controls.stet is the toolbar. album_pages.stet shows the album, and saving.stet reads and writes the browser's storage.
+- app.stet is the page, session.stet turns the pointer into changes to the world, double_click.stet knows a stray second click, and controls.stet is the toolbar. album_pages.stet shows the album, and saving.stet reads and writes the browser's storage.
 
 The page uses Stet's look, icons, dialog, toasts, tooltips, shortcuts and extra/gestures, and extra/zoomable for the album's lace. The mailbox does without extra/zoomable, which scales markup and takes a drag for panning. There a drag moves a letter, and zooming has to move the shaders' camera to stay sharp. The album has no tabs, since its stamps and its lace fit on one page. Saving doesn't use `storage.slot`, which keeps every tab the same, where here an older tab goes its own way.

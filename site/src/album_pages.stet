@@ -4,6 +4,7 @@ import icons { Icon }
 import extra/zoomable { Zoomable }
 import widgets/dialog
 import widgets/toasts
+import ./double_click
 import ./draw/lace
 import ./print/pen { print_image }
 import ./print/stamps { print_outline, print_stamp }
@@ -28,6 +29,7 @@ pub view AlbumPages(has_gpu: Bool) {
     class="album"
     aria-label="Your album"
     on.close={session.close_album()}
+    on.click={if not session.is_album_open { double_click.note_closing(event) }}
     on.keydown.left={turn(-1)}
     on.keydown.right={turn(1)}
   >

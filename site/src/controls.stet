@@ -4,6 +4,7 @@ import widgets/dialog
 import widgets/shortcuts
 import widgets/toasts
 import widgets/tooltips
+import ./double_click
 import ./session
 
 table Command | label: Str | keys: Str | hint: Str {
@@ -29,6 +30,11 @@ pub fn press_key(event: KeyEvent) {
 
   // Holding W wakes one snail after another, but a switch would only flicker.
   if not (event.repeat and command == :hurry) { run(command) }
+}
+
+fn click(command: Command, event: PointerEvent) {
+  acts_on_mailbox = command is :wake | :post | :hurry
+  if not (acts_on_mailbox and double_click.repeats_closing(event)) { run(command) }
 }
 
 fn run(command: Command) {
@@ -74,7 +80,7 @@ view Button(command: Command, is_on: Bool? = none, children: view(), ...button) 
     aria-pressed={is_on}
     data-tip={command.hint}
     data-tip-keys={command.keys}
-    on.click={run(command)}
+    on.click={click(command, event)}
     ...
   >
     children()
@@ -83,7 +89,11 @@ view Button(command: Command, is_on: Bool? = none, children: view(), ...button) 
 }
 
 view Help() {
-  <dialog.Dialog aria-label="How it works" on.close={@shows_help = false}>
+  <dialog.Dialog
+    aria-label="How it works"
+    on.close={@shows_help = false}
+    on.click={if not @shows_help { double_click.note_closing(event) }}
+  >
     <div class="stack">
       <h2 tabindex="-1" autofocus>"Somebody left the mailbox open"</h2>
       <p>

@@ -4,6 +4,7 @@ import storage
 import extra/gestures
 import widgets/toasts
 import ./camera { Camera }
+import ./double_click
 import ./print/words { Words }
 import ./rules/album { most_lace }
 import ./rules/geometry { Point, mm }
@@ -50,6 +51,9 @@ var awaits_post = false
 var pointers = gestures.Pointers.new()
 var flick = gestures.Flick.new()
 var drag = Drag.nothing
+
+// Whether this press repeats a click that closed the album or Help, and hasn't become a drag.
+var is_stray = false
 
 // This starts partway to a tick, so that a little jitter in the frames doesn't skip or double one.
 var ticks_due = 0.25
@@ -223,6 +227,7 @@ fn explain(why: Refusal) -> Text {
 // A drag that starts on the bare floor has no letter to shift, so Shift sprinkles there too.
 pub fn press(event: PointerEvent) {
   @pointers.press(event)
+  @is_stray = double_click.repeats_closing(event)
   @flick = gestures.Flick.new()
   @mailbox.let_go()
   @drag = match grip_at(@mailbox.heap, place_of(event)) {
@@ -237,7 +242,9 @@ pub fn press(event: PointerEvent) {
 
 pub fn move(event: PointerEvent) {
   if @pointers.count() == 0 and snail_at(place_of(event)) is some(number) { @watched = number }
+  if @is_stray and double_click.repeats_closing(event) { return }
   motion = @pointers.move(event) else return
+  @is_stray = false
   @flick.add(motion, event.time_stamp)
   match @drag {
     :shifting(grip) => @mailbox.drag(grip, place_of(event))
@@ -250,7 +257,7 @@ pub fn move(event: PointerEvent) {
 
 pub fn lift(event: PointerEvent) {
   at = place_of(event)
-  if @pointers.lift(event) and @drag != :panning {
+  if @pointers.lift(event) and @drag != :panning and not @is_stray {
     if @tool == :keep { keep(at) } else { drip(at) }
     @watched = snail_at(at)
   } else if @drag is :sprinkling(_) and @flick.speed(event.time_stamp) is some((across, down)) {
