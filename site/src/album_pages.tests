@@ -5,7 +5,9 @@ import ./looking {
 }
 import ./rules/geometry { Point, mm, origin }
 import ./rules/grip { Grip }
-import ./rules/mailbox { Mailbox, on_yellow, with_yellow_kept, with_yellow_lace, yellow }
+import ./rules/mailbox {
+  Mailbox, graze_until, on_yellow, with_yellow_kept, with_yellow_lace, yellow,
+}
 import ./rules/paper { Cell, Paper }
 import ./rules/saved { text_of, with_full_album, with_full_box, with_nine_put_back }
 import ./saving { mailbox_now, stored, stored_text }
@@ -204,6 +206,26 @@ test "a full album is leafed through from the newest, and has room once one is t
   tab.press("a")
   expect page_shown(tab) == ["Mr. Silas Crumb", "1 of 12"]
   expect stored(tab).album.lace[0].id == 21
+}
+
+test "however long the GPU is gone, the album stays open at its page, and its lace comes back" {
+  set_time_limit(10m)
+  var twin = with_yellow_kept()
+  graze_until(edit twin, 9, 50)
+  expect twin.keep(origin) == 9
+  tab = open_mailbox(saved: text_of(twin))
+  tab.press("a")
+  tab.click("Older")
+  tab.set_gpu_drawing(true)
+  for gap in [1s, 5s] {
+    tab.lose_gpu(missing_for: gap)
+    for _ in 0..8 {
+      wait(1s)
+      expect tab.texts(css(".leaves span")) == ["2 of 2"]
+    }
+
+    expect_yellow_lace(tab, twin.album.lace[1].paper.unfold())
+  }
 }
 
 // ## Putting back
