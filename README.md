@@ -34,6 +34,7 @@ When a click or tap closes the album or Help, another within half a second and 2
 - Opening it lets go of any letter, and the mailbox stands still until it's closed.
 - A letter's tucked-in stamp counts once, when it's uncovered, and stays yours whatever becomes of the letter. Keeping a letter doesn't uncover it. The first of each of the seven pictures is announced, except the two that a first visit begins with.
 - Kept letters come newest first, one to a page, with their holes as they were, and no slime or damp. Buttons, a swipe or the arrow keys turn the pages. Those that the postman takes don't go in.
+- If the GPU is lost, the album stays open at its page, and its stamps and lace are drawn again by themselves.
 - Throwing a letter away and starting over both ask first, and leave the album open. Starting over gives a first visit's mailbox and album.
 
 ### Putting a letter back

@@ -42,7 +42,8 @@ pub view AlbumPages(has_gpu: Bool) {
     <h3>"Stamps · {session.stamp_count} uncovered"</h3>
     <ul class="stamps">
       for picture in Picture.all {
-        <Stamp picture={picture} count={session.mailbox.album.count_of(picture)}/>
+        // Losing the GPU wipes a 2D canvas too, so the key has them painted afresh.
+        <Stamp key={has_gpu} picture={picture} count={session.mailbox.album.count_of(picture)}/>
       }
     </ul>
     <header>

@@ -81,7 +81,7 @@ fn watch_for_bare_pointer() {
 }
 
 fn press_key(event: KeyEvent) {
-  if session.is_album_open { return }
+  if session.is_album_open or @has_gpu == false { return }
   controls.press_key(event)
   canvas = @screen else return
 
@@ -122,9 +122,10 @@ view Page() {
       if session.watched is some(number) {
         <Nametag number={number} snail={session.mailbox.snails[number]}/>
       }
-      if session.is_album_open { <AlbumPages has_gpu={@has_gpu == true}/> }
-      <controls.Popups/>
     }
+    // These outlast a spell with no GPU, so that the album keeps its page.
+    if session.is_album_open { <AlbumPages has_gpu={@has_gpu == true}/> }
+    <controls.Popups/>
   </main>
 }
 
