@@ -119,7 +119,9 @@ Each pose checks that it only turns a letter and doesn't stretch it, and panics 
 - Whenever the postman is interrupted, he finishes his errand after a reload, in a full box too. A mailbox comes back after his calls have passed, and so does an older version's. Twenty-one kinds of damage to a save are each turned away.
 - The page. No proof covers session.stet, saving.stet, the album's pages or the drawing. site/src/app.tests opens the page on a simulated GPU, and looks for the box, paper, glue, stamps, linings, holes, trails, snails awake and sealed, drops and damp, where a twin of the mailbox says they should be. Close up, it looks for the colors of the sensed dots, and the ink on an uncovered page. It reads the tally and the nametag, and tries tapping, dragging, sprinkling, flicking, scrolling, pinching, the right button and the arrow keys. It ends each tool's presses by hiding the page and by a faked bare pointer. site/src/session.tests holds letters, lets them go and keeps them. site/src/controls.tests closes the album and Help by double clicks. site/src/album_pages.tests reads the stamps, the lace and the messages, on a phone's screen too, puts letters back, and answers no and yes to throwing away and starting over, and site/src/saving.tests reloads, fills the storage, opens a second tab, and hides, reloads, closes and plays while a stand-in holds back the last save.
 
-The streaks of a shower, the writing on the covers, the stitches over a buried letter and swiping the album have no tests. Coming back after a crash was tried by hand, by killing Chromium. The page knows that the looking is over because Stet only then answers a request for a file. That was seen in Chromium, but Stet's guides don't promise it, so try it again with a new Stet. The largest save has 21 letters between the box and the album. It's about 450 KB, and takes about 10 ms to make. The page has only been run on Chromium's software GPU, so its frame rate on a real one hasn't been measured. It has only been pinched by simulated fingers, and dragged by a faked right button.
+Two scripts cause faults that a page test can't, and the gate doesn't run them. `node slow/lost_gpu.mjs` kills the GPU's process under the open album. `node slow/crash.mjs` kills Chromium, and asks the page to save all through its next opening. Run that one with each new Stet, since the page relies on a request for a file being answered only once the last save is back, which Stet's guides don't promise.
+
+The streaks of a shower, the writing on the covers, the stitches over a buried letter and swiping the album have no tests. The largest save has 21 letters between the box and the album. It's about 450 KB, and takes about 10 ms to make. The page has only been run on Chromium's software GPU, so its frame rate on a real one hasn't been measured. It has only been pinched by simulated fingers, and dragged by a faked right button.
 
 ### Where the brief was silent
 
