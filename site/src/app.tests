@@ -14,7 +14,7 @@ import ./rules/grip { Grip, grip_at }
 import ./rules/mailbox { Mailbox, on_yellow, with_yellow_lace }
 import ./rules/paper { Layer }
 import ./rules/route
-import ./rules/saved { come_back, text_of }
+import ./rules/saved { come_back, text_of, with_full_box }
 import ./rules/snail { Snail }
 import ./rules/sprinkler { sprinkle }
 import ./rules/weather { ticks_per_second }
@@ -697,6 +697,37 @@ test "a press that's over no longer moves the view" with Mouse = UnheardRelease 
     tab.point_at(css("canvas"), 500.0, 300.0)
     tab.pointer_up()
     expect_close_view(tab, twin, F64(earlier + 1) * 21.0, 0.0)
+  }
+}
+
+test "a press that's over neither moves the album's lace nor turns its page"
+    with Mouse = UnheardRelease {} {
+  set_time_limit(10m)
+  tab = open_mailbox(saved: text_of(with_full_box()))
+  tab.resize(1280, 800)
+  tab.press("a")
+  (frame, lace) = (css(".zoomable-frame"), css(".lace"))
+  for is_zoomed in [false, true] {
+    if is_zoomed { tab.click("Zoom in") }
+    for ending in Ending.all {
+      wait(1s)
+      before = tab.bounding_box(lace).x
+      tab.point_at(frame, 500.0, 100.0)
+      tab.pointer_down()
+      tab.point_at(frame, 400.0, 100.0)
+      if ending == :hidden {
+        tab.hide()
+        tab.show()
+      }
+
+      Mouse.is_let_go = ending != :hidden
+      tab.point_at(frame, 50.0, 100.0)
+      Mouse.is_let_go = false
+      tab.pointer_up()
+      wait(1s)
+      expect tab.texts(css(".leaves span")) == ["1 of 2"]
+      expect (before - tab.bounding_box(lace).x).round() == if is_zoomed { 100.0 } else { 0.0 }
+    }
   }
 }
 
