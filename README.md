@@ -17,7 +17,7 @@ Somebody has left a village mailbox open, and 48 snails are grazing its letters 
 
 The keys work the toolbar and the view. It takes a pointer to shift or keep a letter, to sprinkle, to aim a drop or to watch a snail.
 
-A press is over once the page is hidden, or its mouse moves with no button down. A letter is then let go where it lies, and sprinkling and moving the view stop. That's never a tap or a flick.
+A press is over once the page is hidden, or its mouse moves with no button down. A letter is then let go where it lies, and sprinkling stops, as does moving the view or the album's lace. That's never a tap, a flick or a swipe.
 
 When a click or tap closes the album or Help, another within half a second and 20 px of it does nothing to the mailbox, with any tool, or on Wake, Post or Hurry. A press that goes on to move farther is a drag as usual. All other taps count, however quick.
 
@@ -121,7 +121,7 @@ Each pose checks that it only turns a letter and doesn't stretch it, and panics 
 
 Two scripts cause faults that a page test can't, and the gate doesn't run them. `node slow/lost_gpu.mjs` kills the GPU's process under the open album. `node slow/crash.mjs` kills Chromium, and asks the page to save all through its next opening. Run that one with each new Stet, since the page relies on a request for a file being answered only once the last save is back, which Stet's guides don't promise.
 
-The streaks of a shower, the writing on the covers, the stitches over a buried letter and swiping the album have no tests. The largest save has 21 letters between the box and the album. It's about 450 KB, and takes about 10 ms to make. The page has only been run on Chromium's software GPU, so its frame rate on a real one hasn't been measured. It has only been pinched by simulated fingers, and dragged by a faked right button.
+The streaks of a shower, the writing on the covers, the stitches over a buried letter and turning the album's page by a swipe have no tests. The largest save has 21 letters between the box and the album. It's about 450 KB, and takes about 10 ms to make. The page has only been run on Chromium's software GPU, so its frame rate on a real one hasn't been measured. It has only been pinched by simulated fingers, and dragged by a faked right button.
 
 ### Where the brief was silent
 
@@ -144,6 +144,6 @@ It's all in site/src. proofs/ has the proofs that took a long search, which `ste
 - rules/ is the world, and needs no GPU. Start with mailbox.stet. The brief's rules are in water.stet, route.stet, mouth.stet and heap.stet, and the claims on `Snail.tick`, `Mailbox.tick`, `Mailbox.drag` and `Mailbox.let_go` tie them together. smell.stet and bait.stet choose a snail's food. album.stet has the stamps and the lace, and saved.stet what's kept between visits.
 - draw/ has the shaders, and scene.stet puts them in order. Holes and trails are drawn from the same grids that the rules read.
 - print/ sets each letter's words and stamps once, on a 2D canvas, to make textures for those shaders.
-- app.stet is the page, session.stet turns the pointer into changes to the world, double_click.stet knows a stray second click, and controls.stet is the toolbar. album_pages.stet shows the album, and saving.stet reads and writes the browser's storage.
+- app.stet is the page, session.stet turns the pointer into changes to the world, and controls.stet is the toolbar. presses.stet cancels a press that's over, and double_click.stet knows a stray second click. album_pages.stet shows the album, and saving.stet reads and writes the browser's storage.
 
 The page uses Stet's look, icons, dialog, toasts, tooltips, shortcuts and extra/gestures, and extra/zoomable for the album's lace. The mailbox does without extra/zoomable, which scales markup and takes a drag for panning. There a drag moves a letter, and zooming has to move the shaders' camera to stay sharp. The album has no tabs, since its stamps and its lace fit on one page. Saving doesn't use `storage.slot`, which keeps every tab the same, where here an older tab goes its own way.

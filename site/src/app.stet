@@ -8,22 +8,9 @@ import ./album_pages { AlbumPages }
 import ./controls
 import ./draw/scene { Scene }
 import ./nametag { Nametag }
+import ./presses { Mouse, RealMouse }
 import ./saving
 import ./session
-
-// A test's pointer can only drag by the main button, and can't let go unheard, so a test stands in
-// here for those.
-port Mouse {
-  button(reported: Int) pure -> Int
-  buttons_down(reported: Int) pure -> Int
-}
-
-type RealMouse {}
-
-RealMouse is Mouse {
-  fn button(self, reported: Int) -> Int { reported }
-  fn buttons_down(self, reported: Int) -> Int { reported }
-}
 
 with Mouse = RealMouse {}
 with saving.Recovery = saving.BrowserRecovery {}
@@ -71,15 +58,6 @@ task play {
   }
 }
 
-// The canvas never hears of a button that's let go in another window. This hears each move first,
-// wherever on the page it is.
-fn watch_for_bare_pointer() {
-  window.on_pointermove(
-    event => if Mouse.buttons_down(event.buttons) == 0 { session.end_press_of(event.pointer_id) },
-    capture: true,
-  )
-}
-
 fn press_key(event: KeyEvent) {
   if session.is_album_open or @has_gpu == false { return }
   controls.press_key(event)
@@ -92,7 +70,7 @@ fn press_key(event: KeyEvent) {
 }
 
 view Page() {
-  <main class="light" on.mount={watch_for_bare_pointer()} on.keydown={press_key(event)}>
+  <main class="light" on.mount={presses.watch()} on.keydown={press_key(event)}>
     <canvas
       class="mailbox tool-{session.tool.name}"
       role="img"

@@ -92,10 +92,9 @@ task save_often {
   }
 }
 
-task let_go_and_save_on_leaving {
+task save_on_leaving {
   loop {
     await Window.wait_for(["visibilitychange", "pagehide"])
-    if not Window.is_visible() { end_presses() }
     saving.save(@mailbox)
   }
 }
@@ -149,7 +148,8 @@ pub fn pick_up(tool: Tool) {
 
 // The canvas may never hear the end of a press that's under the album, so that's forgotten.
 pub fn open_album() {
-  end_presses()
+  @pointers = gestures.Pointers.new()
+  end_drag()
   @is_album_open = true
 }
 
@@ -269,19 +269,6 @@ pub fn lift(event: PointerEvent) {
 
 pub fn cancel(event: PointerEvent) {
   @pointers.cancel(event)
-  end_drag()
-}
-
-// This does nothing unless the pointer was down, so a nudged mouse doesn't end a finger's drag.
-pub fn end_press_of(id: Int) {
-  count = @pointers.count()
-  @pointers.cancel(PointerEvent { id })
-  if @pointers.count() < count { end_presses() }
-}
-
-// Whatever these pointers do next, it's no drag, tap or flick.
-fn end_presses() {
-  @pointers = gestures.Pointers.new()
   end_drag()
 }
 

@@ -75,14 +75,17 @@ test "a letter stays where it was left when the page is hidden in the middle of 
   expect mailbox_now(tab).heap.letters[3].pose == left.heap.letters[3].pose
 }
 
-test "a mouse that moves with no button down doesn't end a finger's drag" {
+test "a finger's drag is ended by hiding the page, but not by a mouse with no button down" {
   set_time_limit(6m)
   tab = open_mailbox(has_touch: true)
   (x, y) = on_screen(on_yellow)
   tab.finger_down(css("canvas"), x, y)
   point_at(tab, origin)
   tab.finger_move(css("canvas"), x - 60.0, y)
-  expect mailbox_now(tab).save().last_dragged == yellow
+  left = mailbox_now(tab)
+  expect left.save().last_dragged == yellow
+  tab.finger_move(css("canvas"), x - 120.0, y)
+  expect mailbox_now(tab).heap.letters[3].pose == left.heap.letters[3].pose
 }
 
 fn filled(take twin: Mailbox) -> Mailbox {
