@@ -5,11 +5,10 @@ import ./looking {
 }
 import ./rules/geometry { Point, mm, origin }
 import ./rules/grip { Grip }
-import ./rules/mailbox {
-  Mailbox, graze_until, on_yellow, with_yellow_kept, with_yellow_lace, yellow,
-}
+import ./rules/helpers { lace_ids, letter_ids, run_seconds, text_of }
+import ./rules/mailbox { graze_until, on_yellow, with_yellow_kept, with_yellow_lace, yellow }
 import ./rules/paper { Cell, Paper }
-import ./rules/saved { text_of, with_full_album, with_full_box, with_nine_put_back }
+import ./rules/saved { with_full_album, with_full_box, with_nine_put_back }
 import ./saving { mailbox_now, stored, stored_text }
 
 with test_tabs
@@ -62,7 +61,7 @@ test "opening the album lets go of a letter, and the press that held it does not
 
   twin.drag(Grip { id: 9, local: origin }, to)
   twin.let_go()
-  for _ in 0..120 { twin.tick() }
+  run_seconds(edit twin, 2)
   expect text_of(mailbox_now(tab)) == text_of(twin)
 }
 
@@ -74,7 +73,7 @@ test "only the first of each picture is announced, briefly, and the album adds u
   tab.press("h")
   while Picture.all.all(picture => twin.album.count_of(picture) < 2) {
     before = twin.album.pictures()
-    for _ in 0..8 * 60 { twin.tick() }
+    run_seconds(edit twin, 8)
     for picture in twin.album.pictures() {
       if not before.has(picture) {
         expected.push("Your first {picture.name} stamp! It's in your album.")
@@ -282,8 +281,6 @@ test "snails stay as they were when a letter is put back, and then ride on it" {
   }
 }
 
-fn letter_ids(mailbox: Mailbox) -> List<Int> { mailbox.heap.letters.map(letter => letter.id) }
-
 test "Put back takes the letter that's shown, and a full box leaves the album open at the next" {
   set_time_limit(10m)
   var twin = with_full_box()
@@ -334,10 +331,10 @@ test "a double click on Put back leaves the letter in the box, and a click a sec
   click_here(tab)
   expect news(tab) == ["The letter to Mr. Silas Crumb is back in the box."]
   expect letter_ids(stored(tab)).last() == 10
-  expect stored(tab).album.lace.map(kept => kept.id) == [11, 9]
+  expect lace_ids(stored(tab)) == [11, 9]
   wait(1s)
   click_here(tab)
-  expect stored(tab).album.lace.map(kept => kept.id) == [10, 11, 9]
+  expect lace_ids(stored(tab)) == [10, 11, 9]
 }
 
 // ## Saving, starting over and phones

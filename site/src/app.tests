@@ -11,10 +11,11 @@ import ./rules/design { Design, distance_to_stamp }
 import ./rules/film { Ground }
 import ./rules/geometry { Point, mm, origin }
 import ./rules/grip { Grip, grip_at }
+import ./rules/helpers { come_back, run_seconds, run_ticks, text_of }
 import ./rules/mailbox { Mailbox, on_yellow, with_yellow_lace }
 import ./rules/paper { Layer }
 import ./rules/route
-import ./rules/saved { come_back, text_of, with_full_box }
+import ./rules/saved { with_full_box }
 import ./rules/snail { Snail }
 import ./rules/sprinkler { sprinkle }
 import ./rules/weather { ticks_per_second }
@@ -135,7 +136,7 @@ fn first_figures() -> List<Figure> {
   var twin = twin_after(0)
   var figures = List.filled_by(twin.snails.size, number => Figure(number, twin.snails[number]))
   for _ in 0..4 {
-    for _ in 0..ticks_per_second / 4 { twin.tick() }
+    run_ticks(edit twin, ticks_per_second / 4)
     for number, snail in twin.snails { figures[number].follow(snail, 0.25) }
   }
 
@@ -269,7 +270,7 @@ test "a dry spell seals snails in, as the tally says, and Wake brings them out" 
     if snail.moisture.is_sealed { watered.flick(origin, snail.at) }
   }
 
-  for _ in 0..120 { watered.tick() }
+  run_seconds(edit watered, 2)
   expect tab.texts(css(".tally")) == [tally(watered)]
   for number, snail in twin.snails {
     if snail.moisture.is_sealed { expect not watered.snails[number].moisture.is_sealed }
@@ -409,7 +410,7 @@ test "Post brings a blue letter, which is still there after the GPU has been los
 
   var twin = twin_after(1)
   twin.send_for_post()
-  for _ in 0..220 { twin.tick() }
+  run_ticks(edit twin, 220)
   paper = places(twin, at => {
     local = twin.heap.letters[7].pose.to_local(at)
     local.is_within(12 * mm, Point { x: 0, y: 35 * mm }) and twin.heap.exposed_at(at).layers == 4
@@ -493,7 +494,7 @@ fn dot_on(twin: Mailbox, snail: Snail, ground: Ground) -> Point? {
 // A snail that can be pointed at now, and that will have both kinds of dot after a look.
 fn snail_at_trailside(twin: Mailbox) -> (Point, Point, Point)? {
   var seen = copy twin
-  for _ in 0..ticks_per_second / 2 { seen.tick() }
+  run_ticks(edit seen, ticks_per_second / 2)
   for number, snail in seen.snails {
     if is_under_another(twin, number) { continue }
     on_trail = dot_on(seen, snail, :fresh_slime) else continue
@@ -510,7 +511,7 @@ test "a watched snail's dots are blue on a fresh trail, and orange on dry paper"
   tab = open_mailbox()
   wait(500ms)
   while snail_at_trailside(twin) is none {
-    for _ in 0..ticks_per_second { twin.tick() }
+    run_seconds(edit twin, 1)
     wait(1s)
   }
 
@@ -637,7 +638,7 @@ fn press_along(tab: BrowserTab, edit twin: Mailbox, tool: session.Tool, path: [P
   tab.pointer_down()
   for to in path[1..] {
     wait(50ms)
-    for _ in 0..3 { twin.tick() }
+    run_ticks(edit twin, 3)
     point_at(tab, to)
     if tool == :shift { twin.drag(grip, to) }
     if tool == :sprinkle { last_drop = sprinkle(edit twin, last_drop, to) }
@@ -653,7 +654,7 @@ test "with any tool, a press that's over does nothing more, and is no tap or fli
   var twin = come_back(with_yellow_lace())
   tab = open_mailbox(saved: text_of(twin))
   wait(500ms)
-  for _ in 0..ticks_per_second { twin.tick() }
+  run_seconds(edit twin, 1)
 
   // Keep goes first, while the yellow letter is where it can be tapped.
   sweep = List.filled_by(3, k => on_yellow.plus(Point { x: k * -40 * mm, y: 0 }))
@@ -677,7 +678,7 @@ test "with any tool, a press that's over does nothing more, and is no tap or fli
 
   // A stray drop would set the snails on another course.
   wait(3s)
-  for _ in 0..3 * ticks_per_second { twin.tick() }
+  run_seconds(edit twin, 3)
   expect text_of(mailbox_now(tab)) == text_of(twin)
 }
 

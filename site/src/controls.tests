@@ -1,7 +1,7 @@
 import test_tabs { BrowserTab, css, wait }
 import ./looking { click_here, news, open_mailbox, tap_at, twin_after, zoom_right_in }
-import ./rules/geometry { mm, origin }
-import ./rules/saved { text_of }
+import ./rules/geometry { origin }
+import ./rules/helpers { run_seconds, run_ticks, text_of }
 import ./saving { mailbox_now }
 
 with test_tabs
@@ -81,7 +81,7 @@ test "however a click closes the album or Help, the next does nothing to the mai
     (x, y) = open_and_close(tab, closer)
     click_here(tab)
     wait(450ms)
-    for _ in 0..27 { twin.tick() }
+    run_ticks(edit twin, 27)
 
     // The hand slips during this one.
     point_in_window(tab, x, y - 19.0)
@@ -93,7 +93,7 @@ test "however a click closes the album or Help, the next does nothing to the mai
 
   // A drop would set the snails on another course.
   wait(2s)
-  for _ in 0..120 { twin.tick() }
+  run_seconds(edit twin, 2)
   expect text_of(mailbox_now(tab)) == text_of(twin)
 }
 
@@ -147,10 +147,10 @@ test "a double tap on Help's button drops no water, but two quick taps on the bo
     tap_at(tab, origin)
     twin.flick(origin, origin)
     wait(100ms)
-    for _ in 0..6 { twin.tick() }
+    run_ticks(edit twin, 6)
   }
 
   wait(3s)
-  for _ in 0..180 { twin.tick() }
+  run_seconds(edit twin, 3)
   expect text_of(mailbox_now(tab)) == text_of(twin)
 }

@@ -2,8 +2,8 @@
 // its mailbox, and asks that where each thing should be drawn.
 import test_tabs { BrowserTab, css, open_blank_tab, wait }
 import ./rules/geometry { Point, mm }
+import ./rules/helpers { after_seconds, run_seconds }
 import ./rules/mailbox { Mailbox }
-import ./rules/weather { ticks_per_second }
 import ./saving { mailbox_key, newest_tab_key }
 
 pub data Color { r: Int, g: Int, b: Int }
@@ -37,11 +37,7 @@ pub fn look(tab: BrowserTab) {
   tab.set_gpu_drawing(false)
 }
 
-pub fn twin_after(seconds: Int) -> Mailbox {
-  var twin = Mailbox.after_rain()
-  for _ in 0..seconds * ticks_per_second { twin.tick() }
-  twin
-}
+pub fn twin_after(seconds: Int) -> Mailbox { after_seconds(Mailbox.after_rain(), seconds) }
 
 // The newest comes first.
 pub fn news(tab: BrowserTab) -> List<Text> {
@@ -155,7 +151,7 @@ pub fn places(twin: Mailbox, is_wanted: fn(Point) -> Bool) -> List<Point> {
 // Lets the page and its twin run on until there are such places, which is up to the snails.
 pub fn wait_for_places(edit twin: Mailbox, is_wanted: fn(Mailbox, Point) -> Bool) {
   while all_places(twin, at => is_wanted(twin, at)).size < 5 {
-    for _ in 0..5 * ticks_per_second { twin.tick() }
+    run_seconds(edit twin, 5)
     wait(5s)
   }
 }

@@ -1,7 +1,8 @@
 import test_tabs { BrowserTab, css, wait }
 import ./looking { come_back_to, name_at, news, open_mailbox, tally, tap_at, twin_after }
+import ./rules/helpers { after_seconds, come_back, read, text_of }
 import ./rules/mailbox { on_yellow, with_yellow_kept, with_yellow_lace, yellow }
-import ./rules/saved { Damage, come_back, damaged, read, text_of, with_full_album }
+import ./rules/saved { Damage, damaged, with_full_album }
 import ./rules/weather { ticks_per_second }
 
 with test_tabs
@@ -26,11 +27,6 @@ pub fn mailbox_now(tab: BrowserTab) -> Mailbox {
   stored(tab)
 }
 
-fn after(take twin: Mailbox, seconds: Int) -> Mailbox {
-  for _ in 0..seconds * ticks_per_second { twin.tick() }
-  twin
-}
-
 test "a first visit goes as ever, and is there again after a reload" {
   set_time_limit(6m)
   (tab, twin) = (open_mailbox(), twin_after(3))
@@ -38,7 +34,7 @@ test "a first visit goes as ever, and is there again after a reload" {
   tab.reload()
   expect stored_text(tab) == text_of(twin)
   wait(1s)
-  expect text_of(mailbox_now(tab)) == text_of(after(come_back(twin), 1))
+  expect text_of(mailbox_now(tab)) == text_of(after_seconds(come_back(twin), 1))
   expect not tab.is_visible(unreadable) and tab.texts(css(".saving p")).is_empty()
   expect tab.browser_messages().is_empty()
 }
@@ -55,13 +51,13 @@ test "what's saved is never ten seconds behind" {
 
 test "no time passes while the viewer is away, and the snails have their names, water and seals" {
   set_time_limit(6m)
-  left = after(with_yellow_lace(), 60)
+  left = after_seconds(with_yellow_lace(), 60)
   tab = open_mailbox(saved: text_of(left))
   wait(500ms)
   tab.close()
   wait(5m)
 
-  (again, twin) = (open_mailbox(), after(come_back(after(come_back(left), 1)), 1))
+  (again, twin) = (open_mailbox(), after_seconds(come_back(after_seconds(come_back(left), 1)), 1))
   wait(500ms)
   expect again.texts(css(".tally")) == [tally(twin)]
   expect name_at(again, left.snails[0].at) == ["Agnes"]

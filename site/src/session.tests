@@ -1,23 +1,20 @@
 import test_tabs { BrowserTab, css, wait }
 import ./looking {
-  all_places, color_at, colors, look, news, on_screen, open_mailbox, places, point_at, tap_at,
-  twin_after, zoom_right_in, close_up,
+  all_places, close_up, color_at, colors, look, news, on_screen, open_mailbox, places, point_at,
+  tap_at, twin_after, zoom_right_in,
 }
 import ./nametag
 import ./rules/design { Design }
 import ./rules/geometry { origin }
+import ./rules/helpers { come_back, letter_ids, run_seconds, run_ticks, text_of }
 import ./rules/mailbox {
   on_yellow, with_blue_over_yellow, with_yellow_kept, with_yellow_lace, yellow,
 }
-import ./rules/saved { come_back, text_of, with_nine_put_back, with_postman_at_door }
+import ./rules/saved { with_nine_put_back, with_postman_at_door }
 import ./rules/snail { Snail }
 import ./saving { mailbox_now, stored }
 
 with test_tabs
-
-fn run(edit twin: Mailbox, ticks: Int) {
-  for _ in 0..ticks { twin.tick() }
-}
 
 // Whether it's awake and by itself, and has dry plain paper in mind.
 fn is_easily_tempted(twin: Mailbox, snail: Snail) -> Bool {
@@ -54,7 +51,7 @@ test "letting go of a letter sends a snail to its glue, with no further touch" {
 
   twin.drag(Grip { id: pink.id, local: pink.pose.to_local(glue) }, there)
   twin.let_go()
-  run(edit twin, 30)
+  run_ticks(edit twin, 30)
   food = twin.snails[number].food() else panic("the snail has no food in mind")
   expect twin.heap.top_at(food) == 6 and twin.heap.exposed_at(food).tastes_of_glue()
   circle = color_at(tab, food.ahead(0, 4 * mm))
@@ -91,7 +88,7 @@ test "a finger's drag is ended by hiding the page, but not by a mouse with no bu
 fn filled(take twin: Mailbox) -> Mailbox {
   for _ in 0..2 {
     twin.send_for_post()
-    run(edit twin, 180)
+    run_seconds(edit twin, 3)
   }
 
   twin
@@ -121,7 +118,7 @@ fn open_full_mailbox() -> (BrowserTab, Mailbox) {
   tab = open_mailbox(has_touch: true)
   wait(500ms)
   while not leaves_laciest_in_sight(filled(twin)) {
-    run(edit twin, 60)
+    run_seconds(edit twin, 1)
     wait(1s)
   }
 
@@ -187,7 +184,7 @@ test "when the postman may take nothing, the viewer is told why, but only after 
   set_time_limit(10m)
   var due = with_nine_put_back()
   due.send_for_post()
-  nine = due.heap.letters.map(letter => letter.id)
+  nine = letter_ids(due)
   tab = open_mailbox(saved: text_of(due))
   expect news(tab).is_empty()
   tab.press("p")
@@ -198,7 +195,7 @@ test "when the postman may take nothing, the viewer is told why, but only after 
 
   tab.reload()
   wait(500ms)
-  expect mailbox_now(tab).heap.letters.map(letter => letter.id) == nine
+  expect letter_ids(mailbox_now(tab)) == nine
   tab.press("3")
   tap_at(tab, origin)
 
@@ -208,7 +205,7 @@ test "when the postman may take nothing, the viewer is told why, but only after 
     wait(250ms)
   }
 
-  expect mailbox_now(tab).heap.letters.map(letter => letter.id) == nine[..8] + [28]
+  expect letter_ids(mailbox_now(tab)) == nine[..8] + [28]
   expect stored(tab).postman.errand == :away
   expect not news(tab).any(text => text.starts_with("No post"))
 }
@@ -341,6 +338,6 @@ test "Keep is refused while the postman pulls, and he finishes after a reload" {
   tab.reload()
   wait(5s)
   later = mailbox_now(tab)
-  expect later.heap.letters.map(letter => letter.id) == [3, 4, 5, 7, 8, 9, 10, 11, 12]
+  expect letter_ids(later) == [3, 4, 5, 7, 8, 9, 10, 11, 12]
   expect later.postman.errand == :away and later.album.lace.is_empty()
 }

@@ -1,14 +1,11 @@
 import ./design { Picture }
+import ./helpers { come_back, lace_ids, letter_ids, run_seconds, run_ticks }
 import ./paper { Cell, Paper }
 import ./weather { ticks_per_second }
 
-fn run(edit mailbox: Mailbox, seconds: Int) {
-  for _ in 0..seconds * ticks_per_second { mailbox.tick() }
-}
-
 test "in a minute the snails have made holes, and most have borrowed a trail" {
   var mailbox = Mailbox(1)
-  run(edit mailbox, 60)
+  run_seconds(edit mailbox, 60)
   expect mailbox.heap.letters.sum(letter => letter.paper.cells.count(cell => cell.layers == 0))
     > 100
   expect mailbox.snails.count(snail => snail.saved > 0) > snail_count / 2
@@ -52,33 +49,33 @@ fn sealed_count(mailbox: Mailbox) -> Int { mailbox.snails.count(snail => snail.m
 
 test "some snails seal up in a dry spell, and the next shower wakes them all" {
   var mailbox = Mailbox(each(1, 2, 3))
-  run(edit mailbox, 70)
+  run_seconds(edit mailbox, 70)
   expect 0 < sealed_count(mailbox) < snail_count
-  run(edit mailbox, 25)
+  run_seconds(edit mailbox, 25)
   expect sealed_count(mailbox) == 0
 }
 
 test "a drop wakes the sealed snail that it lands on, but not before it lands" {
   var mailbox = Mailbox(1)
-  run(edit mailbox, 65)
+  run_seconds(edit mailbox, 65)
   sleeper = mailbox.snails.find_where(snail => snail.moisture.is_sealed) else panic("none sleeps")
   water = mailbox.snails[sleeper].moisture.level
   mailbox.flick(origin, mailbox.snails[sleeper].at)
-  for _ in 1..rain.fall_time { mailbox.tick() }
+  run_ticks(edit mailbox, rain.fall_time - 1)
   expect mailbox.snails[sleeper].moisture.level == water
-  run(edit mailbox, 2)
+  run_seconds(edit mailbox, 2)
   expect not mailbox.snails[sleeper].moisture.is_sealed
 }
 
 test "a drop wakes the sealed snail that it lands on, even in a huddle" {
   set_time_limit(3m)
   var mailbox = Mailbox(each(1, 2, 3))
-  run(edit mailbox, 70)
+  run_seconds(edit mailbox, 70)
   for number, snail in mailbox.snails {
     if not snail.moisture.is_sealed { continue }
     var watered = copy mailbox
     watered.flick(origin, snail.at)
-    run(edit watered, 2)
+    run_seconds(edit watered, 2)
     expect not watered.snails[number].moisture.is_sealed
   }
 }
@@ -88,9 +85,9 @@ test "a drop's damp patch lasts 20 seconds and is gone in 30, on a letter or on 
   spot = each(origin, Point { x: 200 * mm, y: 0 })
   expect (mailbox.heap.top_at(spot) is none) == (spot != origin)
   mailbox.flick(origin, spot)
-  run(edit mailbox, 20)
+  run_seconds(edit mailbox, 20)
   expect mailbox.heap.is_damp(spot)
-  run(edit mailbox, 10)
+  run_seconds(edit mailbox, 10)
   expect not mailbox.heap.is_damp(spot)
 }
 
@@ -99,10 +96,10 @@ test "a drop on glue draws a crowd, and is gone in the end" {
   letter = tempted.heap.letters[4]
   glue = letter.pose.to_mailbox(Point.from_mm(Design(letter.id).flap_tip()))
   tempted.flick(origin, glue)
-  run(edit tempted, 18)
-  run(edit left_alone, 18)
+  run_seconds(edit tempted, 18)
+  run_seconds(edit left_alone, 18)
   expect crowd_at(tempted, glue) >= crowd_at(left_alone, glue) + 3
-  run(edit tempted, 15)
+  run_seconds(edit tempted, 15)
   expect tempted.drops.is_empty()
 }
 
@@ -114,7 +111,7 @@ test "a dragged letter carries the snails and drops that are on it, and no other
   var mailbox = Mailbox(3)
   middle = mailbox.heap.letters[6].pose.center
   mailbox.flick(origin, middle)
-  for _ in 0..rain.fall_time { mailbox.tick() }
+  run_ticks(edit mailbox, rain.fall_time)
 
   before = copy mailbox
   shift = Point { x: 30 * mm, y: 10 * mm }
@@ -147,7 +144,7 @@ fn count_on_top(mailbox: Mailbox) -> Int {
 test "a letter that's dragged in small steps doesn't scoop up the snails and drops that it meets" {
   var mailbox = Mailbox(3)
   for k in 0..40 { mailbox.flick(origin, origin.ahead(F32(k), k * 3 * mm)) }
-  for _ in 0..rain.fall_time { mailbox.tick() }
+  run_ticks(edit mailbox, rain.fall_time)
 
   before = copy mailbox
   letter = before.heap.letters[top_level]
@@ -166,7 +163,7 @@ test "passengers keep their places on a letter that's swung about by its corner"
   grip = Grip { ..top_grip, local: Point { x: 50 * mm, y: 30 * mm } }
   start = mailbox.heap.letters[top_level].pose.to_mailbox(grip.local)
   mailbox.flick(origin, start)
-  for _ in 0..rain.fall_time { mailbox.tick() }
+  run_ticks(edit mailbox, rain.fall_time)
 
   before = copy mailbox
   for step in 1..=300 { mailbox.drag(grip, start.ahead(-1, step * 15)) }
@@ -212,7 +209,7 @@ test "what a letter has slipped under is carried once it's been let go and taken
   middle = mailbox.heap.letters[top_level].pose.center
   there = middle.plus(Point { x: 120 * mm, y: 0 })
   mailbox.flick(origin, there)
-  for _ in 0..rain.fall_time { mailbox.tick() }
+  run_ticks(edit mailbox, rain.fall_time)
   mailbox.drag(top_grip, there)
   mailbox.let_go()
 
@@ -231,7 +228,7 @@ test "a drop that lands on a held letter is carried, but not while it's still fa
   mailbox.flick(origin, middle)
   mailbox.drag(top_grip, middle.plus(Point { x: 10 * mm, y: 0 }))
   expect mailbox.drops[0].at == middle
-  for _ in 0..rain.fall_time { mailbox.tick() }
+  run_ticks(edit mailbox, rain.fall_time)
   mailbox.drag(top_grip, middle.plus(Point { x: 30 * mm, y: 0 }))
   expect mailbox.drops[0].at.is_within(3, middle.plus(Point { x: 20 * mm, y: 0 }))
 }
@@ -283,10 +280,10 @@ test "glue that's slid up to a grazing snail tempts it, and a sleeper just as cl
   sleeper = copy mailbox.snails[1]
   mailbox.drag(card_grip, beside_grazer)
   mailbox.let_go()
-  run(edit mailbox, 2)
+  run_seconds(edit mailbox, 2)
   expect wants_glue_of(mailbox, mailbox.snails[0], 1) and mailbox.snails[0].at.x > 5 * mm
   expect mailbox.snails[1] == sleeper
-  run(edit mailbox, 5)
+  run_seconds(edit mailbox, 5)
   expect mailbox.heap.letters[1].paper.cells.any(cell => cell.is_glued and cell.layers < 4)
 }
 
@@ -296,7 +293,7 @@ test "glue that's slid under a third letter tempts nobody, and isn't eaten" {
   before = copy mailbox.snails
   mailbox.let_go()
   expect mailbox.snails == before
-  run(edit mailbox, 60)
+  run_seconds(edit mailbox, 60)
   expect mailbox.heap.letters[0].paper.eaten > 0 and mailbox.heap.letters[1].paper.eaten == 0
 }
 
@@ -325,7 +322,7 @@ test "a crumb of glue that's let go near a snail is eaten, wherever it lies" (
   mailbox.snails[0] = snail
   mailbox.let_go()
   expect wants_glue_of(mailbox, mailbox.snails[0], 1)
-  run(edit mailbox, 12)
+  run_seconds(edit mailbox, 12)
   expect mailbox.heap.letters[1].paper.eaten > 0
 }
 
@@ -333,7 +330,7 @@ test "after twenty minutes alone, the snails are still inside and still eating" 
   set_time_limit(3m)
   var mailbox = Mailbox(5)
   for _ in 0..20 {
-    run(edit mailbox, 60)
+    run_seconds(edit mailbox, 60)
     expect mailbox.heap.letters.size <= post.most_letters
     expect mailbox.snails.all(snail => snail.at == snail.at.kept_inside(5 * mm))
   }
@@ -347,7 +344,7 @@ fn full_mailbox() -> Mailbox {
   var mailbox = Mailbox(3)
   for _ in 0..2 {
     mailbox.send_for_post()
-    run(edit mailbox, 3)
+    run_seconds(edit mailbox, 3)
   }
 
   expect mailbox.heap.letters.size == post.most_letters
@@ -365,7 +362,7 @@ test "the postman leaves the laciest letter if it's the last one that was dragge
 
   mailbox.let_go()
   mailbox.send_for_post()
-  run(edit mailbox, 5)
+  run_seconds(edit mailbox, 5)
   expect (mailbox.heap.level_of(laciest.id) is not none) == is_dragged
 }
 
@@ -382,7 +379,7 @@ test "the postman takes the most eaten letter that's neither in the hand nor the
   mailbox.take_hold(middle_grip(ranked[held]))
   if is_let_go { mailbox.let_go() }
   mailbox.send_for_post()
-  run(edit mailbox, 3)
+  run_seconds(edit mailbox, 3)
 
   taken = [0, 1, 2].first_where(rank => rank != dragged and (is_let_go or rank != held))
   for rank, letter in ranked {
@@ -397,7 +394,7 @@ test "once the postman has started pulling, it's too late to take hold" {
   :collecting(id, _) = copy mailbox.postman.errand else panic("he hasn't come")
   mailbox.take_hold(Grip { id, local: origin })
   mailbox.drag(Grip { id, local: origin }, origin)
-  run(edit mailbox, 2)
+  run_seconds(edit mailbox, 2)
   expect mailbox.heap.level_of(id) is none
 
   before = copy mailbox.snails
@@ -409,7 +406,7 @@ test "a first visit has a sailboat and a tulip, and the pictures always add up t
   set_time_limit(3m)
   var mailbox = Mailbox.after_rain()
   expect Picture.all.map(picture => mailbox.album.count_of(picture)) == [0, 1, 0, 0, 1, 0, 0]
-  run(edit mailbox, 400)
+  run_seconds(edit mailbox, 400)
   expect mailbox.album.stamps.size > Picture.all.size
   expect Picture.all.sum(picture => mailbox.album.count_of(picture)) == mailbox.album.stamps.size
 }
@@ -428,7 +425,7 @@ fn uncover_stamp(edit mailbox: Mailbox, id: Int) {
 test "a stamp that's uncovered just as the postman goes out of the door still counts" {
   var mailbox = full_mailbox()
   mailbox.send_for_post()
-  for _ in 0..2 * ticks_per_second { mailbox.tick() }
+  run_seconds(edit mailbox, 2)
   :collecting(id, _) = copy mailbox.postman.errand else panic("he isn't collecting")
   expect not mailbox.album.stamps.has(id)
   uncover_stamp(edit mailbox, id)
@@ -466,8 +463,6 @@ fn expect_refusal(mailbox: Mailbox, at: Point, expected: Refusal) {
   _ = tried.keep(at) catch why { refusal = why }
   expect refusal == expected and is_same(tried, mailbox)
 }
-
-fn lace_ids(mailbox: Mailbox) -> List<Int> { mailbox.album.lace.map(kept => kept.id) }
 
 test "a letter is refused at 499 mouthfuls of 1,000, as 49%, and kept at 500" {
   var mailbox = row_of_cards([499, 500, 0])
@@ -538,7 +533,7 @@ test "a letter that the postman has is refused for that, whatever else is wrong"
   :collecting(_, from) = copy mailbox.postman.errand else panic("he hasn't come")
   expect_refusal(mailbox, from.center, :postman_has_it)
 
-  for _ in 0..230 { mailbox.tick() }
+  run_ticks(edit mailbox, 230)
   :delivering(_, to) = copy mailbox.postman.errand else panic("he has nothing to deliver")
   expect_refusal(mailbox, to.center, :postman_has_it)
   expect mailbox.album.lace.size == 12 and lace_ids(mailbox)[0] == 11
@@ -600,7 +595,7 @@ test "keeping the yellow letter takes just that, with its holes, and leaves the 
   expect mailbox.heap.letters == before.heap.letters[..3] + before.heap.letters[4..]
   expect mailbox.snails == before.snails and mailbox.drops == before.drops
   expect mailbox.album.stamps == before.album.stamps
-  run(edit mailbox, 300)
+  run_seconds(edit mailbox, 300)
   expect mailbox.album.lace.map(kept => kept.paper.unfold()) == [letter.paper]
   expect not mailbox.album.stamps.has(yellow)
 }
@@ -617,16 +612,14 @@ test "a stamp that was uncovered a moment before its letter is kept counts, and 
 test "the box may be emptied, and the postman still calls" {
   var mailbox = row_of_cards([500, 1000])
   for id in 0..2 { _ = mailbox.keep(in_row(id)) }
-  run(edit mailbox, 69)
+  run_seconds(edit mailbox, 69)
   expect mailbox.heap.letters.is_empty()
-  run(edit mailbox, 60)
-  expect mailbox.heap.letters.map(letter => letter.id) == [2]
+  run_seconds(edit mailbox, 60)
+  expect letter_ids(mailbox) == [2]
   expect mailbox.heap.letters[0].paper.eaten > 0
 }
 
 // ## Putting back
-
-fn letter_ids(mailbox: Mailbox) -> List<Int> { mailbox.heap.letters.map(letter => letter.id) }
 
 // The yellow letter is in the album. Snail 0 is sealed in at the middle of the box, and snail 1 is
 // awake beside it.
@@ -700,7 +693,7 @@ test "a letter that's put back is eaten further, and is kept again with its old 
   for second in 0..60 {
     if mailbox.heap.letters[5].paper.share_eaten() >= 0.6 { break }
     mailbox.flick(origin, origin.ahead(F32(second), 30 * mm))
-    run(edit mailbox, 1)
+    run_seconds(edit mailbox, 1)
   }
 
   letter = copy mailbox.heap.letters[5]
@@ -723,7 +716,7 @@ fn with_two_kept(in_box: Int) -> Mailbox {
 
 fn call_postman(edit mailbox: Mailbox) {
   mailbox.send_for_post()
-  run(edit mailbox, 5)
+  run_seconds(edit mailbox, 5)
 }
 
 test "the postman spares both the last letter dragged and one that's been put back since" {
@@ -754,7 +747,7 @@ test "two letters that are put back outlast a drag, a reload and eleven calls" {
   expect letter_ids(mailbox) == [3, 4, 5, 6, 7, 8, 11, 10, 12]
 
   mailbox.drag(Grip { id: 12, local: origin }, origin)
-  mailbox = saved.come_back(mailbox)
+  mailbox = come_back(mailbox)
   for _ in 0..10 { call_postman(edit mailbox) }
   expect mailbox.postman.next_id == 23 and [11, 10].all(id => letter_ids(mailbox).has(id))
 }
@@ -779,11 +772,11 @@ test "the postman's letter counts toward the twelve, and he finishes around one 
   var mailbox = with_two_kept(11)
   ticks = each(1, 120, 121, 240)
   mailbox.send_for_post()
-  for _ in 0..ticks { mailbox.tick() }
+  run_ticks(edit mailbox, ticks)
   mailbox.put_back(1)
   expect mailbox.postman.errand != :away
   expect_box_is_full(mailbox, 0)
-  run(edit mailbox, 5)
+  run_seconds(edit mailbox, 5)
   on_top: List<Int> = if ticks <= 120 { [1, 13] } else { [13, 1] }
   expect letter_ids(mailbox) == [2, 3, 4, 6, 7, 8, 9, 10, 11, 12] + on_top
 }
@@ -796,7 +789,7 @@ test "a stamp counts once, however often its letter is put back and kept" {
   expect mailbox.album.stamps.is_empty()
   uncover_stamp(edit mailbox, 9)
   for _ in 0..2 {
-    run(edit mailbox, 1)
+    run_seconds(edit mailbox, 1)
     expect mailbox.album.stamps == Set.of([9]) and mailbox.keep(origin) == 9
     mailbox.put_back(9)
   }
@@ -829,7 +822,7 @@ fn make(edit mailbox: Mailbox, move: Move) {
     :let_go => mailbox.let_go()
     :drip(x, y) => mailbox.flick(origin, place(x, y))
     :send_for_post => mailbox.send_for_post()
-    :pass(ticks) => for _ in 0..ticks { mailbox.tick() }
+    :pass(ticks) => run_ticks(edit mailbox, ticks)
   }
 }
 

@@ -1,24 +1,13 @@
 import ./geometry { origin }
 import ./grip { Grip }
+import ./helpers { come_back, letter_ids, read, run_seconds, run_ticks, text_of }
 import ./mailbox { Mailbox, graze_until, on_yellow, with_yellow_lace, yellow }
 import ./weather { ticks_per_second }
-
-pub fn text_of(mailbox: Mailbox) -> Text { json.encode(mailbox.save()) }
-
-pub fn read(text: Str) -> Mailbox? { Mailbox.restore(try json.try_decode<Saved>(text)) }
-
-pub fn come_back(mailbox: Mailbox) -> Mailbox {
-  read(text_of(mailbox)) else panic("a real mailbox couldn't be read")
-}
-
-fn run(edit mailbox: Mailbox, ticks: Int) {
-  for _ in 0..ticks { mailbox.tick() }
-}
 
 test "the mailbox and the album come back as they were" {
   set_time_limit(3m)
   var left = with_yellow_lace()
-  run(edit left, 190 * ticks_per_second)
+  run_seconds(edit left, 190)
   left.drag(Grip { id: 7, local: Point { x: 50 * mm, y: 30 * mm } }, origin)
   top = copy left.heap.letters[8]
   graze_until(edit left, top.id, 50)
@@ -44,7 +33,7 @@ test "a kept letter stays out of the box, and is the same after five more minute
   _ = left.keep(on_yellow)
   var back = come_back(left)
   expect back.snails.size == 48 and back.snails[0].moisture.is_sealed
-  run(edit back, 300 * ticks_per_second)
+  run_seconds(edit back, 300)
   expect back.heap.level_of(yellow) is none
   expect come_back(back).album.lace.map(kept => (kept.id, kept.paper.unfold())) == [(yellow, paper)]
 }
@@ -53,7 +42,7 @@ test "coming back again and again counts no stamp twice" {
   var mailbox = Mailbox.after_rain()
   for _ in 0..3 {
     mailbox = come_back(mailbox)
-    run(edit mailbox, 61)
+    run_ticks(edit mailbox, 61)
     expect mailbox.album.stamps.size == 2
   }
 }
@@ -63,7 +52,7 @@ pub fn with_postman_at_door() -> Mailbox {
   var mailbox = with_yellow_lace()
   for _ in 0..2 {
     mailbox.send_for_post()
-    run(edit mailbox, 3 * ticks_per_second)
+    run_seconds(edit mailbox, 3)
   }
 
   mailbox.send_for_post()
@@ -80,10 +69,10 @@ fn is_within_walls(letter: heap.Letter) -> Bool {
 test "the postman finishes his errand, whenever it was interrupted" {
   set_time_limit(3m)
   var left = with_postman_at_door()
-  run(edit left, each(0, 1, 60, 120, 121, 180, 240))
+  run_ticks(edit left, each(0, 1, 60, 120, 121, 180, 240))
   var back = come_back(left)
-  run(edit back, 5 * ticks_per_second)
-  expect back.heap.letters.map(letter => letter.id) == [3, 4, 5, 7, 8, 9, 10, 11, 12]
+  run_seconds(edit back, 5)
+  expect letter_ids(back) == [3, 4, 5, 7, 8, 9, 10, 11, 12]
   expect back.heap.letters.all(is_within_walls)
   expect back.postman.errand == :away and back.album.lace.is_empty()
 }
@@ -117,8 +106,7 @@ test "a full box comes back in its order, and knows which letters were put back"
   set_time_limit(3m)
   left = with_full_box()
   back = come_back(left)
-  expect back.heap.letters.map(letter => letter.id)
-    == [21, 22, 20, 19, 18, 17, 16, 15, 14, 13, 12, 11]
+  expect letter_ids(back) == [21, 22, 20, 19, 18, 17, 16, 15, 14, 13, 12, 11]
   expect back.heap.letters == left.heap.letters and back.album == left.album
   expect back.save().last_dragged is none
   expect back.save().returned == Set.of(List.filled_by(10, k => 11 + k))
@@ -130,11 +118,11 @@ test "the postman finishes in a full box, whenever a letter was put back and the
   expect left.keep(origin) == 11
   ticks = each(1, 120, 121, 240)
   left.send_for_post()
-  run(edit left, ticks)
+  run_ticks(edit left, ticks)
   left.put_back(9)
   var back = come_back(left)
-  run(edit back, 5 * ticks_per_second)
-  ids = back.heap.letters.map(letter => letter.id)
+  run_seconds(edit back, 5)
+  ids = letter_ids(back)
   expect ids[..10] == [22, 20, 19, 18, 17, 16, 15, 14, 13, 12]
   expect ids[10..] == if ticks <= 120 { [9, 28] } else { [28, 9] }
   expect back.heap.letters[1..].all(is_within_walls) and back.postman.errand == :away
@@ -148,25 +136,23 @@ pub fn with_nine_put_back() -> Mailbox {
   mailbox
 }
 
-fn letter_ids(mailbox: Mailbox) -> List<Int> { mailbox.heap.letters.map(letter => letter.id) }
-
 test "with nothing that he may take, the postman's calls pass, and the mailbox still comes back" {
   set_time_limit(3m)
   var mailbox = with_nine_put_back()
   (nine, lace) = (letter_ids(mailbox), copy mailbox.album.lace)
   mailbox.send_for_post()
   for ticks in [1, 1, 300 * ticks_per_second] {
-    run(edit mailbox, ticks)
+    run_ticks(edit mailbox, ticks)
     mailbox = come_back(mailbox)
     expect letter_ids(mailbox) == nine and mailbox.album.lace == lace
   }
 
   // He isn't waiting at the door for room.
   expect mailbox.keep(origin) == 12
-  run(edit mailbox, ticks_per_second)
+  run_seconds(edit mailbox, 1)
   expect letter_ids(mailbox) == nine[..8]
   mailbox.send_for_post()
-  run(edit mailbox, 5 * ticks_per_second)
+  run_seconds(edit mailbox, 5)
   expect letter_ids(mailbox) == nine[..8] + [28]
 }
 

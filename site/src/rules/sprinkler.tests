@@ -1,5 +1,6 @@
 import shading { direction, vec2 }
 import ./geometry { Pose, origin }
+import ./helpers { run_ticks }
 import ./rain
 
 const hand = Point { x: 20 * mm, y: -10 * mm }
@@ -37,7 +38,7 @@ test "a sprinkled path is unbroken, even if the hand moves a little at a time" {
   }
 
   expect mailbox.drops.size == 7
-  for _ in 0..rain.fall_time { mailbox.tick() }
+  run_ticks(edit mailbox, rain.fall_time)
   for distance in 11..=77 { expect mailbox.heap.is_damp(hand.ahead(2, distance * mm)) }
 }
 
@@ -45,7 +46,7 @@ test "a sprinkled path is unbroken across the edges of letters, and across lace"
   var mailbox = Mailbox.after_rain()
   (from, to) = (Point { x: -190 * mm, y: each(-40, 60) * mm }, Point { x: 190 * mm, y: 80 * mm })
   _ = sprinkle(edit mailbox, from, to)
-  for _ in 0..rain.fall_time { mailbox.tick() }
+  run_ticks(edit mailbox, rain.fall_time)
   for distance in 11..=370 {
     expect mailbox.heap.is_damp(from.ahead(from.angle_to(to), distance * mm))
   }
