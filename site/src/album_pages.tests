@@ -6,9 +6,11 @@ import ./looking {
 import ./rules/geometry { Point, mm, origin }
 import ./rules/grip { Grip }
 import ./rules/helpers { lace_ids, letter_ids, run_seconds, text_of }
-import ./rules/mailbox { graze_until, on_yellow, with_yellow_kept, with_yellow_lace, yellow }
 import ./rules/paper { Cell, Paper }
-import ./rules/saved { with_full_album, with_full_box, with_nine_put_back }
+import ./rules/samples {
+  graze_until, on_yellow, pink_id, pink_level, with_full_album, with_nine_put_back,
+  with_twelve_letters, with_yellow_kept, with_yellow_lace, yellow_id, yellow_level,
+}
 import ./saving { mailbox_now, stored, stored_text }
 
 with test_tabs
@@ -49,7 +51,7 @@ test "opening the album lets go of a letter, and the press that held it does not
   var twin = twin_after(1)
   tab = open_mailbox()
   wait(500ms)
-  (from, to) = (twin.heap.letters[6].pose.center, origin.ahead(0, 40 * mm))
+  (from, to) = (twin.heap.letters[pink_level].pose.center, origin.ahead(0, 40 * mm))
   point_at(tab, from)
   tab.pointer_down()
   point_at(tab, to)
@@ -59,7 +61,7 @@ test "opening the album lets go of a letter, and the press that held it does not
   tab.pointer_up()
   wait(2s)
 
-  twin.drag(Grip { id: 9, local: origin }, to)
+  twin.drag(Grip { id: pink_id, local: origin }, to)
   twin.let_go()
   run_seconds(edit twin, 2)
   expect text_of(mailbox_now(tab)) == text_of(twin)
@@ -144,7 +146,7 @@ test "a kept letter is shown with its holes and its words, after a reload or a l
   set_time_limit(10m)
   tab = open_mailbox(saved: text_of(with_yellow_lace()))
   wait(3s)
-  paper = mailbox_now(tab).heap.letters[3].paper
+  paper = mailbox_now(tab).heap.letters[yellow_level].paper
   tab.press("3")
   tap_at(tab, on_yellow)
   tab.set_gpu_drawing(true)
@@ -210,8 +212,8 @@ test "a full album is leafed through from the newest, and has room once one is t
 test "however long the GPU is gone, the album stays open at its page, and its lace comes back" {
   set_time_limit(10m)
   var twin = with_yellow_kept()
-  graze_until(edit twin, 9, 50)
-  expect twin.keep(origin) == 9
+  graze_until(edit twin, pink_id, 50)
+  expect twin.keep(origin) == pink_id
   tab = open_mailbox(saved: text_of(twin))
   tab.press("a")
   tab.click("Older")
@@ -244,7 +246,7 @@ test "Put back closes the album, saves at once, and draws the yellow letter on t
   after = stored(tab)
   letter = after.heap.letters[6]
   expect after.heap.letters[..6] == before.heap.letters and after.album.lace.is_empty()
-  expect letter.id == yellow and letter.paper == before.album.lace[0].paper.unfold()
+  expect letter.id == yellow_id and letter.paper == before.album.lace[0].paper.unfold()
 
   // The pink letter lies just below it.
   look(tab)
@@ -283,7 +285,7 @@ test "snails stay as they were when a letter is put back, and then ride on it" {
 
 test "Put back takes the letter that's shown, and a full box leaves the album open at the next" {
   set_time_limit(10m)
-  var twin = with_full_box()
+  var twin = with_twelve_letters()
   expect twin.keep(origin) == 11
   tab = open_mailbox(saved: text_of(twin))
   tab.press("a")

@@ -12,10 +12,10 @@ import ./rules/film { Ground }
 import ./rules/geometry { Point, mm, origin }
 import ./rules/grip { Grip, grip_at }
 import ./rules/helpers { come_back, run_seconds, run_ticks, text_of }
-import ./rules/mailbox { Mailbox, on_yellow, with_yellow_lace }
+import ./rules/mailbox { Mailbox }
 import ./rules/paper { Layer }
 import ./rules/route
-import ./rules/saved { with_full_box }
+import ./rules/samples { on_yellow, pink_level, with_twelve_letters, with_yellow_lace }
 import ./rules/snail { Snail }
 import ./rules/sprinkler { sprinkle }
 import ./rules/weather { ticks_per_second }
@@ -23,18 +23,15 @@ import ./saving { mailbox_now }
 
 with test_tabs
 
-// The top letter is pink, with a green lining.
-const top_letter = 6
-
 const bare_floor = Point { x: 194 * mm, y: -58 * mm }
 
 fn shows(twin: Mailbox, at: Point, layer: Layer) -> Bool {
-  twin.heap.top_at(at) == top_letter and twin.heap.exposed_at(at).top() == layer
+  twin.heap.top_at(at) == pink_level and twin.heap.exposed_at(at).top() == layer
 }
 
 // Nothing is printed on the left of its cover.
 fn is_blank(twin: Mailbox, at: Point) -> Bool {
-  is_on_left = twin.heap.letters[top_letter].pose.to_local(at).x < -20 * mm
+  is_on_left = twin.heap.letters[pink_level].pose.to_local(at).x < -20 * mm
   is_on_left and shows(twin, at, :cover) and not twin.heap.exposed_at(at).is_glued
 }
 
@@ -192,10 +189,10 @@ test "before long there are trails, holes and bare lining, which move with their
   for color in colors(tab, holes) { expect color.r < 115 and color.g < 115 and color.b < 115 }
 
   corner = Point { x: 110 * mm, y: -50 * mm }
-  drag(tab, heap.letters[top_letter].pose.center, corner)
+  drag(tab, heap.letters[pink_level].pose.center, corner)
   look(tab)
   var moved = copy twin
-  moved.drag(Grip { id: heap.letters[top_letter].id, local: origin }, corner)
+  moved.drag(Grip { id: heap.letters[pink_level].id, local: origin }, corner)
   moved_lining = places(moved, at => shows(moved, at, :lining))
   for color in colors(tab, moved_lining) { expect color.g > color.r + 25 }
 }
@@ -312,7 +309,7 @@ test "a letter slips under a snail, and carries it when it's next taken hold of"
   set_time_limit(6m)
   (tab, twin) = (open_mailbox(), twin_after(1))
   wait(500ms)
-  letter = twin.heap.letters[top_letter]
+  letter = twin.heap.letters[pink_level]
   number = twin.snails.find_where(snail => {
     snail.at == snail.at.kept_inside(60 * mm)
       and snail.at.x.abs() < 125 * mm
@@ -437,7 +434,7 @@ test "a pinch zooms about the fingers and follows them, and doesn't drag the let
   set_time_limit(6m)
   (tab, twin) = (open_mailbox(has_touch: true), twin_after(1))
   wait(500ms)
-  middle = twin.heap.letters[top_letter].pose.center
+  middle = twin.heap.letters[pink_level].pose.center
   (x, y) = on_screen(middle)
   tab.finger_down(css("canvas"), x - 40.0, y, finger: 1)
   tab.finger_down(css("canvas"), x + 40.0, y, finger: 2)
@@ -527,7 +524,7 @@ test "a watched snail's dots are blue on a fresh trail, and orange on dry paper"
 // A page's lines are ruled at a pitch of 1 / 8.5 of its height, and small letters stand about 4 mm
 // above their line. The message takes up the four lines after the greeting.
 fn is_in_message(twin: Mailbox, at: Point) -> Bool {
-  letter = twin.heap.letters[top_letter]
+  letter = twin.heap.letters[pink_level]
   local = letter.pose.to_local(at).to_mm()
   is_in_close_up(at)
     and distance_to_stamp(local, Design(letter.id).keepsake) > 3
@@ -704,7 +701,7 @@ test "a press that's over no longer moves the view" with Mouse = UnheardRelease 
 test "a press that's over neither moves the album's lace nor turns its page"
     with Mouse = UnheardRelease {} {
   set_time_limit(10m)
-  tab = open_mailbox(saved: text_of(with_full_box()))
+  tab = open_mailbox(saved: text_of(with_twelve_letters()))
   tab.resize(1280, 800)
   tab.press("a")
   (frame, lace) = (css(".zoomable-frame"), css(".lace"))

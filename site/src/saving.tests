@@ -1,8 +1,8 @@
 import test_tabs { BrowserTab, css, wait }
 import ./looking { come_back_to, name_at, news, open_mailbox, tally, tap_at, twin_after }
+import ./rules/damage { Damage, damaged }
 import ./rules/helpers { after_seconds, come_back, read, text_of }
-import ./rules/mailbox { on_yellow, with_yellow_kept, with_yellow_lace, yellow }
-import ./rules/saved { Damage, damaged, with_full_album }
+import ./rules/samples { on_yellow, with_full_album, with_yellow_kept, with_yellow_lace, yellow_id }
 import ./rules/weather { ticks_per_second }
 
 with test_tabs
@@ -155,7 +155,7 @@ test "after a crash, a page that's hidden at once still gets its kept letter"
   for _ in 0..2 {
     tab.press("a")
     expect tab.texts(css(".message dd")) == ["The Postmistress", "G. Nettle"]
-    expect mailbox_now(tab).album == last.album and stored(tab).heap.level_of(yellow) is none
+    expect mailbox_now(tab).album == last.album and stored(tab).heap.level_of(yellow_id) is none
     tab.reload()
     wait(500ms)
   }
@@ -203,10 +203,10 @@ test "if no later save comes back, what was held back is saved as soon as that's
   tab = open_mailbox(saved: text_of(with_yellow_lace()))
   tab.press("3")
   tap_at(tab, on_yellow)
-  expect not stored(tab).album.has_lace(yellow)
+  expect not stored(tab).album.has_lace(yellow_id)
   Recovery.is_done = true
   wait(500ms)
-  expect stored(tab).album.has_lace(yellow) and tab.texts(css(".saving p")).is_empty()
+  expect stored(tab).album.has_lace(yellow_id) and tab.texts(css(".saving p")).is_empty()
 }
 
 test "a last save that comes back unreadable is set aside, and the viewer is told once"

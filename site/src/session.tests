@@ -7,10 +7,10 @@ import ./nametag
 import ./rules/design { Design }
 import ./rules/geometry { origin }
 import ./rules/helpers { come_back, letter_ids, run_seconds, run_ticks, text_of }
-import ./rules/mailbox {
-  on_yellow, with_blue_over_yellow, with_yellow_kept, with_yellow_lace, yellow,
+import ./rules/samples {
+  after_two_posts, on_yellow, pink_level, with_blue_over_yellow, with_nine_put_back,
+  with_postman_at_door, with_yellow_kept, with_yellow_lace, yellow_id, yellow_level,
 }
-import ./rules/saved { with_nine_put_back, with_postman_at_door }
 import ./rules/snail { Snail }
 import ./saving { mailbox_now, stored }
 
@@ -32,7 +32,7 @@ test "letting go of a letter sends a snail to its glue, with no further touch" {
   wait(500ms)
 
   // The pink letter is held by the glue below its stamp, and that's brought 20 mm from the snail.
-  pink = copy twin.heap.letters[6]
+  pink = copy twin.heap.letters[pink_level]
   glue = pink.pose.to_mailbox(Point.from_mm(Design(pink.id).stamp() + vec2(0, 14.5)))
   number = twin.snails.find_where(snail => {
     is_easily_tempted(twin, snail)
@@ -53,7 +53,7 @@ test "letting go of a letter sends a snail to its glue, with no further touch" {
   twin.let_go()
   run_ticks(edit twin, 30)
   food = twin.snails[number].food() else panic("the snail has no food in mind")
-  expect twin.heap.top_at(food) == 6 and twin.heap.exposed_at(food).tastes_of_glue()
+  expect twin.heap.top_at(food) == pink_level and twin.heap.exposed_at(food).tastes_of_glue()
   circle = color_at(tab, food.ahead(0, 4 * mm))
   expect circle.r > 200 and circle.g > 160 and circle.b < 80
 }
@@ -66,10 +66,10 @@ test "a letter stays where it was left when the page is hidden in the middle of 
   point_at(tab, on_yellow.ahead(0, -20 * mm))
   tab.hide()
   left = stored(tab)
-  expect left.save().last_dragged == yellow
+  expect left.save().last_dragged == yellow_id
   tab.show()
   point_at(tab, origin)
-  expect mailbox_now(tab).heap.letters[3].pose == left.heap.letters[3].pose
+  expect mailbox_now(tab).heap.letters[yellow_level].pose == left.heap.letters[yellow_level].pose
 }
 
 test "a finger's drag is ended by hiding the page, but not by a mouse with no button down" {
@@ -80,18 +80,9 @@ test "a finger's drag is ended by hiding the page, but not by a mouse with no bu
   point_at(tab, origin)
   tab.finger_move(css("canvas"), x - 60.0, y)
   left = mailbox_now(tab)
-  expect left.save().last_dragged == yellow
+  expect left.save().last_dragged == yellow_id
   tab.finger_move(css("canvas"), x - 120.0, y)
-  expect mailbox_now(tab).heap.letters[3].pose == left.heap.letters[3].pose
-}
-
-fn filled(take twin: Mailbox) -> Mailbox {
-  for _ in 0..2 {
-    twin.send_for_post()
-    run_seconds(edit twin, 3)
-  }
-
-  twin
+  expect mailbox_now(tab).heap.letters[yellow_level].pose == left.heap.letters[yellow_level].pose
 }
 
 // The ids of the letters, with the most eaten first.
@@ -113,11 +104,11 @@ fn leaves_laciest_in_sight(twin: Mailbox) -> Bool {
 }
 
 // Presses Post twice, at a moment when the new letters won't bury the two that are most eaten.
-fn open_full_mailbox() -> (BrowserTab, Mailbox) {
+fn open_with_nine_letters() -> (BrowserTab, Mailbox) {
   var twin = twin_after(1)
   tab = open_mailbox(has_touch: true)
   wait(500ms)
-  while not leaves_laciest_in_sight(filled(twin)) {
+  while not leaves_laciest_in_sight(after_two_posts(twin)) {
     run_seconds(edit twin, 1)
     wait(1s)
   }
@@ -127,7 +118,7 @@ fn open_full_mailbox() -> (BrowserTab, Mailbox) {
     wait(3s)
   }
 
-  (tab, filled(twin))
+  (tab, after_two_posts(twin))
 }
 
 fn places_on(twin: Mailbox, id: Int) -> List<Point> {
@@ -148,7 +139,7 @@ fn is_still_there(tab: BrowserTab, twin: Mailbox, id: Int) -> Bool {
 
 test "the postman doesn't take the laciest letter out of a hand that's holding it still" {
   set_time_limit(6m)
-  (tab, twin) = open_full_mailbox()
+  (tab, twin) = open_with_nine_letters()
   laciest = by_lace(twin)[0]
   point_at(tab, places_on(twin, laciest)[2])
   tab.pointer_down()
@@ -161,7 +152,7 @@ type Touch = hold | tap | interrupted_hold | hold_to_sprinkle
 test "after one letter has been dragged, another is spared only while it's held to shift" {
   set_time_limit(15m)
   touch = each(Touch.all)
-  (tab, full) = open_full_mailbox()
+  (tab, full) = open_with_nine_letters()
   [first, second, ..] = by_lace(full) else panic("there are nine letters")
   start = places_on(full, first)[2]
   point_at(tab, start)
@@ -248,12 +239,12 @@ test "choosing Keep in the middle of a drag lets go of the letter" {
 
   // Hiding the tab to make it save would end the drag too.
   wait(5s)
-  moved = stored(tab).heap.letters[6].pose
+  moved = stored(tab).heap.letters[pink_level].pose
   expect moved.center.x > 0
   tab.press("3")
   point_at(tab, origin.ahead(0, 60 * mm))
   tab.pointer_up()
-  expect mailbox_now(tab).heap.letters[6].pose == moved and news(tab).is_empty()
+  expect mailbox_now(tab).heap.letters[pink_level].pose == moved and news(tab).is_empty()
 }
 
 // How much of a letter's lower edge is gold, out of ten places.
@@ -272,29 +263,31 @@ test "Keep marks the yellow letter, and a tap takes it and saves that at once" {
   var twin = come_back(with_yellow_lace())
   tab = open_mailbox(saved: text_of(twin))
   look(tab)
-  expect ribbon_along(tab, twin, 3) == 0
+  expect ribbon_along(tab, twin, yellow_level) == 0
   tab.click("Keep")
   look(tab)
-  expect ribbon_along(tab, twin, 3) >= 8
+  expect ribbon_along(tab, twin, yellow_level) >= 8
   expect ribbon_along(tab, twin, 4) == 0
 
   before = mailbox_now(tab)
   tap_at(tab, on_yellow)
   expect news(tab) == ["The letter to The Postmistress is in your album."]
   after = stored(tab)
-  expect after.heap.letters == before.heap.letters[..3] + before.heap.letters[4..]
+  expect after.heap.letters
+    == before.heap.letters[..yellow_level] + before.heap.letters[yellow_level + 1..]
   expect after.snails == before.snails and after.snails[0].moisture.is_sealed
-  expect after.album.lace.map(kept => kept.paper.unfold()) == [before.heap.letters[3].paper]
+  expect after.album.lace.map(kept => kept.paper.unfold())
+    == [before.heap.letters[yellow_level].paper]
 
   // The floor is darker than any paper.
   look(tab)
-  bared = places(before, at => is_all_there_is(before, yellow, at))
+  bared = places(before, at => is_all_there_is(before, yellow_id, at))
   expect colors(tab, bared).count(color => color.r < 115) >= 4
   counts = tab.texts(css(".tally"))
   tab.reload()
   wait(500ms)
   expect tab.texts(css(".tally")) == counts
-  expect mailbox_now(tab).album == after.album and stored(tab).heap.level_of(yellow) is none
+  expect mailbox_now(tab).album == after.album and stored(tab).heap.level_of(yellow_id) is none
 }
 
 test "a tap on a letter that hides a ready one says so, and where that one shows it can be kept" {
@@ -331,8 +324,8 @@ test "Keep is refused while the postman pulls, and he finishes after a reload" {
   tab = open_mailbox(saved: text_of(with_postman_at_door()))
   tab.press("3")
   pulled = mailbox_now(tab)
-  expect pulled.postman.is_holding(yellow)
-  tap_at(tab, places(pulled, at => grip_at(pulled.heap, at)?.id == yellow)[2])
+  expect pulled.postman.is_holding(yellow_id)
+  tap_at(tab, places(pulled, at => grip_at(pulled.heap, at)?.id == yellow_id)[2])
   expect news(tab) == ["The postman has hold of that letter."]
 
   tab.reload()

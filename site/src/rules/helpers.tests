@@ -30,3 +30,7 @@ pub fn read(text: Str) -> Mailbox? { Mailbox.restore(try json.try_decode<Saved>(
 pub fn come_back(mailbox: Mailbox) -> Mailbox {
   read(text_of(mailbox)) else panic("a real mailbox couldn't be read")
 }
+
+pub fn is_same(a: Mailbox, b: Mailbox) -> Bool {
+  (a.heap, a.snails, a.drops, a.postman, a.album) == (b.heap, b.snails, b.drops, b.postman, b.album)
+}

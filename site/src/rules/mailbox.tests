@@ -1,7 +1,30 @@
 import ./design { Picture }
-import ./helpers { come_back, lace_ids, letter_ids, run_seconds, run_ticks }
+import ./helpers { come_back, is_same, lace_ids, letter_ids, run_seconds, run_ticks }
 import ./paper { Cell, Paper }
+import ./samples {
+  card, graze_until, in_row, on_yellow, pink_id, pink_level, row_of_cards, uncover_stamp,
+  with_nine_letters, with_yellow_kept, with_yellow_lace, yellow_id, yellow_level,
+}
 import ./weather { ticks_per_second }
+
+// Only this module's tests can change a mailbox's fields, so samples.tests does that through these.
+
+pub fn with_no_letters() -> Mailbox { Mailbox { ..Mailbox(3), heap: Heap(), postman: Postman(0) } }
+
+// The postman's next letter has the id after this one's.
+pub fn lay_on_top(edit mailbox: Mailbox, take letter: Letter) {
+  mailbox.postman = Postman(letter.id + 1)
+  mailbox.heap.add(letter)
+}
+
+pub fn bite(edit mailbox: Mailbox, at: Point) { mailbox.heap.bite(at) }
+
+// Snail 0 seals itself in at the first place, and snail 1 is awake at the second.
+pub fn seat_two_snails(edit mailbox: Mailbox, sealed_at: Point, awake_at: Point) {
+  mailbox.snails[0] = Snail(sealed_at, 0, 100)
+  mailbox.snails[0].tick(edit mailbox.heap, edit mailbox.rng)
+  mailbox.snails[1] = Snail(awake_at, 0, 700)
+}
 
 test "in a minute the snails have made holes, and most have borrowed a trail" {
   var mailbox = Mailbox(1)
@@ -109,36 +132,40 @@ fn crowd_at(mailbox: Mailbox, at: Point) -> Int {
 
 test "a dragged letter carries the snails and drops that are on it, and no others" {
   var mailbox = Mailbox(3)
-  middle = mailbox.heap.letters[6].pose.center
+  middle = mailbox.heap.letters[pink_level].pose.center
   mailbox.flick(origin, middle)
   run_ticks(edit mailbox, rain.fall_time)
 
   before = copy mailbox
   shift = Point { x: 30 * mm, y: 10 * mm }
-  mailbox.drag(Grip { id: 9, local: origin }, middle.plus(shift))
+  mailbox.drag(pink_grip, middle.plus(shift))
   expect mailbox.drops[0].at == middle.plus(shift)
   expect mailbox.snails != before.snails
   for number, snail in before.snails {
-    expected = if before.heap.letters[6].spans(snail.at) { snail.at.plus(shift) } else { snail.at }
+    expected = if before.heap.letters[pink_level].spans(snail.at) {
+      snail.at.plus(shift)
+    } else {
+      snail.at
+    }
+
     expect mailbox.snails[number].at.is_within(3, expected)
   }
 }
 
-// The top letter in Mailbox(3), held by its middle.
-const top_level = 6
-const top_grip = Grip { id: 9, local: origin }
+// The pink letter, held by its middle.
+const pink_grip = Grip { id: pink_id, local: origin }
 
 // Takes the top letter once around a circle, in the small steps that a hand makes.
 fn stir(edit mailbox: Mailbox, radius: Int, after_step: fn(edit Mailbox)) {
-  start = mailbox.heap.letters[top_level].pose.center
+  start = mailbox.heap.letters[pink_level].pose.center
   for step in 1..=314 {
-    mailbox.drag(top_grip, start.ahead(0, -radius).ahead(F32(step) * 0.02, radius))
+    mailbox.drag(pink_grip, start.ahead(0, -radius).ahead(F32(step) * 0.02, radius))
     after_step(edit mailbox)
   }
 }
 
 fn count_on_top(mailbox: Mailbox) -> Int {
-  mailbox.snails.count(snail => mailbox.heap.letters[top_level].spans(snail.at))
+  mailbox.snails.count(snail => mailbox.heap.letters[pink_level].spans(snail.at))
 }
 
 test "a letter that's dragged in small steps doesn't scoop up the snails and drops that it meets" {
@@ -147,7 +174,7 @@ test "a letter that's dragged in small steps doesn't scoop up the snails and dro
   run_ticks(edit mailbox, rain.fall_time)
 
   before = copy mailbox
-  letter = before.heap.letters[top_level]
+  letter = before.heap.letters[pink_level]
   stir(edit mailbox, each(30, 120) * mm, (edit _) => {})
   for number, snail in before.snails {
     if not letter.spans(snail.at) { expect mailbox.snails[number] == snail }
@@ -160,15 +187,15 @@ test "a letter that's dragged in small steps doesn't scoop up the snails and dro
 
 test "passengers keep their places on a letter that's swung about by its corner" {
   var mailbox = Mailbox(3)
-  grip = Grip { ..top_grip, local: Point { x: 50 * mm, y: 30 * mm } }
-  start = mailbox.heap.letters[top_level].pose.to_mailbox(grip.local)
+  grip = Grip { ..pink_grip, local: Point { x: 50 * mm, y: 30 * mm } }
+  start = mailbox.heap.letters[pink_level].pose.to_mailbox(grip.local)
   mailbox.flick(origin, start)
   run_ticks(edit mailbox, rain.fall_time)
 
   before = copy mailbox
   for step in 1..=300 { mailbox.drag(grip, start.ahead(-1, step * 15)) }
 
-  (from, to) = (before.heap.letters[top_level], mailbox.heap.letters[top_level])
+  (from, to) = (before.heap.letters[pink_level], mailbox.heap.letters[pink_level])
   expect (to.pose.angle() - from.pose.angle()).abs() > 0.2
   expect to.pose.to_local(mailbox.drops[0].at) == grip.local
   for number, snail in before.snails {
@@ -181,17 +208,20 @@ test "passengers keep their places on a letter that's swung about by its corner"
 test "passengers keep their places in a long straight drag, however the letter lies" {
   set_time_limit(3m)
   var mailbox = Mailbox(3)
-  corner = Grip { ..top_grip, local: Point { x: 50 * mm, y: 30 * mm } }
-  held = mailbox.heap.letters[top_level].pose.to_mailbox(corner.local)
+  corner = Grip { ..pink_grip, local: Point { x: 50 * mm, y: 30 * mm } }
+  held = mailbox.heap.letters[pink_level].pose.to_mailbox(corner.local)
   mailbox.drag(corner, held.ahead(2, each(30..50) * 40))
   mailbox.let_go()
 
   before = copy mailbox
-  from = before.heap.letters[top_level]
-  for step in 1..=300 { mailbox.drag(top_grip, from.pose.center.ahead(0, step * 20)) }
+  from = before.heap.letters[pink_level]
+  for step in 1..=300 {
+    mailbox.drag(pink_grip, from.pose.center.ahead(0, step * 20))
+  }
+
   for number, snail in before.snails {
     if not from.spans(snail.at) { continue }
-    seat = mailbox.heap.letters[top_level].pose.to_local(mailbox.snails[number].at)
+    seat = mailbox.heap.letters[pink_level].pose.to_local(mailbox.snails[number].at)
     expect seat == from.pose.to_local(snail.at)
   }
 }
@@ -206,30 +236,30 @@ test "a long drag among crawling snails doesn't gather them on the letter" {
 
 test "what a letter has slipped under is carried once it's been let go and taken again" {
   var mailbox = Mailbox(3)
-  middle = mailbox.heap.letters[top_level].pose.center
+  middle = mailbox.heap.letters[pink_level].pose.center
   there = middle.plus(Point { x: 120 * mm, y: 0 })
   mailbox.flick(origin, there)
   run_ticks(edit mailbox, rain.fall_time)
-  mailbox.drag(top_grip, there)
+  mailbox.drag(pink_grip, there)
   mailbox.let_go()
 
   before = copy mailbox
-  mailbox.drag(top_grip, middle)
+  mailbox.drag(pink_grip, middle)
   expect mailbox.drops[0].at == middle
   for number, snail in before.snails {
-    is_on_it = before.heap.letters[top_level].spans(snail.at)
+    is_on_it = before.heap.letters[pink_level].spans(snail.at)
     expect (mailbox.snails[number].at != snail.at) == is_on_it
   }
 }
 
 test "a drop that lands on a held letter is carried, but not while it's still falling" {
   var mailbox = Mailbox(3)
-  middle = mailbox.heap.letters[top_level].pose.center
+  middle = mailbox.heap.letters[pink_level].pose.center
   mailbox.flick(origin, middle)
-  mailbox.drag(top_grip, middle.plus(Point { x: 10 * mm, y: 0 }))
+  mailbox.drag(pink_grip, middle.plus(Point { x: 10 * mm, y: 0 }))
   expect mailbox.drops[0].at == middle
   run_ticks(edit mailbox, rain.fall_time)
-  mailbox.drag(top_grip, middle.plus(Point { x: 30 * mm, y: 0 }))
+  mailbox.drag(pink_grip, middle.plus(Point { x: 30 * mm, y: 0 }))
   expect mailbox.drops[0].at.is_within(3, middle.plus(Point { x: 20 * mm, y: 0 }))
 }
 
@@ -339,20 +369,8 @@ test "after twenty minutes alone, the snails are still inside and still eating" 
   expect recent.all(letter => letter.id > 20) and recent.sum(letter => letter.paper.eaten) > 5000
 }
 
-// A mailbox with no room for another letter.
-fn full_mailbox() -> Mailbox {
-  var mailbox = Mailbox(3)
-  for _ in 0..2 {
-    mailbox.send_for_post()
-    run_seconds(edit mailbox, 3)
-  }
-
-  expect mailbox.heap.letters.size == post.most_letters
-  mailbox
-}
-
 test "the postman leaves the laciest letter if it's the last one that was dragged" {
-  var mailbox = full_mailbox()
+  var mailbox = with_nine_letters()
   laciest =
     copy mailbox.heap.letters.max_by(letter => letter.paper.share_eaten()) else panic("empty")
   is_dragged = each(false, true)
@@ -371,7 +389,7 @@ fn middle_grip(letter: Letter) -> Grip { Grip { id: letter.id, local: origin } }
 // The letters are ranked from the most eaten.
 test "the postman takes the most eaten letter that's neither in the hand nor the last dragged" {
   set_time_limit(3m)
-  var mailbox = full_mailbox()
+  var mailbox = with_nine_letters()
   ranked = copy mailbox.heap.letters.sorted_by(letter => -letter.paper.share_eaten())
   (dragged, held, is_let_go) = (each(0..3), each(0..3), each(false, true))
   mailbox.drag(middle_grip(ranked[dragged]), ranked[dragged].pose.center.ahead(0, mm))
@@ -388,7 +406,7 @@ test "the postman takes the most eaten letter that's neither in the hand nor the
 }
 
 test "once the postman has started pulling, it's too late to take hold" {
-  var mailbox = full_mailbox()
+  var mailbox = with_nine_letters()
   mailbox.send_for_post()
   mailbox.tick()
   :collecting(id, _) = copy mailbox.postman.errand else panic("he hasn't come")
@@ -411,19 +429,8 @@ test "a first visit has a sailboat and a tulip, and the pictures always add up t
   expect Picture.all.sum(picture => mailbox.album.count_of(picture)) == mailbox.album.stamps.size
 }
 
-// Eats down to a letter's tucked-in stamp, and through whatever lies over that.
-fn uncover_stamp(edit mailbox: Mailbox, id: Int) {
-  pose = mailbox.heap.letters[mailbox.heap.level_of(id) else panic("it has gone")].pose
-  for y in -14..14 {
-    for x in -12..12 {
-      at = pose.to_mailbox(Point.from_mm(Design(id).keepsake + vec2(F32(x), F32(y))))
-      for _ in 0..2 { mailbox.heap.bite(at) }
-    }
-  }
-}
-
 test "a stamp that's uncovered just as the postman goes out of the door still counts" {
-  var mailbox = full_mailbox()
+  var mailbox = with_nine_letters()
   mailbox.send_for_post()
   run_seconds(edit mailbox, 2)
   :collecting(id, _) = copy mailbox.postman.errand else panic("he isn't collecting")
@@ -434,29 +441,6 @@ test "a stamp that's uncovered just as the postman goes out of the door still co
 }
 
 // ## Keeping
-
-// A card that began with 1,000 edible mouthfuls, and has lost this many.
-fn card(id: Int, at: Point, eaten: Int) -> Letter {
-  var paper = Paper(25, 10, _ => Cell {})
-  for bite in 0..eaten {
-    paper.rasp(Point { x: (bite / 4 % 25 - 12) * mm, y: (bite / 100 - 5) * mm })
-  }
-
-  expect paper.edible == 1000 and paper.eaten == eaten
-  Letter(id, Pose(at), paper)
-}
-
-fn in_row(id: Int) -> Point { Point { x: (id * 26 - 180) * mm, y: 0 } }
-
-fn row_of_cards(eaten: [Int]) -> Mailbox {
-  var heap = Heap()
-  for id, count in eaten { heap.add(card(id, in_row(id), count)) }
-  Mailbox { ..Mailbox(3), heap, postman: Postman(eaten.size) }
-}
-
-fn is_same(a: Mailbox, b: Mailbox) -> Bool {
-  (a.heap, a.snails, a.drops, a.postman, a.album) == (b.heap, b.snails, b.drops, b.postman, b.album)
-}
 
 fn expect_refusal(mailbox: Mailbox, at: Point, expected: Refusal) {
   var tried = copy mailbox, refusal: Refusal? = none
@@ -473,8 +457,7 @@ test "a letter is refused at 499 mouthfuls of 1,000, as 49%, and kept at 500" {
 
 test "Keep takes the top letter even through a hole in it, and nothing from the bare floor" {
   var mailbox = row_of_cards([900])
-  mailbox.heap.add(card(1, in_row(0), 400))
-  mailbox.postman = Postman(2)
+  lay_on_top(edit mailbox, card(1, in_row(0), 400))
   hole = in_row(0).plus(Point { x: 0, y: -4 * mm })
   expect mailbox.heap.top_at(hole) != 1
   expect_refusal(mailbox, hole, :under_half(40, true))
@@ -485,9 +468,8 @@ test "Keep takes the top letter even through a hole in it, and nothing from the 
 
 // Lays a card that's 38% eaten on top of the heap.
 fn cover_up(edit mailbox: Mailbox, at: Point) {
-  id = mailbox.postman.next_id
-  mailbox.postman = Postman(id + 1)
-  mailbox.heap.add(card(id, at, 380))
+  letter = card(mailbox.postman.next_id, at, 380)
+  lay_on_top(edit mailbox, letter)
 }
 
 test "a refusal tells of a ready letter only if that's under the very place, however deep" {
@@ -539,65 +521,25 @@ test "a letter that the postman has is refused for that, whatever else is wrong"
   expect mailbox.album.lace.size == 12 and lace_ids(mailbox)[0] == 11
 }
 
-// Takes one mouthful from each cell in turn that can be seen, but spares the tucked-in stamp.
-pub fn graze_until(edit mailbox: Mailbox, id: Int, percent: Int) {
-  level = mailbox.heap.level_of(id) else panic("it has gone")
-  letter = copy mailbox.heap.letters[level]
-  for y in -54..54 {
-    for x in -89..89 {
-      local = Point { x: x * mm + 50, y: y * mm + 50 }
-      if design.distance_to_stamp(local.to_mm(), Design(id).keepsake) < 1 { continue }
-      at = letter.pose.to_mailbox(local)
-      for _ in 0..4 {
-        if mailbox.heap.letters[level].paper.eaten * 100 >= letter.paper.edible * percent { return }
-        if mailbox.heap.top_at(at) == level { mailbox.heap.bite(at) }
-      }
-    }
-  }
-
-  panic("too much of it is covered")
-}
-
-// The yellow letter at the lower right of a first visit, and a place where it can be tapped.
-pub const yellow = 6
-pub const on_yellow = Point { x: 130 * mm, y: 60 * mm }
-
-// It lies partly under the pink letter. Snail 0 is sealed in on it, and snail 1 is awake there.
-pub fn with_yellow_lace() -> Mailbox {
-  var mailbox = Mailbox.after_rain()
-  graze_until(edit mailbox, yellow, 60)
-  mailbox.snails[0] = Snail(Point { x: 160 * mm, y: 96 * mm }, 0, 100)
-  mailbox.snails[0].tick(edit mailbox.heap, edit mailbox.rng)
-  mailbox.snails[1] = Snail(Point { x: 100 * mm, y: 98 * mm }, 0, 700)
-  mailbox
-}
-
-// The blue letter from Cousin Mabel is 38% eaten, and lies over most of the yellow one.
-pub fn with_blue_over_yellow() -> Mailbox {
-  var mailbox = with_yellow_lace()
-  mailbox.postman = Postman(11)
-  mailbox.heap.add(Letter(10, Pose(Point { x: 100 * mm, y: 36 * mm }), mill.make_paper(Design(10))))
-  graze_until(edit mailbox, 10, 38)
-  mailbox
-}
-
 test "keeping the yellow letter takes just that, with its holes, and leaves the snails and drops" {
   set_time_limit(3m)
   var mailbox = with_yellow_lace()
   mailbox.flick(origin, on_yellow)
   before = copy mailbox
-  letter = before.heap.letters[3]
+  letter = before.heap.letters[yellow_level]
   expect letter.spans(before.snails[0].at) and before.snails[0].moisture.is_sealed
   expect letter.spans(before.snails[1].at) and not before.snails[1].moisture.is_sealed
-  expect before.heap.top_at(letter.pose.to_mailbox(Point { x: -60 * mm, y: -40 * mm })) == 6
+  expect before.heap.top_at(letter.pose.to_mailbox(Point { x: -60 * mm, y: -40 * mm }))
+    == pink_level
 
-  expect mailbox.keep(on_yellow) == yellow
-  expect mailbox.heap.letters == before.heap.letters[..3] + before.heap.letters[4..]
+  expect mailbox.keep(on_yellow) == yellow_id
+  expect mailbox.heap.letters
+    == before.heap.letters[..yellow_level] + before.heap.letters[yellow_level + 1..]
   expect mailbox.snails == before.snails and mailbox.drops == before.drops
   expect mailbox.album.stamps == before.album.stamps
   run_seconds(edit mailbox, 300)
   expect mailbox.album.lace.map(kept => kept.paper.unfold()) == [letter.paper]
-  expect not mailbox.album.stamps.has(yellow)
+  expect not mailbox.album.stamps.has(yellow_id)
 }
 
 test "a stamp that was uncovered a moment before its letter is kept counts, and outlasts it" {
@@ -621,28 +563,17 @@ test "the box may be emptied, and the postman still calls" {
 
 // ## Putting back
 
-// The yellow letter is in the album. Snail 0 is sealed in at the middle of the box, and snail 1 is
-// awake beside it.
-pub fn with_yellow_kept() -> Mailbox {
-  var mailbox = with_yellow_lace()
-  expect mailbox.keep(on_yellow) == yellow
-  mailbox.snails[0] = Snail(origin, 0, 100)
-  mailbox.snails[0].tick(edit mailbox.heap, edit mailbox.rng)
-  mailbox.snails[1] = Snail(Point { x: 20 * mm, y: 10 * mm }, 0, 700)
-  mailbox
-}
-
 test "the yellow letter goes back straight, in the middle and on top, with its holes and no slime" {
   var mailbox = with_yellow_lace()
   mailbox.heap.spill(on_yellow, :water(20 * mm))
-  was = copy mailbox.heap.letters[3]
+  was = copy mailbox.heap.letters[yellow_level]
   expect was.film.slime.any(level => level > 0) and was.film.damp.any(level => level > 0)
   _ = mailbox.keep(on_yellow)
   before = copy mailbox
-  mailbox.put_back(yellow)
+  mailbox.put_back(yellow_id)
 
   letter = mailbox.heap.letters[6]
-  expect letter_ids(mailbox) == [3, 4, 5, 7, 8, 9, yellow] and mailbox.album.lace.is_empty()
+  expect letter_ids(mailbox) == [3, 4, 5, 7, 8, 9, yellow_id] and mailbox.album.lace.is_empty()
   expect mailbox.heap.letters[..6] == before.heap.letters and letter.paper == was.paper
   expect letter.pose.center == origin and letter.pose.angle() == 0
   expect letter.film.slime.all(level => level == 0) and letter.film.damp.all(level => level == 0)
@@ -659,12 +590,12 @@ test "a letter that's put back slips under snails and drops, and carries them wh
   var mailbox = with_yellow_kept()
   mailbox.drops = [Drop { from: origin, at: origin, water: 900, age: rain.fall_time }]
   before = copy mailbox
-  mailbox.put_back(yellow)
+  mailbox.put_back(yellow_id)
   expect mailbox.snails == before.snails and mailbox.drops == before.drops
   expect mailbox.snails[0].moisture.is_sealed and not mailbox.snails[1].moisture.is_sealed
 
   shift = Point { x: 30 * mm, y: 0 }
-  mailbox.drag(Grip { id: yellow, local: origin }, shift)
+  mailbox.drag(Grip { id: yellow_id, local: origin }, shift)
   expect mailbox.drops[0].at == shift
   for number in [0, 1] {
     expect mailbox.snails[number].at == before.snails[number].at.plus(shift)
@@ -735,7 +666,7 @@ test "the postman spares both the last letter dragged and one that's been put ba
 
 test "two letters that are put back outlast a drag, a reload and eleven calls" {
   set_time_limit(3m)
-  var mailbox = full_mailbox()
+  var mailbox = with_nine_letters()
   for (id, percent) in [(11, 66), (10, 64)] {
     graze_until(edit mailbox, id, percent)
     expect mailbox.keep(mailbox.heap.letters[id - 3].pose.center) == id
@@ -831,7 +762,7 @@ test "whatever the viewer does while the postman is at work, everything stays in
   moves: Moves,
 ) {
   set_time_limit(3m)
-  var mailbox = full_mailbox()
+  var mailbox = with_nine_letters()
   mailbox.send_for_post()
   for move in moves {
     make(edit mailbox, move)
@@ -851,7 +782,7 @@ test "whatever the viewer does, the mailbox can be come back to, and the lace is
   were_all_put_back: Bool,
 ) {
   set_time_limit(3m)
-  var mailbox = full_mailbox(), taken = List<(Int, Paper)>()
+  var mailbox = with_nine_letters(), taken = List<(Int, Paper)>()
   for id in [11, 10] { graze_until(edit mailbox, id, 50) }
   if were_all_put_back { mailbox.returned = Set.of(letter_ids(mailbox)) }
   mailbox.send_for_post()

@@ -1,7 +1,12 @@
+import ./damage { Damage, damaged }
 import ./geometry { origin }
 import ./grip { Grip }
-import ./helpers { come_back, letter_ids, read, run_seconds, run_ticks, text_of }
-import ./mailbox { Mailbox, graze_until, on_yellow, with_yellow_lace, yellow }
+import ./helpers { come_back, letter_ids, read, run_seconds, run_ticks }
+import ./mailbox { Mailbox }
+import ./samples {
+  graze_until, on_yellow, with_nine_put_back, with_postman_at_door, with_twelve_letters,
+  with_yellow_lace, yellow_id, yellow_level,
+}
 import ./weather { ticks_per_second }
 
 test "the mailbox and the album come back as they were" {
@@ -29,13 +34,14 @@ test "the mailbox and the album come back as they were" {
 test "a kept letter stays out of the box, and is the same after five more minutes" {
   set_time_limit(3m)
   var left = with_yellow_lace()
-  paper = copy left.heap.letters[3].paper
+  paper = copy left.heap.letters[yellow_level].paper
   _ = left.keep(on_yellow)
   var back = come_back(left)
   expect back.snails.size == 48 and back.snails[0].moisture.is_sealed
   run_seconds(edit back, 300)
-  expect back.heap.level_of(yellow) is none
-  expect come_back(back).album.lace.map(kept => (kept.id, kept.paper.unfold())) == [(yellow, paper)]
+  expect back.heap.level_of(yellow_id) is none
+  expect come_back(back).album.lace.map(kept => (kept.id, kept.paper.unfold()))
+    == [(yellow_id, paper)]
 }
 
 test "coming back again and again counts no stamp twice" {
@@ -45,18 +51,6 @@ test "coming back again and again counts no stamp twice" {
     run_ticks(edit mailbox, 61)
     expect mailbox.album.stamps.size == 2
   }
-}
-
-// There are nine letters, and the postman has just come for the yellow one.
-pub fn with_postman_at_door() -> Mailbox {
-  var mailbox = with_yellow_lace()
-  for _ in 0..2 {
-    mailbox.send_for_post()
-    run_seconds(edit mailbox, 3)
-  }
-
-  mailbox.send_for_post()
-  mailbox
 }
 
 fn is_within_walls(letter: heap.Letter) -> Bool {
@@ -77,34 +71,9 @@ test "the postman finishes his errand, whenever it was interrupted" {
   expect back.postman.errand == :away and back.album.lace.is_empty()
 }
 
-// Twelve letters have been kept, the last of them number 20. The box has just two: 21 is 60% eaten
-// and 22 is 30% eaten.
-pub fn with_full_album() -> Mailbox {
-  var album = Album(), saved = Mailbox(21).save()
-  for id in 9..=20 {
-    var earlier = Mailbox(u16(id - 6))
-    graze_until(edit earlier, id, 50 + id)
-    album.add(earlier.heap.letters[6])
-  }
-
-  album.update(Mailbox.after_rain().heap)
-  saved.letters.truncate(2)
-  var mailbox = Mailbox.restore(Saved { ..saved, album }) else panic("it's sound")
-  graze_until(edit mailbox, 21, 60)
-  graze_until(edit mailbox, 22, 30)
-  mailbox
-}
-
-// The box has twelve letters, of which the top ten have been put back. The album has 10 and 9.
-pub fn with_full_box() -> Mailbox {
-  var mailbox = with_full_album()
-  for id in reverse 11..=20 { mailbox.put_back(id) }
-  mailbox
-}
-
 test "a full box comes back in its order, and knows which letters were put back" {
   set_time_limit(3m)
-  left = with_full_box()
+  left = with_twelve_letters()
   back = come_back(left)
   expect letter_ids(back) == [21, 22, 20, 19, 18, 17, 16, 15, 14, 13, 12, 11]
   expect back.heap.letters == left.heap.letters and back.album == left.album
@@ -114,7 +83,7 @@ test "a full box comes back in its order, and knows which letters were put back"
 
 test "the postman finishes in a full box, whenever a letter was put back and the visit ended" {
   set_time_limit(3m)
-  var left = with_full_box()
+  var left = with_twelve_letters()
   expect left.keep(origin) == 11
   ticks = each(1, 120, 121, 240)
   left.send_for_post()
@@ -126,14 +95,6 @@ test "the postman finishes in a full box, whenever a letter was put back and the
   expect ids[..10] == [22, 20, 19, 18, 17, 16, 15, 14, 13, 12]
   expect ids[10..] == if ticks <= 120 { [9, 28] } else { [28, 9] }
   expect back.heap.letters[1..].all(is_within_walls) and back.postman.errand == :away
-}
-
-// The box has nine letters, all put back, with 12 on top.
-pub fn with_nine_put_back() -> Mailbox {
-  emptied = Saved { ..with_full_album().save(), letters: [] }
-  var mailbox = Mailbox.restore(emptied) else panic("it's sound")
-  for id in reverse 12..=20 { mailbox.put_back(id) }
-  mailbox
 }
 
 test "with nothing that he may take, the postman's calls pass, and the mailbox still comes back" {
@@ -170,77 +131,6 @@ test "a save that doesn't say which letters were put back loads whole, with none
   back.send_for_post()
   back.tick()
   expect back.postman.is_holding(20)
-}
-
-pub type Damage =
-  | cut_in_half
-  | snail_missing
-  | in_box_and_album
-  | extra_snail
-  | dry_snail
-  | snail_outside
-  | far_food
-  | lost_heading
-  | letter_twice
-  | thirteen_letters
-  | lace_twice
-  | letter_outside
-  | wrong_size
-  | huge_size
-  | impossible_cell
-  | next_letter_is_kept
-  | errand_for_no_letter
-  | endless_errand
-  | future_stamp
-  | future_letter_put_back
-  | errand_for_letter_put_back
-
-// The pink letter has been kept, and the postman is bringing another.
-pub fn damaged(damage: Damage) -> Text {
-  var mailbox = Mailbox(3)
-  graze_until(edit mailbox, 9, 50)
-  pink = mailbox.save().letters[6]
-  _ = mailbox.keep(origin)
-  if damage != :next_letter_is_kept { mailbox.send_for_post() }
-  mailbox.tick()
-  whole = text_of(mailbox)
-  expect read(whole) is not none
-
-  var saved = mailbox.save()
-  far = Point { x: Int.max_value(), y: 0 }
-  match damage {
-    :cut_in_half => return whole[..whole.size / 2]
-    :snail_missing => _ = saved.snails.pop()
-    :in_box_and_album => saved.letters.insert(6, pink)
-    :extra_snail => saved.snails.push(copy saved.snails[0])
-    :dry_snail => return whole.replace(":{saved.snails[0].moisture.level},", ":0,")
-    :snail_outside => saved.snails[0].at = far
-    :far_food => saved.snails[0].food = far
-    :lost_heading => saved.snails[0].heading = F32.nan()
-    :letter_twice => saved.letters.insert(0, copy saved.letters[0])
-    :thirteen_letters => {
-      saved = with_full_box().save()
-      saved.letters.push(Mailbox(3).save().letters[0])
-    }
-    :lace_twice =>
-      return whole.replace(`"lace":[`, `"lace":[` + json.encode(saved.album.lace[0]) + ",")
-    :letter_outside => saved.letters[0].pose.center = far
-    :wrong_size => saved.letters[0].paper = pink.paper
-    :huge_size => return whole.replace(`"columns":154`, `"columns":72057594037927936`)
-    :impossible_cell => return whole.replace(`"cells":"G`, `"cells":"z`)
-    :next_letter_is_kept => saved.postman = Postman(9)
-    :errand_for_no_letter => _ = saved.letters.pop()
-    :endless_errand => return whole.replace(`"ticks":0`, `"ticks":500`)
-    :future_stamp => return whole.replace(`"stamps":[]`, `"stamps":[11]`)
-    :future_letter_put_back => saved.returned.add(11)
-    :errand_for_letter_put_back => {
-      var pulled = with_postman_at_door()
-      pulled.tick()
-      saved = Saved { ..pulled.save(), returned: Set.of([yellow]) }
-    }
-  }
-
-  json.encode(saved)
 }
 
 test "what's damaged can't be read" {
