@@ -1,8 +1,5 @@
 import test_tabs { BrowserTab, css, wait }
-import ./looking {
-  around, click_here, color_at, colors, look, news, open_mailbox, places, point_at, tally, tap_at,
-  twin_after,
-}
+import ./looking { around, color_at, colors, look, places }
 import ./rules/geometry { Point, mm, origin }
 import ./rules/grip { Grip }
 import ./rules/helpers { lace_ids, letter_ids, run_seconds, text_of }
@@ -11,7 +8,10 @@ import ./rules/samples {
   graze_until, on_yellow, pink_id, pink_level, with_full_album, with_nine_put_back,
   with_twelve_letters, with_yellow_kept, with_yellow_lace, yellow_id, yellow_level,
 }
-import ./saving { mailbox_now, stored, stored_text }
+import ./visiting {
+  click_here, mailbox_now, news, open_mailbox, point_at, stored, stored_text, tally, tap_at,
+  twin_after,
+}
 
 with test_tabs
 

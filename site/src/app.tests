@@ -2,9 +2,8 @@ import shading { direction }
 import test_tabs { BrowserTab, css, open_tab, wait }
 import ./draw/figure { Figure }
 import ./looking {
-  Color, all_places, around, close_up, color_at, color_close_up, colors, drag, is_in_close_up,
-  is_in_view, look, name_at, on_screen, open_mailbox, places, point_at, tally, twin_after,
-  wait_for_places, zoom_right_in,
+  Color, all_places, around, color_at, color_close_up, colors, is_in_view, look, places,
+  wait_for_places,
 }
 import ./nametag { names }
 import ./rules/design { Design, distance_to_stamp }
@@ -19,7 +18,10 @@ import ./rules/samples { on_yellow, pink_level, with_twelve_letters, with_yellow
 import ./rules/snail { Snail }
 import ./rules/sprinkler { sprinkle }
 import ./rules/weather { ticks_per_second }
-import ./saving { mailbox_now }
+import ./visiting {
+  close_up, drag, is_in_close_up, mailbox_now, name_at, on_screen, open_mailbox, point_at, tally,
+  twin_after, zoom_right_in,
+}
 
 with test_tabs
 

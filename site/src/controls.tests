@@ -1,8 +1,7 @@
 import test_tabs { BrowserTab, css, wait }
-import ./looking { click_here, news, open_mailbox, tap_at, twin_after, zoom_right_in }
 import ./rules/geometry { origin }
 import ./rules/helpers { run_seconds, run_ticks, text_of }
-import ./saving { mailbox_now }
+import ./visiting { click_here, mailbox_now, news, open_mailbox, tap_at, twin_after, zoom_right_in }
 
 with test_tabs
 

@@ -1,9 +1,12 @@
 import test_tabs { BrowserTab, css, wait }
-import ./looking { come_back_to, name_at, news, open_mailbox, tally, tap_at, twin_after }
 import ./rules/damage { Damage, damaged }
-import ./rules/helpers { after_seconds, come_back, read, text_of }
+import ./rules/helpers { after_seconds, come_back, text_of }
 import ./rules/samples { on_yellow, with_full_album, with_yellow_kept, with_yellow_lace, yellow_id }
 import ./rules/weather { ticks_per_second }
+import ./visiting {
+  come_back_to, mailbox_now, name_at, news, open_mailbox, stored, stored_text, tally, tap_at,
+  twin_after,
+}
 
 with test_tabs
 
@@ -11,21 +14,6 @@ const unreadable = "Your mailbox couldn't be read, so here is a new one."
 const refused = "This browser won't save, so your mailbox will only last for this visit."
 const outdated = "Your mailbox is open in a newer tab, so this one has stopped saving."
 const recovering = "Nothing is saved until this browser has finished looking for your last save."
-
-pub fn stored_text(tab: BrowserTab) -> Text {
-  tab.stored(:unsent, mailbox_key) else panic("nothing has been saved")
-}
-
-pub fn stored(tab: BrowserTab) -> Mailbox {
-  read(stored_text(tab)) else panic("what was saved can't be read")
-}
-
-// Hiding a tab makes it save, and ends any press.
-pub fn mailbox_now(tab: BrowserTab) -> Mailbox {
-  tab.hide()
-  tab.show()
-  stored(tab)
-}
 
 test "a first visit goes as ever, and is there again after a reload" {
   set_time_limit(6m)

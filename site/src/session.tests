@@ -1,8 +1,5 @@
 import test_tabs { BrowserTab, css, wait }
-import ./looking {
-  all_places, close_up, color_at, colors, look, news, on_screen, open_mailbox, places, point_at,
-  tap_at, twin_after, zoom_right_in,
-}
+import ./looking { all_places, color_at, colors, look, places }
 import ./nametag
 import ./rules/design { Design }
 import ./rules/geometry { origin }
@@ -12,7 +9,10 @@ import ./rules/samples {
   with_postman_at_door, with_yellow_kept, with_yellow_lace, yellow_id, yellow_level,
 }
 import ./rules/snail { Snail }
-import ./saving { mailbox_now, stored }
+import ./visiting {
+  close_up, mailbox_now, news, on_screen, open_mailbox, point_at, stored, tap_at, twin_after,
+  zoom_right_in,
+}
 
 with test_tabs
 
