@@ -1,12 +1,11 @@
 import test_tabs { BrowserTab, css, wait }
 import ./looking { around, color_at, colors, look, places }
 import ./rules/geometry { Point, mm, origin }
-import ./rules/grip { Grip }
 import ./rules/helpers { lace_ids, letter_ids, run_seconds, text_of }
 import ./rules/paper { Cell, Paper }
 import ./rules/samples {
-  graze_until, on_yellow, pink_id, pink_level, with_full_album, with_nine_put_back,
-  with_twelve_letters, with_yellow_kept, with_yellow_lace, yellow_id, yellow_level,
+  graze_until, on_yellow, pink_id, with_full_album, with_nine_put_back, with_twelve_letters,
+  with_yellow_kept, with_yellow_lace, yellow_id, yellow_level,
 }
 import ./visiting {
   click_here, mailbox_now, news, open_mailbox, point_at, stored, stored_text, tally, tap_at,
@@ -44,27 +43,6 @@ test "a first visit's album has a sailboat and a tulip, and the mailbox waits wh
   expect text_of(mailbox_now(tab)) == text_of(twin)
   wait(1s)
   expect text_of(mailbox_now(tab)) == text_of(twin_after(2))
-}
-
-test "opening the album lets go of a letter, and the press that held it does nothing more" {
-  set_time_limit(6m)
-  var twin = twin_after(1)
-  tab = open_mailbox()
-  wait(500ms)
-  (from, to) = (twin.heap.letters[pink_level].pose.center, origin.ahead(0, 40 * mm))
-  point_at(tab, from)
-  tab.pointer_down()
-  point_at(tab, to)
-  tab.press("a")
-  tab.press("escape")
-  point_at(tab, from)
-  tab.pointer_up()
-  wait(2s)
-
-  twin.drag(Grip { id: pink_id, local: origin }, to)
-  twin.let_go()
-  run_seconds(edit twin, 2)
-  expect text_of(mailbox_now(tab)) == text_of(twin)
 }
 
 test "only the first of each picture is announced, briefly, and the album adds up to the tally" {

@@ -36,6 +36,22 @@ test "however long a key is held, the toolbar stays as its first press left it" 
   }
 }
 
+test "the help opens and closes, and the hint follows the tool" {
+  set_time_limit(6m)
+  tab = open_mailbox()
+  expect tab.is_visible("Tap for a raindrop. Drag a letter to shift it.")
+  tab.click("Sprinkle")
+  expect tab.is_visible("Drag to lay a wet path. Flick to throw drops.")
+  tab.press("?")
+  expect tab.is_visible("Somebody left the mailbox open")
+  for word in ["Choose Keep", "Your album", "Put back", "never takes", "Start over"] {
+    expect tab.has_text(css("dialog"), word)
+  }
+
+  tab.click("Back to the snails")
+  expect not tab.is_visible("Somebody left the mailbox open")
+}
+
 // ## Double clicks
 
 type Closer = close | outside_album_over_post | back_to_snails | outside_help

@@ -4,7 +4,9 @@ import test_tabs { BrowserTab, css, wait }
 import ./rules/geometry { Point, mm }
 import ./rules/helpers { run_seconds }
 import ./rules/mailbox { Mailbox }
-import ./visiting { close_up, on_screen }
+import ./rules/paper { Layer }
+import ./rules/samples { pink_level }
+import ./visiting { close_up, is_in_close_up, on_screen }
 
 pub data Color { r: Int, g: Int, b: Int }
 
@@ -68,4 +70,34 @@ pub fn wait_for_places(edit twin: Mailbox, is_wanted: fn(Mailbox, Point) -> Bool
 
 pub fn colors(tab: BrowserTab, places: [Point]) -> List<Color> {
   places.map(at => color_at(tab, at))
+}
+
+pub fn is_bluer(after: Color, before: Color) -> Bool {
+  after.b - after.r > before.b - before.r + 20
+}
+
+// ## Places on a first visit
+
+pub const bare_floor = Point { x: 194 * mm, y: -58 * mm }
+
+// Whether this layer of the pink letter shows here.
+pub fn shows(twin: Mailbox, at: Point, layer: Layer) -> Bool {
+  twin.heap.top_at(at) == pink_level and twin.heap.exposed_at(at).top() == layer
+}
+
+// Nothing is printed on the left of the pink letter's cover.
+pub fn is_blank(twin: Mailbox, at: Point) -> Bool {
+  is_on_left = twin.heap.letters[pink_level].pose.to_local(at).x < -20 * mm
+  is_on_left and shows(twin, at, :cover) and not twin.heap.exposed_at(at).is_glued
+}
+
+// Dry paper on the pink letter, with room to drag from it in the close view.
+pub fn bare_spot(twin: Mailbox) -> Point {
+  places(twin, at => {
+    shows(twin, at, :cover)
+      and twin.heap.ground_at(at) == :dry
+      and is_in_close_up(at.ahead(0, 15 * mm))
+      and is_in_close_up(at)
+      and not twin.heap.exposed_at(at).is_glued
+  })[2]
 }

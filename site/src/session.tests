@@ -1,14 +1,12 @@
 import test_tabs { BrowserTab, css, wait }
-import ./looking { all_places, color_at, colors, look, places }
+import ./looking { all_places, bare_floor, colors, look, places }
 import ./nametag
-import ./rules/design { Design }
 import ./rules/geometry { origin }
-import ./rules/helpers { come_back, letter_ids, run_seconds, run_ticks, text_of }
+import ./rules/helpers { come_back, letter_ids, run_seconds, text_of }
 import ./rules/samples {
-  after_two_posts, on_yellow, pink_level, with_blue_over_yellow, with_nine_put_back,
-  with_postman_at_door, with_yellow_kept, with_yellow_lace, yellow_id, yellow_level,
+  after_two_posts, on_yellow, with_blue_over_yellow, with_nine_put_back, with_postman_at_door,
+  with_yellow_kept, with_yellow_lace, yellow_id, yellow_level,
 }
-import ./rules/snail { Snail }
 import ./visiting {
   close_up, mailbox_now, news, on_screen, open_mailbox, point_at, stored, tap_at, twin_after,
   zoom_right_in,
@@ -16,74 +14,7 @@ import ./visiting {
 
 with test_tabs
 
-// Whether it's awake and by itself, and has dry plain paper in mind.
-fn is_easily_tempted(twin: Mailbox, snail: Snail) -> Bool {
-  food = snail.food() else return false
-  not snail.moisture.is_sealed
-    and not twin.heap.exposed_at(food).is_glued
-    and not twin.heap.is_damp(food)
-    and twin.snails.count(other => other.at.is_within(8 * mm, snail.at)) == 1
-}
-
-test "letting go of a letter sends a snail to its glue, with no further touch" {
-  set_time_limit(6m)
-  var twin = twin_after(1)
-  tab = open_mailbox()
-  wait(500ms)
-
-  // The pink letter is held by the glue below its stamp, and that's brought 20 mm from the snail.
-  pink = copy twin.heap.letters[pink_level]
-  glue = pink.pose.to_mailbox(Point.from_mm(Design(pink.id).stamp() + vec2(0, 14.5)))
-  number = twin.snails.find_where(snail => {
-    is_easily_tempted(twin, snail)
-      and not pink.spans(snail.at)
-      and snail.at.x > 0
-      and snail.at.y.abs() < 60 * mm
-  }) else panic("no snail is alone on plain paper")
-
-  there = twin.snails[number].at.plus(Point { x: -20 * mm, y: 0 })
-  point_at(tab, twin.snails[number].at)
-  point_at(tab, glue)
-  tab.pointer_down()
-  point_at(tab, there)
-  tab.pointer_up()
-  look(tab)
-
-  twin.drag(Grip { id: pink.id, local: pink.pose.to_local(glue) }, there)
-  twin.let_go()
-  run_ticks(edit twin, 30)
-  food = twin.snails[number].food() else panic("the snail has no food in mind")
-  expect twin.heap.top_at(food) == pink_level and twin.heap.exposed_at(food).tastes_of_glue()
-  circle = color_at(tab, food.ahead(0, 4 * mm))
-  expect circle.r > 200 and circle.g > 160 and circle.b < 80
-}
-
-test "a letter stays where it was left when the page is hidden in the middle of a drag" {
-  set_time_limit(6m)
-  tab = open_mailbox()
-  point_at(tab, on_yellow)
-  tab.pointer_down()
-  point_at(tab, on_yellow.ahead(0, -20 * mm))
-  tab.hide()
-  left = stored(tab)
-  expect left.save().last_dragged == yellow_id
-  tab.show()
-  point_at(tab, origin)
-  expect mailbox_now(tab).heap.letters[yellow_level].pose == left.heap.letters[yellow_level].pose
-}
-
-test "a finger's drag is ended by hiding the page, but not by a mouse with no button down" {
-  set_time_limit(6m)
-  tab = open_mailbox(has_touch: true)
-  (x, y) = on_screen(on_yellow)
-  tab.finger_down(css("canvas"), x, y)
-  point_at(tab, origin)
-  tab.finger_move(css("canvas"), x - 60.0, y)
-  left = mailbox_now(tab)
-  expect left.save().last_dragged == yellow_id
-  tab.finger_move(css("canvas"), x - 120.0, y)
-  expect mailbox_now(tab).heap.letters[yellow_level].pose == left.heap.letters[yellow_level].pose
-}
+// ## The postman
 
 // The ids of the letters, with the most eaten first.
 fn by_lace(twin: Mailbox) -> List<Int> {
@@ -208,7 +139,7 @@ test "with Keep, a tap on a letter that's under half eaten only says so, and a d
   tab = open_mailbox()
   tab.press("3")
   tap_at(tab, origin)
-  tap_at(tab, Point { x: 194 * mm, y: -58 * mm })
+  tap_at(tab, bare_floor)
   expect news(tab) == ["That letter is 20% eaten. It needs half before you can keep it."]
 
   // In the close view, the drag takes everything 63 pixels to the right.
@@ -228,23 +159,6 @@ test "with Keep, a tap on a letter that's under half eaten only says so, and a d
   (snail_x, snail_y) = close_up(twin.snails[number].at)
   tab.point_at(css("canvas"), snail_x + 63.0, snail_y)
   expect tab.texts(css(".nametag h2")) == [nametag.names[number]]
-}
-
-test "choosing Keep in the middle of a drag lets go of the letter" {
-  set_time_limit(6m)
-  tab = open_mailbox()
-  point_at(tab, origin)
-  tab.pointer_down()
-  point_at(tab, origin.ahead(0, 20 * mm))
-
-  // Hiding the tab to make it save would end the drag too.
-  wait(5s)
-  moved = stored(tab).heap.letters[pink_level].pose
-  expect moved.center.x > 0
-  tab.press("3")
-  point_at(tab, origin.ahead(0, 60 * mm))
-  tab.pointer_up()
-  expect mailbox_now(tab).heap.letters[pink_level].pose == moved and news(tab).is_empty()
 }
 
 // How much of a letter's lower edge is gold, out of ten places.

@@ -1,7 +1,8 @@
 // Helpers for page tests: open the page, point at it, and read what it says and saves. The page is
 // deterministic, so a test can run a twin of its mailbox, and compare the two.
 import test_tabs { BrowserTab, css, open_blank_tab, wait }
-import ./rules/geometry { Point }
+import ./nametag { names }
+import ./rules/geometry { Point, mm }
 import ./rules/helpers { after_seconds, read }
 import ./rules/mailbox { Mailbox }
 import ./saving { mailbox_key, newest_tab_key }
@@ -115,4 +116,27 @@ pub fn mailbox_now(tab: BrowserTab) -> Mailbox {
   tab.hide()
   tab.show()
   stored(tab)
+}
+
+// ## Finding the view by the snails' names
+
+// Pointing at such a snail may name the one that's drawn over it.
+pub fn is_under_another(twin: Mailbox, number: Int) -> Bool {
+  twin.snails[number + 1..].any(later => later.at.is_within(7 * mm, twin.snails[number].at))
+}
+
+// Checks by the snails' names that the view is zoomed right in on the window's middle, and that the
+// picture has then been moved by this many pixels.
+pub fn expect_close_view(tab: BrowserTab, twin: Mailbox, across: F64, down: F64) {
+  var seen = 0
+  for number, snail in twin.snails {
+    (was_x, was_y) = close_up(snail.at)
+    (x, y) = (was_x + across, was_y + down)
+    if is_under_another(twin, number) or not (0.0 < x < 714.0 and 0.0 < y < 390.0) { continue }
+    tab.point_at(css("canvas"), x, y)
+    expect tab.texts(css(".nametag h2")) == [names[number]]
+    seen += 1
+  }
+
+  expect seen >= 2
 }
