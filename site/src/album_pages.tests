@@ -406,3 +406,21 @@ test "on an upright phone, the whole box, every button and a kept letter are on 
   tab.resize(320, 640)
   expect tab.bounding_boxes(css("button")).all(box => box.x >= 0.0 and box.x + box.width <= 320.0)
 }
+
+test "on a phone, each swipe across the lace turns one page, and stops at either end" {
+  set_time_limit(10m)
+  tab = open_mailbox(has_touch: true, saved: text_of(with_nine_put_back()))
+  tab.resize(390, 800)
+  tab.click("Album")
+  frame = css(".zoomable-frame")
+  var pages = List<Text>()
+  for way in [-1.0, -1.0, -1.0, 1.0, 1.0, 1.0] {
+    tab.finger_down(frame, 170.0 - way * 100.0, 80.0)
+    for across in [0.0, 100.0] { tab.finger_move(frame, 170.0 + way * across, 80.0) }
+    tab.finger_up()
+    wait(1s)
+    pages += tab.texts(css(".leaves span"))
+  }
+
+  expect pages == ["2 of 3", "3 of 3", "3 of 3", "2 of 3", "1 of 3", "1 of 3"]
+}

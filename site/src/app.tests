@@ -2,10 +2,30 @@ import test_tabs { css, open_tab, wait }
 import ./draw/figure { Figure }
 import ./looking { Color, colors, look, places }
 import ./rules/geometry { Point, mm, origin }
-import ./rules/helpers { run_seconds, run_ticks }
-import ./visiting { open_mailbox, tally, twin_after }
+import ./rules/helpers { letter_ids, run_seconds, run_ticks }
+import ./rules/samples { pink_id, yellow_id, yellow_level }
+import ./visiting { mailbox_now, open_mailbox, tally, twin_after }
 
 with test_tabs
+
+test "a first visit that's left alone is as it has always been, after two minutes and after three" {
+  set_time_limit(6m)
+  tab = open_mailbox()
+  wait(3500ms)
+
+  // From here on, each second is four for the snails.
+  tab.press("h")
+  wait(29s)
+  earlier = mailbox_now(tab)
+  paper = earlier.heap.letters[yellow_level].paper
+  expect letter_ids(earlier) == [3, 4, 5, yellow_id, 7, 8, pink_id, 10, 11]
+  expect paper.eaten * 100 / paper.edible == 51
+  expect tab.texts(css(".tally")) == ["48 awake · 0 sealed · 5 stamps uncovered"]
+
+  wait(15s)
+  expect letter_ids(mailbox_now(tab)) == [3, 4, 5, yellow_id, 7, 8, 10, 11, 12]
+  expect tab.texts(css(".tally")) == ["23 awake · 25 sealed · 6 stamps uncovered"]
+}
 
 fn is_chalky(color: Color) -> Bool { color.r > 200 and color.g > 200 and color.b > 185 }
 

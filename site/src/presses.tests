@@ -1,13 +1,13 @@
 import shading { vec2 }
 import test_tabs { BrowserTab, css, wait }
 import ./looking {
-  Color, bare_spot, color_at, colors, is_blank, is_bluer, is_in_view, look, places,
+  Color, bare_floor, bare_spot, color_at, colors, is_blank, is_bluer, is_in_view, look, places,
 }
 import ./nametag { names }
 import ./rules/design { Design }
 import ./rules/geometry { Point, mm, origin }
 import ./rules/grip { Grip, grip_at }
-import ./rules/helpers { come_back, run_seconds, run_ticks, text_of }
+import ./rules/helpers { after_seconds, come_back, run_seconds, run_ticks, text_of }
 import ./rules/mailbox { Mailbox }
 import ./rules/samples {
   on_yellow, pink_id, pink_level, with_twelve_letters, with_yellow_lace, yellow_id, yellow_level,
@@ -143,6 +143,42 @@ test "sprinkling lays a line of drops, and leaves the letter where it is" {
 
   // This would be dark floor if the letter had been pulled along.
   expect color_at(tab, start.ahead(0, -12 * mm)).b > 180
+}
+
+test "with Shift, a drag from the bare floor lays drops across a letter, and doesn't move it" {
+  set_time_limit(6m)
+  var twin = twin_after(1)
+  tab = open_mailbox()
+  look(tab)
+  line = List.filled_by(4, k => bare_floor.ahead(0, (k + 4) * -11 * mm))
+  expect grip_at(twin.heap, bare_floor) is none
+  expect line.all(at => twin.heap.top_at(at) is not none)
+  (before, poses) = (colors(tab, line), twin.heap.letters.map(letter => letter.pose))
+
+  end = bare_floor.ahead(0, -80 * mm)
+  drag(tab, bare_floor, end)
+  look(tab)
+  for k, color in colors(tab, line) { expect is_bluer(color, before[k]) }
+
+  after = mailbox_now(tab)
+  expect after.heap.letters.map(letter => letter.pose) == poses
+  expect after.save().last_dragged is none
+  _ = sprinkle(edit twin, bare_floor, end)
+  expect text_of(after) == text_of(after_seconds(twin, 1))
+}
+
+test "choosing Sprinkle in the middle of a drag doesn't let go of the letter" {
+  set_time_limit(6m)
+  tab = open_mailbox()
+  start = twin_after(0).heap.letters[pink_level].pose.center
+  point_at(tab, start)
+  tab.pointer_down()
+  point_at(tab, start.ahead(0, 20 * mm))
+  tab.press("2")
+  expect tab.attribute("Sprinkle", "aria-pressed") == "true"
+  point_at(tab, start.ahead(0, 40 * mm))
+  tab.pointer_up()
+  expect mailbox_now(tab).heap.letters[pink_level].pose.center == start.ahead(0, 40 * mm)
 }
 
 fn upright_line(middle: Point) -> List<Point> {

@@ -4,8 +4,8 @@ import ./rules/helpers { after_seconds, come_back, text_of }
 import ./rules/samples { on_yellow, with_full_album, with_yellow_kept, with_yellow_lace, yellow_id }
 import ./rules/weather { ticks_per_second }
 import ./visiting {
-  come_back_to, mailbox_now, name_at, news, open_mailbox, stored, stored_text, tally, tap_at,
-  twin_after,
+  come_back_to, mailbox_now, name_at, news, open_mailbox, stand_back, stored, stored_text, tally,
+  tap_at, twin_after,
 }
 
 with test_tabs
@@ -63,6 +63,20 @@ test "a mailbox that can't be read gives way to a first visit, and the viewer is
     expect tab.is_visible(unreadable) and tab.stored(:local, unread_key) == text
     expect text_of(mailbox_now(tab)) == first_visit
   }
+}
+
+test "with no room to set an unreadable save aside, the viewer still gets a first visit" {
+  set_time_limit(6m)
+  tab = open_mailbox()
+  stand_back(tab)
+  tab.store(:unsent, mailbox_key, damaged(:snail_missing))
+  tab.set_storage_full(true)
+  tab.reload()
+  wait(1s)
+  expect news(tab) == [unreadable] and tab.stored(:local, unread_key) is none
+  tab.set_storage_full(false)
+  expect text_of(mailbox_now(tab)) == text_of(twin_after(1))
+  expect tab.stored(:local, unread_key) is none
 }
 
 test "if the browser won't save, the viewer is told for as long as that lasts, and plays on" {

@@ -1,5 +1,5 @@
 import test_tabs { BrowserTab, css, wait }
-import ./looking { all_places, bare_floor, colors, look, places }
+import ./looking { Color, all_places, bare_floor, colors, look, places }
 import ./nametag
 import ./rules/geometry { origin }
 import ./rules/helpers { come_back, letter_ids, run_seconds, text_of }
@@ -202,6 +202,32 @@ test "Keep marks the yellow letter, and a tap takes it and saves that at once" {
   wait(500ms)
   expect tab.texts(css(".tally")) == counts
   expect mailbox_now(tab).album == after.album and stored(tab).heap.level_of(yellow_id) is none
+}
+
+fn is_stitch(color: Color) -> Bool { color.r > 240 and color.g > 230 and color.r > color.b + 30 }
+
+test "with Keep, pale stitches show a ready letter's outline across the one that hides it" {
+  set_time_limit(6m)
+  twin = come_back(with_blue_over_yellow())
+  tab = open_mailbox(saved: text_of(twin))
+
+  // This much of the yellow letter's upper edge lies under the blue one.
+  yellow = twin.heap.letters[yellow_level]
+  edge = List.filled_by(70, k => {
+    yellow.pose.to_mailbox(Point { x: (k - 30) * mm, y: yellow.paper.rows * mm / -2 })
+  })
+
+  expect edge.all(at => grip_at(twin.heap, at)?.id == 10)
+  look(tab)
+  expect colors(tab, edge).count(is_stitch) == 0
+  tab.press("3")
+  look(tab)
+
+  // A stitch and its gap take 7 mm, so there are ten, but a snail may be crawling over one or two.
+  pale = colors(tab, edge).map(is_stitch)
+  stitches =
+    List.filled_by(70, k => pale[k] and (k == 0 or not pale[k - 1])).count(starts => starts)
+  expect 8 <= stitches <= 11
 }
 
 test "a tap on a letter that hides a ready one says so, and where that one shows it can be kept" {

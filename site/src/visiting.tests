@@ -21,12 +21,17 @@ pub fn open_mailbox(has_touch: Bool = false, saved: Str? = none) -> BrowserTab {
   tab
 }
 
-// Only an open page can be given a saved mailbox, so it's made to stand back as if for a newer tab.
+// Only an open page can be given a saved mailbox.
 pub fn come_back_to(tab: BrowserTab, saved: Str) {
-  number = tab.stored(:local, newest_tab_key)?.to_int() else panic("the tab has no number")
-  tab.store(:local, newest_tab_key, "{number + 1}")
+  stand_back(tab)
   tab.store(:unsent, mailbox_key, saved)
   tab.reload()
+}
+
+// Stops the page from saving, or taking up a save, as if a newer tab had been opened.
+pub fn stand_back(tab: BrowserTab) {
+  number = tab.stored(:local, newest_tab_key)?.to_int() else panic("the tab has no number")
+  tab.store(:local, newest_tab_key, "{number + 1}")
 }
 
 pub fn twin_after(seconds: Int) -> Mailbox { after_seconds(Mailbox.after_rain(), seconds) }
