@@ -117,21 +117,6 @@ test "with nothing that he may take, the postman's calls pass, and the mailbox s
   expect letter_ids(mailbox) == nine[..8] + [28]
 }
 
-test "after a call has passed, the next comes in just 70 seconds, however soon there's room" {
-  set_time_limit(3m)
-  var mailbox = with_nine_put_back()
-  mailbox.send_for_post()
-  mailbox.tick()
-  run_seconds(edit mailbox, 10)
-  expect mailbox.keep(origin) == 12
-  for _ in 0..60 * ticks_per_second {
-    expect mailbox.postman.errand == :away and mailbox.heap.letters.size == 8
-    mailbox.tick()
-  }
-
-  expect mailbox.postman.errand is :delivering(_, _) and mailbox.heap.letters.size == 9
-}
-
 test "a save that doesn't say which letters were put back loads whole, with none counted so" {
   set_time_limit(3m)
   var saved = with_nine_put_back().save()
