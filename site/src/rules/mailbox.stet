@@ -17,7 +17,12 @@ import ./snail { Snail }
 import ./water { Amount }
 import ./weather
 
-part mailbox/opening, mailbox/ticking, mailbox/dragging, mailbox/keeping, mailbox/putting_back
+part mailbox/opening
+part mailbox/ticking
+part mailbox/dragging
+part mailbox/keeping
+part mailbox/putting_back
+part mailbox/coming_back
 
 pub const snail_count = 48
 
@@ -68,66 +73,3 @@ pub type Mailbox {
       not @returned.has(before.id) or any letter in @heap.letters { letter.id == before.id }
     }
   }
-
-// ## Coming back
-
-// Whether this is the mailbox that was saved, in all that the viewer has been promised.
-spec fn Mailbox.is_as_saved(self, saved: Saved) -> Bool {
-  @heap.letters.size == saved.letters.size
-    and (every level, letter in saved.letters {
-      @heap.letters[level].id == letter.id
-        and @heap.letters[level].pose == letter.pose
-        and @heap.letters[level].paper == letter.paper.unfold()
-    })
-    and @snails.size == saved.snails.size
-    and (every number, snail in saved.snails {
-      @snails[number].at == snail.at and @snails[number].moisture == snail.moisture
-    })
-    and @ticks % weather.ticks_per_spell == saved.ticks
-    and @postman == saved.postman
-    and @last_dragged == saved.last_dragged
-    and identical(@returned, saved.returned)
-    and identical(@album, saved.album)
-}
-
-pub fn Mailbox.save(self) -> Saved {
-  claim @is_as_saved(result)
-
-  Saved {
-    letters: @heap.letters.map(letter => {
-      SavedLetter { id: letter.id, pose: letter.pose, paper: letter.paper.press() }
-    }),
-    snails: @snails.map(snail => snail.save()),
-    ticks: @ticks % weather.ticks_per_spell,
-    postman: @postman,
-    last_dragged: @last_dragged,
-    returned: @returned,
-    album: @album,
-  }
-}
-
-// This is none if what was saved breaks any rule of a mailbox.
-pub fn Mailbox.restore(saved: Saved) -> Mailbox? {
-  claim if result is some(mailbox) { mailbox.is_as_saved(saved) }
-
-  if saved.snails.size != snail_count or not saved.is_in_range() { return none }
-  var heap = Heap()
-  for letter in saved.letters {
-    if heap.letters.any(lower => lower.id == letter.id) { return none }
-    heap.add(Letter(letter.id, letter.pose, letter.paper.unfold()))
-  }
-
-  if heap.letters.any(letter => saved.album.has_lace(letter.id)) { return none }
-  if not saved.postman.can_resume(heap) { return none }
-  if saved.postman.errand is :collecting(id, _) and saved.returned.has(id) { return none }
-  Mailbox {
-    heap,
-    snails: List.filled_by(snail_count, number => Snail.restore(saved.snails[number], number)),
-    ticks: saved.ticks,
-    postman: saved.postman,
-    album: saved.album,
-    last_dragged: saved.last_dragged,
-    returned: saved.returned,
-    rng: random.stream(saved.postman.next_id, saved.ticks),
-  }
-}
