@@ -138,7 +138,9 @@ pub fn Heap.slide(edit self, level: Int, pose: Pose) {
   @letters[level].pose = pose
 }
 
-// When a letter is shifted, each of its holes is found just as far along.
+// When a letter is shifted, each of its holes is found just as far along, however the letter lies.
+// The next proof doesn't say this. It takes `to_mailbox` at its word, so it would still hold if a
+// pose moved every hole by the wrong distance.
 pub proof fn holes_move_with_their_letter(letter: Letter, to: Point, hole: Point, moved: Point) {
   require moved.x - hole.x == to.x - letter.pose.center.x
   require moved.y - hole.y == to.y - letter.pose.center.y

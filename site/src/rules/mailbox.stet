@@ -1,4 +1,5 @@
-// Everything in the mailbox, and the order in which it moves. Nothing here needs a GPU.
+// Everything in the mailbox, and the rules that always hold of it. Each thing that can happen to it
+// is a part, in mailbox/. Nothing here needs a GPU.
 import random { Rng }
 import shading { Vec2, noise, vec2 }
 import ./album { Album, Lace }
@@ -6,7 +7,7 @@ import ./crowd
 import ./design { Design }
 import ./geometry { Point, Pose, mm, origin }
 import ./grip { Grip, grip_at }
-import ./heap { Heap, Letter, capacity, has_same_paper }
+import ./heap { Heap, Letter, capacity }
 import ./mill
 import ./passengers { Step }
 import ./post { Postman }

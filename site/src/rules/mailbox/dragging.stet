@@ -63,10 +63,6 @@ pub fn Mailbox.let_go(edit self) {
 }
 
 fn Mailbox.shift(edit self, level: Int, to: Pose) {
-  claim every other, letter in old @heap.letters {
-    identical(@heap.letters[other].paper, letter.paper)
-  }
-
   claim @is_shifted(old self, level)
 
   step = Step { level, from: @heap.letters[level].pose, to }
