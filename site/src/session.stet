@@ -11,7 +11,7 @@ import ./rules/geometry { Point, mm }
 import ./rules/grip { Grip, grip_at }
 import ./rules/heap { capacity }
 import ./rules/mailbox { Mailbox, Refusal }
-import ./rules/post { most_letters }
+import ./rules/post { swap_threshold }
 import ./rules/sprinkler { spray, sprinkle }
 import ./rules/weather { ticks_per_second }
 import ./saving
@@ -184,7 +184,7 @@ pub fn send_for_post() {
 
 fn explain_no_post() {
   toasts.show(
-    "No post. With {most_letters} or more in the box the postman has to take one, but he leaves "
+    "No post. With {swap_threshold} or more in the box the postman has to take one, but he leaves "
       + "those that you've put back, are holding or dragged last."
   )
 }

@@ -10,8 +10,9 @@ import ./heap { Heap, Letter }
 import ./mill
 import ./weather { ticks_per_second }
 
-// With this many in the box, or more, he takes one before he brings one.
-pub const most_letters = 9
+// With this many in the box, or more, he takes one before he brings one. Only putting letters back
+// can fill the box further, up to `heap.capacity`.
+pub const swap_threshold = 9
 
 const time_between_calls = 70 * ticks_per_second
 const sliding_time = 2 * ticks_per_second
@@ -29,7 +30,8 @@ pub Postman is Json
 
 pub fn Postman.new(next_id: Int) -> Postman { Postman { next_id } }
 
-pub fn Postman.hurry(edit self) {
+// Makes his next call due at the next tick, unless he's already at the door.
+pub fn Postman.summon(edit self) {
   if @errand == :away { @ticks = time_between_calls }
 }
 
@@ -108,16 +110,16 @@ pub fn Postman.tick(edit self, edit heap: Heap, edit rng: Rng, spared: [Int?], r
   match copy @errand {
     :away => {
       if @ticks < time_between_calls { return }
-      if heap.letters.size < most_letters {
+      if heap.letters.size < swap_threshold {
         @deliver(edit heap, edit rng)
       } else {
         @collect(heap, spared, returned)
       }
     }
     :collecting(id, from) => {
-      heap.slide(level_of(heap, id), toward_door(from, progress))
+      heap.slide(level_of_held(heap, id), toward_door(from, progress))
       if @ticks < sliding_time { return }
-      heap.remove(level_of(heap, id))
+      heap.remove(level_of_held(heap, id))
       prove every before in (old heap).letters {
         before.id == id or any letter in heap.letters { letter.id == before.id }
       }
@@ -125,14 +127,14 @@ pub fn Postman.tick(edit self, edit heap: Heap, edit rng: Rng, spared: [Int?], r
       @deliver(edit heap, edit rng)
     }
     :delivering(id, to) => {
-      heap.slide(level_of(heap, id), toward_door(to, 1 - progress))
+      heap.slide(level_of_held(heap, id), toward_door(to, 1 - progress))
       if @ticks == sliding_time { (@errand, @ticks) = (:away, 0) }
     }
   }
 }
 
-fn level_of(heap: Heap, id: Int) -> Int {
-  heap.level_of(id) else panic("only he takes letters away")
+fn level_of_held(heap: Heap, id: Int) -> Int {
+  heap.level_of(id) else panic("a letter can't be kept while he has hold of it")
 }
 
 fn toward_door(resting: Pose, progress: F32) -> Pose {

@@ -6,7 +6,7 @@ import ./samples { uncover_stamp, with_nine_letters }
 
 fn call(edit heap: Heap, spared: Int? = none) {
   var postman = Postman(100), rng = random.new(1)
-  postman.hurry()
+  postman.summon()
   postman.tick(edit heap, edit rng, [spared], Set())
   while postman.errand != :away { postman.tick(edit heap, edit rng, [spared], Set()) }
 }
@@ -14,7 +14,7 @@ fn call(edit heap: Heap, spared: Int? = none) {
 // A row of cards. The one whose id is 4 has had two bites, and 6 has had one.
 fn nine_cards() -> Heap {
   var heap = Heap()
-  for id in 0..most_letters {
+  for id in 0..swap_threshold {
     heap.add(Letter(id, Pose(origin.ahead(0, id * 10 * mm)), Paper(4, 4, _ => Cell {})))
   }
 

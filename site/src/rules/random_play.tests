@@ -46,7 +46,7 @@ test "whatever the viewer does while the postman is at work, everything stays in
   mailbox.send_for_post()
   for move in moves {
     make(edit mailbox, move)
-    expect mailbox.heap.letters.size == post.most_letters
+    expect mailbox.heap.letters.size == post.swap_threshold
     expect mailbox.snails.all(snail => snail.at == snail.at.kept_inside(5 * mm))
     expect mailbox.drops.all(drop => drop.at.is_within(mm, drop.at.kept_inside(0)))
   }

@@ -68,7 +68,7 @@ pub fn after_two_posts(take mailbox: Mailbox) -> Mailbox {
 // The postman has to take one of these before he can bring another.
 pub fn with_nine_letters() -> Mailbox {
   mailbox = after_two_posts(Mailbox(3))
-  expect mailbox.heap.letters.size == post.most_letters
+  expect mailbox.heap.letters.size == post.swap_threshold
   mailbox
 }
 

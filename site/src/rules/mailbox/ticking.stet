@@ -95,5 +95,5 @@ pub fn Mailbox.flick(edit self, from: Point, to: Point, water: Amount = 900) {
 pub fn Mailbox.send_for_post(edit self) {
   claim identical(self, Mailbox { ..old self, postman: @postman })
 
-  @postman.hurry()
+  @postman.summon()
 }

@@ -111,11 +111,11 @@ test "after twenty minutes alone, the snails are still inside and still eating" 
   var mailbox = Mailbox(5)
   for _ in 0..20 {
     run_seconds(edit mailbox, 60)
-    expect mailbox.heap.letters.size <= post.most_letters
+    expect mailbox.heap.letters.size <= post.swap_threshold
     expect mailbox.snails.all(snail => snail.at == snail.at.kept_inside(5 * mm))
   }
 
-  recent = mailbox.heap.letters[post.most_letters - 3..]
+  recent = mailbox.heap.letters[post.swap_threshold - 3..]
   expect recent.all(letter => letter.id > 20) and recent.sum(letter => letter.paper.eaten) > 5000
 }
 
