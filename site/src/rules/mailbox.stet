@@ -10,7 +10,7 @@ import ./grip { Grip, grip_at }
 import ./heap { Heap, Letter, capacity }
 import ./mill
 import ./passengers { Step }
-import ./post { Postman }
+import ./post { Postman, Spared }
 import ./rain { Drop }
 import ./saved { Saved, SavedLetter }
 import ./smell

@@ -57,8 +57,15 @@ pub fn Postman.can_resume(self, heap: Heap) -> Bool {
   }
 }
 
-// He never starts to collect a letter that's `spared` for now, or that the viewer has `returned`.
-pub fn Postman.tick(edit self, edit heap: Heap, edit rng: Rng, spared: [Int?], returned: Set<Int>) {
+// The letters that he has to leave: the one in the viewer's hand, the last one dragged, and all
+// that have been put back.
+pub data Spared { held: Int?, last_dragged: Int?, returned: read Set<Int> }
+
+fn Spared.has(self, id: Int) -> Bool { id == @held or id == @last_dragged or @returned.has(id) }
+
+// If he has to take a letter and they're all spared, his call passes. He stays away, and the wait
+// for his next call starts.
+pub fn Postman.tick(edit self, edit heap: Heap, edit rng: Rng, spared: Spared) {
   proved require @is_ahead_of(heap)
   claim @is_ahead_of(heap)
 
@@ -86,18 +93,14 @@ pub fn Postman.tick(edit self, edit heap: Heap, edit rng: Rng, spared: [Int?], r
     (old self).is_collecting(before.id) or any letter in heap.letters { letter.id == before.id }
   }
 
-  claim if @errand is :collecting(id, _) and (spared.has(id) or returned.has(id)) {
-    (old self).is_collecting(id)
-  }
+  claim if @errand is :collecting(id, _) and spared.has(id) { (old self).is_collecting(id) }
 
   claim if @errand is :collecting(id, _) and not (old self).is_collecting(id) {
     any before in (old heap).letters { before.id == id }
   }
 
   // With nine or more and none that he may take, his call passes, and he doesn't wait at the door.
-  spec is_all_spared = every letter in (old heap).letters {
-    spared.has(letter.id) or returned.has(letter.id)
-  }
+  spec is_all_spared = every letter in (old heap).letters { spared.has(letter.id) }
 
   claim if old @errand == :away and (old heap).letters.size >= 9 and is_all_spared {
     @errand == :away and identical(heap, old heap)
@@ -113,7 +116,7 @@ pub fn Postman.tick(edit self, edit heap: Heap, edit rng: Rng, spared: [Int?], r
       if heap.letters.size < swap_threshold {
         @deliver(edit heap, edit rng)
       } else {
-        @collect(heap, spared, returned)
+        @collect(heap, spared)
       }
     }
     :collecting(id, from) => {
@@ -143,13 +146,11 @@ fn toward_door(resting: Pose, progress: F32) -> Pose {
   Pose(center, angle: mix(resting.angle(), 0, gone))
 }
 
-fn Postman.collect(edit self, heap: Heap, spared: [Int?], returned: Set<Int>) {
-  // If he finds nothing to take, the wait for his next call starts now.
+fn Postman.collect(edit self, heap: Heap, spared: Spared) {
   @ticks = 0
   var most_eaten: F32 = -1
   for letter in heap.letters {
-    if spared.has(letter.id) or returned.has(letter.id) { continue }
-    if letter.paper.share_eaten() <= most_eaten { continue }
+    if spared.has(letter.id) or letter.paper.share_eaten() <= most_eaten { continue }
     most_eaten = letter.paper.share_eaten()
     @errand = :collecting(letter.id, letter.pose)
   }

@@ -4,11 +4,13 @@ import ./helpers { run_seconds }
 import ./paper { Cell, Paper }
 import ./samples { uncover_stamp, with_nine_letters }
 
-fn call(edit heap: Heap, spared: Int? = none) {
+fn call(edit heap: Heap, held: Int? = none) {
+  returned = Set<Int>()
+  spared = Spared { held, last_dragged: none, returned }
   var postman = Postman(100), rng = random.new(1)
   postman.summon()
-  postman.tick(edit heap, edit rng, [spared], Set())
-  while postman.errand != :away { postman.tick(edit heap, edit rng, [spared], Set()) }
+  postman.tick(edit heap, edit rng, spared)
+  while postman.errand != :away { postman.tick(edit heap, edit rng, spared) }
 }
 
 // A row of cards. The one whose id is 4 has had two bites, and 6 has had one.
@@ -37,7 +39,7 @@ test "with nine in the box, the laciest letter makes way" {
 
 test "but not if it's the one that's spared" {
   var heap = nine_cards()
-  call(edit heap, spared: 4)
+  call(edit heap, held: 4)
   expect heap.letters.map(letter => letter.id) == [0, 1, 2, 3, 4, 5, 7, 8, 100]
 }
 

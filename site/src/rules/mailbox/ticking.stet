@@ -39,7 +39,8 @@ pub fn Mailbox.tick(edit self) {
 
   // Stamps are otherwise looked for once a second, which could be too late for the one he takes.
   if @postman.errand is :collecting(_, _) { @album.update(@heap) }
-  @postman.tick(edit @heap, edit @rng, [@hand.letter(), @last_dragged], @returned)
+  spared = Spared { held: @hand.letter(), last_dragged: @last_dragged, returned: @returned }
+  @postman.tick(edit @heap, edit @rng, spared)
   spec posted = @heap
   crowd.tick(edit @snails, edit @heap, edit @rng)
   spec grazed = @heap
