@@ -48,13 +48,10 @@ pub spec fn Postman.is_collecting(self, id: Int) -> Bool {
   @errand is :collecting(held, _) and held == id
 }
 
-// Whether a postman who was saved can go on from where he was, with this heap.
-pub fn Postman.can_resume(self, heap: Heap) -> Bool {
-  heap.letters.all(letter => letter.id < @next_id) and match @errand {
-    :away => 0 <= @ticks <= time_between_calls
-    :collecting(id, resting) | :delivering(id, resting) =>
-      0 <= @ticks < sliding_time and heap.level_of(id) is not none and resting.center.is_on_floor()
-  }
+// Whether he has spent no longer on his errand than it takes. `Saved.is_acceptable` has to ask,
+// since only this file can see his clock.
+pub fn Postman.is_on_time(self) -> Bool {
+  if @errand == :away { 0 <= @ticks <= time_between_calls } else { 0 <= @ticks < sliding_time }
 }
 
 // The letters that he has to leave: the one in the viewer's hand, the last one dragged, and all

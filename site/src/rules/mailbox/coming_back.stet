@@ -36,20 +36,15 @@ pub fn Mailbox.save(self) -> Saved {
   }
 }
 
-// This is none if what was saved breaks any rule of a mailbox.
 pub fn Mailbox.restore(saved: Saved) -> Mailbox? {
   claim if result is some(mailbox) { mailbox.is_as_saved(saved) }
 
-  if saved.snails.size != snail_count or not saved.is_in_range() { return none }
+  if not saved.is_acceptable() { return none }
   var heap = Heap()
   for letter in saved.letters {
-    if heap.letters.any(lower => lower.id == letter.id) { return none }
     heap.add(Letter(letter.id, letter.pose, letter.paper.unfold()))
   }
 
-  if heap.letters.any(letter => saved.album.has_lace(letter.id)) { return none }
-  if not saved.postman.can_resume(heap) { return none }
-  if saved.postman.errand is :collecting(id, _) and saved.returned.has(id) { return none }
   Mailbox {
     heap,
     snails: List.filled_by(snail_count, number => Snail.restore(saved.snails[number], number)),
