@@ -1,8 +1,11 @@
-// The glue on a letter that the viewer has just moved, and how far off it tempts a snail.
+// The glue on a letter that the viewer has just moved, and how far off it tempts a snail. disc.stet
+// says how this differs from a sniff.
+import ./disc { Disc, promised_range }
 import ./geometry { Point, floor_height, floor_width, gap, mm }
 import ./heap { Heap }
 
-// This reaches the whole millimeter at the middle of a 4 mm crumb whose edge is 35 mm away.
+// This reaches a millimeter past the middle of the farthest crumb that has to be smelled, since the
+// whole millimeter that's nearest to that may lie on its far side.
 const lure_range = 38 * mm
 
 // Whether the letter at this level shows glue here that can be eaten.
@@ -13,18 +16,19 @@ pub spec fn is_glue_of(heap: Heap, level: Int, at: Point) -> Bool {
   cell.is_edible() and cell.tastes_of_glue() and heap.is_uncovered(level, at)
 }
 
-// Whether a disc 4 mm across lies within the walls, and is all exposed glue of that letter.
-spec fn is_crumb(heap: Heap, level: Int, middle: Point) -> Bool {
-  middle == middle.kept_inside(2 * mm) and every at: Point {
-    gap(at, middle) > 2 * mm * 2 * mm or is_glue_of(heap, level, at)
-  }
+// The least glue that has to be smelled.
+const crumb_radius = 2 * mm
+
+// Whether there's a crumb here that's near a snail, within the walls, and all that letter's glue.
+spec fn is_crumb_for(heap: Heap, level: Int, from: Point, middle: Point) -> Bool {
+  crumb = Disc { middle, radius: crumb_radius }
+  crumb.is_near(from)
+    and crumb.is_within_walls()
+    and every at: Point { not crumb.has(at) or is_glue_of(heap, level, at) }
 }
 
-// Whether the edge of such a crumb is no more than 35 mm away.
 pub spec fn is_near_crumb(heap: Heap, level: Int, from: Point) -> Bool {
-  any middle: Point {
-    gap(from, middle) <= 37 * mm * 37 * mm and is_crumb(heap, level, middle)
-  }
+  any middle: Point { is_crumb_for(heap, level, from, middle) }
 }
 
 // The places where a letter shows glue, at each whole millimeter inside the walls. A snail's mouth
@@ -77,7 +81,8 @@ pub fn nearest(glue: [Point], from: Point) -> Point? {
     .min_by(place => place.distance_squared(from))
 }
 
-// The whole millimeter that's nearest to a crumb's middle is in the crumb, and in range.
+// The whole millimeter that's nearest to a crumb's middle is in the crumb, and in range. A sniff's
+// proof rounds toward the snail, but here the snail isn't on the grid.
 pub proof fn crumb_meets_grid(heap: Heap, level: Int, from: Point) {
   claim if is_near_crumb(heap, level, from) {
     any at: Point {
@@ -86,7 +91,7 @@ pub proof fn crumb_meets_grid(heap: Heap, level: Int, from: Point) {
   }
 
   prove every middle: Point {
-    if gap(from, middle) <= 37 * mm * 37 * mm and is_crumb(heap, level, middle) {
+    if is_crumb_for(heap, level, from, middle) {
       any at: Point {
         is_grid_glue(heap, level, at) and gap(at, from) <= lure_range * lure_range
       }
@@ -97,7 +102,7 @@ pub proof fn crumb_meets_grid(heap: Heap, level: Int, from: Point) {
 }
 
 proof fn rounds_into_crumb(heap: Heap, level: Int, from: Point, middle: Point) {
-  require gap(from, middle) <= 37 * mm * 37 * mm and is_crumb(heap, level, middle)
+  require is_crumb_for(heap, level, from, middle)
   claim any at: Point {
     is_grid_glue(heap, level, at) and gap(at, from) <= lure_range * lure_range
   }
@@ -107,11 +112,12 @@ proof fn rounds_into_crumb(heap: Heap, level: Int, from: Point, middle: Point) {
     y: (middle.y + mm / 2).floor_div(mm) * mm,
   }
 
-  prove gap(at, middle) <= 2 * mm * 2 * mm
-  prove (middle.x - from.x).abs() <= 37 * mm and (middle.y - from.y).abs() <= 37 * mm
+  farthest = promised_range + crumb_radius
+  prove gap(at, middle) <= crumb_radius * crumb_radius
+  prove (middle.x - from.x).abs() <= farthest and (middle.y - from.y).abs() <= farthest
 
-  // Half a millimeter adds at most this much to the square of a distance of up to 37.
-  growth = 37 * mm * mm + mm * mm / 4
+  // Half a millimeter adds at most this much to the square of such a distance.
+  growth = farthest * mm + mm * mm / 4
   prove (at.x - from.x) * (at.x - from.x) <= (middle.x - from.x) * (middle.x - from.x) + growth
   prove (at.y - from.y) * (at.y - from.y) <= (middle.y - from.y) * (middle.y - from.y) + growth
 }

@@ -1,6 +1,8 @@
-// How a snail decides what to eat next.
+// How a snail decides what to eat next. disc.stet says how a sniff differs from the lure of a
+// letter that has been let go.
 import math { tau }
 import random { Rng }
+import ./disc { Disc }
 import ./geometry { Point, gap, mm }
 import ./heap { Heap }
 import ./route { wall_margin }
@@ -10,7 +12,7 @@ const nearest_sniff = 35 * mm
 const farthest_sniff = 115 * mm
 const golden_angle: F32 = 2.4
 
-// This reaches the middle of a 10 mm patch whose edge is 35 mm away.
+// This reaches the middle of the farthest patch that has to be found.
 const close_range = 40 * mm
 const grid_gap = 3 * mm
 const grid_steps = close_range / grid_gap
@@ -34,17 +36,20 @@ pub fn strength(heap: Heap, from: Point, food: Point) -> F32 {
   F32(appeal(heap, food)) / (food.minus(from).to_mm().length() + 50)
 }
 
-// Whether a disc 10 mm across lies within the walls, and has exposed food all over it.
-spec fn is_patch(heap: Heap, middle: Point) -> Bool {
-  middle == middle.kept_inside(5 * mm)
-    and every at: Point { gap(at, middle) > 5 * mm * 5 * mm or heap.has_food_at(at) }
+// The least food that a sniff has to find.
+const patch_radius = 5 * mm
+
+// Whether there's a patch here that's near a snail, within the walls, and all exposed food.
+spec fn is_patch_for(heap: Heap, from: Point, middle: Point) -> Bool {
+  patch = Disc { middle, radius: patch_radius }
+  patch.is_near(from)
+    and patch.is_within_walls()
+    and every at: Point { not patch.has(at) or heap.has_food_at(at) }
 }
 
-// Whether a snail could be here, with the edge of a patch no more than 35 mm away.
+// Whether a snail could be here, with such a patch near it.
 spec fn is_near_patch(heap: Heap, from: Point) -> Bool {
-  from == from.kept_inside(wall_margin) and any middle: Point {
-    gap(from, middle) <= 40 * mm * 40 * mm and is_patch(heap, middle)
-  }
+  from == from.kept_inside(wall_margin) and any middle: Point { is_patch_for(heap, from, middle) }
 }
 
 // Glue or damp food that's far off comes first, which keeps a snail traveling. Then comes glue
@@ -118,9 +123,7 @@ proof fn patch_meets_grid(heap: Heap, from: Point) {
   }
 
   prove every middle: Point {
-    if from == from.kept_inside(wall_margin)
-        and gap(from, middle) <= 40 * mm * 40 * mm
-        and is_patch(heap, middle) {
+    if from == from.kept_inside(wall_margin) and is_patch_for(heap, from, middle) {
       any at: Point { is_smelled(heap, from, at) }
     }
   } by {
@@ -131,7 +134,7 @@ proof fn patch_meets_grid(heap: Heap, from: Point) {
 // Rounding a patch's middle to the grid, toward the snail, gives a place that's still in the patch.
 proof fn rounds_into_patch(heap: Heap, from: Point, middle: Point) {
   require from == from.kept_inside(wall_margin)
-  require gap(from, middle) <= 40 * mm * 40 * mm and is_patch(heap, middle)
+  require is_patch_for(heap, from, middle)
   claim any at: Point { is_smelled(heap, from, at) }
 
   at = Point {
@@ -139,7 +142,7 @@ proof fn rounds_into_patch(heap: Heap, from: Point, middle: Point) {
     y: middle.y - (middle.y - from.y) % grid_gap,
   }
 
-  prove gap(at, middle) <= 5 * mm * 5 * mm
+  prove gap(at, middle) <= patch_radius * patch_radius
   prove gap(at, from) <= gap(from, middle)
 }
 
