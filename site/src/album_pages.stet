@@ -25,11 +25,11 @@ pub view AlbumPages(has_gpu: Bool) {
     if 0 <= @page + by < @count { @turned_to = @page + by }
   }
 
-  <dialog.Dialog
+  <double_click.Dialog
     class="album"
     aria-label="Your album"
+    is_open={() => session.is_album_open}
     on.close={session.close_album()}
-    on.click={if not session.is_album_open { double_click.note_closing(event) }}
     on.keydown.left={turn(-1)}
     on.keydown.right={turn(1)}
   >
@@ -74,7 +74,7 @@ pub view AlbumPages(has_gpu: Bool) {
         "There's room for {most_lace}."
       </p>
     }
-  </dialog.Dialog>
+  </double_click.Dialog>
 }
 
 // The buttons aren't disabled at the ends, where that would take the focus from the arrow keys.

@@ -89,10 +89,10 @@ view Button(command: Command, is_on: Bool? = none, children: view(), ...button) 
 }
 
 view Help() {
-  <dialog.Dialog
+  <double_click.Dialog
     aria-label="How it works"
+    is_open={() => @shows_help}
     on.close={@shows_help = false}
-    on.click={if not @shows_help { double_click.note_closing(event) }}
   >
     <div class="stack">
       <h2 tabindex="-1" autofocus>"Somebody left the mailbox open"</h2>
@@ -131,5 +131,5 @@ view Help() {
       <shortcuts.Sheet commands={key_bindings}/>
       <button class="primary" on.click={@shows_help = false}>"Back to the snails"</button>
     </div>
-  </dialog.Dialog>
+  </double_click.Dialog>
 }
