@@ -8,9 +8,11 @@ import ./album_pages { AlbumPages }
 import ./controls
 import ./draw/scene { Scene }
 import ./nametag { Nametag }
+import ./pace
 import ./presses { Mouse, RealMouse }
 import ./saving
 import ./session
+import ./viewpoint
 
 with Mouse = RealMouse {}
 with saving.Recovery = saving.BrowserRecovery {}
@@ -45,14 +47,14 @@ task play {
     last_frame = now
     if session.is_album_open { continue }
     graphics.resize_to_display(canvas)
-    size = vec2(F32(canvas.client_width), F32(canvas.client_height))
-    passed = session.advance(seconds, size)
+    viewpoint.resize(vec2(F32(canvas.client_width), F32(canvas.client_height)))
+    passed = pace.advance(seconds)
     scene.catch_up(session.mailbox, passed)
     scene.draw(
       canvas,
       session.mailbox,
-      session.camera.shown(),
-      session.watched,
+      viewpoint.camera.shown(),
+      viewpoint.watched,
       session.tool == :keep,
     )
   }
@@ -66,7 +68,7 @@ fn press_key(event: KeyEvent) {
   // gestures.key leaves a key to whatever has the focus, but no button here has a use for these.
   key = KeyEvent { ..event, target_is_self: true }
   motion = gestures.key(key, F64(canvas.client_width), F64(canvas.client_height)) else return
-  session.move_camera(motion)
+  viewpoint.follow(motion)
 }
 
 view Page() {
@@ -80,7 +82,7 @@ view Page() {
       on.pointermove={session.move(event)}
       on.pointerup={session.lift(event)}
       on.pointercancel={session.cancel(event)}
-      on.wheel.prevent={session.move_camera(gestures.wheel(event, always_zooms: true))}
+      on.wheel.prevent={viewpoint.follow(gestures.wheel(event, always_zooms: true))}
       on.contextmenu={event.prevent_default()}
     ></canvas>
     if @has_gpu == false {
@@ -97,7 +99,7 @@ view Page() {
         </p>
         <controls.Toolbar/>
       </footer>
-      if session.watched is some(number) {
+      if viewpoint.watched is some(number) {
         <Nametag number={number} snail={session.mailbox.snails[number]}/>
       }
     }

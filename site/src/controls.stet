@@ -5,6 +5,7 @@ import widgets/shortcuts
 import widgets/toasts
 import widgets/tooltips
 import ./double_click
+import ./pace
 import ./session
 
 table Command | label: Str | keys: Str | hint: Str {
@@ -44,7 +45,7 @@ fn run(command: Command) {
     :keep => session.pick_up(:keep)
     :wake => session.wake_a_snail()
     :post => session.send_for_post()
-    :hurry => session.toggle_hurry()
+    :hurry => pace.toggle_hurry()
     :album => session.open_album()
     :help => @shows_help = true
   }
@@ -59,7 +60,7 @@ pub view Toolbar() {
     <Button command={:keep} is_on={session.tool == :keep}><Icon name={icons.bookmark}/></Button>
     <Button command={:wake} disabled={session.sealed_count == 0}><Icon name={icons.snail}/></Button>
     <Button command={:post}><Icon name={icons.mail}/></Button>
-    <Button command={:hurry} is_on={session.is_hurrying}><Icon name={icons.fast_forward}/></Button>
+    <Button command={:hurry} is_on={pace.is_hurrying}><Icon name={icons.fast_forward}/></Button>
     <Button command={:album}><Icon name={icons.book_open}/></Button>
     <Button command={:help}><Icon name={icons.info}/></Button>
   </div>

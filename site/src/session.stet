@@ -1,9 +1,8 @@
 // The page's state: the mailbox, the camera, and what the viewer's hand is doing to them.
-import shading { Vec2, vec2 }
+import shading { vec2 }
 import storage
 import extra/gestures
 import widgets/toasts
-import ./camera { Camera }
 import ./double_click
 import ./print/words { Words }
 import ./rules/album { most_lace }
@@ -13,8 +12,8 @@ import ./rules/heap { capacity }
 import ./rules/mailbox { Mailbox, Refusal }
 import ./rules/post { swap_threshold }
 import ./rules/sprinkler { spray, sprinkle }
-import ./rules/weather { ticks_per_second }
 import ./saving
+import ./viewpoint { place_of }
 
 // A flick throws water as far as the hand would have gone in this many milliseconds.
 const flick_carry: F32 = 150
@@ -30,13 +29,8 @@ pub var mailbox = if @found is :mailbox(saved) { saved } else { Mailbox.after_ra
 // This goes up when another mailbox takes this one's place.
 pub var mailbox_number = 0
 
-pub var camera = Camera()
 pub var tool = Tool.shift
-pub var is_hurrying = false
 pub var is_album_open = false
-
-// The number of the snail that was last pointed at.
-pub var watched: Int? = none
 
 pub live sealed_count = @mailbox.snails.count(snail => snail.moisture.is_sealed)
 
@@ -55,9 +49,6 @@ var drag = Drag.nothing
 // Whether this press repeats a click that closed the album or Help, and hasn't become a drag.
 var is_stray = false
 
-// This starts partway to a tick, so that a little jitter in the frames doesn't skip or double one.
-var ticks_due = 0.25
-
 task finish_loading {
   if replace(edit @found, :nothing) is :unreadable { report_unreadable() }
   await saving.wait_for_recovery()
@@ -70,7 +61,8 @@ fn report_unreadable() {
 }
 
 fn change_mailbox(take other: Mailbox) {
-  (@mailbox, @watched, @awaits_post) = (other, none, false)
+  (@mailbox, @awaits_post) = (other, false)
+  viewpoint.watch(none)
   @announced = @mailbox.album.pictures()
   @mailbox_number += 1
 }
@@ -116,24 +108,6 @@ fn take_late_save() {
   }
 }
 
-// Returns how many seconds have passed for the snails.
-pub fn advance(real_seconds: F64, window: Vec2) -> F32 {
-  seconds = if @is_hurrying { real_seconds * 4.0 } else { real_seconds }
-  @camera.resize(window)
-  @ticks_due += seconds * F64(ticks_per_second)
-  while @ticks_due >= 1.0 {
-    @mailbox.tick()
-    @ticks_due -= 1.0
-    if replace(edit @awaits_post, false) and @mailbox.postman.errand == :away { explain_no_post() }
-  }
-
-  F32(seconds)
-}
-
-fn place_of(event: PointerEvent) -> Point {
-  Point.from_mm(@camera.to_mailbox(vec2(F32(event.x), F32(event.y))))
-}
-
 fn snail_at(at: Point) -> Int? {
   @mailbox.snails.find_last_where(snail => snail.at.is_within(6 * mm, at))
 }
@@ -175,11 +149,18 @@ pub fn start_over() {
   saving.save(@mailbox)
 }
 
-pub fn toggle_hurry() { @is_hurrying = not @is_hurrying }
-
 pub fn send_for_post() {
   @mailbox.send_for_post()
   @awaits_post = @mailbox.postman.errand == :away
+}
+
+pub fn tick() {
+  @mailbox.tick()
+
+  // A postman who was sent for sets out at the very next tick, unless he finds nothing to take.
+  has_call_passed = @awaits_post and @mailbox.postman.errand == :away
+  @awaits_post = false
+  if has_call_passed { explain_no_post() }
 }
 
 fn explain_no_post() {
@@ -241,7 +222,10 @@ pub fn press(event: PointerEvent) {
 }
 
 pub fn move(event: PointerEvent) {
-  if @pointers.count() == 0 and snail_at(place_of(event)) is some(number) { @watched = number }
+  if @pointers.count() == 0 and snail_at(place_of(event)) is some(number) {
+    viewpoint.watch(number)
+  }
+
   if @is_stray and double_click.repeats_closing(event) { return }
   motion = @pointers.move(event) else return
   @is_stray = false
@@ -250,7 +234,7 @@ pub fn move(event: PointerEvent) {
     :shifting(grip) => @mailbox.drag(grip, place_of(event))
     :sprinkling(last_drop) =>
       @drag = :sprinkling(sprinkle(edit @mailbox, last_drop, place_of(event)))
-    :panning | :choosing => move_camera(motion)
+    :panning | :choosing => viewpoint.follow(motion)
     :nothing => return
   }
 }
@@ -259,9 +243,13 @@ pub fn lift(event: PointerEvent) {
   at = place_of(event)
   if @pointers.lift(event) and @drag != :panning and not @is_stray {
     if @tool == :keep { keep(at) } else { drip(at) }
-    @watched = snail_at(at)
+    viewpoint.watch(snail_at(at))
   } else if @drag is :sprinkling(_) and @flick.speed(event.time_stamp) is some((across, down)) {
-    spray(edit @mailbox, at, vec2(F32(across), F32(down)) * (flick_carry * @camera.mm_per_pixel()))
+    spray(
+      edit @mailbox,
+      at,
+      vec2(F32(across), F32(down)) * (flick_carry * viewpoint.camera.mm_per_pixel()),
+    )
   }
 
   if @pointers.count() == 0 { end_drag() }
@@ -275,9 +263,4 @@ pub fn cancel(event: PointerEvent) {
 fn end_drag() {
   @mailbox.let_go()
   @drag = :nothing
-}
-
-pub fn move_camera(motion: gestures.Motion) {
-  to = vec2(F32(motion.x), F32(motion.y))
-  @camera.follow(to - vec2(F32(motion.dx), F32(motion.dy)), to, F32(motion.scale))
 }
