@@ -6,6 +6,7 @@ import widgets/dialog
 import widgets/toasts
 import ./double_click
 import ./draw/lace
+import ./presses
 import ./print/pen { print_image }
 import ./print/stamps { print_outline, print_stamp }
 import ./print/words { Words }
@@ -13,6 +14,13 @@ import ./rules/album { Lace, most_lace }
 import ./rules/design { Picture, stamp_size }
 import ./saving
 import ./session
+
+pub var is_open = false
+
+pub fn open() {
+  presses.cancel_all()
+  @is_open = true
+}
 
 pub view AlbumPages(has_gpu: Bool) {
   var turned_to: Size = 0
@@ -28,15 +36,15 @@ pub view AlbumPages(has_gpu: Bool) {
   <double_click.Dialog
     class="album"
     aria-label="Your album"
-    is_open={() => session.is_album_open}
-    on.close={session.close_album()}
+    is_open={() => @is_open}
+    on.close={@is_open = false}
     on.keydown.left={turn(-1)}
     on.keydown.right={turn(1)}
   >
     <header>
       <h2 tabindex="-1" autofocus>"Your album"</h2>
       <button class="ghost small" on.click={ask_to_start_over()}>"Start over"</button>
-      <button class="primary small" on.click={session.close_album()}>"Close"</button>
+      <button class="primary small" on.click={@is_open = false}>"Close"</button>
     </header>
     <saving.Warning/>
     <h3>"Stamps · {session.stamp_count} uncovered"</h3>
@@ -111,7 +119,7 @@ view Message(id: Int) {
     </dl>
     <p>{words.message}</p>
     <footer>
-      <button class="small" on.click={session.put_back(id)}>
+      <button class="small" on.click={if session.put_back(id) { @is_open = false }}>
         <Icon name={icons.undo_2}/>"Put back"
       </button>
       <button class="ghost small" on.click={ask_to_throw_away(id)}>

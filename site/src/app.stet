@@ -9,12 +9,12 @@ import ./controls
 import ./draw/scene { Scene }
 import ./nametag { Nametag }
 import ./pace
-import ./presses { Mouse, RealMouse }
+import ./presses
 import ./saving
 import ./session
 import ./viewpoint
 
-with Mouse = RealMouse {}
+with presses.Mouse = presses.RealMouse {}
 with saving.Recovery = saving.BrowserRecovery {}
 
 var screen: HTMLCanvasElement? = none
@@ -45,7 +45,7 @@ task play {
     // A hidden tab gets no frames, so the gap is limited.
     seconds = min(now - last_frame, 250.0) / 1000.0
     last_frame = now
-    if session.is_album_open { continue }
+    if album_pages.is_open { continue }
     graphics.resize_to_display(canvas)
     viewpoint.resize(vec2(F32(canvas.client_width), F32(canvas.client_height)))
     passed = pace.advance(seconds)
@@ -55,13 +55,13 @@ task play {
       session.mailbox,
       viewpoint.camera.shown(),
       viewpoint.watched,
-      session.tool == :keep,
+      presses.tool == :keep,
     )
   }
 }
 
 fn press_key(event: KeyEvent) {
-  if session.is_album_open or @has_gpu == false { return }
+  if album_pages.is_open or @has_gpu == false { return }
   controls.press_key(event)
   canvas = @screen else return
 
@@ -72,16 +72,16 @@ fn press_key(event: KeyEvent) {
 }
 
 view Page() {
-  <main class="light" on.mount={presses.watch()} on.keydown={press_key(event)}>
+  <main class="light" on.mount={presses.watch_for_unheard_ends()} on.keydown={press_key(event)}>
     <canvas
-      class="mailbox tool-{session.tool.name}"
+      class="mailbox tool-{presses.tool.name}"
       role="img"
       aria-label="Snails grazing on a heap of letters in an open mailbox."
       on.mount={@screen = element}
-      on.pointerdown={session.press(PointerEvent { ..event, button: Mouse.button(event.button) })}
-      on.pointermove={session.move(event)}
-      on.pointerup={session.lift(event)}
-      on.pointercancel={session.cancel(event)}
+      on.pointerdown={presses.start(event)}
+      on.pointermove={presses.move(event)}
+      on.pointerup={presses.lift(event)}
+      on.pointercancel={presses.cancel(event)}
       on.wheel.prevent={viewpoint.follow(gestures.wheel(event, always_zooms: true))}
       on.contextmenu={event.prevent_default()}
     ></canvas>
@@ -91,7 +91,7 @@ view Page() {
       <header class="bar"><h1>"Snails in the Mailbox"</h1><Tally/><saving.Warning/></header>
       <footer class="bar">
         <p>
-          match session.tool {
+          match presses.tool {
             :shift => "Tap for a raindrop. Drag a letter to shift it."
             :sprinkle => "Drag to lay a wet path. Flick to throw drops."
             :keep => "Tap a half-eaten letter, edged in gold, to keep it."
@@ -104,7 +104,7 @@ view Page() {
       }
     }
     // These outlast a spell with no GPU, so that the album keeps its page.
-    if session.is_album_open { <AlbumPages has_gpu={@has_gpu == true}/> }
+    if album_pages.is_open { <AlbumPages has_gpu={@has_gpu == true}/> }
     <controls.Popups/>
   </main>
 }

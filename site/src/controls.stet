@@ -4,8 +4,10 @@ import widgets/dialog
 import widgets/shortcuts
 import widgets/toasts
 import widgets/tooltips
+import ./album_pages
 import ./double_click
 import ./pace
+import ./presses
 import ./session
 
 table Command | label: Str | keys: Str | hint: Str {
@@ -40,24 +42,24 @@ fn click(command: Command, event: PointerEvent) {
 
 fn run(command: Command) {
   match command {
-    :shift => session.pick_up(:shift)
-    :sprinkle => session.pick_up(:sprinkle)
-    :keep => session.pick_up(:keep)
+    :shift => presses.choose(:shift)
+    :sprinkle => presses.choose(:sprinkle)
+    :keep => presses.choose(:keep)
     :wake => session.wake_a_snail()
     :post => session.send_for_post()
     :hurry => pace.toggle_hurry()
-    :album => session.open_album()
+    :album => album_pages.open()
     :help => @shows_help = true
   }
 }
 
 pub view Toolbar() {
   <div class="toolbar" role="group" aria-label="Tools">
-    <Button command={:shift} is_on={session.tool == :shift}><Icon name={icons.hand}/></Button>
-    <Button command={:sprinkle} is_on={session.tool == :sprinkle}>
+    <Button command={:shift} is_on={presses.tool == :shift}><Icon name={icons.hand}/></Button>
+    <Button command={:sprinkle} is_on={presses.tool == :sprinkle}>
       <Icon name={icons.droplets}/>
     </Button>
-    <Button command={:keep} is_on={session.tool == :keep}><Icon name={icons.bookmark}/></Button>
+    <Button command={:keep} is_on={presses.tool == :keep}><Icon name={icons.bookmark}/></Button>
     <Button command={:wake} disabled={session.sealed_count == 0}><Icon name={icons.snail}/></Button>
     <Button command={:post}><Icon name={icons.mail}/></Button>
     <Button command={:hurry} is_on={pace.is_hurrying}><Icon name={icons.fast_forward}/></Button>

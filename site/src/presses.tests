@@ -1,12 +1,10 @@
-import shading { vec2 }
 import test_tabs { BrowserTab, css, wait }
 import ./looking {
   Color, bare_floor, bare_spot, color_at, colors, is_blank, is_bluer, is_in_view, look, places,
 }
 import ./nametag { names }
 import ./rules/design { Design }
-import ./rules/geometry { Point, mm, origin }
-import ./rules/grip { Grip, grip_at }
+import ./rules/geometry { origin }
 import ./rules/helpers { after_seconds, come_back, run_seconds, run_ticks, text_of }
 import ./rules/mailbox { Mailbox }
 import ./rules/samples {
@@ -14,7 +12,6 @@ import ./rules/samples {
 }
 import ./rules/snail { Snail }
 import ./rules/sprinkler { sprinkle }
-import ./session
 import ./visiting {
   drag, expect_close_view, mailbox_now, name_at, news, on_screen, open_mailbox, point_at, stored,
   twin_after, zoom_right_in,
@@ -316,7 +313,7 @@ fn end_press(tab: BrowserTab, ending: Ending, at: (F64, F64)) {
 }
 
 // Presses at the path's start, and goes along it as fast as a flick. The twin is then let go of.
-fn press_along(tab: BrowserTab, edit twin: Mailbox, tool: session.Tool, path: [Point]) {
+fn press_along(tab: BrowserTab, edit twin: Mailbox, tool: Tool, path: [Point]) {
   grip = grip_at(twin.heap, path[0]) else panic("there's no letter here")
   var last_drop = path[0]
   tab.press("{Int(tool) + 1}")
@@ -345,7 +342,7 @@ test "with any tool, a press that's over does nothing more, and is no tap or fli
   // Keep goes first, while the yellow letter is where it can be tapped.
   sweep = List.filled_by(3, k => on_yellow.plus(Point { x: k * -40 * mm, y: 0 }))
   still: List<Point> = [on_yellow]
-  for tool in [session.Tool.keep, :sprinkle, :shift] {
+  for tool in [Tool.keep, :sprinkle, :shift] {
     for (path, wanders) in [
       (still, false),
       (still, true),

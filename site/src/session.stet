@@ -1,36 +1,23 @@
 // The page's state: the mailbox, the camera, and what the viewer's hand is doing to them.
-import shading { vec2 }
+import shading { Vec2 }
 import storage
-import extra/gestures
 import widgets/toasts
-import ./double_click
 import ./print/words { Words }
 import ./rules/album { most_lace }
 import ./rules/geometry { Point, mm }
-import ./rules/grip { Grip, grip_at }
+import ./rules/grip { Grip }
 import ./rules/heap { capacity }
 import ./rules/mailbox { Mailbox, Refusal }
 import ./rules/post { swap_threshold }
-import ./rules/sprinkler { spray, sprinkle }
+import ./rules/sprinkler
 import ./saving
-import ./viewpoint { place_of }
-
-// A flick throws water as far as the hand would have gone in this many milliseconds.
-const flick_carry: F32 = 150
-
-pub type Tool = shift | sprinkle | keep
-
-// `choosing` moves the view as `panning` does, but may turn out to be a tap.
-type Drag = nothing | panning | choosing | shifting(Grip) | sprinkling(last_drop: Point)
+import ./viewpoint
 
 var found = saving.load()
 pub var mailbox = if @found is :mailbox(saved) { saved } else { Mailbox.after_rain() }
 
 // This goes up when another mailbox takes this one's place.
 pub var mailbox_number = 0
-
-pub var tool = Tool.shift
-pub var is_album_open = false
 
 pub live sealed_count = @mailbox.snails.count(snail => snail.moisture.is_sealed)
 
@@ -41,13 +28,6 @@ var announced = @mailbox.album.pictures()
 
 // Whether Post has been pressed, for a call that's due at the next tick.
 var awaits_post = false
-
-var pointers = gestures.Pointers.new()
-var flick = gestures.Flick.new()
-var drag = Drag.nothing
-
-// Whether this press repeats a click that closed the album or Help, and hasn't become a drag.
-var is_stray = false
 
 task finish_loading {
   if replace(edit @found, :nothing) is :unreadable { report_unreadable() }
@@ -108,35 +88,16 @@ fn take_late_save() {
   }
 }
 
-fn snail_at(at: Point) -> Int? {
-  @mailbox.snails.find_last_where(snail => snail.at.is_within(6 * mm, at))
-}
-
-pub fn pick_up(tool: Tool) {
-  @tool = tool
-  if tool == :keep and @drag is :shifting(_) | :sprinkling(_) {
-    @mailbox.let_go()
-    @drag = :choosing
-  }
-}
-
-// The canvas may never hear the end of a press that's under the album, so that's forgotten.
-pub fn open_album() {
-  @pointers = gestures.Pointers.new()
-  end_drag()
-  @is_album_open = true
-}
-
-pub fn close_album() { @is_album_open = false }
-
-pub fn put_back(id: Int) {
+// Returns false if the box is full.
+pub fn put_back(id: Int) -> Bool {
   @mailbox.put_back(id) catch _ {
-    return toasts.show("The box is full, with {capacity} letters. Keep one to make room.")
+    toasts.show("The box is full, with {capacity} letters. Keep one to make room.")
+    return false
   }
 
   saving.save(@mailbox)
-  close_album()
   toasts.show("The letter to {Words(id).to} is back in the box.", kind: :success)
+  true
 }
 
 pub fn throw_away(id: Int) {
@@ -179,9 +140,9 @@ pub fn wake_a_snail() {
   if sleeper is some(number) { drip(@mailbox.snails[number].at) }
 }
 
-fn drip(at: Point) { @mailbox.flick(at.ahead(1, -14 * mm), at) }
+pub fn drip(at: Point) { @mailbox.flick(at.ahead(1, -14 * mm), at) }
 
-fn keep(at: Point) {
+pub fn keep(at: Point) {
   kept = @mailbox.keep(at) catch why { return toasts.show(explain(why)) }
   id = kept else return
   saving.save(@mailbox)
@@ -205,62 +166,12 @@ fn explain(why: Refusal) -> Text {
   }
 }
 
-// A drag that starts on the bare floor has no letter to shift, so Shift sprinkles there too.
-pub fn press(event: PointerEvent) {
-  @pointers.press(event)
-  @is_stray = double_click.repeats_closing(event)
-  @flick = gestures.Flick.new()
-  @mailbox.let_go()
-  @drag = match grip_at(@mailbox.heap, place_of(event)) {
-    _ if event.button != 0 or @pointers.count() > 1 => :panning
-    _ if @tool == :keep => :choosing
-    some(grip) if @tool == :shift => :shifting(grip)
-    else => :sprinkling(place_of(event))
-  }
+pub fn sprinkle(from: Point, to: Point) -> Point { sprinkler.sprinkle(edit @mailbox, from, to) }
 
-  if @drag is :shifting(grip) { @mailbox.take_hold(grip) }
-}
+pub fn spray(from: Point, throw: Vec2) { sprinkler.spray(edit @mailbox, from, throw) }
 
-pub fn move(event: PointerEvent) {
-  if @pointers.count() == 0 and snail_at(place_of(event)) is some(number) {
-    viewpoint.watch(number)
-  }
+pub fn take_hold(grip: Grip) { @mailbox.take_hold(grip) }
 
-  if @is_stray and double_click.repeats_closing(event) { return }
-  motion = @pointers.move(event) else return
-  @is_stray = false
-  @flick.add(motion, event.time_stamp)
-  match @drag {
-    :shifting(grip) => @mailbox.drag(grip, place_of(event))
-    :sprinkling(last_drop) =>
-      @drag = :sprinkling(sprinkle(edit @mailbox, last_drop, place_of(event)))
-    :panning | :choosing => viewpoint.follow(motion)
-    :nothing => return
-  }
-}
+pub fn drag(grip: Grip, to: Point) { @mailbox.drag(grip, to) }
 
-pub fn lift(event: PointerEvent) {
-  at = place_of(event)
-  if @pointers.lift(event) and @drag != :panning and not @is_stray {
-    if @tool == :keep { keep(at) } else { drip(at) }
-    viewpoint.watch(snail_at(at))
-  } else if @drag is :sprinkling(_) and @flick.speed(event.time_stamp) is some((across, down)) {
-    spray(
-      edit @mailbox,
-      at,
-      vec2(F32(across), F32(down)) * (flick_carry * viewpoint.camera.mm_per_pixel()),
-    )
-  }
-
-  if @pointers.count() == 0 { end_drag() }
-}
-
-pub fn cancel(event: PointerEvent) {
-  @pointers.cancel(event)
-  end_drag()
-}
-
-fn end_drag() {
-  @mailbox.let_go()
-  @drag = :nothing
-}
+pub fn let_go() { @mailbox.let_go() }

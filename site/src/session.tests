@@ -2,6 +2,7 @@ import test_tabs { BrowserTab, css, wait }
 import ./looking { Color, all_places, bare_floor, colors, look, places }
 import ./nametag
 import ./rules/geometry { origin }
+import ./rules/grip { grip_at }
 import ./rules/helpers { come_back, letter_ids, run_seconds, text_of }
 import ./rules/samples {
   after_two_posts, on_yellow, with_blue_over_yellow, with_nine_put_back, with_postman_at_door,
