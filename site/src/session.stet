@@ -1,6 +1,5 @@
 // The page's state: the mailbox, the camera, and what the viewer's hand is doing to them.
 import shading { Vec2 }
-import storage
 import widgets/toasts
 import ./print/words { Words }
 import ./rules/album { most_lace }
@@ -13,8 +12,7 @@ import ./rules/sprinkler
 import ./saving
 import ./viewpoint
 
-var found = saving.load()
-pub var mailbox = if @found is :mailbox(saved) { saved } else { Mailbox.after_rain() }
+pub var mailbox = saving.first_mailbox()
 
 // This goes up when another mailbox takes this one's place.
 pub var mailbox_number = 0
@@ -29,16 +27,7 @@ var announced = @mailbox.album.pictures()
 // Whether Post has been pressed, for a call that's due at the next tick.
 var awaits_post = false
 
-task finish_loading {
-  if replace(edit @found, :nothing) is :unreadable { report_unreadable() }
-  await saving.wait_for_recovery()
-  take_late_save()
-  if saving.trouble == :recovering { saving.save(@mailbox) }
-}
-
-fn report_unreadable() {
-  toasts.show("Your mailbox couldn't be read, so here is a new one.", kind: :warning, duration: 0s)
-}
+live autosave = saving.autosave(on.due: saving.save(@mailbox), on.late_save: change_mailbox(value))
 
 fn change_mailbox(take other: Mailbox) {
   (@mailbox, @awaits_post) = (other, false)
@@ -54,37 +43,6 @@ task announce_new_pictures {
     if @announced.has(picture) { continue }
     @announced.push(picture)
     toasts.show("Your first {picture.name} stamp! It's in your album.", kind: :success)
-  }
-}
-
-task save_often {
-  loop {
-    await sleep(5s)
-    saving.save(@mailbox)
-  }
-}
-
-task save_on_leaving {
-  loop {
-    await Window.wait_for(["visibilitychange", "pagehide"])
-    saving.save(@mailbox)
-  }
-}
-
-live newer_tabs =
-  storage.watch(saving.newest_tab_key, on.outside_change: saving.check_for_newer_tab())
-
-// The last save may arrive just after the page has opened, from an older tab or after a crash.
-live late_saves = storage.watch(saving.mailbox_key, on.outside_change: take_late_save())
-
-fn take_late_save() {
-  match saving.load_late_save() {
-    :mailbox(saved) => change_mailbox(saved)
-    :unreadable => {
-      change_mailbox(Mailbox.after_rain())
-      report_unreadable()
-    }
-    :nothing => {}
   }
 }
 
@@ -147,9 +105,9 @@ pub fn keep(at: Point) {
   id = kept else return
   saving.save(@mailbox)
   news = "The letter to {Words(id).to} is in your album"
-  match saving.trouble {
-    none => toasts.show("{news}.", kind: :success)
-    some(:recovering) => toasts.show("{news}, but it isn't saved yet.", kind: :warning)
+  match saving.stage {
+    :saved(_) => toasts.show("{news}.", kind: :success)
+    :recovering(_) => toasts.show("{news}, but it isn't saved yet.", kind: :warning)
     else => toasts.show("{news} for this visit, but it isn't saved.", kind: :warning)
   }
 }
