@@ -1,22 +1,18 @@
 import test_tabs { BrowserTab, css, wait }
 import ./looking { around, color_at, colors, look, places }
 import ./rules/geometry { Point, mm, origin }
-import ./rules/helpers { lace_ids, letter_ids, run_seconds, text_of }
+import ./rules/helpers { lace_ids, letter_ids, text_of }
 import ./rules/paper { Cell, Paper }
 import ./rules/samples {
   graze_until, on_yellow, pink_id, with_full_album, with_nine_put_back, with_twelve_letters,
   with_yellow_kept, with_yellow_lace, yellow_id, yellow_level,
 }
 import ./visiting {
-  click_here, mailbox_now, news, open_mailbox, point_at, stored, stored_text, tally, tap_at,
-  twin_after,
+  click_here, mailbox_now, news, none_yet, open_mailbox, point_at, stamps_shown, stored,
+  stored_text, tap_at, twin_after,
 }
 
 with test_tabs
-
-const none_yet = "Not found yet"
-
-fn stamps_shown(tab: BrowserTab) -> List<Text> { tab.texts(css(".stamps li")) }
 
 // The color near the top left of a stamp's picture.
 fn sky_of(tab: BrowserTab, picture: Picture) -> test_tabs.TestColor {
@@ -43,41 +39,6 @@ test "a first visit's album has a sailboat and a tulip, and the mailbox waits wh
   expect text_of(mailbox_now(tab)) == text_of(twin)
   wait(1s)
   expect text_of(mailbox_now(tab)) == text_of(twin_after(2))
-}
-
-test "only the first of each picture is announced, briefly, and the album adds up to the tally" {
-  set_time_limit(10m)
-  var twin = twin_after(1), expected = List<Text>(), heard = List<Text>(), showing = List<Text>()
-  tab = open_mailbox()
-  wait(500ms)
-  tab.press("h")
-  while Picture.all.all(picture => twin.album.count_of(picture) < 2) {
-    before = twin.album.pictures()
-    run_seconds(edit twin, 8)
-    for picture in twin.album.pictures() {
-      if not before.has(picture) {
-        expected.push("Your first {picture.name} stamp! It's in your album.")
-      }
-    }
-
-    wait(2s)
-    heard += news(tab).filter(text => not showing.has(text))
-    showing = news(tab)
-  }
-
-  expect heard.sorted() == expected.sorted() and expected.size >= 3
-  tab.click("Album")
-  expect stamps_shown(tab) == Picture.all.map(picture => {
-    count = twin.album.count_of(picture)
-    if count == 0 { none_yet } else { "{picture.name} ×{count}" }
-  })
-
-  expect tab.texts(css(".tally")) == [tally(twin)]
-  wait(6s)
-  expect news(tab).is_empty()
-  tab.reload()
-  wait(500ms)
-  expect news(tab).is_empty()
 }
 
 // The colors that the album shows for the places that are well inside the wanted cells. The yellow

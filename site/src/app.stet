@@ -5,6 +5,7 @@ import graphics
 import shading { vec2 }
 import extra/gestures
 import ./album_pages { AlbumPages }
+import ./announcements
 import ./controls
 import ./draw/scene { Scene }
 import ./nametag { Nametag }
@@ -105,6 +106,7 @@ view Page() {
     }
     // These outlast a spell with no GPU, so that the album keeps its page.
     if album_pages.is_open { <AlbumPages has_gpu={@has_gpu == true}/> }
+    <announcements.NewStamps key={session.mailbox_number}/>
     <controls.Popups/>
   </main>
 }

@@ -106,6 +106,11 @@ pub fn name_at(tab: BrowserTab, at: Point) -> List<Text> {
   tab.texts(css(".nametag h2"))
 }
 
+// This stands in the album for a picture that no stamp has had.
+pub const none_yet = "Not found yet"
+
+pub fn stamps_shown(tab: BrowserTab) -> List<Text> { tab.texts(css(".stamps li")) }
+
 // ## What the page saves
 
 pub fn stored_text(tab: BrowserTab) -> Text {
