@@ -1,10 +1,11 @@
 import test_tabs { css, open_tab, wait }
 import ./draw/figure { Figure }
 import ./looking { Color, colors, look, places }
+import ./rules/design { Design }
 import ./rules/geometry { Point, mm, origin }
 import ./rules/helpers { letter_ids, run_seconds, run_ticks }
 import ./rules/samples { pink_id, yellow_id, yellow_level }
-import ./visiting { mailbox_now, open_mailbox, tally, twin_after }
+import ./visiting { mailbox_now, news, open_mailbox, tally, tap_at, twin_after }
 
 with test_tabs
 
@@ -25,6 +26,21 @@ test "a first visit that's left alone is as it has always been, after two minute
   wait(15s)
   expect letter_ids(mailbox_now(tab)) == [3, 4, 5, yellow_id, 7, 8, 10, 11, 12]
   expect tab.texts(css(".tally")) == ["23 awake · 25 sealed · 6 stamps uncovered"]
+}
+
+test "README.md's example keeps the letter to Capt. J. Whelk" {
+  set_time_limit(6m)
+  tab = open_mailbox()
+  tab.press("3")
+
+  // Hurry makes this a little under two minutes for the snails.
+  tab.press("h")
+  wait(28s)
+  cream = twin_after(0).heap.letters[5]
+  tap_at(tab, cream.pose.to_mailbox(Point.from_mm(Design(cream.id).stamp())))
+  expect news(tab)[0] == "The letter to Capt. J. Whelk is in your album."
+  tab.press("a")
+  expect tab.texts(css(".message dd"))[0] == "Capt. J. Whelk" and tab.is_visible(css(".lace"))
 }
 
 fn is_chalky(color: Color) -> Bool { color.r > 200 and color.g > 200 and color.b > 185 }
