@@ -41,7 +41,12 @@ pub fn Mailbox.restore(saved: Saved) -> Mailbox? {
 
   if not saved.is_acceptable() { return none }
   var heap = Heap()
-  for letter in saved.letters {
+  for level, letter in saved.letters {
+    invariant heap.letters.size == level and every lower in 0..level {
+      (laid, was) = (heap.letters[lower], saved.letters[lower])
+      laid.id == was.id and laid.pose == was.pose and laid.paper == was.paper.unfold()
+    }
+
     heap.add(Letter(letter.id, letter.pose, letter.paper.unfold()))
   }
 
